@@ -1,0 +1,11 @@
+// Moments and stretches of time. The garage is followed to the second.
+
+// Seconds since the start of 1970 in UTC.
+pub type Second = Int
+
+// From the start of one second up to, and not including, another.
+pub data Period { from: Second, until: Second }
+
+pub fn Period.has(self, second: Second) -> Bool { @from <= second < @until }
+
+pub fn Period.seconds(self) -> Int { @until - @from }
