@@ -4,8 +4,10 @@
 pub type Second = Int
 
 // From the start of one second up to, and not including, another.
-pub data Period { from: Second, until: Second }
+pub data Period { from: Second, until: Second } where from <= until
 
 pub fn Period.has(self, second: Second) -> Bool { @from <= second < @until }
 
 pub fn Period.seconds(self) -> Int { @until - @from }
+
+pub fn Period.just(second: Second) -> Period { Period { from: second, until: second + 1 } }

@@ -14,7 +14,27 @@ pub type Kind = complete | missed_exit | missed_entry
 
 // A car's visit. In a complete one, the car was there for all of `window`. After a missed exit, it
 // left at some unknown time in the window, and after a missed entry it came at one.
-pub data Stay { party: Party, kind: Kind, window: Period }
+pub data Stay {
+  party: Party,
+  kind: Kind,
+  window: Period,
+  // When the missed passage really happened. No code can read this, and claims are proved for
+  // every value of it, so they cover all that could have happened.
+  missed_at: ProofOnly<Second> = proof_only(0),
+}
+
+pub spec fn was_there(stay: Stay, second: Second) -> Bool {
+  stay.window.from <= second < stay.window.until and match stay.kind {
+    :complete => true
+    :missed_exit => second < stay.missed_at
+    :missed_entry => second >= stay.missed_at
+  }
+}
+
+// The number of cars that were really there, which the program can only put bounds on.
+pub spec fn real_cars(stays: [Stay], second: Second) -> Int {
+  stays.count(stay => was_there(stay, second))
+}
 
 // Returns one card's stays. `recorded` is all the time that the gate's records cover. Days and
 // months play no part, so an entry is paired with the next exit however much later that is.

@@ -1,0 +1,13 @@
+// A number that's only known to lie between two others, both included.
+pub data Bounds { lower: Int, upper: Int }
+
+pub fn Bounds.exactly(number: Int) -> Bounds { Bounds { lower: number, upper: number } }
+
+pub spec fn is_within(number: Int, bounds: Bounds) -> Bool {
+  bounds.lower <= number <= bounds.upper
+}
+
+// Bounds on the sum of two such numbers.
+pub fn Bounds.plus(self, other: Bounds) -> Bounds {
+  Bounds { lower: @lower + other.lower, upper: @upper + other.upper }
+}

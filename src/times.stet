@@ -1,0 +1,28 @@
+// A sorted list of times, which says quickly how many of them have passed.
+import ./period { Second }
+
+pub type Times { pub readonly seconds: List<Second> }
+  claim @seconds.is_sorted()
+
+pub fn Times.of(take seconds: List<Second>) -> Times {
+  claim every last: Second {
+    result.through(last) == (old seconds).count(second => second <= last)
+  }
+
+  claim result.seconds.size == (old seconds).size
+
+  seconds.sort()
+  Times { seconds }
+}
+
+pub spec fn Times.through(self, last: Second) -> Int { @seconds.count(second => second <= last) }
+
+// Returns how many of the times are at or before `last`.
+pub fn Times.count_through(self, last: Second) -> Size {
+  claim result == @through(last)
+
+  @seconds.partition_point(second => second <= last)
+}
+
+expect Times.of([5, 1, 5, 9]).count_through(5) == 3
+expect Times.of([5, 1]).count_through(0) == 0
