@@ -11,3 +11,8 @@ pub spec fn is_within(number: Int, bounds: Bounds) -> Bool {
 pub fn Bounds.plus(self, other: Bounds) -> Bounds {
   Bounds { lower: @lower + other.lower, upper: @upper + other.upper }
 }
+
+// Combines two pairs of bounds on the same number.
+pub fn Bounds.within(self, other: Bounds) -> Bounds {
+  Bounds { lower: max(@lower, other.lower), upper: min(@upper, other.upper) }
+}

@@ -11,3 +11,9 @@ pub fn Period.has(self, second: Second) -> Bool { @from <= second < @until }
 pub fn Period.seconds(self) -> Int { @until - @from }
 
 pub fn Period.just(second: Second) -> Period { Period { from: second, until: second + 1 } }
+
+pub fn Period.overlaps(self, other: Period) -> Bool { @from < other.until and other.from < @until }
+
+pub fn Period.contains(self, other: Period) -> Bool {
+  @from <= other.from and other.until <= @until
+}

@@ -1,4 +1,5 @@
 // Pairs each card's entries and exits into stays.
+import ./bounds { Bounds, is_within }
 import ./period { Period, Second }
 
 // Entries come first, which is how a card's records in the same second are ordered.
@@ -34,6 +35,10 @@ pub spec fn was_there(stay: Stay, second: Second) -> Bool {
 // The number of cars that were really there, which the program can only put bounds on.
 pub spec fn real_cars(stays: [Stay], second: Second) -> Int {
   stays.count(stay => was_there(stay, second))
+}
+
+pub spec fn holds_during(stays: [Stay], period: Period, cars: Bounds) -> Bool {
+  every second in period.from..period.until { is_within(real_cars(stays, second), cars) }
 }
 
 // Returns one card's stays. `recorded` is all the time that the gate's records cover. Days and

@@ -1,0 +1,113 @@
+// Bounds the number of cars that are there, among stays that all missed the same kind of passage.
+//
+// What's known about one moment carries over to others, because such cars only move one way. A car
+// with a missed exit that had gone by noon is still gone that night, and one that was there at noon
+// had been there since its entry. For a missed entry it's the same, with time reversed.
+import ./bounds { Bounds, is_within }
+import ./period { Period, Second }
+import ./stays { Kind, Stay, holds_during, real_cars }
+import ./windows { Windows }
+
+// What hand counts show about these cars at one moment.
+data Finding {
+  open: Int,     // the stays whose windows have that moment
+  cars: Bounds,  // how many of their cars were there
+}
+
+pub type Doubtful {
+  kind: Kind,
+  pub readonly stays: List<Stay>,
+  findings: Map<Second, Finding> = Map(),
+}
+  claim @kind != :complete and every stay in @stays { stay.kind == @kind }
+  claim every at, finding in @findings { finding.open == @stays.count(stay => stay.window.has(at)) }
+
+// Nothing that was learned about these cars is false.
+pub spec fn Doubtful.is_right(self) -> Bool {
+  every at, finding in @findings { is_within(real_cars(@stays, at), finding.cars) }
+}
+
+pub fn Doubtful.of(all_stays: [Stay], kind: Kind) -> Doubtful {
+  require kind != :complete
+  claim identical(result.stays, all_stays.filter(stay => stay.kind == kind))
+  claim result.is_right()
+
+  Doubtful { kind, stays: all_stays.filter(stay => stay.kind == kind) }
+}
+
+// Returns bounds that hold at every second of the period.
+pub fn Doubtful.cars_during(self, period: Period) -> Bounds {
+  require period.from < period.until
+  claim if @is_right() { holds_during(@stays, period, result) }
+
+  possible = @stays.count(stay => stay.window.overlaps(period))
+  throughout = Windows.of(@stays.filter(stay => stay.window.contains(period)))
+  var cars = Bounds { lower: 0, upper: possible }
+  for at, finding in @findings {
+    invariant if @is_right() { holds_during(@stays, period, cars) }
+
+    if is_gone_for(@kind, at, period) {
+      proof gone_cars_stay_gone(@stays, @kind, at, period)
+      surely_gone = throughout.count_at(at) - finding.cars.upper
+      cars.upper = min(cars.upper, possible - surely_gone)
+    }
+
+    if is_there_for(@kind, at, period) {
+      proof present_cars_were_there(@stays, @kind, at, period)
+      most_gone = finding.open - finding.cars.lower
+      cars.lower = max(cars.lower, throughout.count_at(at) - most_gone)
+    }
+  }
+
+  cars
+}
+
+// Whether a car that isn't there at `at` can't be there during the period either.
+fn is_gone_for(kind: Kind, at: Second, period: Period) -> Bool {
+  if kind == :missed_exit { at <= period.from } else { at + 1 >= period.until }
+}
+
+// Whether a car that's there at `at` must be there during the period too.
+fn is_there_for(kind: Kind, at: Second, period: Period) -> Bool {
+  if kind == :missed_exit { at + 1 >= period.until } else { at <= period.from }
+}
+
+// Records that the number of cars at that moment was within these bounds. Returns whether that
+// narrows what had been recorded for the moment.
+pub fn Doubtful.learn(edit self, at: Second, cars: Bounds) -> Bool {
+  claim identical(@stays, old @stays)
+  claim if (old self).is_right() and is_within(real_cars(@stays, at), cars) { @is_right() }
+
+  if edit @findings.get(at) is some(finding) {
+    narrowed = finding.cars.within(cars)
+    is_news = narrowed != finding.cars
+    finding.cars = narrowed
+    return is_news
+  }
+
+  @findings[at] = Finding { open: @stays.count(stay => stay.window.has(at)), cars }
+  true
+}
+
+// The number of stays that are open both at `at` and throughout the period.
+spec fn linked(stays: [Stay], at: Second, period: Period) -> Int {
+  stays.count(stay => stay.window.has(at) and stay.window.contains(period))
+}
+
+proof fn gone_cars_stay_gone(stays: [Stay], kind: Kind, at: Second, period: Period) {
+  require kind != :complete, every stay in stays { stay.kind == kind }
+  require if kind == :missed_exit { at <= period.from } else { at + 1 >= period.until }
+  claim every second in period.from..period.until {
+    real_cars(stays, second) + linked(stays, at, period)
+      <= stays.count(stay => stay.window.overlaps(period)) + real_cars(stays, at)
+  }
+}
+
+proof fn present_cars_were_there(stays: [Stay], kind: Kind, at: Second, period: Period) {
+  require kind != :complete, every stay in stays { stay.kind == kind }
+  require if kind == :missed_exit { at + 1 >= period.until } else { at <= period.from }
+  claim every second in period.from..period.until {
+    real_cars(stays, second) + stays.count(stay => stay.window.has(at))
+      >= linked(stays, at, period) + real_cars(stays, at)
+  }
+}
