@@ -16,3 +16,12 @@ pub fn Bounds.plus(self, other: Bounds) -> Bounds {
 pub fn Bounds.within(self, other: Bounds) -> Bounds {
   Bounds { lower: max(@lower, other.lower), upper: min(@upper, other.upper) }
 }
+
+// Bounds on the difference between two such numbers.
+pub fn Bounds.minus(self, other: Bounds) -> Bounds {
+  Bounds { lower: @lower - other.upper, upper: @upper - other.lower }
+}
+
+pub fn Bounds.overlaps(self, other: Bounds) -> Bool {
+  max(@lower, other.lower) <= min(@upper, other.upper)
+}

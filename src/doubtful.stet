@@ -8,6 +8,9 @@ import ./period { Period, Second }
 import ./stays { Kind, Stay, holds_during, real_cars }
 import ./windows { Windows }
 
+// How many cars were there at one moment.
+pub data Count { at: Second, cars: Bounds }
+
 // What hand counts show about these cars at one moment.
 data Finding {
   open: Int,     // the stays whose windows have that moment
@@ -62,6 +65,8 @@ pub fn Doubtful.cars_during(self, period: Period) -> Bounds {
   cars
 }
 
+pub fn Doubtful.cars_at(self, second: Second) -> Bounds { @cars_during(Period.just(second)) }
+
 // Whether a car that isn't there at `at` can't be there during the period either.
 fn is_gone_for(kind: Kind, at: Second, period: Period) -> Bool {
   if kind == :missed_exit { at <= period.from } else { at + 1 >= period.until }
@@ -74,7 +79,7 @@ fn is_there_for(kind: Kind, at: Second, period: Period) -> Bool {
 
 // Records that the number of cars at that moment was within these bounds. Returns whether that
 // narrows what had been recorded for the moment.
-pub fn Doubtful.learn(edit self, at: Second, cars: Bounds) -> Bool {
+fn Doubtful.learn(edit self, at: Second, cars: Bounds) -> Bool {
   claim identical(@stays, old @stays)
   claim if (old self).is_right() and is_within(real_cars(@stays, at), cars) { @is_right() }
 
@@ -87,6 +92,53 @@ pub fn Doubtful.learn(edit self, at: Second, cars: Bounds) -> Bool {
 
   @findings[at] = Finding { open: @stays.count(stay => stay.window.has(at)), cars }
   true
+}
+
+// The count is true of these two sets of cars together.
+pub spec fn is_total_of(total: Count, one: [Stay], other: [Stay]) -> Bool {
+  is_within(real_cars(one, total.at) + real_cars(other, total.at), total.cars)
+}
+
+// Tells each of two sets of cars what a count of both means for it: its cars are the total less
+// the other's. Returns whether that was news to either.
+pub fn share(edit one: Doubtful, edit other: Doubtful, total: Count) -> Bool {
+  claim identical(one.stays, old one.stays) and identical(other.stays, old other.stays)
+  claim if (old one).is_right()
+      and (old other).is_right()
+      and is_total_of(total, one.stays, other.stays) {
+    one.is_right() and other.is_right()
+  }
+
+  ones = one.cars_at(total.at)
+  others = other.cars_at(total.at)
+  if not ones.plus(others).overlaps(total.cars) { panic("a count that can't be true was used") }
+
+  is_news_to_one = one.learn(total.at, ones.within(total.cars.minus(others)))
+  is_news_to_other = other.learn(total.at, others.within(total.cars.minus(ones)))
+  is_news_to_one or is_news_to_other
+}
+
+// Shares out the totals until they show nothing more. What one count shows can sharpen an earlier
+// or a later one, so this sweeps both ways. It ends because all news narrows some bounds.
+pub fn settle(edit one: Doubtful, edit other: Doubtful, totals: [Count]) {
+  claim identical(one.stays, old one.stays) and identical(other.stays, old other.stays)
+  claim if (old one).is_right()
+      and (old other).is_right()
+      and every total in totals { is_total_of(total, one.stays, other.stays) } {
+    one.is_right() and other.is_right()
+  }
+
+  var is_news = true
+  while is_news {
+    is_news = false
+    for total in totals {
+      if share(edit one, edit other, total) { is_news = true }
+    }
+
+    for total in reverse totals {
+      if share(edit one, edit other, total) { is_news = true }
+    }
+  }
 }
 
 // The number of stays that are open both at `at` and throughout the period.

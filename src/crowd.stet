@@ -1,0 +1,114 @@
+// Lower and upper figures for a set of cars, tightened by hand counts.
+import ./bounds { Bounds, is_within }
+import ./doubtful { Count, Doubtful }
+import ./period { Period, Second }
+import ./stays { Stay, holds_during, real_cars }
+import ./windows { Windows }
+
+pub type Crowd {
+  pub readonly stays: List<Stay>,
+  complete: Windows,
+  missed_exits: Doubtful,
+  missed_entries: Doubtful,
+  // The hand counts that are in use, less the cars with complete stays.
+  doubtful_counts: List<Count> = [],
+}
+  claim every second: Second {
+    real_cars(@stays, second)
+      == @complete.open_at(second)
+        + real_cars(@missed_exits.stays, second)
+        + real_cars(@missed_entries.stays, second)
+  }
+
+// Nothing that was learned about these cars is false.
+pub spec fn Crowd.is_right(self) -> Bool {
+  @missed_exits.is_right() and @missed_entries.is_right() and every count in @doubtful_counts {
+    doubtful.is_total_of(count, @missed_exits.stays, @missed_entries.stays)
+  }
+}
+
+pub spec fn are_true(counts: [Count], all_stays: [Stay]) -> Bool {
+  every count in counts { is_within(real_cars(all_stays, count.at), count.cars) }
+}
+
+pub fn Crowd.of(take all_stays: List<Stay>) -> Crowd {
+  claim identical(result.stays, old all_stays) and result.is_right()
+
+  complete = Windows.of(all_stays.filter(stay => stay.kind == :complete))
+  missed_exits = Doubtful.of(all_stays, :missed_exit)
+  missed_entries = Doubtful.of(all_stays, :missed_entry)
+  Crowd { stays: all_stays, complete, missed_exits, missed_entries }
+}
+
+pub fn Crowd.cars_at(self, second: Second) -> Bounds {
+  claim if @is_right() { is_within(real_cars(@stays, second), result) }
+
+  Bounds.exactly(@complete.count_at(second)).plus(@doubtful_cars(Period.just(second)))
+}
+
+fn Crowd.doubtful_cars(self, period: Period) -> Bounds {
+  require period.from < period.until
+  claim if @is_right() {
+    every second in period.from..period.until {
+      is_within(
+        real_cars(@missed_exits.stays, second) + real_cars(@missed_entries.stays, second),
+        result,
+      )
+    }
+  }
+
+  var cars = @missed_exits.cars_during(period).plus(@missed_entries.cars_during(period))
+  for count in @doubtful_counts {
+    if period == Period.just(count.at) { cars = cars.within(count.cars) }
+  }
+
+  cars
+}
+
+// A hand count that can't be true, and what the records and the earlier counts allow instead.
+pub data Conflict { count: Count, allowed: Bounds }
+
+pub data Verdicts { used: List<Count> = [], set_aside: List<Conflict> = [] }
+
+// Tightens the figures with every count that can be true, and sets the others aside.
+pub fn Crowd.tighten(edit self, counts: [Count]) -> Verdicts {
+  claim identical(@stays, old @stays)
+  claim result.used.size + result.set_aside.size == counts.size
+
+  // Only a false count that was used can make a figure wrong.
+  claim if (old self).is_right() and are_true(result.used, @stays) { @is_right() }
+
+  // If all the counts are true, none is set aside.
+  claim if (old self).is_right() and are_true(counts, @stays) { result.set_aside.is_empty() }
+
+  // Taken in order of time, a count that fits the figures so far always has some history behind it.
+  var verdicts = Verdicts {}
+  for count in counts.sorted_by(count => count.at) {
+    invariant if (old self).is_right() and are_true(verdicts.used, @stays) { @is_right() }
+    invariant if (old self).is_right() and are_true(counts, @stays) {
+      @is_right() and verdicts.set_aside.is_empty()
+    }
+
+    allowed = @cars_at(count.at)
+    if allowed.overlaps(count.cars) {
+      @use(count)
+      verdicts.used.push(count)
+    } else {
+      verdicts.set_aside.push(Conflict { count, allowed })
+    }
+  }
+
+  doubtful.settle(edit @missed_exits, edit @missed_entries, @doubtful_counts)
+  verdicts
+}
+
+fn Crowd.use(edit self, count: Count) {
+  claim identical(@stays, old @stays)
+  claim if (old self).is_right() and is_within(real_cars(@stays, count.at), count.cars) {
+    @is_right()
+  }
+
+  total = Count { ..count, cars: count.cars.minus(Bounds.exactly(@complete.count_at(count.at))) }
+  _ = doubtful.share(edit @missed_exits, edit @missed_entries, total)
+  @doubtful_counts.push(total)
+}

@@ -1,0 +1,114 @@
+import random
+import ./stays { Kind }
+
+fn crowd_of(outlines: [(Kind, Second, Second)]) -> Crowd {
+  Crowd.of(outlines.map(((kind, from, until)) => Stay {
+    party: :visitors,
+    kind,
+    window: Period { from, until },
+  }))
+}
+
+fn counted(at: Second, cars: Int) -> Count { Count { at, cars: Bounds.exactly(cars) } }
+
+test "a hand count settles how many doubtful cars are left" {
+  var crowd = crowd_of([(:complete, 0, 50), (:missed_exit, 0, 99), (:missed_exit, 5, 99)])
+  expect crowd.cars_at(60) == Bounds { lower: 0, upper: 2 }
+  expect crowd.tighten([counted(20, 2)]).set_aside.is_empty()
+  expect crowd.cars_at(10) == Bounds { lower: 2, upper: 3 }
+  expect crowd.cars_at(20) == Bounds.exactly(2)
+  expect crowd.cars_at(60) == Bounds { lower: 0, upper: 1 }
+}
+
+test "a count that the records rule out changes nothing" {
+  var crowd = crowd_of([(:complete, 0, 50), (:missed_exit, 0, 99)])
+  count = counted(20, each(0, 3))
+  allowed = Bounds { lower: 1, upper: 2 }
+  expect crowd.tighten([count]).set_aside == [Conflict { count, allowed }]
+  expect [10, 20, 30].all(second => crowd.cars_at(second) == allowed)
+}
+
+test "of two counts that contradict each other, the later is set aside" {
+  var crowd = crowd_of([(:missed_exit, 0, 99)])
+  expect crowd.tighten([counted(30, 1), counted(20, 0)]).set_aside
+    == [Conflict { count: counted(30, 1), allowed: Bounds.exactly(0) }]
+}
+
+// The model below tries every history of a small garage. A history has, for each stay, the period
+// for which its car was really there.
+const horizon = 8
+
+fn possible_visits(stay: Stay) -> List<Period> {
+  Period { from, until } = stay.window
+  match stay.kind {
+    :complete => [stay.window]
+    :missed_exit =>
+      List.filled_by(until - from + 1, length => Period { from, until: from + length })
+    :missed_entry =>
+      List.filled_by(until - from + 1, length => Period { from: until - length, until })
+  }
+}
+
+fn every_history(all_stays: [Stay]) -> List<List<Period>> {
+  var histories: List<List<Period>> = [[]]
+  for stay in all_stays {
+    histories = histories.flat_map(history => possible_visits(stay).map(visit => history + [visit]))
+  }
+
+  histories
+}
+
+fn cars_in(history: [Period], second: Second) -> Int {
+  history.count(visit => visit.from <= second < visit.until)
+}
+
+fn range_of(numbers: [Int]) -> Bounds {
+  Bounds {
+    lower: numbers.min() else panic("there's a history"),
+    upper: numbers.max() else panic("there's a history"),
+  }
+}
+
+// The histories that fit the counts that can be true, and the other counts.
+fn model(all_stays: [Stay], counts: [Count]) -> (List<List<Period>>, List<Count>) {
+  var histories = every_history(all_stays), impossible = List<Count>()
+  for count in counts.sorted_by(count => count.at) {
+    fitting = histories.filter(
+      history => count.cars.lower <= cars_in(history, count.at) <= count.cars.upper
+    )
+    if fitting.is_empty() { impossible.push(count) } else { histories = fitting }
+  }
+
+  (histories, impossible)
+}
+
+fn random_stays(edit rng: random.Rng, kinds: [Kind]) -> List<Stay> {
+  List.filled_by(1 + rng.below(5), _ => {
+    from = rng.below(horizon - 2)
+    Stay {
+      party: if rng.below(2) == 0 { :visitors } else { :tenant(0) },
+      kind: kinds[rng.below(kinds.size)],
+      window: Period { from, until: from + rng.below(horizon - from + 1) },
+    }
+  })
+}
+
+fn random_counts(edit rng: random.Rng) -> List<Count> {
+  List.filled_by(rng.below(6), _ => {
+    lower = rng.below(3)
+    Count { at: rng.below(horizon), cars: Bounds { lower, upper: lower + rng.below(3) / 2 } }
+  })
+}
+
+test "the garage's figures are the least and the most of all possible histories" (seed: u64) {
+  var rng = random.new(seed)
+  all_stays = random_stays(edit rng, Kind.all)
+  counts = random_counts(edit rng)
+  (histories, impossible) = model(all_stays, counts)
+
+  var crowd = Crowd.of(all_stays)
+  expect crowd.tighten(counts).set_aside.map(conflict => conflict.count) == impossible
+  for second in 0..=horizon {
+    expect crowd.cars_at(second) == range_of(histories.map(history => cars_in(history, second)))
+  }
+}
