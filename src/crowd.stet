@@ -2,7 +2,7 @@
 import ./bounds { Bounds, is_within }
 import ./doubtful { Count, Doubtful }
 import ./period { Period, Second }
-import ./stays { Stay, holds_during, real_cars }
+import ./stays { Kind, Party, Stay, holds_during, real_cars }
 import ./windows { Windows }
 
 pub type Crowd {
@@ -13,11 +13,10 @@ pub type Crowd {
   // The hand counts that are in use, less the cars with complete stays.
   doubtful_counts: List<Count> = [],
 }
+  claim identical(@missed_exits.stays, @stays.filter(stay => stay.kind == :missed_exit))
+  claim identical(@missed_entries.stays, @stays.filter(stay => stay.kind == :missed_entry))
   claim every second: Second {
-    real_cars(@stays, second)
-      == @complete.open_at(second)
-        + real_cars(@missed_exits.stays, second)
-        + real_cars(@missed_entries.stays, second)
+    @complete.open_at(second) == real_cars(@stays.filter(stay => stay.kind == :complete), second)
   }
 
 // Nothing that was learned about these cars is false.
@@ -43,6 +42,7 @@ pub fn Crowd.of(take all_stays: List<Stay>) -> Crowd {
 pub fn Crowd.cars_at(self, second: Second) -> Bounds {
   claim if @is_right() { is_within(real_cars(@stays, second), result) }
 
+  proof kinds_add_up(@stays)
   Bounds.exactly(@complete.count_at(second)).plus(@doubtful_cars(Period.just(second)))
 }
 
@@ -108,7 +108,41 @@ fn Crowd.use(edit self, count: Count) {
     @is_right()
   }
 
+  proof kinds_add_up(@stays)
   total = Count { ..count, cars: count.cars.minus(Bounds.exactly(@complete.count_at(count.at))) }
   _ = doubtful.share(edit @missed_exits, edit @missed_entries, total)
   @doubtful_counts.push(total)
+}
+
+// Returns one party's cars, with what the hand counts show about them.
+pub fn Crowd.part(self, party: Party) -> Crowd {
+  claim identical(result.stays, @stays.filter(stay => stay.party == party))
+  claim if @is_right() { result.is_right() }
+
+  proof filters_commute(@stays, party, :missed_exit)
+  proof filters_commute(@stays, party, :missed_entry)
+  own = @stays.filter(stay => stay.party == party)
+  complete = Windows.of(own.filter(stay => stay.kind == :complete))
+  Crowd {
+    stays: own,
+    complete,
+    missed_exits: @missed_exits.part(party),
+    missed_entries: @missed_entries.part(party),
+  }
+}
+
+proof fn filters_commute(all_stays: [Stay], party: Party, kind: Kind) {
+  claim identical(
+    all_stays.filter(stay => stay.kind == kind).filter(stay => stay.party == party),
+    all_stays.filter(stay => stay.party == party).filter(stay => stay.kind == kind),
+  )
+}
+
+proof fn kinds_add_up(all_stays: [Stay]) {
+  claim every second: Second {
+    real_cars(all_stays, second)
+      == real_cars(all_stays.filter(stay => stay.kind == :complete), second)
+        + real_cars(all_stays.filter(stay => stay.kind == :missed_exit), second)
+        + real_cars(all_stays.filter(stay => stay.kind == :missed_entry), second)
+  }
 }

@@ -1,5 +1,4 @@
 import random
-import ./stays { Kind }
 
 fn crowd_of(outlines: [(Kind, Second, Second)]) -> Crowd {
   Crowd.of(outlines.map(((kind, from, until)) => Stay {
@@ -32,6 +31,24 @@ test "of two counts that contradict each other, the later is set aside" {
   var crowd = crowd_of([(:missed_exit, 0, 99)])
   expect crowd.tighten([counted(30, 1), counted(20, 0)]).set_aside
     == [Conflict { count: counted(30, 1), allowed: Bounds.exactly(0) }]
+}
+
+fn never_left(party: Party, from: Second) -> Stay {
+  Stay { party, kind: :missed_exit, window: Period { from, until: 99 } }
+}
+
+test "a counted car that could be anyone's isn't pinned on a tenant" {
+  var garage = Crowd.of([never_left(:tenant(0), 0), never_left(:visitors, 0)])
+  _ = garage.tighten([counted(20, 1)])
+  expect garage.cars_at(10).lower == 1
+  expect garage.part(:tenant(0)).cars_at(10) == Bounds { lower: 0, upper: 1 }
+}
+
+test "it's the tenant's once an earlier count has shown that the other car had gone" {
+  var garage = Crowd.of([never_left(:tenant(0), 8), never_left(:visitors, 0)])
+  _ = garage.tighten([counted(5, 0), counted(20, 1)])
+  expect garage.part(:tenant(0)).cars_at(10) == Bounds.exactly(1)
+  expect garage.part(:visitors).cars_at(10) == Bounds.exactly(0)
 }
 
 // The model below tries every history of a small garage. A history has, for each stay, the period
@@ -110,5 +127,47 @@ test "the garage's figures are the least and the most of all possible histories"
   expect crowd.tighten(counts).set_aside.map(conflict => conflict.count) == impossible
   for second in 0..=horizon {
     expect crowd.cars_at(second) == range_of(histories.map(history => cars_in(history, second)))
+  }
+}
+
+// The least and the most of a party's cars at that second, over all the histories.
+fn party_range(
+  all_stays: [Stay],
+  histories: [List<Period>],
+  party: Party,
+  second: Second,
+) -> Bounds {
+  range_of(histories.map(history => {
+    var cars = 0
+    for index, visit in history {
+      if all_stays[index].party == party and visit.from <= second < visit.until { cars += 1 }
+    }
+
+    cars
+  }))
+}
+
+test "a party's figures cover all histories, and no more if only exits were missed" (
+  seed: u64,
+  only_exits: Bool,
+) {
+  var rng = random.new(seed)
+  kinds = Kind.all.filter(kind => not only_exits or kind != :missed_entry)
+  all_stays = random_stays(edit rng, kinds)
+  counts = random_counts(edit rng)
+  (histories, _) = model(all_stays, counts)
+
+  var garage = Crowd.of(all_stays)
+  _ = garage.tighten(counts)
+  for party in [Party.visitors, Party.tenant(0)] {
+    tightened = garage.part(party)
+    untightened = Crowd.of(all_stays).part(party)
+    for second in 0..=horizon {
+      cars = tightened.cars_at(second)
+      possible = party_range(all_stays, histories, party, second)
+      expect cars.lower <= possible.lower and possible.upper <= cars.upper
+      expect cars.within(untightened.cars_at(second)) == cars
+      if only_exits { expect cars == possible }
+    }
   }
 }

@@ -5,7 +5,7 @@
 // had been there since its entry. For a missed entry it's the same, with time reversed.
 import ./bounds { Bounds, is_within }
 import ./period { Period, Second }
-import ./stays { Kind, Stay, holds_during, real_cars }
+import ./stays { Kind, Party, Stay, holds_during, real_cars }
 import ./windows { Windows }
 
 // How many cars were there at one moment.
@@ -139,6 +139,23 @@ pub fn settle(edit one: Doubtful, edit other: Doubtful, totals: [Count]) {
       if share(edit one, edit other, total) { is_news = true }
     }
   }
+}
+
+// Returns one party's cars, with what the findings about all the cars show about them.
+pub fn Doubtful.part(self, party: Party) -> Doubtful {
+  claim identical(result.stays, @stays.filter(stay => stay.party == party))
+  claim if @is_right() { result.is_right() }
+
+  var own = Doubtful { kind: @kind, stays: @stays.filter(stay => stay.party == party) }
+  if own.stays.is_empty() { return own }
+
+  var others = Doubtful { kind: @kind, stays: @stays.filter(stay => stay.party != party) }
+  prove every second: Second {
+    real_cars(@stays, second) == real_cars(own.stays, second) + real_cars(others.stays, second)
+  }
+
+  settle(edit own, edit others, @findings.map((at, finding) => Count { at, cars: finding.cars }))
+  own
 }
 
 // The number of stays that are open both at `at` and throughout the period.
