@@ -25,3 +25,8 @@ pub fn Bounds.minus(self, other: Bounds) -> Bounds {
 pub fn Bounds.overlaps(self, other: Bounds) -> Bool {
   max(@lower, other.lower) <= min(@upper, other.upper)
 }
+
+// Bounds on the higher of two such numbers.
+pub fn Bounds.higher(self, other: Bounds) -> Bounds {
+  Bounds { lower: max(@lower, other.lower), upper: max(@upper, other.upper) }
+}

@@ -3,6 +3,7 @@ import ./bounds { Bounds, is_within }
 import ./doubtful { Count, Doubtful }
 import ./period { Period, Second }
 import ./stays { Kind, Party, Stay, holds_during, real_cars }
+import ./timeline { Span, Timeline }
 import ./windows { Windows }
 
 pub type Crowd {
@@ -44,6 +45,33 @@ pub fn Crowd.cars_at(self, second: Second) -> Bounds {
 
   proof kinds_add_up(@stays)
   Bounds.exactly(@complete.count_at(second)).plus(@doubtful_cars(Period.just(second)))
+}
+
+// Returns what `cars_at` would for each second of the period.
+pub fn Crowd.timeline(self, period: Period) -> Timeline {
+  claim if @is_right() { result.holds_for(@stays) }
+
+  // The doubtful cars cost far more to work out than the others, and change far less often.
+  proof kinds_add_up(@stays)
+  var spans = List<Span>()
+  for stretch in period.cut_at(
+    @missed_exits.changes_in(period) + @missed_entries.changes_in(period)
+  ) {
+    invariant if @is_right() {
+      every span in spans { holds_during(@stays, span.period, span.cars) }
+    }
+
+    in_doubt = @doubtful_cars(stretch)
+    for piece in stretch.cut_at(@complete.changes_in(stretch)) {
+      invariant if @is_right() {
+        every span in spans { holds_during(@stays, span.period, span.cars) }
+      }
+
+      spans.push(Span { period: piece, cars: @complete.count_during(piece).plus(in_doubt) })
+    }
+  }
+
+  Timeline { spans }
 }
 
 fn Crowd.doubtful_cars(self, period: Period) -> Bounds {

@@ -171,3 +171,22 @@ test "a party's figures cover all histories, and no more if only exits were miss
     }
   }
 }
+
+test "a timeline has each second's figures, in order" (seed: u64) {
+  var rng = random.new(seed)
+  var garage = Crowd.of(random_stays(edit rng, Kind.all))
+  _ = garage.tighten(random_counts(edit rng))
+  period = Period { from: rng.below(3), until: horizon + 1 - rng.below(3) }
+  for crowd in [garage.part(:tenant(0)), garage] {
+    var second = period.from
+    for span in crowd.timeline(period).spans {
+      expect span.period.from == second
+      while second < span.period.until {
+        expect span.cars == crowd.cars_at(second)
+        second += 1
+      }
+    }
+
+    expect second == period.until
+  }
+}

@@ -67,6 +67,22 @@ pub fn Doubtful.cars_during(self, period: Period) -> Bounds {
 
 pub fn Doubtful.cars_at(self, second: Second) -> Bounds { @cars_during(Period.just(second)) }
 
+// The times in the period at which the bounds may change.
+pub fn Doubtful.changes_in(self, period: Period) -> List<Second> {
+  var changes = List<Second>()
+  for stay in @stays {
+    if period.has(stay.window.from) { changes.push(stay.window.from) }
+    if period.has(stay.window.until) { changes.push(stay.window.until) }
+  }
+
+  // A finding says more about its own second than about those on either side.
+  for at, _ in @findings {
+    if period.has(at) { changes.extend([at, at + 1]) }
+  }
+
+  changes
+}
+
 // Whether a car that isn't there at `at` can't be there during the period either.
 fn is_gone_for(kind: Kind, at: Second, period: Period) -> Bool {
   if kind == :missed_exit { at <= period.from } else { at + 1 >= period.until }

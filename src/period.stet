@@ -17,3 +17,23 @@ pub fn Period.overlaps(self, other: Period) -> Bool { @from < other.until and ot
 pub fn Period.contains(self, other: Period) -> Bool {
   @from <= other.from and other.until <= @until
 }
+
+// Cuts the period at those of the times that are inside it.
+pub fn Period.cut_at(self, times: [Second]) -> List<Period> {
+  claim every piece in result { @from <= piece.from < piece.until <= @until }
+  claim result.sum(piece => piece.until - piece.from) == @until - @from
+
+  var pieces = List<Period>(), from = @from
+  for until in times.sorted() {
+    if from < until < @until {
+      pieces.push(Period { from, until })
+      from = until
+    }
+  }
+
+  if from < @until { pieces.push(Period { from, until: @until }) }
+  pieces
+}
+
+expect Period { from: 2, until: 9 }.cut_at([9, 5, 1, 5, 2])
+  == [Period { from: 2, until: 5 }, Period { from: 5, until: 9 }]

@@ -1,5 +1,5 @@
 // A sorted list of times, which says quickly how many of them have passed.
-import ./period { Second }
+import ./period { Period, Second }
 
 pub type Times { pub readonly seconds: List<Second> }
   claim @seconds.is_sorted()
@@ -22,6 +22,13 @@ pub fn Times.count_through(self, last: Second) -> Size {
   claim result == @through(last)
 
   @seconds.partition_point(second => second <= last)
+}
+
+// The times that are in the period, after its first second.
+pub fn Times.inside(self, period: Period) -> [Second] {
+  require period.from < period.until
+
+  @seconds[@count_through(period.from)..@count_through(period.until - 1)]
 }
 
 expect Times.of([5, 1, 5, 9]).count_through(5) == 3

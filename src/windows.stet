@@ -37,3 +37,8 @@ pub fn Windows.count_during(self, period: Period) -> Bounds {
     upper: @starts.count_through(last) - @ends.count_through(period.from),
   }
 }
+
+// The times in the period, after its first second, at which a window opens or closes.
+pub fn Windows.changes_in(self, period: Period) -> List<Second> {
+  @starts.inside(period) + @ends.inside(period)
+}

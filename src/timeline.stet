@@ -1,0 +1,66 @@
+// How a lower and an upper figure change over a period.
+import ./bounds { Bounds }
+import ./period { Period }
+import ./stays { Stay, holds_during }
+
+pub data Span { period: Period, cars: Bounds }
+
+// The spans are in order of time, and never overlap.
+pub data Timeline { spans: List<Span> }
+
+// At every second, the number of cars that were really there is within the figures.
+pub spec fn Timeline.holds_for(self, all_stays: [Stay]) -> Bool {
+  every span in @spans { holds_during(all_stays, span.period, span.cars) }
+}
+
+// Bounds on the most cars that were there at once.
+pub fn Timeline.peak(self) -> Bounds {
+  var peak = Bounds.exactly(0)
+  for span in @spans { peak = peak.higher(span.cars) }
+  peak
+}
+
+// The spans in which even the lower figure exceeds the allotment.
+pub fn Timeline.over(self, allotment: Int) -> Timeline {
+  claim every span in result.spans { span.cars.lower > allotment }
+  claim every span in @spans { span.cars.lower <= allotment or result.spans.has(span) }
+
+  Timeline { spans: @spans.filter(span => span.cars.lower > allotment) }
+}
+
+// No tenant is accused of a second at which it really kept to its allotment.
+pub proof fn over_is_really_over(timeline: Timeline, all_stays: [Stay], allotment: Int) {
+  require timeline.holds_for(all_stays)
+  claim every span in timeline.over(allotment).spans {
+    every second in span.period.from..span.period.until {
+      stays.real_cars(all_stays, second) > allotment
+    }
+  }
+}
+
+// The spans in which even the lower figure takes every space.
+pub fn Timeline.surely_full(self, capacity: Int) -> Timeline {
+  Timeline { spans: @spans.filter(span => span.cars.lower >= capacity) }
+}
+
+pub fn Timeline.possibly_full(self, capacity: Int) -> Timeline {
+  Timeline { spans: @spans.filter(span => span.cars.upper >= capacity) }
+}
+
+pub fn Timeline.seconds(self) -> Int { @spans.sum(span => span.period.seconds()) }
+
+// The number of seconds that are in both timelines.
+pub fn Timeline.seconds_shared_with(self, other: Timeline) -> Int {
+  var seconds = 0, own_index = 0, other_index = 0
+  while own_index < @spans.size and other_index < other.spans.size {
+    own = @spans[own_index].period
+    others = other.spans[other_index].period
+    if own.overlaps(others) {
+      seconds += min(own.until, others.until) - max(own.from, others.from)
+    }
+
+    if own.until <= others.until { own_index += 1 } else { other_index += 1 }
+  }
+
+  seconds
+}
