@@ -1,0 +1,122 @@
+// The figures for the whole garage, for each tenant and for the visitors.
+import ./bounds { Bounds, is_within }
+import ./crowd { Crowd, Verdicts, are_true }
+import ./doubtful { Count }
+import ./period { Period, Second }
+import ./stays { Party, Stay, real_cars }
+import ./timeline { Timeline }
+
+pub type Occupancy {
+  pub readonly garage: Crowd,
+  pub readonly tenants: List<Crowd>,
+  pub readonly visitors: Crowd,
+  pub readonly counts: Verdicts,
+}
+  claim every index, tenant in @tenants {
+    identical(tenant.stays, @garage.stays.filter(stay => stay.party == :tenant(index)))
+  }
+  claim identical(@visitors.stays, @garage.stays.filter(stay => stay.party == :visitors))
+  claim have_known_parties(@garage.stays, @tenants.size)
+  claim if @has_true_counts() {
+    @garage.is_right() and @visitors.is_right() and every tenant in @tenants { tenant.is_right() }
+  }
+
+pub spec fn Occupancy.has_true_counts(self) -> Bool { are_true(@counts.used, @garage.stays) }
+
+fn is_known(party: Party, tenant_count: Int) -> Bool {
+  match party {
+    :visitors => true
+    :tenant(index) => index < tenant_count
+  }
+}
+
+pub spec fn have_known_parties(all_stays: [Stay], tenant_count: Int) -> Bool {
+  every stay in all_stays { is_known(stay.party, tenant_count) }
+}
+
+pub fn Occupancy.of(take all_stays: List<Stay>, counts: [Count], tenant_count: Size) -> Occupancy {
+  require all_stays.all(stay => is_known(stay.party, tenant_count))
+  claim identical(result.garage.stays, old all_stays) and result.tenants.size == tenant_count
+
+  var garage = Crowd.of(all_stays)
+  verdicts = garage.tighten(counts)
+  tenants = List.filled_by(tenant_count, index => garage.part(:tenant(index)))
+  visitors = garage.part(:visitors)
+  Occupancy { garage, tenants, visitors, counts: verdicts }
+}
+
+// Every car is one tenant's or a visitor's, so none is left out or counted twice.
+pub proof fn real_cars_add_up(occupancy: Occupancy, second: Second) {
+  claim occupancy.tenants.sum(tenant => real_cars(tenant.stays, second))
+      + real_cars(occupancy.visitors.stays, second)
+    == real_cars(occupancy.garage.stays, second)
+
+  first_tenants_add_up(occupancy, occupancy.tenants.size, second)
+}
+
+proof fn first_tenants_add_up(occupancy: Occupancy, size: Int, second: Second) {
+  require 0 <= size <= occupancy.tenants.size
+  claim occupancy.tenants[..size].sum(tenant => real_cars(tenant.stays, second))
+      + real_cars(occupancy.visitors.stays, second)
+    == occupancy.garage.stays.count(
+      stay => is_known(stay.party, size) and stays.was_there(stay, second)
+    )
+
+  if size > 0 { first_tenants_add_up(occupancy, size - 1, second) }
+}
+
+// What hand counts show about the garage without showing whose cars it concerns: cars that were
+// surely there add to its lower figure, and cars that had surely gone come off its upper one.
+pub data Unattributed { to_lower: Int, to_upper: Int }
+
+// The figures at one moment.
+pub data Snapshot {
+  tenants: List<Bounds>,
+  visitors: Bounds,
+  unattributed: Unattributed,
+  garage: Bounds,
+}
+
+pub fn Occupancy.at(self, second: Second) -> Snapshot {
+  claim result.tenants.size == @tenants.size
+  claim if @has_true_counts() {
+    is_within(real_cars(@garage.stays, second), result.garage)
+      and is_within(real_cars(@visitors.stays, second), result.visitors)
+      and every index, tenant in @tenants {
+        is_within(real_cars(tenant.stays, second), result.tenants[index])
+      }
+  }
+
+  claim result.garage.lower
+    == result.tenants.sum(cars => cars.lower) + result.visitors.lower + result.unattributed.to_lower
+  claim result.garage.upper
+    == result.tenants.sum(cars => cars.upper) + result.visitors.upper + result.unattributed.to_upper
+
+  garage = @garage.cars_at(second)
+  tenants = @tenants.map(tenant => tenant.cars_at(second))
+  visitors = @visitors.cars_at(second)
+  unattributed = Unattributed {
+    to_lower: garage.lower - tenants.sum(cars => cars.lower) - visitors.lower,
+    to_upper: garage.upper - tenants.sum(cars => cars.upper) - visitors.upper,
+  }
+
+  Snapshot { tenants, visitors, unattributed, garage }
+}
+
+// The figures over a period.
+pub data Timelines { tenants: List<Timeline>, visitors: Timeline, garage: Timeline }
+
+pub fn Occupancy.during(self, period: Period) -> Timelines {
+  claim result.tenants.size == @tenants.size
+  claim if @has_true_counts() {
+    result.garage.holds_for(@garage.stays)
+      and result.visitors.holds_for(@visitors.stays)
+      and every index, tenant in @tenants { result.tenants[index].holds_for(tenant.stays) }
+  }
+
+  Timelines {
+    tenants: @tenants.map(tenant => tenant.timeline(period)),
+    visitors: @visitors.timeline(period),
+    garage: @garage.timeline(period),
+  }
+}
