@@ -1,0 +1,69 @@
+// The garage's local time: how its times are read and shown, and where its days and hours begin.
+import time { Date }
+import tzdata
+import zone { Zone }
+import ./period { Period, Second }
+
+pub const hour_seconds = 3600
+
+// With no zone, times are taken as they're written, on clocks that never change.
+pub type Calendar { clocks: Zone, pub readonly zone_name: Text? }
+
+pub fn Calendar.plain() -> Calendar { Calendar { clocks: Zone.new_utc(), zone_name: none } }
+
+pub fn Calendar.in_zone(name: Str) -> Calendar? {
+  Calendar { clocks: try tzdata.load(name), zone_name: name }
+}
+
+pub table BadTime | message: Str {
+  malformed       | "isn't a date and time like 2026-03-02 08:15"
+  needs_zone      | "has a UTC offset, so name the garage's time zone with --zone"
+  skipped         | "was skipped when the clocks went forward"
+}
+
+pub fn Calendar.parse(self, text: Str) -> Second {
+  parsed = zone.parse_iso8601(text) else fail BadTime.malformed
+
+  // A date by itself would be read as midnight. In the first and last years that dates can have, a
+  // time's day may not have both its ends.
+  if not text.has(':') or not (0 < parsed.local_time().date.year < 9999) { fail BadTime.malformed }
+  if parsed.offset is not none and @zone_name is none { fail BadTime.needs_zone }
+
+  match parsed.moment_in(@clocks) {
+    :unique(moment) | :ambiguous(moment, _) => moment.seconds()
+    :skipped(_, _) => fail BadTime.skipped
+  }
+}
+
+// Shows a time to the minute, with its UTC offset if there's a zone.
+pub fn Calendar.show(self, second: Second) -> Text {
+  pattern = if @zone_name is none { "%Y-%m-%d %H:%M" } else { "%Y-%m-%d %H:%M%:z" }
+  @clocks.format(pattern, Moment.from_seconds(second))
+}
+
+pub fn Calendar.date_of(self, second: Second) -> Date {
+  @clocks.to_local(Moment.from_seconds(second)).date
+}
+
+pub fn Calendar.day(self, date: Date) -> Period {
+  next = date.plus_days(1) else panic("no time is read on the last day of 9999")
+  Period { from: @clocks.start_of_day(date).seconds(), until: @clocks.start_of_day(next).seconds() }
+}
+
+// `on_clock` is from 0 to 23. When the clocks change, a day lacks one of those or has it twice.
+pub data Hour { date: Date, on_clock: Int, period: Period }
+
+pub fn Calendar.hours(self, date: Date) -> List<Hour> {
+  day = @day(date)
+  var hours = List<Hour>()
+  for from in day.from..day.until by hour_seconds {
+    on_clock = @clocks.to_local(Moment.from_seconds(from)).time.hour
+    hours.push(Hour {
+      date,
+      on_clock,
+      period: Period { from, until: min(from + hour_seconds, day.until) },
+    })
+  }
+
+  hours
+}
