@@ -1,0 +1,59 @@
+import ./sheet { BadRow }
+
+fn march(day: Int) -> Date { Date.of(2026, 3, day) else panic("that's a date") }
+
+fn two_tenants() -> List<Tenant> { read_allotments("tenant,spaces\nAcme,2\nBirch,1\n") }
+
+test "an allotment holds from its first day through its last" {
+  tenants = read_allotments(
+    " Tenant ,SPACES,from,to,floor\nAcme, 2,,2026-03-10,4\nAcme,5,2026-03-12,,4\n,,,,\n"
+  )
+  expect tenants.map(tenant => tenant.name) == ["Acme"]
+  expect [1, 10, 11, 12, 31].map(day => tenants[0].spaces_on(march(day))) == [2, 2, 0, 5, 5]
+}
+
+test "a card is a visitor's except while it has a permit" {
+  permits = read_permits(
+    "card,tenant,from,to\np1,Acme,2026-03-02,2026-03-10\nP1,Birch,2026-03-11,\n",
+    two_tenants(),
+  )
+  expect [1, 2, 10, 11].map(day => permits.holder(Card { key: "P1" }, march(day)))
+    == [:visitors, :tenant(0), :tenant(0), :tenant(1)]
+  expect permits.holder(Card { key: "T9" }, march(2)) == :visitors
+}
+
+test "a bad allotment is refused with its line" {
+  (row, problem) = each(
+    ("Birch,ten,,", `spaces "ten" isn't a whole number`),
+    ("Birch,-1,,", `spaces "-1" can't be a number of cars`),
+    (",1,,", "tenant is blank"),
+    ("Birch,1,March,", `from "March" isn't a date like 2026-03-02`),
+    ("Birch,1,2026-03-02,2026-03-01", "from is after to"),
+    ("Acme,1,2026-03-10,", `tenant "Acme" already has an allotment on some of those days`),
+  )
+  expect read_allotments("tenant,spaces,from,to\nAcme,2,,2026-03-10\n{row}\n") fails BadRow {
+    line: 3,
+    problem,
+  }
+}
+
+test "a bad permit is refused with its line" {
+  (row, problem) = each(
+    ("P2,Acne", `tenant "Acne" isn't in the allotments`),
+    ("p1,Birch", `card "p1" is another tenant's on some of those days`),
+    (",Birch", "card is blank"),
+  )
+  expect read_permits("card,tenant\nP1,Acme\n{row}\n", two_tenants()) fails BadRow {
+    line: 3,
+    problem,
+  }
+}
+
+test "a file that isn't the expected CSV is refused" {
+  expect read_allotments(each("", "name,spaces\n")) fails BadRow {
+    line: 1,
+    problem: "there's no column named tenant",
+  }
+
+  expect read_allotments("tenant,spaces\nAcme, Inc.,2\n") fails BadRow { line: 2, .. }
+}
