@@ -1,0 +1,58 @@
+// Reads what was seen at the garage: the gate's records and the attendants' hand counts.
+import ./bounds { Bounds }
+import ./calendar { Calendar }
+import ./doubtful { Count }
+import ./leases { Card, Permits }
+import ./period { Period, Second }
+import ./sheet { Sheet }
+import ./stays { Direction, Passage, Stay }
+
+pub type Gate { by_card: Map<Card, List<Passage>> = Map() }
+
+pub fn Gate.new() -> Gate { Gate {} }
+
+// Adds one file's records. Files and rows may come in any order.
+pub fn Gate.read(edit self, text: Str, permits: Permits, local: Calendar) {
+  var rows = Sheet.open(text, ["time", "direction", "card"])
+  while rows.next() {
+    at = rows.time("time", local)
+    card = leases.read_card(rows)
+    party = permits.holder(card, local.date_of(at))
+    @by_card.get_or_insert(card, []).push(Passage { at, direction: read_direction(rows), party })
+  }
+}
+
+fn read_direction(rows: Sheet) -> Direction {
+  match rows.text("direction").lower_ascii() {
+    "in" | "entry" => :entry
+    "out" | "exit" => :exit
+    else => fail rows.bad_cell("direction", "isn't in or out")
+  }
+}
+
+// The times of all the records, in no particular order.
+pub fn Gate.times(self) -> List<Second> {
+  var times = List<Second>()
+  for _, passages in @by_card { times.append(passages.map(passage => passage.at)) }
+  times
+}
+
+// `recorded` has to include all the records' times.
+pub fn Gate.stays(self, recorded: Period) -> List<Stay> {
+  var all_stays = List<Stay>()
+  for _, passages in @by_card { all_stays.append(stays.pair(passages, recorded)) }
+  all_stays
+}
+
+// A count's margin is how many cars it may be off by, either way.
+pub fn read_counts(text: Str, local: Calendar) -> List<Count> {
+  var rows = Sheet.open(text, ["time", "cars"]), counts = List<Count>()
+  while rows.next() {
+    at = rows.time("time", local)
+    cars = rows.number("cars")
+    margin = if rows.is_blank("margin") { 0 } else { rows.number("margin") }
+    counts.push(Count { at, cars: Bounds { lower: max(cars - margin, 0), upper: cars + margin } })
+  }
+
+  counts
+}

@@ -1,0 +1,38 @@
+import ./sheet { BadRow }
+
+fn gate_with(files: [Str]) -> Gate {
+  tenants = leases.read_allotments("tenant,spaces\nAcme,1\n")
+  permits = leases.read_permits("card,tenant,to\nP1,Acme,1970-01-01\n", tenants)
+  var gate = Gate.new()
+  for rows in files {
+    gate.read("time,direction,card\n{rows}", permits, Calendar.plain())
+  }
+
+  gate
+}
+
+test "an entry in one file is paired with an exit in another" {
+  gate = gate_with([
+    "1970-01-02 00:00,Exit,P1\n1970-01-02 00:01,IN,P1\n",
+    "1970-01-01 00:01,in,p1\n1970-01-02 00:00,out,P1\n",
+  ])
+  found = gate.stays(Period { from: 0, until: 99_999 })
+  expect found.map(stay => (stay.party, stay.kind, stay.window.from, stay.window.until))
+    == [(:tenant(0), :complete, 60, 86_400), (:visitors, :missed_exit, 86_460, 99_999)]
+}
+
+test "a bad gate record is refused with its line" {
+  (row, problem) = each(
+    ("1970-01-01 00:01,up,P1", `direction "up" isn't in or out`),
+    ("noon,in,P1", `time "noon" isn't a date and time like 2026-03-02 08:15`),
+    ("1970-01-01 00:01,in, ", "card is blank"),
+  )
+  expect gate_with([row]) fails BadRow { line: 2, problem }
+}
+
+test "a hand count is exact unless it has a margin" {
+  text = "time,cars,margin\n1970-01-01 00:01,7,\n1970-01-01 00:02,7,2\n1970-01-01 00:03,1,2\n"
+  expect read_counts(text, Calendar.plain())
+      .map(count => (count.at, count.cars.lower, count.cars.upper))
+    == [(60, 7, 7), (120, 5, 9), (180, 0, 3)]
+}
