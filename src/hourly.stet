@@ -1,0 +1,76 @@
+// The month as CSV, with a row for each tenant in each hour.
+import csv
+import ./bounds { Bounds }
+import ./month { Garage, HourFigures, Month }
+
+// `lower` and `upper` are the figures at the start of the hour, so they add up. Peaks don't.
+data Row {
+  hour: Text,
+  group: Group,
+  tenant: Text? = none,
+  lower: Int,
+  upper: Int,
+  peak_lower: Int? = none,
+  peak_upper: Int? = none,
+  allotment: Int? = none,
+  seconds_over: Int? = none,
+  seconds_full_lower: Int? = none,
+  seconds_full_upper: Int? = none,
+}
+
+Row is csv.Csv
+
+type Group = tenant | visitors | unattributed | garage
+
+pub fn table_of(garage: Garage, figures: Month) -> Text {
+  var out = csv.Writer.for_people(',', [:general], line_ending: :lf)
+  out.write_header<Row>()
+  for hour in figures.hours {
+    for row in rows_of(garage, hour) {
+      out.write_record(row) catch e { panic("a row always fits its own header: {e}") }
+    }
+  }
+
+  out.take_text()
+}
+
+fn rows_of(garage: Garage, figures: HourFigures) -> List<Row> {
+  HourFigures { at_start, during, .. } = figures
+  hour = garage.local.show(figures.hour.period.from)
+  var rows = List<Row>()
+  for index, tenant in garage.tenants {
+    rows.push(Row {
+      ..row_of(hour, :tenant, at_start.tenants[index], during.tenants[index].peak()),
+      tenant: tenant.name,
+      allotment: tenant.spaces_on(figures.hour.date),
+      seconds_over: figures.overrun(garage.tenants, index).seconds(),
+    })
+  }
+
+  rows.push(row_of(hour, :visitors, at_start.visitors, during.visitors.peak()))
+  rows.push(Row {
+    hour,
+    group: :unattributed,
+    lower: at_start.unattributed.to_lower,
+    upper: at_start.unattributed.to_upper,
+  })
+
+  rows.push(Row {
+    ..row_of(hour, :garage, at_start.garage, during.garage.peak()),
+    seconds_full_lower: during.garage.surely_full(garage.capacity).seconds(),
+    seconds_full_upper: during.garage.possibly_full(garage.capacity).seconds(),
+  })
+
+  rows
+}
+
+fn row_of(hour: Str, group: Group, cars: Bounds, peak: Bounds) -> Row {
+  Row {
+    hour,
+    group,
+    lower: cars.lower,
+    upper: cars.upper,
+    peak_lower: peak.lower,
+    peak_upper: peak.upper,
+  }
+}
