@@ -30,3 +30,14 @@ pub fn Bounds.overlaps(self, other: Bounds) -> Bool {
 pub fn Bounds.higher(self, other: Bounds) -> Bounds {
   Bounds { lower: max(@lower, other.lower), upper: max(@upper, other.upper) }
 }
+
+pub fn Bounds.total(all: [Bounds]) -> Bounds {
+  Bounds { lower: all.sum(bounds => bounds.lower), upper: all.sum(bounds => bounds.upper) }
+}
+
+// Bounds on the highest of some numbers of cars, which is 0 if there are none.
+pub fn Bounds.highest(all: [Bounds]) -> Bounds {
+  var highest = Bounds.exactly(0)
+  for bounds in all { highest = highest.higher(bounds) }
+  highest
+}

@@ -37,6 +37,7 @@ pub fn table_of(garage: Garage, figures: Month) -> Text {
 fn rows_of(garage: Garage, figures: HourFigures) -> List<Row> {
   HourFigures { at_start, during, .. } = figures
   hour = garage.local.show(figures.hour.period.from)
+  seconds_full = during.garage.seconds_full(garage.capacity)
   var rows = List<Row>()
   for index, tenant in garage.tenants {
     rows.push(Row {
@@ -57,8 +58,8 @@ fn rows_of(garage: Garage, figures: HourFigures) -> List<Row> {
 
   rows.push(Row {
     ..row_of(hour, :garage, at_start.garage, during.garage.peak()),
-    seconds_full_lower: during.garage.surely_full(garage.capacity).seconds(),
-    seconds_full_upper: during.garage.possibly_full(garage.capacity).seconds(),
+    seconds_full_lower: seconds_full.lower,
+    seconds_full_upper: seconds_full.upper,
   })
 
   rows

@@ -8,6 +8,7 @@ import ./gate { Gate }
 import ./hourly
 import ./leases
 import ./month { Garage, Month }
+import ./report
 import ./sheet { BadRow }
 
 // Reports a month of a garage's occupancy by tenant, from its gate records. Each GATE is a CSV file
@@ -20,6 +21,7 @@ data Options {
   permits: cli.File,     // CSV with card and tenant, and optionally from and to
   counts: cli.File?,     // CSV of hand counts, with time and cars, and optionally margin
   zone: Text?,           // the garage's time zone, such as America/Chicago
+  hourly: Bool,          // print every hour's figures as CSV, in place of the report
 }
 
 type GateFiles = List<cli.File> where it.size > 0
@@ -66,7 +68,7 @@ fn run(options: Options) -> Text {
     fail Refusal { message: "the gate records don't cover any of {e.month}" }
   }
 
-  hourly.table_of(garage, figures)
+  if options.hourly { hourly.table_of(garage, figures) } else { report.report_of(garage, figures) }
 }
 
 fn main() -> u8 {

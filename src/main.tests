@@ -36,7 +36,7 @@ fn with_tool(scene: fn()) {
 
 // The rows of the hourly table for one hour, without the hour itself.
 fn hourly_rows(arguments: Str, hour: Str) -> List<Text> {
-  run_command(arguments).stdout
+  run_command("{arguments} --hourly").stdout
     .lines()
     .filter_map(line => line.strip_prefix("{hour},").map(rest => "{rest}"))
 }
@@ -89,6 +89,53 @@ test "a day's allotment starts at local midnight" with scenarios {
     arguments = "{march} --zone America/Chicago"
     expect hourly_rows(arguments, "2026-03-02 23:00-06:00")[0] == "tenant,Acme,1,1,1,1,1,0,,"
     expect hourly_rows(arguments, "2026-03-03 00:00-06:00")[0] == "tenant,Acme,1,1,1,1,0,3600,,"
+  })
+}
+
+// The report's lines from a heading up to the next one, or to the end.
+fn section(arguments: Str, heading: Str) -> Text {
+  lines = run_command(arguments).stdout.lines().map(line => "{line}")
+  start = lines.find_where(line => line.starts_with(heading)) else panic("there's no {heading}")
+  rest = lines[start + 1..]
+  size = rest.find_where(
+    line => line.size > 6
+      and line[..6].bytes.all(byte => byte is 'A'..='Z' | ' ')
+      and not line.starts_with(" ")
+  ) else rest.size
+  "{rest[..size].join("\n").trim_end()}"
+}
+
+test "the report gives the time full as a range, which hand counts narrow" with scenarios {
+  with_tool(() => {
+    expect section(march, "TIME FULL") == """
+      The garage was full for 0h 00m 00s to 0h 30m 00s.
+      Days on which it filled: 0 to 1 of 3. Most cars at once: 4 to 5.
+
+      Day         Surely full  Possibly full  Most cars
+      2026-03-02   0h 00m 00s     0h 30m 00s     4 to 5
+      """
+    expect section("{march} --counts counts", "TIME FULL")
+      .starts_with("The garage was full for 0h 30m 00s.\nDays on which it filled: 1 of 3.")
+    expect section(march.replace("capacity 5", "capacity 6"), "TIME FULL")
+      == "The garage was never full. Most cars at once: 4 to 5."
+  })
+}
+
+test "the report gives each tenant's time over its allotment" with scenarios {
+  with_tool(() => {
+    expect section(march, "TIME OVER").ends_with("""
+      Tenant  Allotment  Most cars   Time over  While full  Days  By up to
+      Acme            1          2  1h 45m 00s  0h 00m 00s     1         1
+      Birch           1     1 to 2        none
+      """)
+    expect section("{march} --counts counts", "TIME OVER").ends_with("""
+      Acme            1          2  1h 45m 00s  0h 30m 00s     1         1
+      Birch           1          2  2h 00m 01s  0h 30m 00s     1         1
+      """)
+
+    write_file("allotments", "tenant,spaces,from,to\nAcme,1,,2026-03-01\nBirch,1,,\n")
+    expect section(march, "TIME OVER")
+      .contains("Acme     1 then 0          2  31h 00m 00s  0h 00m 00s     2         2\n")
   })
 }
 

@@ -60,3 +60,5 @@ fn whole_days(local: Calendar, first: Date, last: Date) -> Period {
 pub fn HourFigures.overrun(self, tenants: [Tenant], index: Size) -> Timeline {
   @during.tenants[index].over(tenants[index].spaces_on(@hour.date))
 }
+
+pub fn Month.days(self) -> List<[HourFigures]> { @hours.chunks_by(figures => figures.hour.date) }

@@ -14,11 +14,7 @@ pub spec fn Timeline.holds_for(self, all_stays: [Stay]) -> Bool {
 }
 
 // Bounds on the most cars that were there at once.
-pub fn Timeline.peak(self) -> Bounds {
-  var peak = Bounds.exactly(0)
-  for span in @spans { peak = peak.higher(span.cars) }
-  peak
-}
+pub fn Timeline.peak(self) -> Bounds { Bounds.highest(@spans.map(span => span.cars)) }
 
 // The spans in which even the lower figure exceeds the allotment.
 pub fn Timeline.over(self, allotment: Int) -> Timeline {
@@ -43,8 +39,9 @@ pub fn Timeline.surely_full(self, capacity: Int) -> Timeline {
   Timeline { spans: @spans.filter(span => span.cars.lower >= capacity) }
 }
 
-pub fn Timeline.possibly_full(self, capacity: Int) -> Timeline {
-  Timeline { spans: @spans.filter(span => span.cars.upper >= capacity) }
+pub fn Timeline.seconds_full(self, capacity: Int) -> Bounds {
+  possibly_full = Timeline { spans: @spans.filter(span => span.cars.upper >= capacity) }
+  Bounds { lower: @surely_full(capacity).seconds(), upper: possibly_full.seconds() }
 }
 
 pub fn Timeline.seconds(self) -> Int { @spans.sum(span => span.period.seconds()) }

@@ -14,8 +14,7 @@ test "a tenant at its allotment, or over it only in the upper figure, isn't over
 
 test "a garage is full when it reaches its capacity" {
   timeline = timeline_of([(1, 1), (1, 2), (2, 2), (3, 4)])
-  expect timeline.surely_full(2).seconds() == 20
-  expect timeline.possibly_full(2).seconds() == 30
+  expect timeline.seconds_full(2) == Bounds { lower: 20, upper: 30 }
 }
 
 test "the two ends of a peak may come from different moments" {

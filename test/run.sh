@@ -33,6 +33,9 @@ garage() {
 }
 
 expect_exit 0 garage gate.csv
+expect_text out 'The garage was full for 0h 30m 00s.'
+
+expect_exit 0 garage gate.csv --hourly
 expect_text out '2026-03-02 09:00,tenant,Acme,1,1,2,2,1,1800,,'
 
 expect_exit 1 garage missing.csv

@@ -1,0 +1,55 @@
+// The report's section on how often the garage fills.
+import time { Date }
+import ./bounds { Bounds }
+import ./month { Garage, HourFigures, Month }
+import ./wording { duration, whole_range }
+
+data Day { date: Date, seconds_full: Bounds, peak: Bounds }
+
+fn day_of(hours: [HourFigures], capacity: Int) -> Day {
+  var day = Day {
+    date: hours[0].hour.date,
+    seconds_full: Bounds.exactly(0),
+    peak: Bounds.exactly(0),
+  }
+
+  for figures in hours {
+    day.seconds_full = day.seconds_full.plus(figures.during.garage.seconds_full(capacity))
+    day.peak = day.peak.higher(figures.during.garage.peak())
+  }
+
+  day
+}
+
+pub fn section(garage: Garage, figures: Month) -> Text {
+  days = figures.days().map(hours => day_of(hours, garage.capacity))
+  peak = whole_range(Bounds.highest(days.map(day => day.peak)))
+  maybe_full = days.filter(day => day.seconds_full.upper > 0)
+  if maybe_full.is_empty() {
+    return "TIME FULL\nThe garage was never full. Most cars at once: {peak}.\n"
+  }
+
+  seconds = Bounds.total(days.map(day => day.seconds_full))
+  days_full = Bounds {
+    lower: days.count(day => day.seconds_full.lower > 0),
+    upper: maybe_full.size,
+  }
+
+  var rows: List<List<Text>> = [["Day", "Surely full", "Possibly full", "Most cars"]]
+  for day in maybe_full {
+    rows.push([
+      "{day.date}",
+      duration(day.seconds_full.lower),
+      duration(day.seconds_full.upper),
+      whole_range(day.peak),
+    ])
+  }
+
+  """
+    TIME FULL
+    The garage was full for {wording.range(seconds, duration)}.
+    Days on which it filled: {whole_range(days_full)} of {days.size}. Most cars at once: {peak}.
+
+    {wording.table_of(rows)}
+    """
+}

@@ -1,0 +1,26 @@
+// The monthly report. Each section is some paragraphs and tables, which all end with a newline.
+import time
+import ./fullness
+import ./month { Garage, Month }
+import ./overruns
+
+pub fn report_of(garage: Garage, figures: Month) -> Text {
+  sections: List<Text> = [
+    heading(garage, figures),
+    fullness.section(garage, figures),
+    overruns.section(garage, figures),
+  ]
+  sections.join("\n")
+}
+
+fn heading(garage: Garage, figures: Month) -> Text {
+  first = garage.local.date_of(figures.period.from)
+  last = garage.local.date_of(figures.period.until - 1)
+  in_zone = if garage.local.zone_name is some(name) { ", {name} time" } else { "" }
+  """
+    GARAGE OCCUPANCY, {time.month_names[figures.name.month - 1]} {figures.name.year}
+    {garage.capacity.with_noun("space", "spaces")}, {first} to {last}{in_zone}
+    Where the gate missed a car, a figure is given as a range from the least to the most.
+
+    """
+}
