@@ -105,6 +105,11 @@ fn section(arguments: Str, heading: Str) -> Text {
   "{rest[..size].join("\n").trim_end()}"
 }
 
+// Whether a table has this row, however its columns are padded.
+fn has_row(text: Str, row: Str) -> Bool {
+  text.lines().any(line => line.words().list().join(" ") == row)
+}
+
 test "the report gives the time full as a range, which hand counts narrow" with scenarios {
   with_tool(() => {
     expect section(march, "TIME FULL") == """
@@ -136,6 +141,36 @@ test "the report gives each tenant's time over its allotment" with scenarios {
     write_file("allotments", "tenant,spaces,from,to\nAcme,1,,2026-03-01\nBirch,1,,\n")
     expect section(march, "TIME OVER")
       .contains("Acme     1 then 0          2  31h 00m 00s  0h 00m 00s     2         2\n")
+  })
+}
+
+test "typical days average the weekdays and the weekend apart" with scenarios {
+  with_tool(() => {
+    weekday = section(march, "TYPICAL WEEKDAY")
+    expect weekday.starts_with("Cars on the hour, averaged over 2 days.")
+    expect has_row(weekday, "09:00 2.0 to 2.5 0.0 2.0 to 2.5 |########.. |")
+    expect has_row(weekday, "Acme 1.0 0.5 1.0 0.5 0.5 0.5 0.5")
+    expect has_row(
+      weekday,
+      "Birch 0.0 to 0.5 0.5 to 1.0 1.0 to 1.5 0.5 to 1.0 0.5 to 1.0 0.5 to 1.0 0.0 to 0.5",
+    )
+
+    weekend = section(march, "TYPICAL WEEKEND DAY")
+    expect weekend.starts_with("Cars on the hour, averaged over 1 day.")
+    expect has_row(weekend, "09:00 1.0 0.0 1.0 |#### |")
+  })
+}
+
+test "a typical day shows the cars that a count can't attribute" with scenarios {
+  with_tool(() => {
+    write_file("gate", "time,direction,card\n2026-03-02 08:00,in,A1\n2026-03-02 08:00,in,T1\n")
+    write_file("counts", "time,cars\n2026-03-02 09:00,1\n")
+    arguments = "{march} --counts counts"
+    expect has_row(
+      section(arguments, "TYPICAL WEEKDAY"),
+      "09:00 0.0 to 1.0 0.0 to 1.0 +1.0 / -1.0 1.0 |#### |",
+    )
+    expect not run_command(arguments).stdout.contains("WEEKEND")
   })
 }
 

@@ -3,13 +3,15 @@ import time
 import ./fullness
 import ./month { Garage, Month }
 import ./overruns
+import ./typical_days { DayKind }
 
 pub fn report_of(garage: Garage, figures: Month) -> Text {
-  sections: List<Text> = [
+  var sections: List<Text> = [
     heading(garage, figures),
     fullness.section(garage, figures),
     overruns.section(garage, figures),
   ]
+  sections.append(DayKind.all.filter_map(kind => typical_days.section(garage, figures, kind)))
   sections.join("\n")
 }
 
