@@ -174,6 +174,45 @@ test "a typical day shows the cars that a count can't attribute" with scenarios 
   })
 }
 
+test "lengths of stay cover the stays that began in the month" with scenarios {
+  with_tool(() => {
+    expect section(march, "LENGTHS OF STAY").ends_with("""
+      Length                   Tenants    Visitors
+      Under 30 minutes               0           0
+      30 minutes to 1 hour           0           1
+      1 to 2 hours                   1           0
+      2 to 4 hours                   0           0
+      4 to 8 hours                   1           0
+      8 to 12 hours                  1           0
+      12 to 24 hours                 0           0
+      24 hours or more               0           0
+      Unknown                        1           0
+      Median of the known   4h 00m 00s  0h 30m 00s
+      """)
+    february = section(march.replace("2026-03", "2026-02"), "LENGTHS OF STAY")
+    expect has_row(february, "24 hours or more 1 0")
+    expect has_row(february, "Median of the known 57h 00m 00s none")
+  })
+}
+
+test "counts that can't be true are listed, and change no figure" with scenarios {
+  with_tool(() => {
+    write_file("counts", "time,cars\n2026-04-01 12:00,1\n2026-03-02 11:00,4\n")
+    write_file("more", "time,direction,card\n2026-03-03 13:00,out,T2\n2026-02-28 09:00,out,T3\n")
+    expect run_command("{march} --hourly --counts counts") == run_command("{march} --hourly")
+    expect section("{march} --counts counts", "THE RECORDS") == """
+      Entries with no exit on record: 1
+      Exits with no entry on record: 0
+      Days with no gate records: 2026-03-01
+      Hand counts used, from any month: 0
+      Hand counts set aside, from any month: 2
+        2026-03-02 11:00: counted 4, but the records and earlier counts allow 2 to 3
+        2026-04-01 12:00: counted 1, but the gate records don't cover that day
+      """
+    expect section("{march} more", "THE RECORDS").contains("Exits with no entry on record: 1\n")
+  })
+}
+
 test "input that can't be reported on is refused, and nothing is printed" with scenarios {
   with_tool(() => {
     expect run_command("{march} nowhere") == refusal("nowhere: no such file or folder")

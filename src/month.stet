@@ -6,7 +6,8 @@ import ./doubtful { Count }
 import ./gate { Gate }
 import ./leases { Tenant }
 import ./occupancy { Occupancy, Snapshot, Timelines }
-import ./period { Period, Second }
+import ./period { Period }
+import ./stays { Stay }
 import ./timeline { Timeline }
 
 // All that's known about the garage.
@@ -62,3 +63,10 @@ pub fn HourFigures.overrun(self, tenants: [Tenant], index: Size) -> Timeline {
 }
 
 pub fn Month.days(self) -> List<[HourFigures]> { @hours.chunks_by(figures => figures.hour.date) }
+
+// The stays whose first record is in the month.
+pub fn Month.stays(self) -> List<Stay> {
+  @occupancy.garage.stays.filter(stay => {
+    @period.has(if stay.kind == :missed_entry { stay.window.until } else { stay.window.from })
+  })
+}

@@ -1,8 +1,10 @@
 // The monthly report. Each section is some paragraphs and tables, which all end with a newline.
 import time
 import ./fullness
+import ./lengths
 import ./month { Garage, Month }
 import ./overruns
+import ./reliability
 import ./typical_days { DayKind }
 
 pub fn report_of(garage: Garage, figures: Month) -> Text {
@@ -12,6 +14,8 @@ pub fn report_of(garage: Garage, figures: Month) -> Text {
     overruns.section(garage, figures),
   ]
   sections.append(DayKind.all.filter_map(kind => typical_days.section(garage, figures, kind)))
+  sections.push(lengths.section(figures))
+  sections.push(reliability.section(garage, figures))
   sections.join("\n")
 }
 
