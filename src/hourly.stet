@@ -23,7 +23,9 @@ Row is csv.Csv
 type Group = tenant | visitors | unattributed | garage
 
 pub fn table_of(garage: Garage, figures: Month) -> Text {
-  var out = csv.Writer.for_people(',', [:general], line_ending: :lf)
+  // `for_people` would quote every cell of a row that has a negative number, which hides those rows
+  // from a search by hour. The only free text is the names in the user's own allotments.
+  var out = csv.Writer.for_programs(',', line_ending: :lf)
   out.write_header<Row>()
   for hour in figures.hours {
     for row in rows_of(garage, hour) {

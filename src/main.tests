@@ -170,6 +170,7 @@ test "a typical day shows the cars that a count can't attribute" with scenarios 
       section(arguments, "TYPICAL WEEKDAY"),
       "09:00 0.0 to 1.0 0.0 to 1.0 +1.0 / -1.0 1.0 |#### |",
     )
+    expect hourly_rows(arguments, "2026-03-02 09:00")[3] == "unattributed,,1,-1,,,,,,"
     expect not run_command(arguments).stdout.contains("WEEKEND")
   })
 }

@@ -1,0 +1,81 @@
+# Makes up a garage's traffic from the start of 2026, and writes the command's four input files.
+# What really happened in each hour goes to truth.csv.
+#
+# Variables: days, tenants, cards (for each tenant), visitors (each weekday), capacity, and missed,
+# the share of exits that the gate misses. It misses a quarter as many entries. Times are minutes.
+
+function stamp(minute,    day, month) {
+  day = int(minute / 1440)
+  for (month = 1; day >= month_days[month]; month++) day -= month_days[month]
+  return sprintf("2026-%02d-%02d %02d:%02d", month, day + 1, minute % 1440 / 60, minute % 60)
+}
+
+function between(low, high) { return int(low + (rand() + rand()) / 2 * (high - low)) }
+
+function stay(group, card, from, until,    has_entry) {
+  change[group, from]++; change[group, until]--
+  change["garage", from]++; change["garage", until]--
+
+  # No program could tell a missed exit and then a missed entry from one long stay.
+  has_entry = missed_exit[card] || rand() >= missed / 4
+  missed_exit[card] = has_entry && rand() < missed
+  if (has_entry) print stamp(from) ",in," card > "gate.csv"
+  if (!missed_exit[card]) print stamp(until) ",out," card > "gate.csv"
+}
+
+function is_weekend(day) { return day % 7 == 2 || day % 7 == 3 }
+
+function drive_to_work(group, card,    day, from, until) {
+  for (day = 0; day < days - 1; day++) {
+    from = day * 1440 + between(390, 630)
+    if (from <= until || rand() > (is_weekend(day) ? 0.04 : 0.75)) continue
+    until = from + (rand() < 0.02 ? between(1300, 1900) : between(300, 720))
+    stay(group, card, from, until)
+  }
+}
+
+# A row for each hour: the cars at its start, their peak, and the seconds at or above `limit`.
+function write_truth(group, limit,    minute, cars, first, peak, seconds) {
+  for (minute = 0; minute < days * 1440; minute++) {
+    if ((group, minute) in change) cars += change[group, minute]
+    if (minute % 60 == 0) { first = cars; peak = 0; seconds = 0 }
+    if (cars > peak) peak = cars
+    if (cars >= limit) seconds += 60
+    if (minute % 60 == 59) print stamp(minute - 59), group, first + 0, peak, seconds > "truth.csv"
+    if (group == "garage" && (minute % 1440 == 660 || minute % 1440 == 1380) && rand() < 0.4) {
+      print stamp(minute), cars + 0 > "counts.csv"
+    }
+  }
+}
+
+BEGIN {
+  srand(1)
+  OFS = ","
+  split("31 28 31 30 31 30 31 31 30 31 30 31", month_days, " ")
+  print "time,direction,card" > "gate.csv"
+  print "tenant,spaces" > "allotments.csv"
+  print "card,tenant" > "permits.csv"
+  print "time,cars" > "counts.csv"
+
+  for (tenant = 1; tenant <= tenants; tenant++) {
+    name = "Tenant " tenant
+    spaces = int(cards * (0.6 + 0.4 * tenant / tenants))
+    print name, spaces > "allotments.csv"
+    for (card = 1; card <= cards; card++) {
+      print "P" tenant "-" card, name > "permits.csv"
+      drive_to_work(name, "P" tenant "-" card)
+    }
+
+    write_truth(name, spaces + 1)
+  }
+
+  for (day = 0; day < days; day++) {
+    for (left = is_weekend(day) ? visitors / 10 : visitors; left >= 1; left--) {
+      from = day * 1440 + between(480, 1020)
+      stay("visitors", "T" (++tickets), from, from + between(5, 200))
+    }
+  }
+
+  write_truth("visitors", 1)
+  write_truth("garage", capacity)
+}
