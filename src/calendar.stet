@@ -41,12 +41,19 @@ pub fn Calendar.show(self, second: Second) -> Text {
   @clocks.format(pattern, Moment.from_seconds(second))
 }
 
+// Returns the date whose `day` has this second. That's the date on the clocks, unless they've just
+// gone back across midnight.
 pub fn Calendar.date_of(self, second: Second) -> Date {
-  @clocks.to_local(Moment.from_seconds(second)).date
+  date = @clocks.to_local(Moment.from_seconds(second)).date
+  if second < @day(date).until { date } else { day_after(date) }
+}
+
+fn day_after(date: Date) -> Date {
+  date.plus_days(1) else panic("no time is read on the last day of 9999")
 }
 
 pub fn Calendar.day(self, date: Date) -> Period {
-  next = date.plus_days(1) else panic("no time is read on the last day of 9999")
+  next = day_after(date)
   Period { from: @clocks.start_of_day(date).seconds(), until: @clocks.start_of_day(next).seconds() }
 }
 

@@ -214,6 +214,16 @@ test "counts that can't be true are listed, and change no figure" with scenarios
   })
 }
 
+test "the last record may be in an hour that repeats across midnight" with scenarios {
+  with_tool(() => {
+    // These clocks went back from 00:01 on the 7th to 23:01 on the 6th.
+    write_file("gate", "time,direction,card\n2010-11-06T23:30-03:30,in,A1\n")
+    arguments = "{march.replace("2026-03", "2010-11")} --zone America/St_Johns"
+    expect section(arguments, "TIME FULL")
+      == "The garage was never full. Most cars at once: 0 to 1."
+  })
+}
+
 test "input that can't be reported on is refused, and nothing is printed" with scenarios {
   with_tool(() => {
     expect run_command("{march} nowhere") == refusal("nowhere: no such file or folder")
