@@ -34,6 +34,13 @@ pub data Month {
 pub data NoRecords { month: YearMonth }
 
 pub fn Month.of(garage: Garage, name: YearMonth) -> Month {
+  claim if succeeds and result.occupancy.has_true_counts() {
+    every figures in result.hours {
+      figures.at_start.holds_for(result.occupancy, figures.hour.period.from)
+        and figures.during.holds_for(result.occupancy)
+    }
+  }
+
   times = garage.gate.times()
   first = garage.local.date_of(times.min() else fail NoRecords { month: name })
   last = garage.local.date_of(times.max() else fail NoRecords { month: name })
@@ -60,6 +67,23 @@ fn whole_days(local: Calendar, first: Date, last: Date) -> Period {
 // The parts of the hour in which the tenant at this position was over its allotment.
 pub fn HourFigures.overrun(self, tenants: [Tenant], index: Size) -> Timeline {
   @during.tenants[index].over(tenants[index].spaces_on(@hour.date))
+}
+
+// Whenever a tenant is reported over, more of its cars were really there than it had spaces that
+// day.
+pub proof fn overruns_are_real(
+  figures: HourFigures,
+  cars: Occupancy,
+  tenants: [Tenant],
+  index: Size,
+) {
+  require figures.during.holds_for(cars), index < tenants.size, index < cars.tenants.size
+  claim every span in figures.overrun(tenants, index).spans {
+    every second in span.period.from..span.period.until {
+      stays.real_cars(cars.tenants[index].stays, second)
+        > tenants[index].spaces_on(figures.hour.date)
+    }
+  }
 }
 
 pub fn Month.days(self) -> List<[HourFigures]> { @hours.chunks_by(figures => figures.hour.date) }

@@ -77,16 +77,18 @@ pub data Snapshot {
   garage: Bounds,
 }
 
+pub spec fn Snapshot.holds_for(self, cars: Occupancy, second: Second) -> Bool {
+  is_within(real_cars(cars.garage.stays, second), @garage)
+    and is_within(real_cars(cars.visitors.stays, second), @visitors)
+    and @tenants.size == cars.tenants.size
+    and every index, tenant in cars.tenants {
+      is_within(real_cars(tenant.stays, second), @tenants[index])
+    }
+}
+
 pub fn Occupancy.at(self, second: Second) -> Snapshot {
   claim result.tenants.size == @tenants.size
-  claim if @has_true_counts() {
-    is_within(real_cars(@garage.stays, second), result.garage)
-      and is_within(real_cars(@visitors.stays, second), result.visitors)
-      and every index, tenant in @tenants {
-        is_within(real_cars(tenant.stays, second), result.tenants[index])
-      }
-  }
-
+  claim if @has_true_counts() { result.holds_for(self, second) }
   claim result.garage.lower
     == result.tenants.sum(cars => cars.lower) + result.visitors.lower + result.unattributed.to_lower
   claim result.garage.upper
@@ -106,13 +108,16 @@ pub fn Occupancy.at(self, second: Second) -> Snapshot {
 // The figures over a period.
 pub data Timelines { tenants: List<Timeline>, visitors: Timeline, garage: Timeline }
 
+pub spec fn Timelines.holds_for(self, cars: Occupancy) -> Bool {
+  @garage.holds_for(cars.garage.stays)
+    and @visitors.holds_for(cars.visitors.stays)
+    and @tenants.size == cars.tenants.size
+    and every index, tenant in cars.tenants { @tenants[index].holds_for(tenant.stays) }
+}
+
 pub fn Occupancy.during(self, period: Period) -> Timelines {
   claim result.tenants.size == @tenants.size
-  claim if @has_true_counts() {
-    result.garage.holds_for(@garage.stays)
-      and result.visitors.holds_for(@visitors.stays)
-      and every index, tenant in @tenants { result.tenants[index].holds_for(tenant.stays) }
-  }
+  claim if @has_true_counts() { result.holds_for(self) }
 
   Timelines {
     tenants: @tenants.map(tenant => tenant.timeline(period)),
