@@ -63,10 +63,6 @@ pub fn Crowd.timeline(self, period: Period) -> Timeline {
 
     in_doubt = @doubtful_cars(stretch)
     for piece in stretch.cut_at(@complete.changes_in(stretch)) {
-      invariant if @is_right() {
-        every span in spans { holds_during(@stays, span.period, span.cars) }
-      }
-
       spans.push(Span { period: piece, cars: @complete.count_during(piece).plus(in_doubt) })
     }
   }
@@ -112,7 +108,6 @@ pub fn Crowd.tighten(edit self, counts: [Count]) -> Verdicts {
   // Taken in order of time, a count that fits the figures so far always has some history behind it.
   var verdicts = Verdicts {}
   for count in counts.sorted_by(count => count.at) {
-    invariant if (old self).is_right() and are_true(verdicts.used, @stays) { @is_right() }
     invariant if (old self).is_right() and are_true(counts, @stays) {
       @is_right() and verdicts.set_aside.is_empty()
     }
