@@ -32,6 +32,7 @@ pub fn section(garage: Garage, figures: Month, kind: DayKind) -> Text? {
   """
     {kind.heading}
     Cars on the hour, averaged over {day_count.with_noun("day", "days")}.
+    Unattributed cars are those that hand counts show were there (+) or gone (-), but not whose.
 
     {garage_table(by_hour, garage.capacity)}
     {tenant_table(by_hour, garage)}
