@@ -16,3 +16,23 @@
 4. A car that's parked overnight is still counted the next day, and the next month, with no second entry.
 5. A hand count only ever tightens the figures, and one that can't be true changes nothing.
 6. A row that can't be understood stops the run, with its file and line. It's never skipped or guessed at.
+
+## Other rules
+- A stay belongs to whoever held the card on the day of its entry, or of its exit if the entry was missed.
+- A tenant has no spaces on a day that none of its allotments covers.
+- Overlapping allotments for one tenant, a card with two tenants on one day, and a permit for a tenant
+  that isn't in the allotments are refused.
+- Cards, column names and directions ignore ASCII case. Tenants' names have to match exactly.
+  `entry` and `exit` are read as `in` and `out`.
+- Repeated gate rows count once, and rows that are all blank are passed over.
+- A card's entry and exit in the same second are taken in that order.
+- A hand count is taken after any gate records of the same second.
+- A car with no exit by the end of the records is in doubt from its entry, since its exit may have
+  been missed. A car with no earlier record before its exit is in doubt from the start of the records.
+- The records are taken to cover whole days, from the first one's to the last one's. Only those days
+  of the month are reported. A day between them with no records counts as quiet, and is listed.
+- With `--zone`, a time that the clocks skipped is refused. One that they repeated is taken as the
+  first, unless it has a UTC offset.
+- The garage is full at or above its capacity. The capacity never caps a figure.
+- Typical days split Monday to Friday from the weekend, and know nothing of holidays. Their averages
+  are rounded to a tenth, so a row may miss its sum by that rounding.
