@@ -36,8 +36,8 @@ data Refusal { message: Text }
 
 // Reads a file with `parse`, and names the file if anything is wrong with it.
 fn read_file<T: Owned>(file: cli.File, parse: fn(Str) -> T fails BadRow) -> T {
-  text = io.read_text(file.path()) catch e { fail Refusal { message: "{e.unquoted()}" } }
-  parse(text) catch e {
+  contents = io.read(file.path()) catch e { fail Refusal { message: "{e.unquoted()}" } }
+  parse(sheet.text_of(contents)) catch e {
     fail Refusal { message: "{file.text()}: line {e.line}: {e.problem}" }
   }
 }

@@ -240,6 +240,35 @@ test "input that can't be reported on is refused, and nothing is printed" with s
   })
 }
 
+test "a row that can't be read is refused with its file and line, in any file" with scenarios {
+  (name, good_lines, row) = each(
+    ("gate", "time,direction,card,note\n2026-03-02 08:00,in,A1,", "2026-03-02 09:00,out,A1,"),
+    ("allotments", "tenant,spaces,note\nAcme,1,", "Birch,1,"),
+    ("permits", "card,tenant,note\nA1,Acme,", "B1,Birch,"),
+    ("counts", "time,cars,note\n2026-03-02 11:00,3,", "2026-03-02 22:00,1,"),
+  )
+  not_utf8 = "it isn't UTF-8 text"
+  (ending, problem) = each(
+    (concat(["Caf", [0xe9], "\n"]), not_utf8),  // This is how Windows-1252 spells it.
+    (concat(["Caf", [0xc3]]), not_utf8),        // The file was cut off inside a character.
+    (concat(["\"Café\n"]), "a quote isn't closed"),
+  )
+
+  // The second line's note runs on to the third, and the fourth is blank.
+  contents = concat([good_lines, "\"Café\nNoël\"\r\n\n", row, ending])
+  with_tool(() => {
+    write_file(name, contents)
+    expect run_command("{march} --counts counts") == refusal("{name}: line 5: {problem}")
+  })
+}
+
+test "a header that lacks a column is refused with its own line" with scenarios {
+  with_tool(() => {
+    write_file("gate", "\n\ntime,direction\n")
+    expect run_command(march) == refusal("gate: line 3: there's no column named card")
+  })
+}
+
 test "a wrong command line exits with 2" with scenarios {
   with_tool(() => {
     expect run_command(march.replace("capacity 5", "capacity 0")).exit_code == 2

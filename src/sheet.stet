@@ -6,6 +6,14 @@ import ./period { Second }
 
 pub data BadRow { line: Int, problem: Text }
 
+pub fn text_of(contents: [u8]) -> Str {
+  if contents.utf8() is some(text) { return text }
+
+  bad_byte = contents.find_invalid_utf8() else panic("what isn't UTF-8 has a byte at fault")
+  line = 1 + contents[..bad_byte].count(byte => byte == '\n')
+  fail BadRow { line, problem: "it isn't UTF-8 text" }
+}
+
 // A file that's being read. Its methods give the cells of the current row.
 pub type Sheet { reader: csv.Reader }
 
@@ -15,7 +23,7 @@ pub fn Sheet.open(text: Str, required_columns: [Str]) -> Sheet {
   reader.rename_columns(name => name.trim().lower_ascii()) catch e { fail malformed(e) }
   for column in required_columns {
     if not reader.names.any(name => name == column) {
-      fail BadRow { line: 1, problem: "there's no column named {column}" }
+      fail BadRow { line: reader.line, problem: "there's no column named {column}" }
     }
   }
 
