@@ -3,6 +3,7 @@ import ./bounds { Bounds }
 import ./calendar { Calendar }
 import ./doubtful { Count }
 import ./leases { Card, Permits }
+import ./parked
 import ./period { Period, Second }
 import ./sheet { Sheet }
 import ./stays { Direction, Passage, Stay }
@@ -37,10 +38,26 @@ pub fn Gate.times(self) -> List<Second> {
   times
 }
 
+// Each card's records.
+pub spec fn Gate.cards(self) -> [List<Passage>] { @by_card.values() }
+
 // `recorded` has to include all the records' times.
 pub fn Gate.stays(self, recorded: Period) -> List<Stay> {
+  claim parked.are_carried(@cards(), result)
+
   var all_stays = List<Stay>()
-  for _, passages in @by_card { all_stays.append(stays.pair(passages, recorded)) }
+  spec var done = 0
+  for _, passages in @by_card {
+    invariant 0 <= done <= @by_card.size and done + _rest.size() == @by_card.size
+    invariant parked.are_carried(@cards()[..done], all_stays)
+
+    paired = stays.pair(passages, recorded)
+    prove identical(@cards()[..done + 1], @cards()[..done] + [passages])
+    proof parked.one_more_card(@cards()[..done], all_stays, passages, recorded, paired)
+    all_stays.append(paired)
+    spec done += 1
+  }
+
   all_stays
 }
 

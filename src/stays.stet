@@ -8,6 +8,11 @@ pub type Direction = entry | exit
 // Whose car it is. A tenant is known by its position in the list of tenants.
 pub type Party = visitors | tenant(Size)
 
+// Whose cars a claim is about: one party's, or everyone's if it's none.
+pub type Whose = Party?
+
+pub spec fn is_among(party: Party, whose: Whose) -> Bool { whose is none or whose == party }
+
 // A card's passage through the gate, and whom the card belonged to at the time.
 pub data Passage { at: Second, direction: Direction, party: Party }
 
@@ -35,6 +40,10 @@ pub spec fn was_there(stay: Stay, second: Second) -> Bool {
 // The number of cars that were really there, which the program can only put bounds on.
 pub spec fn real_cars(stays: [Stay], second: Second) -> Int {
   stays.count(stay => was_there(stay, second))
+}
+
+pub spec fn is_complete_at(stay: Stay, second: Second) -> Bool {
+  stay.kind == :complete and stay.window.has(second)
 }
 
 pub spec fn holds_during(stays: [Stay], period: Period, cars: Bounds) -> Bool {
