@@ -10,12 +10,23 @@
   counts that were set aside.
 
 ## Rules that must always hold
-1. The number of cars that were really there is never below the lower figure or above the upper one.
-2. A tenant is reported over its allotment only when even the lower figure exceeds it.
+1. On the conditions below, the number of cars that were really there is never below the lower figure
+   or above the upper one.
+2. A tenant is reported over its allotment only when even the lower figure exceeds it. On the
+   conditions below, it then really had more cars there than spaces.
 3. Tenants' and visitors' cars add up to the garage's at every moment.
 4. A car that's parked overnight is still counted the next day, and the next month, with no second entry.
 5. A hand count only ever tightens the figures, and one that can't be true changes nothing.
 6. A row that can't be understood stops the run, with its file and line. It's never skipped or guessed at.
+
+What rules 1 and 2 say about the real cars rests on five conditions, which no records can confirm:
+- Every visit left at least one record, at its true time.
+- A card is one car at a time.
+- No missed exit is followed by a missed entry of the same card. That looks like one long stay, so the
+  lower figure has a car that was away, and its tenant can be reported over when it wasn't.
+- No card leaves and comes back within one second, or one minute if the times have no seconds. That
+  looks like a car that was turned straight round, so the upper figure can lack a car that was there.
+- Each hand count that's used is true, within its margin.
 
 ## Other rules
 - A stay belongs to whoever held the card on the day of its entry, or of its exit if the entry was missed.

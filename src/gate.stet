@@ -7,6 +7,7 @@ import ./parked
 import ./period { Period, Second }
 import ./sheet { Sheet }
 import ./stays { Direction, Passage, Stay }
+import ./visits
 
 pub type Gate { by_card: Map<Card, List<Passage>> = Map() }
 
@@ -43,17 +44,20 @@ pub spec fn Gate.cards(self) -> [List<Passage>] { @by_card.values() }
 
 // `recorded` has to include all the records' times.
 pub fn Gate.stays(self, recorded: Period) -> List<Stay> {
-  claim parked.are_carried(@cards(), result)
+  claim parked.are_carried(@cards(), result) and visits.are_matched(@cards(), recorded, result)
+  claim every stay in result { recorded.contains(stay.window) }
 
   var all_stays = List<Stay>()
   spec var done = 0
   for _, passages in @by_card {
     invariant 0 <= done <= @by_card.size and done + _rest.size() == @by_card.size
     invariant parked.are_carried(@cards()[..done], all_stays)
+    invariant visits.are_matched(@cards()[..done], recorded, all_stays)
 
     paired = stays.pair(passages, recorded)
     prove identical(@cards()[..done + 1], @cards()[..done] + [passages])
     proof parked.one_more_card(@cards()[..done], all_stays, passages, recorded, paired)
+    proof visits.one_more_card(@cards()[..done], all_stays, passages, recorded, paired)
     all_stays.append(paired)
     spec done += 1
   }

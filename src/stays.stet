@@ -14,7 +14,14 @@ pub type Whose = Party?
 pub spec fn is_among(party: Party, whose: Whose) -> Bool { whose is none or whose == party }
 
 // A card's passage through the gate, and whom the card belonged to at the time.
-pub data Passage { at: Second, direction: Direction, party: Party }
+pub data Passage {
+  at: Second,
+  direction: Direction,
+  party: Party,
+  // When this car really left, if this is its entry, or really came, if it's its exit. No code can
+  // read this, and claims are proved for every value of it.
+  other_end: ProofOnly<Second> = proof_only(0),
+}
 
 pub type Kind = complete | missed_exit | missed_entry
 
@@ -90,10 +97,13 @@ pub spec fn runs_back(stay: Stay, exit: Passage, passages: [Passage], recorded: 
 
 // The passage is the stay's first record, and the records around it bear out the rest.
 pub spec fn stands_for(first: Passage, stay: Stay, passages: [Passage], recorded: Period) -> Bool {
-  has_record(stay, first) and stay.party == first.party and match first.direction {
-    :entry => runs_from(stay, first, passages, recorded)
-    :exit => stay.kind == :missed_entry and runs_back(stay, first, passages, recorded)
-  }
+  has_record(stay, first)
+    and stay.party == first.party
+    and stay.missed_at == first.other_end
+    and match first.direction {
+      :entry => runs_from(stay, first, passages, recorded)
+      :exit => stay.kind == :missed_entry and runs_back(stay, first, passages, recorded)
+    }
 }
 
 // The place of the stay's first record.
@@ -207,12 +217,12 @@ fn stay_for(passage: Passage, previous: Passage?, next: Passage?, recorded: Peri
     :entry => {
       kind: Kind = if next?.direction == :exit { :complete } else { :missed_exit }
       window = Period { from: passage.at, until: next?.at else recorded.until }
-      Stay { party: passage.party, kind, window }
+      Stay { party: passage.party, kind, window, missed_at: passage.other_end }
     }
     :exit if previous?.direction == :entry => none
     :exit => {
       window = Period { from: previous?.at else recorded.from, until: passage.at }
-      Stay { party: passage.party, kind: :missed_entry, window }
+      Stay { party: passage.party, kind: :missed_entry, window, missed_at: passage.other_end }
     }
   }
 }

@@ -31,6 +31,18 @@ test "a car that's turned straight round doesn't complete an earlier stay" {
     == [(:missed_exit, 1, day), (:complete, day, day)]
 }
 
+// These are the two histories that rule 1 in NOTES.md leaves out, because the records are the same
+// as for another.
+test "a missed exit and then a missed entry look like one long stay" {
+  // The car may have been away from 3 to 7.
+  expect outline([enters(1), leaves(9)]) == [(:complete, 1, 9)]
+}
+
+test "leaving and coming back in one second looks like being turned straight round" {
+  // The car may have been there both before 5 and after it.
+  expect outline([leaves(5), enters(5)]) == [(:complete, 5, 5)]
+}
+
 test "a stay belongs to whoever held the card at the entry" {
   entry = Passage { at: 1, direction: :entry, party: :tenant(2) }
   expect pair([entry, leaves(5)], recorded).map(stay => stay.party) == [:tenant(2)]

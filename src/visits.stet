@@ -1,0 +1,123 @@
+// The visits that cars really made, which the gate's records show only in part, and the conditions
+// on which the stays match them. Only proofs use this module.
+import ./parked { repeats_agree }
+import ./period { Period, Second }
+import ./stays { Passage, Stay, Whose, are_neighbors, are_paired, is_among, was_there }
+
+pub spec fn came_at(passage: Passage) -> Second {
+  if passage.direction == :entry { passage.at } else { passage.other_end }
+}
+
+pub spec fn left_at(passage: Passage) -> Second {
+  if passage.direction == :exit { passage.at } else { passage.other_end }
+}
+
+pub spec fn is_same_visit(one: Passage, other: Passage) -> Bool {
+  came_at(one) == came_at(other) and left_at(one) == left_at(other)
+}
+
+// A card is one car at a time, and it doesn't leave and come back within the same second.
+pub spec fn visits_are_apart(passages: [Passage]) -> Bool {
+  every one in passages {
+    came_at(one) <= left_at(one) and every other in passages {
+      is_same_visit(one, other) or left_at(one) < came_at(other) or left_at(other) < came_at(one)
+    }
+  }
+}
+
+// No missed exit is followed by a missed entry, which would look like one long stay.
+pub spec fn hides_no_absence(passages: [Passage]) -> Bool {
+  every entry in passages {
+    every exit in passages {
+      if entry.direction == :entry
+          and exit.direction == :exit
+          and are_neighbors(passages, entry, exit) {
+        is_same_visit(entry, exit)
+      }
+    }
+  }
+}
+
+// All that's assumed of a card, apart from that each of its visits left at least one record.
+pub spec fn is_faithful(passages: [Passage]) -> Bool {
+  visits_are_apart(passages) and hides_no_absence(passages) and repeats_agree(passages)
+}
+
+// A visit belongs to whoever held the card at its first record.
+pub spec fn is_first_record(passage: Passage, passages: [Passage]) -> Bool {
+  passage.direction == :entry or every other in passages {
+    other.direction == :exit or not is_same_visit(passage, other)
+  }
+}
+
+pub spec fn is_inside(passages: [Passage], whose: Whose, second: Second) -> Bool {
+  any passage in passages {
+    came_at(passage) <= second < left_at(passage)
+      and is_first_record(passage, passages)
+      and is_among(passage.party, whose)
+  }
+}
+
+// The number of cars that were really in the garage. Stays and pairing play no part in this.
+pub spec fn cars_inside(cards: [List<Passage>], whose: Whose, second: Second) -> Int {
+  cards.count(passages => is_inside(passages, whose, second))
+}
+
+pub spec fn cars_there(stays: [Stay], whose: Whose, second: Second) -> Int {
+  stays.count(stay => is_among(stay.party, whose) and was_there(stay, second))
+}
+
+// At every recorded second, the stays have just the cars that were really in the garage.
+pub spec fn are_matched(cards: [List<Passage>], recorded: Period, stays: [Stay]) -> Bool {
+  if every passages in cards { is_faithful(passages) } {
+    every whose: Whose {
+      every second in recorded.from..recorded.until {
+        cars_there(stays, whose, second) == cars_inside(cards, whose, second)
+      }
+    }
+  }
+}
+
+pub proof fn one_more_card(
+  cards: [List<Passage>],
+  stays: [Stay],
+  passages: List<Passage>,
+  recorded: Period,
+  paired: [Stay],
+) {
+  require are_matched(cards, recorded, stays), are_paired(passages, recorded, paired)
+  claim are_matched(cards + [passages], recorded, stays + paired)
+
+  if every card in cards + [passages] { is_faithful(card) } {
+    prove every whose: Whose {
+      every second in recorded.from..recorded.until {
+        cars_there(stays + paired, whose, second) == cars_inside(cards + [passages], whose, second)
+      }
+    } by {
+      stays_match_visits(passages, recorded, paired, whose, second)
+    }
+  }
+}
+
+proof fn stays_match_visits(
+  passages: [Passage],
+  recorded: Period,
+  stays: [Stay],
+  whose: Whose,
+  second: Second,
+) {
+  require are_paired(passages, recorded, stays), is_faithful(passages), recorded.has(second)
+  claim cars_there(stays, whose, second) == Int(is_inside(passages, whose, second))
+
+  parked.stays_never_overlap(passages, recorded, stays, second)
+  prove cars_there(stays, whose, second) <= 1
+  prove every stay in stays {
+    if is_among(stay.party, whose) and was_there(stay, second) {
+      is_inside(passages, whose, second)
+    }
+  }
+
+  prove if is_inside(passages, whose, second) {
+    any stay in stays { is_among(stay.party, whose) and was_there(stay, second) }
+  }
+}
