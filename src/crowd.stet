@@ -1,7 +1,7 @@
 // Lower and upper figures for a set of cars, tightened by hand counts.
 import ./bounds { Bounds, is_within }
 import ./doubtful { Count, Doubtful }
-import ./period { Period, Second }
+import ./period { Period, Second, end_of, tiles, tiles_in_turn, tiles_join }
 import ./stays { Kind, Party, Stay, holds_during, real_cars }
 import ./timeline { Span, Timeline }
 import ./windows { Windows }
@@ -49,22 +49,40 @@ pub fn Crowd.cars_at(self, second: Second) -> Bounds {
 
 // Returns what `cars_at` would for each second of the period.
 pub fn Crowd.timeline(self, period: Period) -> Timeline {
+  claim result.covers(period)
   claim if @is_right() { result.holds_for(@stays) }
 
   // The doubtful cars cost far more to work out than the others, and change far less often.
   proof kinds_add_up(@stays)
   var spans = List<Span>()
-  for stretch in period.cut_at(
-    @missed_exits.changes_in(period) + @missed_entries.changes_in(period)
-  ) {
+  stretches = period.cut_at(@missed_exits.changes_in(period) + @missed_entries.changes_in(period))
+  for index, stretch in stretches {
+    invariant tiles(
+      spans.map(span => span.period),
+      period.from,
+      end_of(stretches[..index], period.from),
+    )
     invariant if @is_right() {
       every span in spans { holds_during(@stays, span.period, span.cars) }
     }
 
     in_doubt = @doubtful_cars(stretch)
-    for piece in stretch.cut_at(@complete.changes_in(stretch)) {
-      spans.push(Span { period: piece, cars: @complete.count_during(piece).plus(in_doubt) })
-    }
+    pieces = stretch.cut_at(@complete.changes_in(stretch))
+    added = pieces.map(piece => Span {
+      period: piece,
+      cars: @complete.count_during(piece).plus(in_doubt),
+    })
+
+    proof tiles_in_turn(stretches, period.from, period.until, index)
+    prove identical(added.map(span => span.period), pieces)
+    proof tiles_join(
+      spans.map(span => span.period),
+      pieces,
+      period.from,
+      stretch.from,
+      stretch.until,
+    )
+    spans.append(added)
   }
 
   Timeline { spans }

@@ -1,12 +1,17 @@
 // How a lower and an upper figure change over a period.
 import ./bounds { Bounds }
-import ./period { Period }
+import ./period { Period, tiles }
 import ./stays { Stay, holds_during }
 
 pub data Span { period: Period, cars: Bounds }
 
 // The spans are in order of time, and never overlap.
 pub data Timeline { spans: List<Span> }
+
+// Each second of the period is in exactly one span, and no other second is in any.
+pub spec fn Timeline.covers(self, whole: Period) -> Bool {
+  tiles(@spans.map(span => span.period), whole.from, whole.until)
+}
 
 // At every second, the number of cars that were really there is within the figures.
 pub spec fn Timeline.holds_for(self, all_stays: [Stay]) -> Bool {
