@@ -7,6 +7,13 @@ pub spec fn is_within(number: Int, bounds: Bounds) -> Bool {
   bounds.lower <= number <= bounds.upper
 }
 
+// A lower and an upper figure as proofs work them out, with no limit on their size.
+pub spec data Figures { lower: Int, upper: Int }
+
+pub spec fn Bounds.equal(self, figures: Figures) -> Bool {
+  @lower == figures.lower and @upper == figures.upper
+}
+
 // Bounds on the sum of two such numbers.
 pub fn Bounds.plus(self, other: Bounds) -> Bounds {
   Bounds { lower: @lower + other.lower, upper: @upper + other.upper }

@@ -1,5 +1,5 @@
 // Lower and upper figures for a set of cars, tightened by hand counts.
-import ./bounds { Bounds, is_within }
+import ./bounds { Bounds, Figures, is_within }
 import ./doubtful { Count, Doubtful }
 import ./period { Period, Second, end_of, tiles, tiles_in_turn, tiles_join }
 import ./stays { Kind, Party, Stay, holds_during, real_cars }
@@ -19,6 +19,7 @@ pub type Crowd {
   claim every second: Second {
     @complete.open_at(second) == real_cars(@stays.filter(stay => stay.kind == :complete), second)
   }
+  claim every count in @doubtful_counts { @missed_exits.is_counted_at(count.at) }
 
 // Nothing that was learned about these cars is false.
 pub spec fn Crowd.is_right(self) -> Bool {
@@ -31,6 +32,37 @@ pub spec fn are_true(counts: [Count], all_stays: [Stay]) -> Bool {
   every count in counts { is_within(real_cars(all_stays, count.at), count.cars) }
 }
 
+// The lower and the upper figure. `cars_at` and `timeline` both give just these.
+pub spec fn Crowd.figures_at(self, second: Second) -> Figures {
+  doubtful = @doubtful_figures(second)
+  complete = @complete.open_at(second)
+  Figures { lower: complete + doubtful.lower, upper: complete + doubtful.upper }
+}
+
+spec fn Crowd.doubtful_figures(self, second: Second) -> Figures {
+  (exits, entries) = (@missed_exits.figures_at(second), @missed_entries.figures_at(second))
+  both = Figures { lower: exits.lower + entries.lower, upper: exits.upper + entries.upper }
+  narrowed(both, @doubtful_counts, second)
+}
+
+spec fn narrowed(figures: Figures, counts: [Count], second: Second) -> Figures {
+  claim figures.lower <= result.lower and result.upper <= figures.upper
+
+  last = counts.last() else return figures
+  before = narrowed(figures, counts[..counts.size - 1], second)
+  if last.at != second { return before }
+  Figures { lower: max(before.lower, last.cars.lower), upper: min(before.upper, last.cars.upper) }
+}
+
+// The timeline has each second of the period once, with the figures for that second.
+pub spec fn Crowd.is_followed_by(self, line: Timeline, period: Period) -> Bool {
+  line.covers(period) and every span in line.spans { @is_given_by(span) }
+}
+
+pub spec fn Crowd.is_given_by(self, span: Span) -> Bool {
+  every second in span.period.from..span.period.until { span.cars.equal(@figures_at(second)) }
+}
+
 pub fn Crowd.of(take all_stays: List<Stay>) -> Crowd {
   claim identical(result.stays, old all_stays) and result.is_right()
 
@@ -41,6 +73,7 @@ pub fn Crowd.of(take all_stays: List<Stay>) -> Crowd {
 }
 
 pub fn Crowd.cars_at(self, second: Second) -> Bounds {
+  claim result.equal(@figures_at(second))
   claim if @is_right() { is_within(real_cars(@stays, second), result) }
 
   proof kinds_add_up(@stays)
@@ -49,7 +82,7 @@ pub fn Crowd.cars_at(self, second: Second) -> Bounds {
 
 // Returns what `cars_at` would for each second of the period.
 pub fn Crowd.timeline(self, period: Period) -> Timeline {
-  claim result.covers(period)
+  claim @is_followed_by(result, period)
   claim if @is_right() { result.holds_for(@stays) }
 
   // The doubtful cars cost far more to work out than the others, and change far less often.
@@ -62,10 +95,12 @@ pub fn Crowd.timeline(self, period: Period) -> Timeline {
       period.from,
       end_of(stretches[..index], period.from),
     )
+    invariant every span in spans { @is_given_by(span) }
     invariant if @is_right() {
       every span in spans { holds_during(@stays, span.period, span.cars) }
     }
 
+    prove @missed_exits.is_steady(stretch) and @missed_entries.is_steady(stretch)
     in_doubt = @doubtful_cars(stretch)
     pieces = stretch.cut_at(@complete.changes_in(stretch))
     added = pieces.map(piece => Span {
@@ -73,6 +108,8 @@ pub fn Crowd.timeline(self, period: Period) -> Timeline {
       cars: @complete.count_during(piece).plus(in_doubt),
     })
 
+    prove every piece in pieces { @complete.is_steady(piece) }
+    prove every span in added { @is_given_by(span) }
     proof tiles_in_turn(stretches, period.from, period.until, index)
     prove identical(added.map(span => span.period), pieces)
     proof tiles_join(
@@ -90,6 +127,10 @@ pub fn Crowd.timeline(self, period: Period) -> Timeline {
 
 fn Crowd.doubtful_cars(self, period: Period) -> Bounds {
   require period.from < period.until
+  claim if @missed_exits.is_steady(period) and @missed_entries.is_steady(period) {
+    every second in period.from..period.until { result.equal(@doubtful_figures(second)) }
+  }
+
   claim if @is_right() {
     every second in period.from..period.until {
       is_within(
@@ -100,7 +141,14 @@ fn Crowd.doubtful_cars(self, period: Period) -> Bounds {
   }
 
   var cars = @missed_exits.cars_during(period).plus(@missed_entries.cars_during(period))
-  for count in @doubtful_counts {
+  spec both = Figures { lower: cars.lower, upper: cars.upper }
+  for index, count in @doubtful_counts {
+    invariant if @missed_exits.is_steady(period) {
+      every second in period.from..period.until {
+        cars.equal(narrowed(both, @doubtful_counts[..index], second))
+      }
+    }
+
     if period == Period.just(count.at) { cars = cars.within(count.cars) }
   }
 

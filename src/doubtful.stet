@@ -3,7 +3,7 @@
 // What's known about one moment carries over to others, because such cars only move one way. A car
 // with a missed exit that had gone by noon is still gone that night, and one that was there at noon
 // had been there since its entry. For a missed entry it's the same, with time reversed.
-import ./bounds { Bounds, is_within }
+import ./bounds { Bounds, Figures, is_within }
 import ./period { Period, Second }
 import ./stays { Kind, Party, Stay, holds_during, real_cars }
 import ./windows { Windows }
@@ -30,10 +30,57 @@ pub spec fn Doubtful.is_right(self) -> Bool {
   every at, finding in @findings { is_within(real_cars(@stays, at), finding.cars) }
 }
 
+pub spec fn Doubtful.is_counted_at(self, second: Second) -> Bool { @findings.has(second) }
+
+pub spec fn Doubtful.is_uncounted(self) -> Bool { @findings.is_empty() }
+
+// No finding has been forgotten.
+pub spec fn Doubtful.remembers(self, before: Doubtful) -> Bool {
+  every at: Second {
+    if before.is_counted_at(at) { @is_counted_at(at) }
+  }
+}
+
+pub spec fn Doubtful.figures_at(self, second: Second) -> Figures {
+  figures_from(@stays, @kind, @findings.entry_list(), second)
+}
+
+// Each finding narrows what the windows alone allow.
+spec fn figures_from(
+  stays: [Stay],
+  kind: Kind,
+  findings: [MapEntry<Second, Finding>],
+  second: Second,
+) -> Figures {
+  claim 0 <= result.lower and result.upper <= stays.count(stay => stay.window.has(second))
+
+  open = stays.count(stay => stay.window.has(second))
+  last = findings.last() else return Figures { lower: 0, upper: open }
+  (at, finding) = (last.key, last.value)
+  both = stays.count(stay => stay.window.has(at) and stay.window.has(second))
+  var figures = figures_from(stays, kind, findings[..findings.size - 1], second)
+  if at == second or (at < second) == (kind == :missed_exit) {
+    figures.upper = min(figures.upper, open - (both - finding.cars.upper))
+  }
+
+  if at == second or (at > second) == (kind == :missed_exit) {
+    figures.lower = max(figures.lower, both - (finding.open - finding.cars.lower))
+  }
+
+  figures
+}
+
+// Nothing that the figures depend on changes during the period.
+pub spec fn Doubtful.is_steady(self, period: Period) -> Bool {
+  every stay in @stays {
+    not period.is_cut_by(stay.window.from) and not period.is_cut_by(stay.window.until)
+  } and every at, _ in @findings { not period.is_cut_by(at) and not period.is_cut_by(at + 1) }
+}
+
 pub fn Doubtful.of(all_stays: [Stay], kind: Kind) -> Doubtful {
   require kind != :complete
   claim identical(result.stays, all_stays.filter(stay => stay.kind == kind))
-  claim result.is_right()
+  claim result.is_right() and result.is_uncounted()
 
   Doubtful { kind, stays: all_stays.filter(stay => stay.kind == kind) }
 }
@@ -42,13 +89,27 @@ pub fn Doubtful.of(all_stays: [Stay], kind: Kind) -> Doubtful {
 pub fn Doubtful.cars_during(self, period: Period) -> Bounds {
   require period.from < period.until
   claim if @is_right() { holds_during(@stays, period, result) }
+  claim if @is_steady(period) {
+    every second in period.from..period.until { result.equal(@figures_at(second)) }
+  }
 
   possible = @stays.count(stay => stay.window.overlaps(period))
   throughout = Windows.of(@stays.filter(stay => stay.window.contains(period)))
   var cars = Bounds { lower: 0, upper: possible }
+  proof steady_windows(@stays, period)
+  spec var done = 0
   for at, finding in @findings {
     invariant if @is_right() { holds_during(@stays, period, cars) }
+    invariant 0 <= done and done + _rest.size() == @findings.size
+    invariant if @is_steady(period) {
+      every second in period.from..period.until {
+        cars.equal(figures_from(@stays, @kind, @findings.entry_list()[..done], second))
+      }
+    }
 
+    prove throughout.open_at(at) == linked(@stays, at, period)
+    prove @findings.entry_list()[done].key == at and @findings.entry_list()[done].value == finding
+    spec done += 1
     if is_gone_for(@kind, at, period) {
       proof gone_cars_stay_gone(@stays, @kind, at, period)
       surely_gone = throughout.count_at(at) - finding.cars.upper
@@ -69,6 +130,12 @@ pub fn Doubtful.cars_at(self, second: Second) -> Bounds { @cars_during(Period.ju
 
 // The times in the period at which the bounds may change.
 pub fn Doubtful.changes_in(self, period: Period) -> List<Second> {
+  claim every piece: Period {
+    if period.contains(piece) and every time in result { not piece.is_cut_by(time) } {
+      @is_steady(piece)
+    }
+  }
+
   var changes = List<Second>()
   for stay in @stays {
     if period.has(stay.window.from) { changes.push(stay.window.from) }
@@ -98,6 +165,7 @@ fn is_there_for(kind: Kind, at: Second, period: Period) -> Bool {
 fn Doubtful.learn(edit self, at: Second, cars: Bounds) -> Bool {
   claim identical(@stays, old @stays)
   claim if (old self).is_right() and is_within(real_cars(@stays, at), cars) { @is_right() }
+  claim @is_counted_at(at) and @remembers(old self)
 
   if edit @findings.get(at) is some(finding) {
     narrowed = finding.cars.within(cars)
@@ -125,6 +193,8 @@ pub fn share(edit one: Doubtful, edit other: Doubtful, total: Count) -> Bool {
     one.is_right() and other.is_right()
   }
 
+  claim one.is_counted_at(total.at) and one.remembers(old one)
+
   ones = one.cars_at(total.at)
   others = other.cars_at(total.at)
   if not ones.plus(others).overlaps(total.cars) { panic("a count that can't be true was used") }
@@ -144,6 +214,9 @@ pub fn settle(edit one: Doubtful, edit other: Doubtful, totals: [Count]) {
     one.is_right() and other.is_right()
   }
 
+  claim one.remembers(old one)
+  claim if totals.is_empty() { identical(one, old one) and identical(other, old other) }
+
   var is_news = true
   while is_news {
     is_news = false
@@ -161,6 +234,7 @@ pub fn settle(edit one: Doubtful, edit other: Doubtful, totals: [Count]) {
 pub fn Doubtful.part(self, party: Party) -> Doubtful {
   claim identical(result.stays, @stays.filter(stay => stay.party == party))
   claim if @is_right() { result.is_right() }
+  claim if @is_uncounted() { result.is_uncounted() }
 
   var own = Doubtful { kind: @kind, stays: @stays.filter(stay => stay.party == party) }
   if own.stays.is_empty() { return own }
@@ -194,5 +268,20 @@ proof fn present_cars_were_there(stays: [Stay], kind: Kind, at: Second, period: 
   claim every second in period.from..period.until {
     real_cars(stays, second) + stays.count(stay => stay.window.has(at))
       >= linked(stays, at, period) + real_cars(stays, at)
+  }
+}
+
+proof fn steady_windows(stays: [Stay], period: Period) {
+  claim if every stay in stays {
+    not period.is_cut_by(stay.window.from) and not period.is_cut_by(stay.window.until)
+  } {
+    every second in period.from..period.until {
+      stays.count(stay => stay.window.overlaps(period))
+          == stays.count(stay => stay.window.has(second))
+        and every at: Second {
+          linked(stays, at, period)
+            == stays.count(stay => stay.window.has(at) and stay.window.has(second))
+        }
+    }
   }
 }

@@ -27,6 +27,9 @@ pub fn Times.count_through(self, last: Second) -> Size {
 // The times that are in the period, after its first second.
 pub fn Times.inside(self, period: Period) -> [Second] {
   require period.from < period.until
+  claim every second in @seconds {
+    if period.is_cut_by(second) { result.has(second) }
+  }
 
   @seconds[@count_through(period.from)..@count_through(period.until - 1)]
 }

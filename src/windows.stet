@@ -10,6 +10,12 @@ pub spec fn Windows.open_at(self, second: Second) -> Int {
   @starts.through(second) - @ends.through(second)
 }
 
+// No window opens or closes after the period's first second.
+pub spec fn Windows.is_steady(self, period: Period) -> Bool {
+  every time in @starts.seconds { not period.is_cut_by(time) }
+    and every time in @ends.seconds { not period.is_cut_by(time) }
+}
+
 pub fn Windows.of(stays: [Stay]) -> Windows {
   claim every second: Second {
     result.open_at(second) == stays.count(stay => stay.window.has(second))
@@ -27,9 +33,9 @@ pub fn Windows.count_at(self, second: Second) -> Int {
   @starts.count_through(second) - @ends.count_through(second)
 }
 
-// The bounds are equal if no window opens or closes after the period's first second.
 pub fn Windows.count_during(self, period: Period) -> Bounds {
   claim every second in period.from..period.until { is_within(@open_at(second), result) }
+  claim if period.from < period.until and @is_steady(period) { result.lower == result.upper }
 
   last = period.until - 1
   Bounds {
@@ -40,5 +46,11 @@ pub fn Windows.count_during(self, period: Period) -> Bounds {
 
 // The times in the period, after its first second, at which a window opens or closes.
 pub fn Windows.changes_in(self, period: Period) -> List<Second> {
+  claim every piece: Period {
+    if period.contains(piece) and every time in result { not piece.is_cut_by(time) } {
+      @is_steady(piece)
+    }
+  }
+
   @starts.inside(period) + @ends.inside(period)
 }
