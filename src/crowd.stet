@@ -2,7 +2,7 @@
 import ./bounds { Bounds, Figures, is_within }
 import ./doubtful { Count, Doubtful }
 import ./period { Period, Second, end_of, tiles, tiles_in_turn, tiles_join }
-import ./stays { Kind, Party, Stay, holds_during, real_cars }
+import ./stays { Kind, Party, Stay, holds_during, is_complete_at, real_cars }
 import ./timeline { Span, Timeline }
 import ./windows { Windows }
 
@@ -54,6 +54,33 @@ spec fn narrowed(figures: Figures, counts: [Count], second: Second) -> Figures {
   Figures { lower: max(before.lower, last.cars.lower), upper: min(before.upper, last.cars.upper) }
 }
 
+// No hand count has had any effect.
+pub spec fn Crowd.is_uncounted(self) -> Bool {
+  @missed_exits.is_uncounted() and @missed_entries.is_uncounted() and @doubtful_counts.is_empty()
+}
+
+// What the gate's records show by themselves: the cars with complete stays were there, and any car
+// with an open window may have been.
+pub spec fn recorded_figures(all_stays: [Stay], second: Second) -> Figures {
+  Figures {
+    lower: all_stays.count(stay => is_complete_at(stay, second)),
+    upper: all_stays.count(stay => stay.window.has(second)),
+  }
+}
+
+// Hand counts never widen the figures, even if they're false.
+pub proof fn counts_only_tighten(crowd: Crowd, second: Second) {
+  spec recorded = recorded_figures(crowd.stays, second)
+  claim recorded.lower <= crowd.figures_at(second).lower
+  claim crowd.figures_at(second).upper <= recorded.upper
+  claim if crowd.is_uncounted() { crowd.figures_at(second) == recorded }
+
+  prove crowd.complete.open_at(second) == recorded.lower
+  windows_add_up(crowd.stays, second)
+  doubtful.findings_only_tighten(crowd.missed_exits, second)
+  doubtful.findings_only_tighten(crowd.missed_entries, second)
+}
+
 // The timeline has each second of the period once, with the figures for that second.
 pub spec fn Crowd.is_followed_by(self, line: Timeline, period: Period) -> Bool {
   line.covers(period) and every span in line.spans { @is_given_by(span) }
@@ -64,7 +91,7 @@ pub spec fn Crowd.is_given_by(self, span: Span) -> Bool {
 }
 
 pub fn Crowd.of(take all_stays: List<Stay>) -> Crowd {
-  claim identical(result.stays, old all_stays) and result.is_right()
+  claim identical(result.stays, old all_stays) and result.is_right() and result.is_uncounted()
 
   complete = Windows.of(all_stays.filter(stay => stay.kind == :complete))
   missed_exits = Doubtful.of(all_stays, :missed_exit)
@@ -171,12 +198,17 @@ pub fn Crowd.tighten(edit self, counts: [Count]) -> Verdicts {
   // If all the counts are true, none is set aside.
   claim if (old self).is_right() and are_true(counts, @stays) { result.set_aside.is_empty() }
 
+  // Counts that are all set aside change nothing.
+  claim if (old self).is_uncounted() and result.used.is_empty() { identical(self, old self) }
+
   // Taken in order of time, a count that fits the figures so far always has some history behind it.
   var verdicts = Verdicts {}
   for count in counts.sorted_by(count => count.at) {
     invariant if (old self).is_right() and are_true(counts, @stays) {
       @is_right() and verdicts.set_aside.is_empty()
     }
+
+    invariant if verdicts.used.is_empty() { identical(self, old self) }
 
     allowed = @cars_at(count.at)
     if allowed.overlaps(count.cars) {
@@ -207,6 +239,7 @@ fn Crowd.use(edit self, count: Count) {
 pub fn Crowd.part(self, party: Party) -> Crowd {
   claim identical(result.stays, @stays.filter(stay => stay.party == party))
   claim if @is_right() { result.is_right() }
+  claim if @is_uncounted() { result.is_uncounted() }
 
   proof filters_commute(@stays, party, :missed_exit)
   proof filters_commute(@stays, party, :missed_entry)
@@ -234,4 +267,11 @@ proof fn kinds_add_up(all_stays: [Stay]) {
         + real_cars(all_stays.filter(stay => stay.kind == :missed_exit), second)
         + real_cars(all_stays.filter(stay => stay.kind == :missed_entry), second)
   }
+}
+
+proof fn windows_add_up(all_stays: [Stay], second: Second) {
+  claim all_stays.count(stay => stay.window.has(second))
+    == all_stays.count(stay => is_complete_at(stay, second))
+      + all_stays.filter(stay => stay.kind == :missed_exit).count(stay => stay.window.has(second))
+      + all_stays.filter(stay => stay.kind == :missed_entry).count(stay => stay.window.has(second))
 }

@@ -70,6 +70,12 @@ spec fn figures_from(
   figures
 }
 
+pub proof fn findings_only_tighten(cars: Doubtful, second: Second) {
+  spec open = cars.stays.count(stay => stay.window.has(second))
+  claim 0 <= cars.figures_at(second).lower and cars.figures_at(second).upper <= open
+  claim if cars.is_uncounted() { cars.figures_at(second) == Figures { lower: 0, upper: open } }
+}
+
 // Nothing that the figures depend on changes during the period.
 pub spec fn Doubtful.is_steady(self, period: Period) -> Bool {
   every stay in @stays {

@@ -1,6 +1,6 @@
 // The figures for the whole garage, for each tenant and for the visitors.
 import ./bounds { Bounds, is_within }
-import ./crowd { Crowd, Verdicts, are_true }
+import ./crowd { Crowd, Verdicts, are_true, recorded_figures }
 import ./doubtful { Count }
 import ./period { Period, Second }
 import ./stays { Party, Stay, real_cars }
@@ -19,6 +19,11 @@ pub type Occupancy {
   claim have_known_parties(@garage.stays, @tenants.size)
   claim if @has_true_counts() {
     @garage.is_right() and @visitors.is_right() and every tenant in @tenants { tenant.is_right() }
+  }
+  claim if @counts.used.is_empty() {
+    @garage.is_uncounted()
+      and @visitors.is_uncounted()
+      and every tenant in @tenants { tenant.is_uncounted() }
   }
 
 pub spec fn Occupancy.has_true_counts(self) -> Bool { are_true(@counts.used, @garage.stays) }
@@ -51,18 +56,38 @@ pub proof fn real_cars_add_up(occupancy: Occupancy, second: Second) {
       + real_cars(occupancy.visitors.stays, second)
     == real_cars(occupancy.garage.stays, second)
 
-  first_tenants_add_up(occupancy, occupancy.tenants.size, second)
+  all_tenants_add_up(occupancy, stay => stays.was_there(stay, second))
 }
 
-proof fn first_tenants_add_up(occupancy: Occupancy, size: Int, second: Second) {
+proof fn first_tenants_add_up(occupancy: Occupancy, size: Int, is_counted: fn(Stay) -> Bool) {
   require 0 <= size <= occupancy.tenants.size
-  claim occupancy.tenants[..size].sum(tenant => real_cars(tenant.stays, second))
-      + real_cars(occupancy.visitors.stays, second)
-    == occupancy.garage.stays.count(
-      stay => is_known(stay.party, size) and stays.was_there(stay, second)
-    )
+  claim occupancy.tenants[..size].sum(tenant => tenant.stays.count(is_counted))
+      + occupancy.visitors.stays.count(is_counted)
+    == occupancy.garage.stays.count(stay => is_known(stay.party, size) and is_counted(stay))
 
-  if size > 0 { first_tenants_add_up(occupancy, size - 1, second) }
+  if size > 0 { first_tenants_add_up(occupancy, size - 1, is_counted) }
+}
+
+proof fn recorded_figures_add_up(occupancy: Occupancy, second: Second) {
+  spec garage = recorded_figures(occupancy.garage.stays, second)
+  spec visitors = recorded_figures(occupancy.visitors.stays, second)
+  claim occupancy.tenants.sum(tenant => recorded_figures(tenant.stays, second).lower)
+      + visitors.lower
+    == garage.lower
+  claim occupancy.tenants.sum(tenant => recorded_figures(tenant.stays, second).upper)
+      + visitors.upper
+    == garage.upper
+
+  all_tenants_add_up(occupancy, stay => stays.is_complete_at(stay, second))
+  all_tenants_add_up(occupancy, stay => stay.window.has(second))
+}
+
+proof fn all_tenants_add_up(occupancy: Occupancy, is_counted: fn(Stay) -> Bool) {
+  claim occupancy.tenants.sum(tenant => tenant.stays.count(is_counted))
+      + occupancy.visitors.stays.count(is_counted)
+    == occupancy.garage.stays.count(is_counted)
+
+  first_tenants_add_up(occupancy, occupancy.tenants.size, is_counted)
 }
 
 // What hand counts show about the garage without showing whose cars it concerns: cars that were
@@ -94,9 +119,33 @@ pub fn Occupancy.at(self, second: Second) -> Snapshot {
   claim result.garage.upper
     == result.tenants.sum(cars => cars.upper) + result.visitors.upper + result.unattributed.to_upper
 
+  // Those two hold by the definition of what's unattributed, so this says that it hides no slip.
+  claim if @counts.used.is_empty() {
+    result.unattributed == Unattributed { to_lower: 0, to_upper: 0 }
+  }
+
   garage = @garage.cars_at(second)
   tenants = @tenants.map(tenant => tenant.cars_at(second))
   visitors = @visitors.cars_at(second)
+  prove if @counts.used.is_empty() {
+    tenants.sum(cars => cars.lower) + visitors.lower == garage.lower
+      and tenants.sum(cars => cars.upper) + visitors.upper == garage.upper
+  } by {
+    recorded_figures_add_up(self, second)
+    crowd.counts_only_tighten(@garage, second)
+    crowd.counts_only_tighten(@visitors, second)
+    prove every index, tenant in @tenants {
+      tenants[index].equal(recorded_figures(tenant.stays, second))
+    } by {
+      crowd.counts_only_tighten(tenant, second)
+    }
+
+    prove tenants.sum(cars => cars.lower)
+      == @tenants.sum(tenant => recorded_figures(tenant.stays, second).lower)
+    prove tenants.sum(cars => cars.upper)
+      == @tenants.sum(tenant => recorded_figures(tenant.stays, second).upper)
+  }
+
   unattributed = Unattributed {
     to_lower: garage.lower - tenants.sum(cars => cars.lower) - visitors.lower,
     to_upper: garage.upper - tenants.sum(cars => cars.upper) - visitors.upper,
