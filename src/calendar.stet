@@ -2,7 +2,7 @@
 import time { Date }
 import tzdata
 import zone { Zone }
-import ./period { Period, Second }
+import ./period { Period, Second, tiles }
 
 const hour_seconds = 3600
 
@@ -52,24 +52,65 @@ fn day_after(date: Date) -> Date {
   date.plus_days(1) else panic("no time is read on the last day of 9999")
 }
 
-pub fn Calendar.day(self, date: Date) -> Period {
-  next = day_after(date)
-  Period { from: @clocks.start_of_day(date).seconds(), until: @clocks.start_of_day(next).seconds() }
+pub fn Calendar.start_of(self, date: Date) -> Second { @clocks.start_of_day(date).seconds() }
+
+pub fn Calendar.day(self, date: Date) -> Period { @whole_days(date, date) }
+
+// The days from the first to the last, both included.
+pub fn Calendar.whole_days(self, first: Date, last: Date) -> Period {
+  Period { from: @start_of(first), until: @start_of(day_after(last)) }
 }
 
 // `on_clock` is from 0 to 23. When the clocks change, a day lacks one of those or has it twice.
 pub data Hour { date: Date, on_clock: Int, period: Period }
 
+pub spec fn Calendar.is_on_its_day(self, hour: Hour) -> Bool {
+  hour.date.plus_days(1) is some(next)
+    and @start_of(hour.date) <= hour.period.from
+    and hour.period.until <= @start_of(next)
+}
+
 pub fn Calendar.hours(self, date: Date) -> List<Hour> {
+  claim tiles(result.map(hour => hour.period), @start_of(date), @start_of(day_after(date)))
+  claim every hour in result { hour.date == date and @is_on_its_day(hour) }
+
   day = @day(date)
-  var hours = List<Hour>()
-  for from in day.from..day.until by hour_seconds {
+  var hours = List<Hour>(), from = day.from
+  while from < day.until {
+    invariant day.from <= from <= day.until
+      and tiles(hours.map(hour => hour.period), day.from, from)
+
     on_clock = @clocks.to_local(Moment.from_seconds(from)).time.hour
-    hours.push(Hour {
-      date,
-      on_clock,
-      period: Period { from, until: min(from + hour_seconds, day.until) },
-    })
+    until = min(from + hour_seconds, day.until)
+    hours.push(Hour { date, on_clock, period: Period { from, until } })
+    from = until
+  }
+
+  hours
+}
+
+pub fn Calendar.hours_through(self, first: Date, last: Date) -> List<Hour> {
+  require first <= last
+  claim tiles(result.map(hour => hour.period), @start_of(first), @start_of(day_after(last)))
+  claim every hour in result { first <= hour.date <= last and @is_on_its_day(hour) }
+
+  end = day_after(last)
+  var hours = List<Hour>(), date = first
+  while date < end {
+    invariant first <= date <= end
+    invariant tiles(hours.map(hour => hour.period), @start_of(first), @start_of(date))
+    invariant every hour in hours { first <= hour.date <= last and @is_on_its_day(hour) }
+
+    (added, next) = (@hours(date), day_after(date))
+    proof period.tiles_join(
+      hours.map(hour => hour.period),
+      added.map(hour => hour.period),
+      @start_of(first),
+      @start_of(date),
+      @start_of(next),
+    )
+    hours.append(added)
+    date = next
   }
 
   hours

@@ -1,12 +1,12 @@
 // Works out one month's figures, hour by hour. The report and the hourly table both start from
 // here.
-import time { Date, YearMonth }
+import time { YearMonth }
 import ./calendar { Calendar, Hour }
 import ./doubtful { Count }
 import ./gate { Gate }
 import ./leases { Tenant }
 import ./occupancy { Occupancy, Snapshot, Timelines }
-import ./period { Period }
+import ./period { Period, tiles }
 import ./stays { Stay }
 import ./timeline { Timeline }
 
@@ -41,27 +41,52 @@ pub fn Month.of(garage: Garage, name: YearMonth) -> Month {
     }
   }
 
+  // Each second of the days that are reported is in exactly one hour, of its own day.
+  claim if succeeds {
+    tiles(result.hours.map(figures => figures.hour.period), result.period.from, result.period.until)
+      and every figures in result.hours {
+        name.first_day() <= figures.hour.date <= name.last_day()
+          and garage.local.is_on_its_day(figures.hour)
+      }
+  }
+
+  // Each hour has every party's figures for its start, and for each of its seconds.
+  claim if succeeds {
+    result.follows_occupancy() and result.occupancy.tenants.size == garage.tenants.size
+  }
+
   times = garage.gate.times()
   first = garage.local.date_of(times.min() else fail NoRecords { month: name })
   last = garage.local.date_of(times.max() else fail NoRecords { month: name })
-  days = max(first, name.first_day()).through(min(last, name.last_day()))
-  if days.is_empty() { fail NoRecords { month: name } }
+  (first_reported, last_reported) = (max(first, name.first_day()), min(last, name.last_day()))
+  if first_reported > last_reported { fail NoRecords { month: name } }
 
   // Records and counts from other months matter too, since stays cross the month's ends.
-  recorded = whole_days(garage.local, first, last)
+  recorded = garage.local.whole_days(first, last)
   cars = Occupancy.of(garage.gate.stays(recorded), garage.counts, garage.tenants.size)
-  hours = days.flat_map(date => garage.local.hours(date)).map(hour => HourFigures {
+  clock_hours = garage.local.hours_through(first_reported, last_reported)
+  hours = clock_hours.map(hour => HourFigures {
     hour,
     at_start: cars.at(hour.period.from),
     during: cars.during(hour.period),
   })
 
-  period = whole_days(garage.local, days[0], days[days.size - 1])
+  proof periods_are_kept(hours, clock_hours)
+  period = garage.local.whole_days(first_reported, last_reported)
   Month { name, recorded, period, occupancy: cars, hours }
 }
 
-fn whole_days(local: Calendar, first: Date, last: Date) -> Period {
-  Period { from: local.day(first).from, until: local.day(last).until }
+proof fn periods_are_kept(hours: [HourFigures], clock_hours: [Hour]) {
+  require hours.size == clock_hours.size,
+    every index, figures in hours { figures.hour == clock_hours[index] }
+  claim identical(hours.map(figures => figures.hour.period), clock_hours.map(hour => hour.period))
+}
+
+pub spec fn Month.follows_occupancy(self) -> Bool {
+  every figures in @hours {
+    figures.at_start.follows(@occupancy, figures.hour.period.from)
+      and figures.during.follows(@occupancy, figures.hour.period)
+  }
 }
 
 // The parts of the hour in which the tenant at this position was over its allotment.

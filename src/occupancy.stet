@@ -111,8 +111,15 @@ pub spec fn Snapshot.holds_for(self, cars: Occupancy, second: Second) -> Bool {
     }
 }
 
+pub spec fn Snapshot.follows(self, cars: Occupancy, second: Second) -> Bool {
+  @garage.equal(cars.garage.figures_at(second))
+    and @visitors.equal(cars.visitors.figures_at(second))
+    and @tenants.size == cars.tenants.size
+    and every index, tenant in cars.tenants { @tenants[index].equal(tenant.figures_at(second)) }
+}
+
 pub fn Occupancy.at(self, second: Second) -> Snapshot {
-  claim result.tenants.size == @tenants.size
+  claim result.follows(self, second)
   claim if @has_true_counts() { result.holds_for(self, second) }
   claim result.garage.lower
     == result.tenants.sum(cars => cars.lower) + result.visitors.lower + result.unattributed.to_lower
@@ -164,8 +171,15 @@ pub spec fn Timelines.holds_for(self, cars: Occupancy) -> Bool {
     and every index, tenant in cars.tenants { @tenants[index].holds_for(tenant.stays) }
 }
 
+pub spec fn Timelines.follows(self, cars: Occupancy, period: Period) -> Bool {
+  cars.garage.is_followed_by(@garage, period)
+    and cars.visitors.is_followed_by(@visitors, period)
+    and @tenants.size == cars.tenants.size
+    and every index, tenant in cars.tenants { tenant.is_followed_by(@tenants[index], period) }
+}
+
 pub fn Occupancy.during(self, period: Period) -> Timelines {
-  claim result.tenants.size == @tenants.size
+  claim result.follows(self, period)
   claim if @has_true_counts() { result.holds_for(self) }
 
   Timelines {
