@@ -187,6 +187,28 @@ pub data Conflict { count: Count, allowed: Bounds }
 
 pub data Verdicts { used: List<Count> = [], set_aside: List<Conflict> = [] }
 
+// Each of the counts is either used or set aside, and for good reason.
+pub spec fn Verdicts.are_on(self, counts: [Count], all_stays: [Stay]) -> Bool {
+  is_permutation(@used + @set_aside.map(conflict => conflict.count), counts)
+    and @are_fair(all_stays)
+}
+
+// No count that's used is ruled out by the records. One that's set aside is false, unless one
+// that's used is.
+pub spec fn Verdicts.are_fair(self, all_stays: [Stay]) -> Bool {
+  every count in @used { fits_the_records(count, all_stays) }
+    and if are_true(@used, all_stays) {
+      every conflict in @set_aside {
+        not is_within(real_cars(all_stays, conflict.count.at), conflict.count.cars)
+      }
+    }
+}
+
+pub spec fn fits_the_records(count: Count, all_stays: [Stay]) -> Bool {
+  recorded = recorded_figures(all_stays, count.at)
+  count.cars.lower <= recorded.upper and recorded.lower <= count.cars.upper
+}
+
 // Tightens the figures with every count that can be true, and sets the others aside.
 pub fn Crowd.tighten(edit self, counts: [Count]) -> Verdicts {
   claim identical(@stays, old @stays)
@@ -198,18 +220,28 @@ pub fn Crowd.tighten(edit self, counts: [Count]) -> Verdicts {
   // If all the counts are true, none is set aside.
   claim if (old self).is_right() and are_true(counts, @stays) { result.set_aside.is_empty() }
 
+  claim if (old self).is_right() { result.are_on(counts, @stays) }
+
   // Counts that are all set aside change nothing.
   claim if (old self).is_uncounted() and result.used.is_empty() { identical(self, old self) }
 
   // Taken in order of time, a count that fits the figures so far always has some history behind it.
   var verdicts = Verdicts {}
-  for count in counts.sorted_by(count => count.at) {
+  ordered = counts.sorted_by(count => count.at)
+  for index, count in ordered {
+    invariant is_permutation(
+      verdicts.used + verdicts.set_aside.map(conflict => conflict.count),
+      ordered[..index],
+    )
+    invariant if (old self).is_right() { verdicts.are_fair(@stays) }
+    invariant if (old self).is_right() and are_true(verdicts.used, @stays) { @is_right() }
     invariant if (old self).is_right() and are_true(counts, @stays) {
       @is_right() and verdicts.set_aside.is_empty()
     }
 
     invariant if verdicts.used.is_empty() { identical(self, old self) }
 
+    proof counts_only_tighten(self, count.at)
     allowed = @cars_at(count.at)
     if allowed.overlaps(count.cars) {
       @use(count)

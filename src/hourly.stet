@@ -23,6 +23,8 @@ Row is csv.Csv
 type Group = tenant | visitors | unattributed | garage
 
 pub fn table_of(garage: Garage, figures: Month) -> Text {
+  proved require figures.is_made_from(garage)
+
   // `for_people` would quote every cell of a row that has a negative number, which hides those rows
   // from a search by hour. The only free text is the names in the user's own allotments.
   var out = csv.Writer.for_programs(',', line_ending: :lf)

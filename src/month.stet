@@ -6,9 +6,11 @@ import ./doubtful { Count }
 import ./gate { Gate }
 import ./leases { Tenant }
 import ./occupancy { Occupancy, Snapshot, Timelines }
+import ./parked
 import ./period { Period, tiles }
 import ./stays { Stay }
 import ./timeline { Timeline }
+import ./visits
 
 // All that's known about the garage.
 pub data Garage {
@@ -29,9 +31,43 @@ pub data Month {
   period: Period,
   occupancy: Occupancy,
   hours: List<HourFigures>,
-}
+} where recorded.contains(period)
 
 pub data NoRecords { month: YearMonth }
+
+// All that rules.stet needs in order to prove the rules of this garage's month.
+pub spec fn Month.is_made_from(self, garage: Garage) -> Bool {
+  @has_stays_of(garage.gate)
+    and @occupancy.counts.are_on(garage.counts, @occupancy.garage.stays)
+    and @occupancy.tenants.size == garage.tenants.size
+    and @has_hours_of(garage.local)
+    and every figures in @hours { figures.follow(@occupancy) }
+}
+
+pub spec fn Month.has_stays_of(self, gate: Gate) -> Bool {
+  all_stays = @occupancy.garage.stays
+  parked.are_carried(gate.cards(), all_stays)
+    and visits.are_matched(gate.cards(), @recorded, all_stays)
+    and every stay in all_stays { @recorded.contains(stay.window) }
+}
+
+// Each second of the days that are reported is in exactly one hour, of its own day.
+pub spec fn Month.has_hours_of(self, local: Calendar) -> Bool {
+  tiles(@hours.map(figures => figures.hour.period), @period.from, @period.until)
+    and every figures in @hours {
+      @name.first_day() <= figures.hour.date <= @name.last_day()
+        and local.is_on_its_day(figures.hour)
+    }
+}
+
+// The hour has every party's figures for its start, and for each of its seconds.
+pub spec fn HourFigures.follow(self, cars: Occupancy) -> Bool {
+  @at_start.follows(cars, @hour.period.from)
+    and @during.follows(cars, @hour.period)
+    and if cars.has_true_counts() {
+      @at_start.holds_for(cars, @hour.period.from) and @during.holds_for(cars)
+    }
+}
 
 pub fn Month.of(garage: Garage, name: YearMonth) -> Month {
   claim if succeeds and result.occupancy.has_true_counts() {
@@ -41,19 +77,7 @@ pub fn Month.of(garage: Garage, name: YearMonth) -> Month {
     }
   }
 
-  // Each second of the days that are reported is in exactly one hour, of its own day.
-  claim if succeeds {
-    tiles(result.hours.map(figures => figures.hour.period), result.period.from, result.period.until)
-      and every figures in result.hours {
-        name.first_day() <= figures.hour.date <= name.last_day()
-          and garage.local.is_on_its_day(figures.hour)
-      }
-  }
-
-  // Each hour has every party's figures for its start, and for each of its seconds.
-  claim if succeeds {
-    result.follows_occupancy() and result.occupancy.tenants.size == garage.tenants.size
-  }
+  claim if succeeds { result.name == name and result.is_made_from(garage) }
 
   times = garage.gate.times()
   first = garage.local.date_of(times.min() else fail NoRecords { month: name })
@@ -80,13 +104,6 @@ proof fn periods_are_kept(hours: [HourFigures], clock_hours: [Hour]) {
   require hours.size == clock_hours.size,
     every index, figures in hours { figures.hour == clock_hours[index] }
   claim identical(hours.map(figures => figures.hour.period), clock_hours.map(hour => hour.period))
-}
-
-pub spec fn Month.follows_occupancy(self) -> Bool {
-  every figures in @hours {
-    figures.at_start.follows(@occupancy, figures.hour.period.from)
-      and figures.during.follows(@occupancy, figures.hour.period)
-  }
 }
 
 // The parts of the hour in which the tenant at this position was over its allotment.

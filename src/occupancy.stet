@@ -42,6 +42,7 @@ pub spec fn have_known_parties(all_stays: [Stay], tenant_count: Int) -> Bool {
 pub fn Occupancy.of(take all_stays: List<Stay>, counts: [Count], tenant_count: Size) -> Occupancy {
   require all_stays.all(stay => is_known(stay.party, tenant_count))
   claim identical(result.garage.stays, old all_stays) and result.tenants.size == tenant_count
+  claim result.counts.are_on(counts, result.garage.stays)
 
   var garage = Crowd.of(all_stays)
   verdicts = garage.tighten(counts)

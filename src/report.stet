@@ -8,6 +8,8 @@ import ./reliability
 import ./typical_days { DayKind }
 
 pub fn report_of(garage: Garage, figures: Month) -> Text {
+  proved require figures.is_made_from(garage)
+
   var sections: List<Text> = [
     heading(garage, figures),
     fullness.section(garage, figures),
