@@ -31,6 +31,13 @@ pub spec fn tiles(pieces: [Period], from: Second, until: Second) -> Bool {
 // Where the pieces have got to, if they start at `from`.
 pub spec fn end_of(pieces: [Period], from: Second) -> Second { pieces.last()?.until else from }
 
+pub proof fn tiles_are_inside(pieces: [Period], from: Second, until: Second) {
+  require tiles(pieces, from, until)
+  claim from <= until and every piece in pieces { from <= piece.from < piece.until <= until }
+
+  if pieces.last() is some(last) { tiles_are_inside(pieces[..pieces.size - 1], from, last.from) }
+}
+
 pub proof fn tiles_in_turn(pieces: [Period], from: Second, until: Second, index: Int) {
   require tiles(pieces, from, until), 0 <= index < pieces.size
   claim pieces[index].from == end_of(pieces[..index], from)

@@ -1,0 +1,243 @@
+// The rules in NOTES.md, proved of any month that's made from a garage's records. `Month.of` claims
+// to make such a month, and the report and the hourly table accept no other. Only proofs use this
+// module.
+import ./bounds { Bounds, is_within }
+import ./crowd { Crowd }
+import ./doubtful { Count }
+import ./month { Garage, HourFigures, Month }
+import ./occupancy { Occupancy }
+import ./parked { parked_cars }
+import ./period { Second }
+import ./stays { Party, Stay, Whose, real_cars }
+import ./timeline { Timeline }
+import ./visits { cars_inside }
+
+// The conditions in NOTES.md, on which the figures say something about the real cars.
+pub spec fn meets_conditions(garage: Garage, month: Month) -> Bool {
+  every passages in garage.gate.cards() { visits.is_faithful(passages) }
+    and every count in month.occupancy.counts.used {
+      if month.recorded.has(count.at) { is_true(count, garage) }
+    }
+}
+
+pub spec fn is_true(count: Count, garage: Garage) -> Bool {
+  is_within(cars_inside(garage.gate.cards(), none, count.at), count.cars)
+}
+
+// The whole garage, the visitors or one of its tenants.
+pub spec fn is_reported(whose: Whose, garage: Garage) -> Bool {
+  if whose is some(:tenant(index)) { index < garage.tenants.size } else { true }
+}
+
+// One party's figures for the start of the hour.
+pub spec fn at_start(figures: HourFigures, whose: Whose) -> Bounds {
+  match whose {
+    none => figures.at_start.garage
+    some(:tenant(index)) if index < figures.at_start.tenants.size => figures.at_start.tenants[index]
+    else => figures.at_start.visitors
+  }
+}
+
+// One party's figures throughout the hour.
+pub spec fn during(figures: HourFigures, whose: Whose) -> Timeline {
+  match whose {
+    none => figures.during.garage
+    some(:tenant(index)) if index < figures.during.tenants.size => figures.during.tenants[index]
+    else => figures.during.visitors
+  }
+}
+
+spec fn crowd_of(cars: Occupancy, whose: Whose) -> Crowd {
+  match whose {
+    none => cars.garage
+    some(:tenant(index)) if index < cars.tenants.size => cars.tenants[index]
+    else => cars.visitors
+  }
+}
+
+// Rule 1.
+pub proof fn real_cars_are_within_the_figures(
+  garage: Garage,
+  month: Month,
+  hour: Size,
+  whose: Whose,
+) {
+  require month.is_made_from(garage), hour < month.hours.size, is_reported(whose, garage)
+  require meets_conditions(garage, month)
+
+  spec figures = month.hours[hour]
+  spec cards = garage.gate.cards()
+  claim is_within(cars_inside(cards, whose, figures.hour.period.from), at_start(figures, whose))
+  claim every span in during(figures, whose).spans {
+    every second in span.period.from..span.period.until {
+      is_within(cars_inside(cards, whose, second), span.cars)
+    }
+  }
+
+  used_counts_are_true(garage, month)
+  hour_is_recorded(garage, month, hour, whose)
+  stays_are_the_real_cars(garage, month, whose)
+  prove during(figures, whose).holds_for(crowd_of(month.occupancy, whose).stays)
+}
+
+// Rule 3, for the real cars. `Occupancy.at` claims it of the figures.
+pub proof fn real_cars_add_up(garage: Garage, month: Month, second: Second) {
+  require month.is_made_from(garage), month.recorded.has(second), meets_conditions(garage, month)
+
+  spec cards = garage.gate.cards()
+  claim range_list(0, garage.tenants.size).sum(index => tenant_cars(garage, index, second))
+      + cars_inside(cards, :visitors, second)
+    == cars_inside(cards, none, second)
+
+  occupancy.real_cars_add_up(month.occupancy, second)
+  stays_are_the_real_cars(garage, month, none)
+  stays_are_the_real_cars(garage, month, :visitors)
+  prove every index in 0..garage.tenants.size {
+    tenant_cars(garage, index, second) == real_cars(month.occupancy.tenants[index].stays, second)
+  } by {
+    stays_are_the_real_cars(garage, month, :tenant(index))
+  }
+}
+
+pub spec fn tenant_cars(garage: Garage, index: Int, second: Second) -> Int {
+  if 0 <= index < garage.tenants.size {
+    cars_inside(garage.gate.cards(), :tenant(index), second)
+  } else {
+    0
+  }
+}
+
+// Rule 4. A car is in the lower figure from its entry to the exit that follows it, whatever the
+// day, the month or the hand counts. Without hand counts, no other car is.
+pub proof fn parked_cars_are_counted(garage: Garage, month: Month, hour: Size, whose: Whose) {
+  require month.is_made_from(garage), hour < month.hours.size, is_reported(whose, garage)
+  require every passages in garage.gate.cards() { parked.repeats_agree(passages) }
+
+  spec figures = month.hours[hour]
+  claim has_parked_cars(
+    garage,
+    month,
+    whose,
+    figures.hour.period.from,
+    at_start(figures, whose).lower,
+  )
+  claim every span in during(figures, whose).spans {
+    every second in span.period.from..span.period.until {
+      has_parked_cars(garage, month, whose, second, span.cars.lower)
+    }
+  }
+
+  spec cars = crowd_of(month.occupancy, whose)
+  hour_is_recorded(garage, month, hour, whose)
+  prove every second: Second {
+    has_parked_cars(garage, month, whose, second, cars.figures_at(second).lower)
+  } by {
+    crowd.counts_only_tighten(cars, second)
+    crowd_has_its_own(month.occupancy, whose, stay => stays.is_complete_at(stay, second))
+  }
+}
+
+pub spec fn has_parked_cars(
+  garage: Garage,
+  month: Month,
+  whose: Whose,
+  second: Second,
+  lower: Int,
+) -> Bool {
+  cars = parked_cars(garage.gate.cards(), whose, second)
+  if month.occupancy.counts.used.is_empty() { lower == cars } else { lower >= cars }
+}
+
+// If all the hand counts are true, none is set aside, unless the gate's records don't cover its
+// day.
+pub proof fn true_counts_are_used(garage: Garage, month: Month) {
+  require month.is_made_from(garage)
+  require every passages in garage.gate.cards() { visits.is_faithful(passages) }
+  require every count in garage.counts { is_true(count, garage) }
+  claim every count in garage.counts {
+    if month.recorded.has(count.at) { month.occupancy.counts.used.has(count) }
+  }
+
+  claim every conflict in month.occupancy.counts.set_aside {
+    not month.recorded.has(conflict.count.at)
+  }
+
+  prove every count in month.occupancy.counts.used { garage.counts.has(count) }
+  prove every conflict in month.occupancy.counts.set_aside { garage.counts.has(conflict.count) }
+
+  used_counts_are_true(garage, month)
+  stays_are_the_real_cars(garage, month, none)
+}
+
+proof fn stays_are_the_real_cars(garage: Garage, month: Month, whose: Whose) {
+  require month.is_made_from(garage), is_reported(whose, garage)
+  require every passages in garage.gate.cards() { visits.is_faithful(passages) }
+  claim every second in month.recorded.from..month.recorded.until {
+    real_cars(crowd_of(month.occupancy, whose).stays, second)
+      == cars_inside(garage.gate.cards(), whose, second)
+  }
+
+  prove every second: Second {
+    real_cars(crowd_of(month.occupancy, whose).stays, second)
+      == visits.cars_there(month.occupancy.garage.stays, whose, second)
+  } by {
+    crowd_has_its_own(month.occupancy, whose, stay => stays.was_there(stay, second))
+  }
+}
+
+proof fn crowd_has_its_own(cars: Occupancy, whose: Whose, is_counted: fn(Stay) -> Bool) {
+  require if whose is some(:tenant(index)) { index < cars.tenants.size }
+  claim crowd_of(cars, whose).stays.count(is_counted)
+    == cars.garage.stays.count(stay => stays.is_among(stay.party, whose) and is_counted(stay))
+
+  if whose is some(party) {
+    prove identical(
+      crowd_of(cars, whose).stays,
+      cars.garage.stays.filter(stay => stay.party == party),
+    )
+    filter_keeps_own(cars.garage.stays, party, is_counted)
+  } else {
+    count_same(
+      cars.garage.stays,
+      is_counted,
+      stay => stays.is_among(stay.party, whose) and is_counted(stay),
+    )
+  }
+}
+
+proof fn filter_keeps_own(all_stays: [Stay], party: Party, is_counted: fn(Stay) -> Bool) {
+  claim all_stays.filter(stay => stay.party == party).count(is_counted)
+    == all_stays.count(stay => stays.is_among(stay.party, party) and is_counted(stay))
+}
+
+// Outside the recorded days there are no stays, and a count is only used if it allows for no cars.
+proof fn used_counts_are_true(garage: Garage, month: Month) {
+  require month.is_made_from(garage), meets_conditions(garage, month)
+  claim month.occupancy.has_true_counts()
+
+  stays_are_the_real_cars(garage, month, none)
+}
+
+proof fn hour_is_recorded(garage: Garage, month: Month, hour: Size, whose: Whose) {
+  require month.is_made_from(garage), hour < month.hours.size, is_reported(whose, garage)
+
+  spec figures = month.hours[hour]
+  spec cars = crowd_of(month.occupancy, whose)
+  claim month.recorded.has(figures.hour.period.from)
+    and month.recorded.contains(figures.hour.period)
+  claim every span in during(figures, whose).spans { month.recorded.contains(span.period) }
+  claim at_start(figures, whose).equal(cars.figures_at(figures.hour.period.from))
+  claim cars.is_followed_by(during(figures, whose), figures.hour.period)
+
+  period.tiles_are_inside(
+    month.hours.map(each_hour => each_hour.hour.period),
+    month.period.from,
+    month.period.until,
+  )
+  prove cars.is_followed_by(during(figures, whose), figures.hour.period)
+  period.tiles_are_inside(
+    during(figures, whose).spans.map(span => span.period),
+    figures.hour.period.from,
+    figures.hour.period.until,
+  )
+}
