@@ -2,6 +2,7 @@
 import time { Date }
 import ./bounds { Bounds }
 import ./month { Garage, HourFigures, Month }
+import ./totals
 import ./wording { duration, whole_range }
 
 data Day { date: Date, seconds_full: Bounds, peak: Bounds }
@@ -22,6 +23,8 @@ fn day_of(hours: [HourFigures], capacity: Int) -> Day {
 }
 
 pub fn section(garage: Garage, figures: Month) -> Text {
+  proved require figures.is_made_from(garage)
+
   days = figures.days().map(hours => day_of(hours, garage.capacity))
   peak = whole_range(Bounds.highest(days.map(day => day.peak)))
   maybe_full = days.filter(day => day.seconds_full.upper > 0)
@@ -29,7 +32,7 @@ pub fn section(garage: Garage, figures: Month) -> Text {
     return "TIME FULL\nThe garage was never full. Most cars at once: {peak}.\n"
   }
 
-  seconds = Bounds.total(days.map(day => day.seconds_full))
+  seconds = totals.month_full(garage, figures)
   days_full = Bounds {
     lower: days.count(day => day.seconds_full.lower > 0),
     upper: maybe_full.size,

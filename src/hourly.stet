@@ -2,6 +2,7 @@
 import csv
 import ./bounds { Bounds }
 import ./month { Garage, HourFigures, Month }
+import ./totals
 
 // `lower` and `upper` are the figures at the start of the hour, so they add up. Peaks don't.
 data Row {
@@ -29,8 +30,8 @@ pub fn table_of(garage: Garage, figures: Month) -> Text {
   // from a search by hour. The only free text is the names in the user's own allotments.
   var out = csv.Writer.for_programs(',', line_ending: :lf)
   out.write_header<Row>()
-  for hour in figures.hours {
-    for row in rows_of(garage, hour) {
+  for position in 0..figures.hours.size {
+    for row in rows_of(garage, figures, position) {
       out.write_record(row) catch e { panic("a row always fits its own header: {e}") }
     }
   }
@@ -38,17 +39,20 @@ pub fn table_of(garage: Garage, figures: Month) -> Text {
   out.take_text()
 }
 
-fn rows_of(garage: Garage, figures: HourFigures) -> List<Row> {
+fn rows_of(garage: Garage, month: Month, position: Size) -> List<Row> {
+  proved require month.is_made_from(garage), position < month.hours.size
+
+  figures = month.hours[position]
   HourFigures { at_start, during, .. } = figures
   hour = garage.local.show(figures.hour.period.from)
-  seconds_full = during.garage.seconds_full(garage.capacity)
+  seconds_full = totals.hour_full(garage, month, position)
   var rows = List<Row>()
   for index, tenant in garage.tenants {
     rows.push(Row {
       ..row_of(hour, :tenant, at_start.tenants[index], during.tenants[index].peak()),
       tenant: tenant.name,
       allotment: tenant.spaces_on(figures.hour.date),
-      seconds_over: figures.overrun(garage.tenants, index).seconds(),
+      seconds_over: totals.hour_over(garage, month, position, index),
     })
   }
 

@@ -1,33 +1,31 @@
 // The report's section on each tenant's time over its allotment.
 import ./bounds { Bounds }
 import ./month { Garage, Month }
+import ./totals
 import ./wording { duration, whole_range }
 
 // One tenant's month.
-data Overrun {
-  seconds: Int = 0,
-  seconds_while_full: Int = 0,
-  days: Int = 0,
-  most_extra_cars: Int = 0,
-}
+data Overrun { seconds: Int, seconds_while_full: Int = 0, days: Int = 0, most_extra_cars: Int = 0 }
 
 fn overrun_of(garage: Garage, figures: Month, index: Size) -> Overrun {
-  var overrun = Overrun {}
+  proved require figures.is_made_from(garage), index < garage.tenants.size
+
+  var overrun = Overrun { seconds: totals.month_over(garage, figures, index) }
   for hours in figures.days() {
     allotment = garage.tenants[index].spaces_on(hours[0].hour.date)
-    seconds_before = overrun.seconds
+    var was_over = false
     for hour in hours {
       over = hour.overrun(garage.tenants, index)
       if over.spans.is_empty() { continue }
 
-      overrun.seconds += over.seconds()
+      was_over = true
       overrun.seconds_while_full += over.seconds_shared_with(
         hour.during.garage.surely_full(garage.capacity)
       )
       overrun.most_extra_cars = max(overrun.most_extra_cars, over.peak().lower - allotment)
     }
 
-    if overrun.seconds > seconds_before { overrun.days += 1 }
+    if was_over { overrun.days += 1 }
   }
 
   overrun
@@ -41,6 +39,8 @@ fn allotments_of(garage: Garage, figures: Month, index: Size) -> Text {
 }
 
 pub fn section(garage: Garage, figures: Month) -> Text {
+  proved require figures.is_made_from(garage)
+
   var rows: List<List<Text>> = [
     ["Tenant", "Allotment", "Most cars", "Time over", "While full", "Days", "By up to"],
   ]

@@ -47,7 +47,7 @@ pub spec fn during(figures: HourFigures, whose: Whose) -> Timeline {
   }
 }
 
-spec fn crowd_of(cars: Occupancy, whose: Whose) -> Crowd {
+pub spec fn crowd_of(cars: Occupancy, whose: Whose) -> Crowd {
   match whose {
     none => cars.garage
     some(:tenant(index)) if index < cars.tenants.size => cars.tenants[index]
@@ -78,6 +78,24 @@ pub proof fn real_cars_are_within_the_figures(
   hour_is_recorded(garage, month, hour, whose)
   stays_are_the_real_cars(garage, month, whose)
   prove during(figures, whose).holds_for(crowd_of(month.occupancy, whose).stays)
+}
+
+// The same, for each second of the hour in turn.
+pub proof fn every_second_holds(garage: Garage, month: Month, hour: Size, whose: Whose) {
+  require month.is_made_from(garage), hour < month.hours.size, is_reported(whose, garage)
+  require meets_conditions(garage, month)
+
+  spec whole = month.hours[hour].hour.period
+  spec cars = crowd_of(month.occupancy, whose)
+  claim every second in whole.from..whole.until {
+    cars.figures_at(second).lower
+      <= cars_inside(garage.gate.cards(), whose, second)
+      <= cars.figures_at(second).upper
+  }
+
+  real_cars_are_within_the_figures(garage, month, hour, whose)
+  hour_is_recorded(garage, month, hour, whose)
+  timeline.each_second_has_a_span(during(month.hours[hour], whose).spans, whole.from, whole.until)
 }
 
 // Rule 3, for the real cars. `Occupancy.at` claims it of the figures.

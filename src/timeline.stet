@@ -1,6 +1,6 @@
 // How a lower and an upper figure change over a period.
 import ./bounds { Bounds }
-import ./period { Period, tiles }
+import ./period { Period, Second, tiles }
 import ./stays { Stay, holds_during }
 
 pub data Span { period: Period, cars: Bounds }
@@ -11,6 +11,17 @@ pub data Timeline { spans: List<Span> }
 // Each second of the period is in exactly one span, and no other second is in any.
 pub spec fn Timeline.covers(self, whole: Period) -> Bool {
   tiles(@spans.map(span => span.period), whole.from, whole.until)
+}
+
+pub proof fn each_second_has_a_span(spans: [Span], from: Second, until: Second) {
+  require tiles(spans.map(span => span.period), from, until)
+  claim every second in from..until {
+    any span in spans { span.period.has(second) }
+  }
+
+  if spans.last() is some(last) {
+    each_second_has_a_span(spans[..spans.size - 1], from, last.period.from)
+  }
 }
 
 // At every second, the number of cars that were really there is within the figures.

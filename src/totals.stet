@@ -1,0 +1,197 @@
+// The time over and the time full, for an hour and for the month. Each is proved to be a count of
+// seconds, so none is lost or counted twice.
+import ./bounds { Bounds, is_within }
+import ./month { Garage, HourFigures, Month }
+import ./period { Period, Second, tiles }
+import ./rules { meets_conditions }
+import ./timeline { Span }
+import ./visits { cars_inside }
+
+pub spec fn seconds_where(period: Period, holds: fn(Second) -> Bool) -> Int {
+  range_list(period.from, period.until).count(holds)
+}
+
+// The seconds of the hour at which the tenant's lower figure exceeds that day's allotment.
+pub spec fn surely_over(garage: Garage, month: Month, figures: HourFigures, index: Size) -> Int {
+  tenant = garage.tenants.get(index) else return 0
+  cars = month.occupancy.tenants.get(index) else return 0
+  spaces = tenant.spaces_on(figures.hour.date)
+  seconds_where(figures.hour.period, second => cars.figures_at(second).lower > spaces)
+}
+
+// Those at which it really had more cars there than that.
+pub spec fn really_over(garage: Garage, figures: HourFigures, index: Size) -> Int {
+  tenant = garage.tenants.get(index) else return 0
+  spaces = tenant.spaces_on(figures.hour.date)
+  seconds_where(
+    figures.hour.period,
+    second => cars_inside(garage.gate.cards(), :tenant(index), second) > spaces,
+  )
+}
+
+// Rule 2, for the hour at this position and the tenant at that one.
+pub fn hour_over(garage: Garage, month: Month, hour: Size, index: Size) -> Int {
+  proved require month.is_made_from(garage), hour < month.hours.size, index < garage.tenants.size
+  claim result == surely_over(garage, month, month.hours[hour], index)
+  claim if meets_conditions(garage, month) {
+    result <= really_over(garage, month.hours[hour], index)
+  }
+
+  figures = month.hours[hour]
+  spec cars = month.occupancy.tenants[index]
+  spec spaces = garage.tenants[index].spaces_on(figures.hour.date)
+  prove cars.is_followed_by(figures.during.tenants[index], figures.hour.period)
+  proof spans_count_seconds(
+    figures.during.tenants[index].spans,
+    figures.hour.period,
+    span => span.cars.lower > spaces,
+    second => cars.figures_at(second).lower > spaces,
+  )
+  prove if meets_conditions(garage, month) {
+    surely_over(garage, month, figures, index) <= really_over(garage, figures, index)
+  } by {
+    rules.every_second_holds(garage, month, hour, :tenant(index))
+    fewer_seconds(
+      figures.hour.period,
+      second => cars.figures_at(second).lower > spaces,
+      second => cars_inside(garage.gate.cards(), :tenant(index), second) > spaces,
+    )
+  }
+
+  figures.overrun(garage.tenants, index).seconds()
+}
+
+pub fn month_over(garage: Garage, month: Month, index: Size) -> Int {
+  proved require month.is_made_from(garage), index < garage.tenants.size
+  claim result == month.hours.sum(figures => surely_over(garage, month, figures, index))
+  claim if meets_conditions(garage, month) {
+    result <= month.hours.sum(figures => really_over(garage, figures, index))
+  }
+
+  var seconds = 0
+  for hour in 0..month.hours.size {
+    invariant seconds
+      == month.hours[..hour].sum(figures => surely_over(garage, month, figures, index))
+    invariant if meets_conditions(garage, month) {
+      seconds <= month.hours[..hour].sum(figures => really_over(garage, figures, index))
+    }
+
+    seconds += hour_over(garage, month, hour, index)
+  }
+
+  seconds
+}
+
+// The seconds at which the garage's lower figure reaches its capacity, and those at which its upper
+// one does. The real time full is between the two.
+pub spec fn is_time_full(seconds: Bounds, garage: Garage, month: Month, period: Period) -> Bool {
+  cars = month.occupancy.garage
+  really_full = seconds_where(
+    period,
+    second => cars_inside(garage.gate.cards(), none, second) >= garage.capacity,
+  )
+  seconds.lower == seconds_where(period, second => cars.figures_at(second).lower >= garage.capacity)
+    and seconds.upper
+      == seconds_where(period, second => cars.figures_at(second).upper >= garage.capacity)
+    and if meets_conditions(garage, month) { is_within(really_full, seconds) }
+}
+
+pub fn hour_full(garage: Garage, month: Month, hour: Size) -> Bounds {
+  proved require month.is_made_from(garage), hour < month.hours.size
+  claim is_time_full(result, garage, month, month.hours[hour].hour.period)
+
+  figures = month.hours[hour]
+  spec (cars, capacity, period) = (month.occupancy.garage, garage.capacity, figures.hour.period)
+  prove cars.is_followed_by(figures.during.garage, period)
+  proof spans_count_seconds(
+    figures.during.garage.spans,
+    period,
+    span => span.cars.lower >= capacity,
+    second => cars.figures_at(second).lower >= capacity,
+  )
+  proof spans_count_seconds(
+    figures.during.garage.spans,
+    period,
+    span => span.cars.upper >= capacity,
+    second => cars.figures_at(second).upper >= capacity,
+  )
+  seconds = figures.during.garage.seconds_full(garage.capacity)
+  prove if meets_conditions(garage, month) {
+    is_within(
+      seconds_where(period, second => cars_inside(garage.gate.cards(), none, second) >= capacity),
+      seconds,
+    )
+  } by {
+    rules.every_second_holds(garage, month, hour, none)
+    fewer_seconds(
+      period,
+      second => cars.figures_at(second).lower >= capacity,
+      second => cars_inside(garage.gate.cards(), none, second) >= capacity,
+    )
+    fewer_seconds(
+      period,
+      second => cars_inside(garage.gate.cards(), none, second) >= capacity,
+      second => cars.figures_at(second).upper >= capacity,
+    )
+  }
+
+  seconds
+}
+
+pub fn month_full(garage: Garage, month: Month) -> Bounds {
+  proved require month.is_made_from(garage)
+  claim is_time_full(result, garage, month, month.period)
+
+  spec periods = month.hours.map(figures => figures.hour.period)
+  spec var done = Period { from: month.period.from, until: month.period.from }
+  var seconds = Bounds.exactly(0)
+  for hour in 0..month.hours.size {
+    invariant done.from == month.period.from
+      and done.until == period.end_of(periods[..hour], done.from)
+    invariant is_time_full(seconds, garage, month, done)
+
+    proof period.tiles_in_turn(periods, month.period.from, month.period.until, hour)
+    proof range_list_join(done.from, done.until, periods[hour].until)
+    seconds = seconds.plus(hour_full(garage, month, hour))
+    spec done = Period { from: done.from, until: periods[hour].until }
+  }
+
+  seconds
+}
+
+// If spans cover a period, then the lengths of those that are picked add up to a count of seconds.
+proof fn spans_count_seconds(
+  spans: [Span],
+  whole: Period,
+  is_picked: fn(Span) -> Bool,
+  holds: fn(Second) -> Bool,
+) {
+  require tiles(spans.map(span => span.period), whole.from, whole.until)
+  require every span in spans {
+    every second in span.period.from..span.period.until { holds(second) == is_picked(span) }
+  }
+
+  claim spans.filter(is_picked).sum(span => span.period.until - span.period.from)
+    == seconds_where(whole, holds)
+
+  if spans.last() is some(last) {
+    period.tiles_are_inside(spans.map(span => span.period), whole.from, whole.until)
+    spans_count_seconds(
+      spans[..spans.size - 1],
+      Period { from: whole.from, until: last.period.from },
+      is_picked,
+      holds,
+    )
+    range_list_join(whole.from, last.period.from, whole.until)
+    prove seconds_where(last.period, holds)
+      == if is_picked(last) { last.period.until - last.period.from } else { 0 }
+  }
+}
+
+proof fn fewer_seconds(whole: Period, holds: fn(Second) -> Bool, also_holds: fn(Second) -> Bool) {
+  require every second in whole.from..whole.until {
+    if holds(second) { also_holds(second) }
+  }
+
+  claim seconds_where(whole, holds) <= seconds_where(whole, also_holds)
+}
