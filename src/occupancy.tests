@@ -1,3 +1,4 @@
+import random
 import ./stays { Kind }
 
 type Small = Int where 0 <= it <= 5
@@ -45,4 +46,68 @@ test "a counted car that could be either tenant's is unattributed" {
       unattributed: Unattributed { to_lower: 1, to_upper: -1 },
       garage: Bounds.exactly(1),
     }
+}
+
+// Too many stays to try every history of. Each count is near what really happened in one history,
+// so some are true, some are false but possible, and some can't be true.
+fn busy_garage(seed: u64) -> (List<Stay>, List<Count>) {
+  var rng = random.new(seed), all_stays = List<Stay>(), visits = List<Period>()
+  for _ in 0..rng.below(30) {
+    (from, length) = (rng.below(30), rng.below(30))
+    (kind, missed_at) = (Kind.all[rng.below(3)], from + rng.below(length + 1))
+    window = Period { from, until: from + length }
+    party: Party = if rng.below(3) == 0 { :visitors } else { :tenant(rng.below(2)) }
+    all_stays.push(Stay { party, kind, window })
+    visits.push(match kind {
+      :complete => window
+      :missed_exit => Period { ..window, until: missed_at }
+      :missed_entry => Period { ..window, from: missed_at }
+    })
+  }
+
+  error = rng.below(4)
+  counts = List.filled_by(rng.below(25), _ => {
+    at = rng.below(60)
+    lower = max(visits.count(visit => visit.has(at)) + rng.below(2 * error + 1) - error, 0)
+    Count { at, cars: Bounds { lower, upper: lower + rng.below(4) / 3 } }
+  })
+
+  (all_stays, counts)
+}
+
+test "a busy garage's figures make sense, whatever is counted" (seed: u64) {
+  (all_stays, counts) = busy_garage(seed)
+  occupancy = Occupancy.of(all_stays, counts, 2)
+  for second in 0..60 {
+    Snapshot { tenants, visitors, unattributed, garage } = occupancy.at(second)
+    expect unattributed.to_lower >= 0 and unattributed.to_upper <= 0
+    expect (tenants + [visitors, garage]).all(cars => cars.lower <= cars.upper)
+  }
+
+  for count in occupancy.counts.used {
+    cars = occupancy.at(count.at).garage
+    expect count.cars.lower <= cars.lower and cars.upper <= count.cars.upper
+  }
+}
+
+test "the counts that are set aside change nothing, among those that are used" (seed: u64) {
+  (all_stays, counts) = busy_garage(seed)
+  with_all = Occupancy.of(all_stays, counts, 2)
+  with_used = Occupancy.of(all_stays, with_all.counts.used, 2)
+  expect with_used.counts.set_aside.is_empty()
+  for second in 0..60 { expect with_all.at(second) == with_used.at(second) }
+}
+
+test "one more count only tightens the figures, if all are used" (seed: u64) {
+  (all_stays, counts) = busy_garage(seed)
+  all = Occupancy.of(all_stays, counts, 2)
+  var fewer_counts = copy all.counts.used
+  if not fewer_counts.is_empty() { fewer_counts.remove(Int(seed % u64(fewer_counts.size))) }
+  fewer = Occupancy.of(all_stays, fewer_counts, 2)
+  for second in 0..60 {
+    (tight, loose) = (all.at(second), fewer.at(second))
+    expect tight.garage.within(loose.garage) == tight.garage
+    expect tight.visitors.within(loose.visitors) == tight.visitors
+    for index, cars in tight.tenants { expect cars.within(loose.tenants[index]) == cars }
+  }
 }
