@@ -4,11 +4,12 @@ set -eu
 here=$(dirname "$0")
 capacity=1700
 
-# The argument is the share of exits that the gate misses. If it's 0, the figures have to be exact.
+# The first argument is the share of exits that the gate misses. If it's 0, the figures have to be
+# exact. The second is 1 if a missed exit may be followed by a missed entry.
 check() {
   missed=$1
   awk -v days=61 -v tenants=40 -v cards=50 -v visitors=1000 -v capacity=$capacity -v missed="$missed" \
-    -f "$here/simulate.awk"
+    -v hidden="$2" -f "$here/simulate.awk"
   set -- gate.csv --month 2026-02 --capacity $capacity \
     --allotments allotments.csv --permits permits.csv --counts counts.csv
   "$PROGRAM" "$@" > report.txt
@@ -48,7 +49,11 @@ check() {
 
     END { if (hours != 28 * 24 || !over || !full) { print "too little was checked"; exit 1 } }
   ' truth.csv hourly.csv
+
+  awk -v missed="$missed" -f "$here/check_totals.awk" hourly.csv while_full.csv report.txt
 }
 
-check 0
-check 0.02
+check 0 0
+check 0.02 0
+check 0.04 1
+test -s hidden.txt
