@@ -10,6 +10,8 @@ fn is_in_order(first: Date?, last: Date?) -> Bool {
   if first is some(earlier) and last is some(later) { earlier <= later } else { true }
 }
 
+spec fn Term.covers(self, date: Date) -> Bool { (@from else date) <= date <= (@to else date) }
+
 fn Term.has(self, date: Date) -> Bool { is_in_order(@from, date) and is_in_order(date, @to) }
 
 fn Term.overlaps(self, other: Term) -> Bool {
@@ -25,8 +27,17 @@ fn read_term(rows: Sheet) -> Term {
 data Allotment { term: Term, spaces: Size }
 
 pub type Tenant { pub readonly name: Text, allotments: List<Allotment> = [] }
+  claim every one in @allotments {
+    every other in @allotments { one == other or not one.term.overlaps(other.term) }
+  }
 
 pub fn Tenant.spaces_on(self, date: Date) -> Size {
+  claim every allotment in @allotments {
+    if allotment.term.covers(date) { result == allotment.spaces }
+  }
+
+  claim result == 0 or any allotment in @allotments { allotment.term.covers(date) }
+
   @allotments.first_where(allotment => allotment.term.has(date))?.spaces else 0
 }
 
@@ -55,8 +66,25 @@ pub fn read_card(rows: Sheet) -> Card { Card { key: rows.text("card").upper_asci
 data Permit { term: Term, tenant: Size }
 
 pub type Permits { by_card: Map<Card, List<Permit>> }
+  claim every _, permits in @by_card { has_one_holder(permits) }
 
+spec fn has_one_holder(permits: [Permit]) -> Bool {
+  every one in permits {
+    every other in permits {
+      one.tenant == other.tenant or not one.term.overlaps(other.term)
+    }
+  }
+}
+
+spec fn Permits.gives(self, card: Card, date: Date, tenant: Size) -> Bool {
+  @by_card.get(card) is some(permits)
+    and any permit in permits { permit.tenant == tenant and permit.term.covers(date) }
+}
+
+// A card is a tenant's just on the days that one of that tenant's permits for it covers.
 pub fn Permits.holder(self, card: Card, date: Date) -> Party {
+  claim every tenant: Size { (result == :tenant(tenant)) == @gives(card, date, tenant) }
+
   permits = @by_card.get(card) else return :visitors
   permit = permits.first_where(permit => permit.term.has(date)) else return :visitors
   :tenant(permit.tenant)
