@@ -31,3 +31,24 @@ test "a day has 23 or 25 hours when the clocks change" {
   expect autumn.size == 25 and autumn[..4] == [0, 1, 1, 2]
   expect Calendar.plain().hours(date("2026-03-08")).size == 24
 }
+
+// Pairing requires this of every record. These clocks changed at or across midnight, by half an
+// hour, or by a whole day.
+test "every second is in an hour of the day that it's given" {
+  (name, near) = each(
+    ("America/St_Johns", "2010-11-07"),
+    ("America/Sao_Paulo", "2018-02-18"),
+    ("America/Sao_Paulo", "2018-11-04"),
+    ("America/Havana", "2025-11-02"),
+    ("Australia/Lord_Howe", "2026-04-05"),
+    ("Pacific/Apia", "2011-12-30"),
+    ("America/Juneau", "1867-10-19"),
+  )
+  local = Calendar.in_zone(name) else panic("that's a zone")
+  middle = local.start_of(date(near))
+  for second in middle - 2 * 86_400..middle + 2 * 86_400 by 600 {
+    for moment in [second - 1, second] {
+      expect local.hours(local.date_of(moment)).count(hour => hour.period.has(moment)) == 1
+    }
+  }
+}
