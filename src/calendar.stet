@@ -99,7 +99,6 @@ pub fn Calendar.hours_through(self, first: Date, last: Date) -> List<Hour> {
   while date < end {
     invariant first <= date <= end
     invariant tiles(hours.map(hour => hour.period), @start_of(first), @start_of(date))
-    invariant every hour in hours { first <= hour.date <= last and @is_on_its_day(hour) }
 
     (added, next) = (@hours(date), day_after(date))
     proof period.tiles_join(

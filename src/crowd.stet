@@ -239,8 +239,6 @@ pub fn Crowd.tighten(edit self, counts: [Count]) -> Verdicts {
       @is_right() and verdicts.set_aside.is_empty()
     }
 
-    invariant if verdicts.used.is_empty() { identical(self, old self) }
-
     proof counts_only_tighten(self, count.at)
     allowed = @cars_at(count.at)
     if allowed.overlaps(count.cars) {

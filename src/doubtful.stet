@@ -105,7 +105,6 @@ pub fn Doubtful.cars_during(self, period: Period) -> Bounds {
   proof steady_windows(@stays, period)
   spec var done = 0
   for at, finding in @findings {
-    invariant if @is_right() { holds_during(@stays, period, cars) }
     invariant 0 <= done and done + _rest.size() == @findings.size
     invariant if @is_steady(period) {
       every second in period.from..period.until {
@@ -114,7 +113,6 @@ pub fn Doubtful.cars_during(self, period: Period) -> Bounds {
     }
 
     prove throughout.open_at(at) == linked(@stays, at, period)
-    prove @findings.entry_list()[done].key == at and @findings.entry_list()[done].value == finding
     spec done += 1
     if is_gone_for(@kind, at, period) {
       proof gone_cars_stay_gone(@stays, @kind, at, period)

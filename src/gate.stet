@@ -51,11 +51,12 @@ pub fn Gate.stays(self, recorded: Period) -> List<Stay> {
   spec var done = 0
   for _, passages in @by_card {
     invariant 0 <= done <= @by_card.size and done + _rest.size() == @by_card.size
+
+    // Both claims hold of the cards that are done.
     invariant parked.are_carried(@cards()[..done], all_stays)
     invariant visits.are_matched(@cards()[..done], recorded, all_stays)
 
     paired = stays.pair(passages, recorded)
-    prove identical(@cards()[..done + 1], @cards()[..done] + [passages])
     proof parked.one_more_card(@cards()[..done], all_stays, passages, recorded, paired)
     proof visits.one_more_card(@cards()[..done], all_stays, passages, recorded, paired)
     all_stays.append(paired)

@@ -15,16 +15,6 @@ pub proof fn stays_never_overlap(
   prove every later in 0..stays.size {
     every earlier in 0..later { stays[earlier].window.until <= stays[later].window.from }
   }
-
-  at_most_one_is_open(stays, second)
-}
-
-proof fn at_most_one_is_open(stays: [Stay], second: Second) {
-  require every later in 0..stays.size {
-    every earlier in 0..later { stays[earlier].window.until <= stays[later].window.from }
-  }
-
-  claim stays.count(stay => stay.window.has(second)) <= 1
 }
 
 // The card came in at or before this second, and its next record is an exit after it. Any number of
@@ -58,13 +48,8 @@ pub proof fn parked_cars_are_carried(
   claim complete_cars(stays, whose, second) == Int(is_parked(passages, whose, second))
 
   stays_never_overlap(passages, recorded, stays, second)
-  prove stays.count(stay => is_among(stay.party, whose) and is_complete_at(stay, second)) <= 1
-  prove every stay in stays {
-    if is_among(stay.party, whose) and is_complete_at(stay, second) {
-      is_parked(passages, whose, second)
-    }
-  }
 
+  // The entry of a parked car is in some stay, which runs to the card's next record.
   prove if is_parked(passages, whose, second) {
     any stay in stays { is_among(stay.party, whose) and is_complete_at(stay, second) }
   }

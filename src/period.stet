@@ -76,9 +76,6 @@ pub fn Period.cut_at(self, times: [Second]) -> List<Period> {
   for index, until in ordered {
     invariant tiles(pieces, @from, from)
     invariant every time in ordered[..index] { time <= from or time >= @until }
-    invariant every piece in pieces {
-      every time in ordered { not piece.is_cut_by(time) }
-    }
 
     if from < until < @until {
       pieces.push(Period { from, until })

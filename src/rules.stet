@@ -180,7 +180,6 @@ pub proof fn true_counts_are_used(garage: Garage, month: Month) {
     not month.recorded.has(conflict.count.at)
   }
 
-  prove every count in month.occupancy.counts.used { garage.counts.has(count) }
   prove every conflict in month.occupancy.counts.set_aside { garage.counts.has(conflict.count) }
 
   used_counts_are_true(garage, month)
@@ -252,7 +251,6 @@ proof fn hour_is_recorded(garage: Garage, month: Month, hour: Size, whose: Whose
     month.period.from,
     month.period.until,
   )
-  prove cars.is_followed_by(during(figures, whose), figures.hour.period)
   period.tiles_are_inside(
     during(figures, whose).spans.map(span => span.period),
     figures.hour.period.from,

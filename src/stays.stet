@@ -145,15 +145,10 @@ pub fn pair(passages: [Passage], recorded: Period) -> List<Stay> {
       any stay in stays { has_record(stay, ordered[index]) }
     }
 
-    invariant every later in 0..stays.size {
-      every earlier in 0..later { first_rank(stays[earlier]) < first_rank(stays[later]) }
-    }
-
     invariant every stay in stays { index > 0 and first_rank(stay) <= rank(ordered[index - 1]) }
 
     proof neighbors_in_order(ordered, passages, index)
     if stay_for(passage, ordered.get(index - 1), ordered.get(index + 1), recorded) is some(stay) {
-      prove stands_for(passage, stay, passages, recorded)
       stays.push(stay)
     }
   }

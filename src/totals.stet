@@ -69,15 +69,7 @@ pub fn month_over(garage: Garage, month: Month, index: Size) -> Int {
   }
 
   var seconds = 0
-  for hour in 0..month.hours.size {
-    invariant seconds
-      == month.hours[..hour].sum(figures => surely_over(garage, month, figures, index))
-    invariant if meets_conditions(garage, month) {
-      seconds <= month.hours[..hour].sum(figures => really_over(garage, figures, index))
-    }
-
-    seconds += hour_over(garage, month, hour, index)
-  }
+  for hour in 0..month.hours.size { seconds += hour_over(garage, month, hour, index) }
 
   seconds
 }
