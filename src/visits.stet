@@ -58,6 +58,30 @@ pub spec fn is_inside(passages: [Passage], whose: Whose, second: Second) -> Bool
   }
 }
 
+// The conditions let the gate miss an entry or an exit, whenever it really happened. If they ruled
+// that out, the rules would be proved of no real garage.
+pub proof fn missed_records_are_allowed(passages: [Passage], second: Second) {
+  require passages.size == 4
+
+  spec (unopened, entry, exit, unclosed) = (passages[0], passages[1], passages[2], passages[3])
+
+  require unopened.direction == :exit, entry.direction == :entry
+  require exit.direction == :exit, unclosed.direction == :entry
+  require unopened.other_end
+    <= unopened.at
+    < entry.at
+    <= exit.at
+    < unclosed.at
+    <= unclosed.other_end
+  require entry.other_end == exit.at, exit.other_end == entry.at
+
+  claim is_faithful(passages)
+  claim is_inside(passages, none, second)
+    == (unopened.other_end <= second < unopened.at
+      or entry.at <= second < exit.at
+      or unclosed.at <= second < unclosed.other_end)
+}
+
 // The number of cars that were really in the garage. Stays and pairing play no part in this.
 pub spec fn cars_inside(cards: [List<Passage>], whose: Whose, second: Second) -> Int {
   cards.count(passages => is_inside(passages, whose, second))
