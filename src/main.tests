@@ -92,6 +92,16 @@ test "a day's allotment starts at local midnight" with scenarios {
   })
 }
 
+test "a permit ends at local midnight" with scenarios {
+  with_tool(() => {
+    write_file("permits", "card,tenant,to\nA1,Acme,2026-03-02\nB1,Birch,2026-03-02\n")
+    write_file("gate", "time,direction,card\n2026-03-02 23:59:59,in,A1\n2026-03-03 00:00,in,B1\n")
+    rows = hourly_rows("{march} --zone America/Chicago", "2026-03-03 00:00-06:00")
+    expect rows[..3]
+      == ["tenant,Acme,0,1,0,1,1,0,,", "tenant,Birch,0,0,0,0,1,0,,", "visitors,,0,1,0,1,,,,"]
+  })
+}
+
 // The report's lines from a heading up to the next one, or to the end.
 fn section(arguments: Str, heading: Str) -> Text {
   lines = run_command(arguments).stdout.lines().map(line => "{line}")
@@ -158,6 +168,26 @@ test "typical days average the weekdays and the weekend apart" with scenarios {
     weekend = section(march, "TYPICAL WEEKEND DAY")
     expect weekend.starts_with("Cars on the hour, averaged over 1 day.")
     expect has_row(weekend, "09:00 1.0 0.0 1.0 |#### |")
+  })
+}
+
+test "a month inside the records is reported whole, however long it is" with scenarios {
+  (name, hours, weekdays, weekend_days) = each(
+    ("2026-03", 31 * 24 - 1, 22, 9),
+    ("2026-11", 30 * 24 + 1, 21, 9),
+    ("2026-12", 31 * 24, 23, 8),
+    ("2028-02", 29 * 24, 21, 8),
+  )
+  with_tool(() => {
+    write_file("gate", "time,direction,card\n2026-01-05 08:00,in,A1\n2028-06-05 08:00,out,A1\n")
+    write_file("allotments", "tenant,spaces\nAcme,0\nBirch,1\n")
+    arguments = "{march.replace("2026-03", name)} --zone America/Chicago"
+    expect has_row(
+      section(arguments, "TIME OVER"),
+      "Acme 0 1 {hours}h 00m 00s 0h 00m 00s {weekdays + weekend_days} 1",
+    )
+    expect section(arguments, "TYPICAL WEEKDAY").contains("over {weekdays} days.")
+    expect section(arguments, "TYPICAL WEEKEND").contains("over {weekend_days} days.")
   })
 }
 
