@@ -63,6 +63,7 @@ pub spec fn Month.has_hours_of(self, local: Calendar) -> Bool {
 // The hour has every party's figures for its start, and for each of its seconds.
 pub spec fn HourFigures.follow(self, cars: Occupancy) -> Bool {
   @at_start.follows(cars, @hour.period.from)
+    and @at_start.adds_up(cars)
     and @during.follows(cars, @hour.period)
     and if cars.has_true_counts() {
       @at_start.holds_for(cars, @hour.period.from) and @during.holds_for(cars)

@@ -119,18 +119,20 @@ pub spec fn Snapshot.follows(self, cars: Occupancy, second: Second) -> Bool {
     and every index, tenant in cars.tenants { @tenants[index].equal(tenant.figures_at(second)) }
 }
 
+// The sums hold by the definition of what's unattributed, so the last part says that it hides no
+// slip.
+pub spec fn Snapshot.adds_up(self, cars: Occupancy) -> Bool {
+  @garage.lower == @tenants.sum(own => own.lower) + @visitors.lower + @unattributed.to_lower
+    and @garage.upper == @tenants.sum(own => own.upper) + @visitors.upper + @unattributed.to_upper
+    and if cars.counts.used.is_empty() {
+      @unattributed == Unattributed { to_lower: 0, to_upper: 0 }
+    }
+}
+
 pub fn Occupancy.at(self, second: Second) -> Snapshot {
   claim result.follows(self, second)
   claim if @has_true_counts() { result.holds_for(self, second) }
-  claim result.garage.lower
-    == result.tenants.sum(cars => cars.lower) + result.visitors.lower + result.unattributed.to_lower
-  claim result.garage.upper
-    == result.tenants.sum(cars => cars.upper) + result.visitors.upper + result.unattributed.to_upper
-
-  // Those two hold by the definition of what's unattributed, so this says that it hides no slip.
-  claim if @counts.used.is_empty() {
-    result.unattributed == Unattributed { to_lower: 0, to_upper: 0 }
-  }
+  claim result.adds_up(self)
 
   garage = @garage.cars_at(second)
   tenants = @tenants.map(tenant => tenant.cars_at(second))

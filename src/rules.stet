@@ -98,7 +98,7 @@ pub proof fn every_second_holds(garage: Garage, month: Month, hour: Size, whose:
   timeline.each_second_has_a_span(during(month.hours[hour], whose).spans, whole.from, whole.until)
 }
 
-// Rule 3, for the real cars. `Occupancy.at` claims it of the figures.
+// Rule 3, for the real cars. For the figures, it's part of `Month.is_made_from`.
 pub proof fn real_cars_add_up(garage: Garage, month: Month, second: Second) {
   require month.is_made_from(garage), month.recorded.has(second), meets_conditions(garage, month)
 
