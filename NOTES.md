@@ -38,6 +38,7 @@ What rules 1 and 2 say about the real cars rests on five conditions, which no re
 - Repeated gate rows count once, and rows that are all blank are passed over.
 - A card's entry and exit in the same second are taken in that order.
 - A hand count is taken after any gate records of the same second.
+- A hand count on a day that the gate records don't cover is set aside, unless it allows for no cars.
 - A car with no exit by the end of the records is in doubt from its entry, since its exit may have
   been missed. A car with no earlier record before its exit is in doubt from the start of the records.
 - The records are taken to cover whole days, from the first one's to the last one's. Only those days

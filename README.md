@@ -56,34 +56,66 @@ A hand count shows how many of those doubtful cars were there. The ones that had
 the ones that were there had been there since their entry. What a count shows about the garage but
 not about any one tenant, or about the visitors, is listed as *unattributed*.
 
-All this takes it that a card is one car at a time, and that every stay left a record of its own. A
-missed exit that's followed by a missed entry of the same card looks like one long stay.
+All this rests on five conditions, which no records can confirm. Every visit left at least one
+record, at its true time. A card is one car at a time. No missed exit is followed by a missed entry of
+the same card, which looks like one long stay. No card leaves and comes back at the same recorded
+time, which looks like a car that was turned straight round. The hand counts that are used are true.
 
 ## What's proved
 
-These start from the stays. They hold no matter when the missed cars came and went, as long as the
-hand counts that were used are true.
+The proofs start from each card's records and the hand counts, as they were read, and end at the
+month's figures. The report and the hourly table can only be given a month that was made from those.
+The proofs take it that repeats of a row were given the same holder. The main claims are in src/rules.stet
+and src/totals.stet.
 
-- The number of cars that were really there is within the lower and upper figures, for the garage,
-  each tenant and the visitors.
+Whatever really happened:
+
+- Pairing a card's records drops none of them, and makes up or repeats no stay. A stay is complete
+  just when an entry's next record is an exit.
+- A car is in its party's lower figure and the garage's from its entry until that exit, however many
+  nights later. Without hand counts, no other car is.
+- Each second of the days that are reported is in exactly one hour, and has exactly one pair of
+  figures for the garage, each tenant and the visitors.
+- A tenant's time over is just the seconds at which its lower figure exceeds that day's allotment.
+  The time full is just those at which the garage's lower figure, or its upper one, reaches the
+  capacity. Both hold for each hour and for the month's total.
+- Without hand counts, the tenants' and visitors' figures add up to the garage's. With them, they add
+  up with what's unattributed, but only because that's defined as the difference.
+- Hand counts never make a figure wider than the records alone do. Each is either used or set aside,
+  and one that the records rule out is never used. If all are set aside, they change nothing.
+- Looking up a day's allotment or a card's holder gives the one whose dates cover that day, or else no
+  spaces, or the visitors.
+
+On the five conditions, and no matter when the missed cars came and went:
+
+- The number of cars that were really there is within the lower and upper figures at every second, for
+  the garage, each tenant and the visitors.
 - At any second for which a tenant is found over, it really had more cars there than that day's
-  allotment. Any time for which its lower figure exceeds the allotment is found.
-- Every car is exactly one tenant's or a visitor's, so the real numbers add up to the garage's. The
-  figures add up too, with what's unattributed, which is defined as the difference.
-- If all the hand counts are true, none is set aside.
+  allotment. So its time over is never more than the real one. The real time full is within its range.
+- The tenants' and visitors' real cars add up to the garage's.
+- If all the hand counts are true, none is set aside, unless the gate records don't cover its day.
+
+## What's checked on every run
+
+The program would stop if the counts in use contradicted each other, if a record or a reported day
+fell outside the recorded days, or if a stay belonged to a tenant that isn't listed. It isn't proved
+that it never stops.
 
 ## What's only tested
 
-- Reading the files, looking up permits and allotments, and pairing records into stays, which is
-  what carries a car overnight.
-- That the figures are tight. Against every possible history of small garages, the garage's are the
-  tightest possible, and exactly the impossible counts are set aside. So are a tenant's the tightest
-  if only exits were missed. With missed entries too, they may be wider than they need be.
-- That nothing is unattributed without hand counts, and that counts never widen a figure.
-- Covering each hour, and the report's totals, peaks, averages and lengths of stay. A script compares
-  the hourly table with what really happened in a simulated garage of 1,700 spaces.
-
-That the counts in use don't contradict each other is also checked on every run.
+- Reading the files, with the file and line of a bad row, and giving each record its card's holder.
+- Local time: where a day begins, which day a time is on, and which of the month's days are reported.
+- That the figures are tight once there are hand counts. Against every possible history of small
+  garages, the garage's are the tightest possible, and exactly the impossible counts are set aside. So
+  are a tenant's the tightest if only exits were missed. With missed entries too, they may be wider
+  than they need be.
+- That one more count only tightens the figures, that a count that's set aside changes nothing when
+  others are used, and that what's unattributed only tightens the garage's figures.
+- The report's other figures (most cars, while full, days, by up to, the days that were full, typical
+  days and lengths of stay), and writing all figures out. They're compared with a plain model on
+  generated records, without hand counts.
+- A script simulates a garage of 1,700 spaces, with hand counts and without. It compares the hourly
+  table with what really happened, and the report's time full and time over with both.
 
 Two months of that garage (210,000 records) take half a second, and a year (1.3 million) takes 12
 seconds and 190 MB.
