@@ -102,7 +102,6 @@ pub fn Doubtful.cars_during(self, period: Period) -> Bounds {
   possible = @stays.count(stay => stay.window.overlaps(period))
   throughout = Windows.of(@stays.filter(stay => stay.window.contains(period)))
   var cars = Bounds { lower: 0, upper: possible }
-  proof steady_windows(@stays, period)
   spec var done = 0
   for at, finding in @findings {
     invariant 0 <= done and done + _rest.size() == @findings.size
@@ -272,20 +271,5 @@ proof fn present_cars_were_there(stays: [Stay], kind: Kind, at: Second, period: 
   claim every second in period.from..period.until {
     real_cars(stays, second) + stays.count(stay => stay.window.has(at))
       >= linked(stays, at, period) + real_cars(stays, at)
-  }
-}
-
-proof fn steady_windows(stays: [Stay], period: Period) {
-  claim if every stay in stays {
-    not period.is_cut_by(stay.window.from) and not period.is_cut_by(stay.window.until)
-  } {
-    every second in period.from..period.until {
-      stays.count(stay => stay.window.overlaps(period))
-          == stays.count(stay => stay.window.has(second))
-        and every at: Second {
-          linked(stays, at, period)
-            == stays.count(stay => stay.window.has(at) and stay.window.has(second))
-        }
-    }
   }
 }

@@ -50,11 +50,12 @@ pub fn Gate.stays(self, recorded: Period) -> List<Stay> {
   var all_stays = List<Stay>()
   spec var done = 0
   for _, passages in @by_card {
+    // A Map's loop has no position of its own, so `done` counts the cards.
     invariant 0 <= done <= @by_card.size and done + _rest.size() == @by_card.size
 
-    // Both claims hold of the cards that are done.
+    // The first claim holds of the cards that are done.
     invariant parked.are_carried(@cards()[..done], all_stays)
-    invariant visits.are_matched(@cards()[..done], recorded, all_stays)
+      and visits.are_matched(@cards()[..done], recorded, all_stays)
 
     paired = stays.pair(passages, recorded)
     proof parked.one_more_card(@cards()[..done], all_stays, passages, recorded, paired)

@@ -141,6 +141,7 @@ pub fn pair(passages: [Passage], recorded: Period) -> List<Stay> {
       any stay in stays { has_record(stay, ordered[done]) }
     }
 
+    // An exit that follows an entry is already in that entry's stay.
     invariant if index < ordered.size and ends_a_stay(ordered, index) {
       any stay in stays { has_record(stay, ordered[index]) }
     }
