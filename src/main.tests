@@ -65,6 +65,27 @@ test "a hand count shows that a tenant was over, and that the garage was full" w
   })
 }
 
+test "a car that leaves and comes straight back isn't counted as another tenant's" with scenarios {
+  with_tool(() => {
+    // B2 left at 09:00 and the gate missed it. The two cars that were counted are A1 and B1.
+    write_file(
+      "gate",
+      """
+        time,direction,card
+        2026-03-02 08:00,in,A1
+        2026-03-02 08:00,in,B2
+        2026-03-02 10:00,in,B1
+        2026-03-02 12:00,out,A1
+        2026-03-02 12:00,in,A1
+        2026-03-02 17:00,out,B1
+        """,
+    )
+    write_file("counts", "time,cars\n2026-03-02 14:00,2\n")
+    expect hourly_rows("{march} --counts counts", "2026-03-02 14:00")[..2]
+      == ["tenant,Acme,0,1,0,1,1,0,,", "tenant,Birch,1,2,1,2,1,0,,"]
+  })
+}
+
 test "a car that's parked overnight carries into the next day and the next month" with scenarios {
   with_tool(() => {
     for hour in ["2026-03-01 00:00", "2026-03-02 00:00", "2026-03-03 06:00"] {
