@@ -66,6 +66,28 @@ pub spec fn are_neighbors(passages: [Passage], earlier: Passage, later: Passage)
     and every other in passages { rank(other) <= rank(earlier) or rank(other) >= rank(later) }
 }
 
+// A turn is an entry and an exit of one card at the same recorded time. The car was turned straight
+// round, or it left and came straight back, so a turn doesn't show whether it was there.
+pub spec fn is_turn(passages: [Passage], passage: Passage) -> Bool {
+  any other in passages {
+    other.at == passage.at and other.direction != passage.direction
+  }
+}
+
+// Neither is part of a turn, and the card has only turns between them.
+pub spec fn are_neighbors_past_turns(
+  passages: [Passage],
+  earlier: Passage,
+  later: Passage,
+) -> Bool {
+  earlier.at < later.at
+    and not is_turn(passages, earlier)
+    and not is_turn(passages, later)
+    and every other in passages {
+      other.at <= earlier.at or other.at >= later.at or is_turn(passages, other)
+    }
+}
+
 // The passage is the stay's entry or its exit.
 pub spec fn has_record(stay: Stay, passage: Passage) -> Bool {
   match passage.direction {

@@ -58,3 +58,49 @@ test "a card is never in the garage twice at once" (rows: List<(u8, Bool)>) {
   stays = pair(passages, recorded)
   for second in 0..9 { expect stays.count(stay => stay.window.has(second)) <= 1 }
 }
+
+// What a car really did at the gate. A history has entries and exits in turn, from an entry.
+data Move { at: Second, is_recorded: Bool }
+
+// Each move is at the same recorded time as the one before or later, and is recorded or missed.
+fn every_history(size: Int) -> List<List<Move>> {
+  var histories: List<List<Move>> = [[]]
+  for _ in 0..size {
+    histories = histories.flat_map(moves => {
+      last = moves.last()?.at else 1
+      [(last, true), (last, false), (last + 2, true), (last + 2, false)].map(
+        ((at, is_recorded)) => moves + [Move { at, is_recorded }]
+      )
+    })
+  }
+
+  histories
+}
+
+// The conditions in NOTES.md: the card never passes the same way twice at one time, and two missed
+// moves never follow each other, or have only turns between them.
+fn can_be_followed(moves: [Move]) -> Bool {
+  telling = moves.filter(move => moves.count(other => other == move and other.is_recorded) < 2)
+  moves.all(move => moves.count(other => other.at == move.at) <= 2)
+    and List
+      .filled_by(telling.size, index => index)
+      .all(index => telling[index].is_recorded or telling.get(index + 1)?.is_recorded != false)
+}
+
+test "a car is within its figures, whichever of its records share a time" {
+  for moves in every_history(each(2, 4, 6)).filter(moves => can_be_followed(moves)) {
+    var passages = List<Passage>()
+    for index, move in moves {
+      passage = if index % 2 == 0 { enters(move.at) } else { leaves(move.at) }
+      if move.is_recorded { passages.push(passage) }
+    }
+
+    stays = pair(passages, recorded)
+    for second in 0..15 {
+      real = moves.count(move => move.at <= second) % 2
+      open = stays.filter(stay => stay.window.has(second))
+      expect open.count(stay => stay.kind == :complete) <= real <= open.size <= 1
+      if passages.size == moves.size { expect open.size == real }
+    }
+  }
+}

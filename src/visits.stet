@@ -2,7 +2,10 @@
 // on which the stays match them. Only proofs use this module.
 import ./parked { repeats_agree }
 import ./period { Period, Second }
-import ./stays { Passage, Stay, Whose, are_neighbors, are_paired, is_among, was_there }
+import ./stays {
+  Passage, Stay, Whose, are_neighbors, are_neighbors_past_turns, are_paired, is_among, is_turn,
+  was_there,
+}
 
 pub spec fn came_at(passage: Passage) -> Second {
   if passage.direction == :entry { passage.at } else { passage.other_end }
@@ -16,23 +19,40 @@ pub spec fn is_same_visit(one: Passage, other: Passage) -> Bool {
   came_at(one) == came_at(other) and left_at(one) == left_at(other)
 }
 
-// A card is one car at a time, and it doesn't leave and come back within the same second.
+// A card is one car at a time, and never passes the same way twice at one recorded time. A turn
+// counts as a visit of no length. If it's inside another visit, the car left and came straight
+// back.
 pub spec fn visits_are_apart(passages: [Passage]) -> Bool {
   every one in passages {
-    came_at(one) <= left_at(one) and every other in passages {
-      is_same_visit(one, other) or left_at(one) < came_at(other) or left_at(other) < came_at(one)
-    }
+    came_at(one) <= left_at(one)
+      and (not is_turn(passages, one) or came_at(one) == left_at(one))
+      and every other in passages {
+        is_same_visit(one, other)
+          or stays.rank(one) != stays.rank(other)
+            and (left_at(one) <= came_at(other)
+              or left_at(other) <= came_at(one)
+              or is_turn(passages, one)
+              or is_turn(passages, other))
+      }
   }
 }
 
-// No missed exit is followed by a missed entry, which would look like one long stay.
+// No missed exit is followed by a missed entry, which would look like one long stay. If an entry
+// and an exit have turns between them, they count as two visits, on either side of the last turn.
+// Both visits reach that turn if the car left and came straight back.
 pub spec fn hides_no_absence(passages: [Passage]) -> Bool {
   every entry in passages {
     every exit in passages {
-      if entry.direction == :entry
-          and exit.direction == :exit
-          and are_neighbors(passages, entry, exit) {
-        is_same_visit(entry, exit)
+      if entry.direction == :entry and exit.direction == :exit {
+        if are_neighbors(passages, entry, exit) {
+          is_same_visit(entry, exit)
+        } else if are_neighbors_past_turns(passages, entry, exit) {
+          every turn in passages {
+            if are_neighbors(passages, turn, exit) { left_at(entry) <= turn.at <= came_at(exit) }
+          }
+        } else {
+          true
+        }
       }
     }
   }
@@ -80,6 +100,20 @@ pub proof fn missed_records_are_allowed(passages: [Passage], second: Second) {
     == (unopened.other_end <= second < unopened.at
       or entry.at <= second < exit.at
       or unclosed.at <= second < unclosed.other_end)
+}
+
+// They also let a parked car leave and come straight back, and then it's still there.
+pub proof fn coming_straight_back_is_allowed(passages: [Passage], second: Second) {
+  require passages.size == 3
+
+  spec (entry, leaving, returning) = (passages[0], passages[1], passages[2])
+
+  require entry.direction == :entry, leaving.direction == :exit, returning.direction == :entry
+  require entry.at < leaving.at < entry.other_end, returning.at == leaving.at
+  require leaving.other_end == leaving.at, returning.other_end == leaving.at
+
+  claim is_faithful(passages)
+  claim is_inside(passages, none, second) == (entry.at <= second < entry.other_end)
 }
 
 // The number of cars that were really in the garage. Stays and pairing play no part in this.
