@@ -20,12 +20,13 @@
 6. A row that can't be understood stops the run, with its file and line. It's never skipped or guessed at.
 
 What rules 1 and 2 say about the real cars rests on five conditions, which no records can confirm:
-- Every visit left at least one record, at its true time.
+- Every visit has its entry or its exit on record, at its true time. Leaving and coming back at one
+  recorded time doesn't end a visit.
 - A card is one car at a time.
 - No missed exit is followed by a missed entry of the same card. That looks like one long stay, so the
   lower figure has a car that was away, and its tenant can be reported over when it wasn't.
-- No card leaves and comes back within one second, or one minute if the times have no seconds. That
-  looks like a car that was turned straight round, so the upper figure can lack a car that was there.
+- No card comes in twice, or goes out twice, within one second, or one minute if the times have no
+  seconds. That looks like a repeated row, so the upper figure can lack a car that was there.
 - Each hand count that's used is true, within its margin.
 
 ## Other rules
@@ -36,7 +37,10 @@ What rules 1 and 2 say about the real cars rests on five conditions, which no re
 - Cards, column names and directions ignore ASCII case. Tenants' names have to match exactly.
   `entry` and `exit` are read as `in` and `out`.
 - Repeated gate rows count once, and rows that are all blank are passed over.
-- A card's entry and exit in the same second are taken in that order.
+- A card's entry and exit at the same recorded time are a stay of no length. The car may have been
+  turned round, or have left and come straight back. So they never complete another stay, and a car
+  that's in doubt before or after them is in doubt across them. Both ends of a stay around them are
+  reported as missed.
 - A hand count is taken after any gate records of the same second.
 - A hand count on a day that the gate records don't cover is set aside, unless it allows for no cars.
 - A car with no exit by the end of the records is in doubt from its entry, since its exit may have

@@ -50,16 +50,18 @@ since a wrong count that the records can't rule out makes the figures wrong.
 
 A car with an entry and an exit is in both figures between them. If its exit was missed, it left at
 some time before its card's next entry, so until then it's only in the upper figure. A missed entry
-is the same in reverse.
+is the same in reverse. An entry and an exit at the same recorded time may have come in either order,
+so they don't settle whether the car was there.
 
 A hand count shows how many of those doubtful cars were there. The ones that had gone stay gone, and
 the ones that were there had been there since their entry. What a count shows about the garage but
 not about any one tenant, or about the visitors, is listed as *unattributed*.
 
-All this rests on five conditions, which no records can confirm. Every visit left at least one
-record, at its true time. A card is one car at a time. No missed exit is followed by a missed entry of
-the same card, which looks like one long stay. No card leaves and comes back at the same recorded
-time, which looks like a car that was turned straight round. The hand counts that are used are true.
+All this rests on five conditions, which no records can confirm. Every visit has its entry or its
+exit on record, at its true time (leaving and coming back at one recorded time doesn't end a visit).
+A card is one car at a time. No missed exit is followed by a missed entry of the same card, which
+looks like one long stay. No card passes the same way twice at one recorded time, which looks like a
+repeated row. The hand counts that are used are true.
 
 ## What's proved
 
@@ -71,7 +73,7 @@ and src/totals.stet.
 Whatever really happened:
 
 - Pairing a card's records drops none of them, and makes up or repeats no stay. A stay is complete
-  just when an entry's next record is an exit.
+  just when an entry's next record is an exit. At one recorded time, the entry counts as the first.
 - A car is in its party's lower figure and the garage's from its entry until that exit, however many
   nights later. Without hand counts, no other car is.
 - Each second of the days that are reported is in exactly one hour, and has exactly one pair of

@@ -13,7 +13,9 @@ pub proof fn stays_never_overlap(
   claim stays.count(stay => stay.window.has(second)) <= 1
 
   prove every later in 0..stays.size {
-    every earlier in 0..later { stays[earlier].window.until <= stays[later].window.from }
+    every earlier in 0..later {
+      not (stays[earlier].window.has(second) and stays[later].window.has(second))
+    }
   }
 }
 

@@ -96,25 +96,49 @@ pub spec fn has_record(stay: Stay, passage: Passage) -> Bool {
   }
 }
 
-// The stay runs from this entry to the card's next record, and is complete only if that's an exit.
-pub spec fn runs_from(stay: Stay, entry: Passage, passages: [Passage], recorded: Period) -> Bool {
-  any next in passages {
-    are_neighbors(passages, entry, next)
-      and stay.window.until == next.at
-      and (stay.kind == :complete) == (next.direction == :exit)
+// The card's last record before this passage was at that time.
+pub spec fn follows_record_at(passages: [Passage], passage: Passage, at: Second) -> Bool {
+  any previous in passages {
+    are_neighbors(passages, previous, passage) and previous.at == at
   }
-    or stay.kind == :missed_exit
-      and stay.window.until == recorded.until
-      and every other in passages { rank(other) <= rank(entry) }
 }
 
-// The stay runs back from this exit to the card's previous record, which isn't an entry.
+// The stay runs from this entry, and is complete if the card's next record is an exit. If not, it
+// runs past any turns to the next entry or the end of the records, or to the last turn before an
+// exit.
+pub spec fn runs_from(stay: Stay, entry: Passage, passages: [Passage], recorded: Period) -> Bool {
+  if stay.kind == :complete {
+    return any next in passages {
+      are_neighbors(passages, entry, next)
+        and next.direction == :exit
+        and stay.window.until == next.at
+    }
+  }
+
+  any next in passages {
+    are_neighbors_past_turns(passages, entry, next) and match next.direction {
+      :entry => stay.window.until == next.at
+      :exit => entry.at < stay.window.until and follows_record_at(passages, next, stay.window.until)
+    }
+  }
+    or stay.window.until == recorded.until
+      and not is_turn(passages, entry)
+      and every other in passages { other.at <= entry.at or is_turn(passages, other) }
+}
+
+// The stay runs back from this exit, past any turns, to the previous exit or the start of the
+// records, or to the last turn after an entry.
 pub spec fn runs_back(stay: Stay, exit: Passage, passages: [Passage], recorded: Period) -> Bool {
   any previous in passages {
-    are_neighbors(passages, previous, exit)
-      and stay.window.from == previous.at
-      and previous.direction == :exit
-  } or stay.window.from == recorded.from and every other in passages { rank(other) >= rank(exit) }
+    are_neighbors_past_turns(passages, previous, exit) and match previous.direction {
+      :entry =>
+        previous.at < stay.window.from and follows_record_at(passages, exit, stay.window.from)
+      :exit => stay.window.from == previous.at
+    }
+  }
+    or stay.window.from == recorded.from
+      and not is_turn(passages, exit)
+      and every other in passages { other.at >= exit.at or is_turn(passages, other) }
 }
 
 // The passage is the stay's first record, and the records around it bear out the rest.
@@ -154,7 +178,7 @@ pub fn pair(passages: [Passage], recorded: Period) -> List<Stay> {
 
   ordered = in_order(passages)
   var stays = List<Stay>()
-  for index, passage in ordered {
+  for index in 0..ordered.size {
     invariant every stay in stays {
       any first in passages { stands_for(first, stay, passages, recorded) }
     }
@@ -171,7 +195,8 @@ pub fn pair(passages: [Passage], recorded: Period) -> List<Stay> {
     invariant every stay in stays { index > 0 and first_rank(stay) <= rank(ordered[index - 1]) }
 
     proof neighbors_in_order(ordered, passages, index)
-    if stay_for(passage, ordered.get(index - 1), ordered.get(index + 1), recorded) is some(stay) {
+    if stay_for(ordered, index, recorded) is some(stay) {
+      proof stay_is_borne_out(ordered, passages, index, recorded, stay)
       stays.push(stay)
     }
   }
@@ -228,19 +253,114 @@ proof fn neighbors_in_order(ordered: [Passage], passages: [Passage], index: Int)
   }
 }
 
-// Returns the stay that a passage stands for, given the card's passages on either side of it. An
-// exit that follows an entry has none of its own.
-fn stay_for(passage: Passage, previous: Passage?, next: Passage?, recorded: Period) -> Stay? {
-  match passage.direction {
-    :entry => {
-      kind: Kind = if next?.direction == :exit { :complete } else { :missed_exit }
-      window = Period { from: passage.at, until: next?.at else recorded.until }
-      Stay { party: passage.party, kind, window, missed_at: passage.other_end }
+proof fn turns_in_order(ordered: [Passage], passages: [Passage]) {
+  require is_order_of(ordered, passages)
+  claim every index in 0..ordered.size {
+    is_turn(passages, ordered[index]) == is_in_turn(ordered, index)
+  }
+}
+
+// Between two positions that have only turns between them, the card has no other records.
+proof fn only_turns_between(ordered: [Passage], passages: [Passage], before: Int, after: Int) {
+  require is_order_of(ordered, passages), -1 <= before < after <= ordered.size
+  require every between in before + 1..after { is_in_turn(ordered, between) }
+  claim every other in passages {
+    before >= 0 and other.at <= ordered[before].at
+      or after < ordered.size and other.at >= ordered[after].at
+      or is_turn(passages, other)
+  }
+
+  turns_in_order(ordered, passages)
+}
+
+proof fn stay_is_borne_out(
+  ordered: [Passage],
+  passages: [Passage],
+  index: Size,
+  recorded: Period,
+  stay: Stay,
+) {
+  require is_order_of(ordered, passages), index < ordered.size
+  require identical(stay_for(ordered, index, recorded), some(stay))
+  claim stands_for(ordered[index], stay, passages, recorded)
+
+  neighbors_in_order(ordered, passages, index)
+  turns_in_order(ordered, passages)
+  if stay.kind == :missed_exit {
+    next = next_past_turns(ordered, index)
+    only_turns_between(ordered, passages, index, next)
+    prove not is_turn(passages, ordered[index])
+    if next < ordered.size {
+      neighbors_in_order(ordered, passages, next)
+      prove are_neighbors_past_turns(passages, ordered[index], ordered[next])
+      prove follows_record_at(passages, ordered[next], ordered[next - 1].at)
     }
-    :exit if previous?.direction == :entry => none
-    :exit => {
-      window = Period { from: previous?.at else recorded.from, until: passage.at }
-      Stay { party: passage.party, kind: :missed_entry, window, missed_at: passage.other_end }
+  } else if stay.kind == :missed_entry {
+    previous = previous_past_turns(ordered, index)
+    only_turns_between(ordered, passages, previous, index)
+    prove not is_turn(passages, ordered[index])
+    if previous >= 0 {
+      prove are_neighbors_past_turns(passages, ordered[previous], ordered[index])
+      prove follows_record_at(passages, ordered[index], ordered[index - 1].at)
     }
   }
+}
+
+// Returns the stay that the passage at this position stands for. An exit that follows an entry has
+// none of its own.
+fn stay_for(ordered: [Passage], index: Size, recorded: Period) -> Stay? {
+  passage = ordered[index]
+  (kind, from, until) = match passage.direction {
+    :entry if ordered.get(index + 1)?.direction == :exit =>
+      (Kind.complete, passage.at, ordered[index + 1].at)
+    :entry => (Kind.missed_exit, passage.at, latest_exit(ordered, index) else recorded.until)
+    :exit if ordered.get(index - 1)?.direction == :entry => return none
+    :exit => (Kind.missed_entry, earliest_entry(ordered, index) else recorded.from, passage.at)
+  }
+
+  Stay { party: passage.party, kind, window: Period { from, until }, missed_at: passage.other_end }
+}
+
+// The latest that a car can have left, if its entry is at this position and its exit was missed.
+// If an exit comes next, then from the last turn on the car is in that exit's stay.
+fn latest_exit(ordered: [Passage], index: Size) -> Second? {
+  next = next_past_turns(ordered, index)
+  record = try ordered.get(next)
+  if record.direction == :entry { record.at } else { ordered[next - 1].at }
+}
+
+// The earliest that a car can have come, if its exit is at this position and its entry was missed.
+// If an entry comes before, then up to the last turn the car is in that entry's stay.
+fn earliest_entry(ordered: [Passage], index: Size) -> Second? {
+  record = try ordered.get(previous_past_turns(ordered, index))
+  if record.direction == :exit { record.at } else { ordered[index - 1].at }
+}
+
+fn starts_a_turn(ordered: [Passage], index: Int) -> Bool {
+  0 <= index < ordered.size - 1 and ordered[index].at == ordered[index + 1].at
+}
+
+fn is_in_turn(ordered: [Passage], index: Size) -> Bool {
+  starts_a_turn(ordered, index) or starts_a_turn(ordered, index - 1)
+}
+
+// The first position after this one that isn't in a turn, which may be just past the end.
+fn next_past_turns(ordered: [Passage], index: Size) -> Int {
+  require index < ordered.size
+  claim index < result <= ordered.size and not is_in_turn(ordered, result)
+  claim every between in index + 1..result { is_in_turn(ordered, between) }
+
+  var next = index + 1
+  while is_in_turn(ordered, next) { next += 1 }
+  next
+}
+
+// The last position before this one that isn't in a turn, or else -1.
+fn previous_past_turns(ordered: [Passage], index: Size) -> Int {
+  claim -1 <= result < index and (result == -1 or not is_in_turn(ordered, result))
+  claim every between in result + 1..index { is_in_turn(ordered, between) }
+
+  var previous = index - 1
+  while previous >= 0 and is_in_turn(ordered, previous) { previous -= 1 }
+  previous
 }

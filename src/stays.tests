@@ -28,7 +28,17 @@ test "a stay that's open at either end of the records is in doubt up to that end
 
 test "a car that's turned straight round doesn't complete an earlier stay" {
   expect outline([enters(1), leaves(day), enters(day)])
-    == [(:missed_exit, 1, day), (:complete, day, day)]
+    == [(:missed_exit, 1, 40 * day), (:complete, day, day)]
+}
+
+test "a car that may have left and come straight back is in doubt on both sides" {
+  turns = [leaves(5), enters(5), leaves(7), enters(7)]
+  (others, doubts) = each(
+    ([enters(1), enters(9)], [(Kind.missed_exit, 1, 9), (Kind.missed_exit, 9, 40 * day)]),
+    ([leaves(1), leaves(9)], [(Kind.missed_entry, 0, 1), (Kind.missed_entry, 1, 9)]),
+    ([enters(1), leaves(9)], [(Kind.missed_exit, 1, 7), (Kind.missed_entry, 7, 9)]),
+  )
+  expect outline(turns[..] + others).filter(stay => stay.0 != :complete) == doubts
 }
 
 // These are the two histories that rule 1 in NOTES.md leaves out, because the records are the same
@@ -38,7 +48,7 @@ test "a missed exit and then a missed entry look like one long stay" {
   expect outline([enters(1), leaves(9)]) == [(:complete, 1, 9)]
 }
 
-test "leaving and coming back in one second looks like being turned straight round" {
+test "leaving and coming straight back, with no other record, looks like being turned round" {
   // The car may have been there both before 5 and after it.
   expect outline([leaves(5), enters(5)]) == [(:complete, 5, 5)]
 }
