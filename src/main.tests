@@ -265,6 +265,17 @@ test "counts that can't be true are listed, and change no figure" with scenarios
   })
 }
 
+test "of two counts at one time that disagree, the lower is used" with scenarios {
+  rows =
+    each("2026-03-02 11:00,3\n2026-03-02 11:00,2\n", "2026-03-02 11:00,2\n2026-03-02 11:00,3\n")
+  with_tool(() => {
+    write_file("counts", "time,cars\n{rows}")
+    arguments = "{march} --counts counts"
+    expect has_row(section(arguments, "TIME OVER"), "Birch 1 1 to 2 none")
+    expect section(arguments, "THE RECORDS").contains("2026-03-02 11:00: counted 3, but")
+  })
+}
+
 test "the last record may be in an hour that repeats across midnight" with scenarios {
   with_tool(() => {
     // These clocks went back from 00:01 on the 7th to 23:01 on the 6th.
