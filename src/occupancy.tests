@@ -111,3 +111,15 @@ test "one more count only tightens the figures, if all are used" (seed: u64) {
     for index, cars in tight.tenants { expect cars.within(loose.tenants[index]) == cars }
   }
 }
+
+test "the order of the stays and of the counts makes no difference" (seed: u64) {
+  (all_stays, counts) = busy_garage(seed)
+  var rng = random.new(seed), shuffled_stays = copy all_stays, shuffled_counts = copy counts
+  rng.shuffle(edit shuffled_stays)
+  rng.shuffle(edit shuffled_counts)
+
+  one = Occupancy.of(all_stays, counts, 2)
+  other = Occupancy.of(shuffled_stays, shuffled_counts, 2)
+  expect one.counts == other.counts
+  for second in 0..60 { expect one.at(second) == other.at(second) }
+}
