@@ -6,8 +6,8 @@
   stay open. Giving the car to either could accuse a tenant wrongly, so the difference has a line of
   its own, "unattributed", with which the figures add up. Without hand counts it's always 0.
 - **Which is right when a hand count and the gate records can't both be?** The spec doesn't say. The
-  records win, and of two counts that contradict each other the earlier wins. The report lists the
-  counts that were set aside.
+  records win, and of two counts that contradict each other the earlier wins, or the lower if they
+  have the same time. The report lists the counts that were set aside.
 
 ## Rules that must always hold
 1. On the conditions below, the number of cars that were really there is never below the lower figure

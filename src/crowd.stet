@@ -226,8 +226,9 @@ pub fn Crowd.tighten(edit self, counts: [Count]) -> Verdicts {
   claim if (old self).is_uncounted() and result.used.is_empty() { identical(self, old self) }
 
   // Taken in order of time, a count that fits the figures so far always has some history behind it.
+  // Of those at one time, the lowest goes first.
   var verdicts = Verdicts {}
-  ordered = counts.sorted_by(count => count.at)
+  ordered = counts.sorted_by(count => (count.at, count.cars.upper, count.cars.lower))
   for index, count in ordered {
     invariant is_permutation(
       verdicts.used + verdicts.set_aside.map(conflict => conflict.count),

@@ -89,7 +89,7 @@ fn range_of(numbers: [Int]) -> Bounds {
 // The histories that fit the counts that can be true, and the other counts.
 fn model(all_stays: [Stay], counts: [Count]) -> (List<List<Period>>, List<Count>) {
   var histories = every_history(all_stays), impossible = List<Count>()
-  for count in counts.sorted_by(count => count.at) {
+  for count in counts.sorted_by(count => (count.at, count.cars.upper, count.cars.lower)) {
     fitting = histories.filter(
       history => count.cars.lower <= cars_in(history, count.at) <= count.cars.upper
     )
