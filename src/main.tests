@@ -339,6 +339,15 @@ test "a wrong command line exits with 2" with scenarios {
   })
 }
 
+test "an option that's given twice is refused, so that no file goes unread" with scenarios {
+  option = each("--allotments", "--permits", "--counts")
+  with_tool(() => {
+    result = run_command("{march} --counts counts {option} {option.trim_prefix("--")}")
+    expect result.exit_code == 2 and result.stdout == ""
+    expect result.stderr.contains("{option} was given twice")
+  })
+}
+
 test "a reader that goes away ends the tool with 141" with scenarios {
   with_tool(() => {
     process = start_command(march)
