@@ -26,10 +26,10 @@ The report has lines like these:
 - `--zone America/Chicago` follows the garage's clock changes, and allows times with a UTC offset.
   Without it, times are taken as they're written.
 - You can name several gate files. Include a few days on each side of the month, so that cars that
-  are parked across its ends have both their records.
+  are parked across its ends have both their records. Each option can be given only once.
 
 It exits with 1 for input that it can't use, with 2 for a wrong command line, and with 3 if output
-was lost.
+was lost. A closed pipe ends it quietly with 141.
 
 ## The files
 

@@ -72,7 +72,7 @@ fn run(options: Options) -> Text {
 }
 
 fn main() -> u8 {
-  options = cli.read<Options>("garage") catch e { return cli.report(e) }
+  options = cli.read<Options>("garage", reject_repeats: true) catch e { return cli.report(e) }
   output = run(options) catch e {
     return io.report(1, "garage: {system.unquoted_line(e.message)}")
   }
