@@ -324,6 +324,21 @@ test "a row that can't be read is refused with its file and line, in any file" w
   })
 }
 
+// Cells that are pasted from a web page or an e-mail often end with one of these.
+test "spaces of any kind around a cell or a column's name make no difference" with scenarios {
+  space = each(" ", "\u{a0}", "\u{3000}")
+  with_tool(() => {
+    write_file("permits", "card,tenant,to\nA1,Acme,\nA2,Acme,\nB1,Acme,2026-03-01\n")
+    plain = run_command(march)
+    write_file("permits", "card,tenant,to\nA1{space},Acme,\n{space}A2,Acme,\nB1,Acme,2026-03-01\n")
+    expect run_command(march) == plain
+    write_file("permits", "card,tenant,to{space}\nA1,Acme,\nA2,Acme,\nB1,Acme,2026-03-01\n")
+    expect run_command(march) == plain
+    write_file("permits", "card,tenant,to\nA1,Acme{space},\nA2,Acme,{space}\n{space},,\n")
+    expect run_command(march) == plain
+  })
+}
+
 test "a header that lacks a column is refused with its own line" with scenarios {
   with_tool(() => {
     write_file("gate", "\n\ntime,direction\n")
