@@ -1,6 +1,7 @@
 // Reads CSV files by the names of their columns, and says which line is wrong.
 import csv
 import time { Date }
+import unicode
 import ./calendar { Calendar }
 import ./period { Second }
 
@@ -20,7 +21,7 @@ pub type Sheet { reader: csv.Reader }
 // Other columns are allowed, since exports have many.
 pub fn Sheet.open(text: Str, required_columns: [Str]) -> Sheet {
   var reader = csv.named_reader(text, ',') catch e { fail malformed(e) }
-  reader.rename_columns(name => name.trim().lower_ascii()) catch e { fail malformed(e) }
+  reader.rename_columns(name => unicode.trim(name).lower_ascii()) catch e { fail malformed(e) }
   for column in required_columns {
     if not reader.names.any(name => name == column) {
       fail BadRow { line: reader.line, problem: "there's no column named {column}" }
@@ -37,7 +38,7 @@ fn malformed(error: csv.ParseError) -> BadRow {
 // Moves to the next row that has anything in it. Spreadsheets often end with rows of commas.
 pub fn Sheet.next(edit self) -> Bool {
   while @reader.next() catch e { fail malformed(e) } {
-    if not @reader.row.all(cell => cell.is_blank()) { return true }
+    if not @reader.row.all(cell => unicode.trim(cell).is_empty()) { return true }
   }
 
   false
@@ -51,7 +52,7 @@ pub fn Sheet.bad_cell(self, column: Str, complaint: Str) -> BadRow {
 }
 
 // A column that the file doesn't have is blank.
-fn Sheet.cell(self, column: Str) -> Str { (@reader.get(column) else "").trim() }
+fn Sheet.cell(self, column: Str) -> Str { unicode.trim(@reader.get(column) else "") }
 
 pub fn Sheet.is_blank(self, column: Str) -> Bool { @cell(column).is_empty() }
 
