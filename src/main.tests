@@ -339,6 +339,19 @@ test "spaces of any kind around a cell or a column's name make no difference" wi
   })
 }
 
+test "blank rows and columns that aren't read don't stop the run" with scenarios {
+  text = each(
+    "tenant,spaces\nAcme,1\nBirch,1\n \n",
+    ",,\ntenant,spaces\nAcme,1\n,,,,\nBirch,1\n",
+    "tenant,spaces,Note,note\nAcme,1,a,b\nBirch,1,,\n",
+  )
+  with_tool(() => {
+    plain = run_command(march)
+    write_file("allotments", text)
+    expect run_command(march) == plain
+  })
+}
+
 test "a header that lacks a column is refused with its own line" with scenarios {
   with_tool(() => {
     write_file("gate", "\n\ntime,direction\n")
