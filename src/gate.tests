@@ -36,3 +36,10 @@ test "a hand count is exact unless it has a margin" {
       .map(count => (count.at, count.cars.lower, count.cars.upper))
     == [(60, 7, 7), (120, 5, 9), (180, 0, 3)]
 }
+
+test "a hand count can't have two margins" {
+  expect read_counts("time,cars,margin,Margin\n", Calendar.plain()) fails BadRow {
+    line: 1,
+    problem: "two columns have the same name",
+  }
+}

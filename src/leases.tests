@@ -57,3 +57,10 @@ test "a file that isn't the expected CSV is refused" {
 
   expect read_allotments("tenant,spaces\nAcme, Inc.,2\n") fails BadRow { line: 2, .. }
 }
+
+test "an optional column can't be there twice" {
+  column = each("from", "to")
+  twice = BadRow { line: 1, problem: "two columns have the same name" }
+  expect read_allotments("tenant,spaces,{column},{column}\n") fails twice
+  expect read_permits("card,tenant,{column},{column}\n", two_tenants()) fails twice
+}
