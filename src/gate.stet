@@ -69,7 +69,7 @@ pub fn Gate.stays(self, recorded: Period) -> List<Stay> {
 
 // A count's margin is how many cars it may be off by, either way.
 pub fn read_counts(text: Str, local: Calendar) -> List<Count> {
-  var rows = Sheet.open(text, ["time", "cars"]), counts = List<Count>()
+  var rows = Sheet.open(text, ["time", "cars"], optional: ["margin"]), counts = List<Count>()
   while rows.next() {
     at = rows.time("time", local)
     cars = rows.number("cars")

@@ -18,6 +18,8 @@ fn Term.overlaps(self, other: Term) -> Bool {
   is_in_order(@from, other.to) and is_in_order(other.from, @to)
 }
 
+const term_columns = ["from", "to"]
+
 fn read_term(rows: Sheet) -> Term {
   term = Term { from: rows.optional_date("from"), to: rows.optional_date("to") }
   if not is_in_order(term.from, term.to) { fail rows.bad_row("from is after to") }
@@ -43,7 +45,8 @@ pub fn Tenant.spaces_on(self, date: Date) -> Size {
 
 // Returns the tenants in the order in which the allotments first name them.
 pub fn read_allotments(text: Str) -> List<Tenant> {
-  var rows = Sheet.open(text, ["tenant", "spaces"]), tenants = Map<Text, Tenant>()
+  var rows = Sheet.open(text, ["tenant", "spaces"], optional: term_columns)
+  var tenants = Map<Text, Tenant>()
   while rows.next() {
     name = rows.text("tenant")
     allotment = Allotment { term: read_term(rows), spaces: rows.number("spaces") }
@@ -91,7 +94,8 @@ pub fn Permits.holder(self, card: Card, date: Date) -> Party {
 }
 
 pub fn read_permits(text: Str, tenants: [Tenant]) -> Permits {
-  var rows = Sheet.open(text, ["card", "tenant"]), by_card = Map<Card, List<Permit>>()
+  var rows = Sheet.open(text, ["card", "tenant"], optional: term_columns)
+  var by_card = Map<Card, List<Permit>>()
   while rows.next() {
     name = rows.text("tenant")
     tenant = tenants.find_where(tenant => tenant.name == name)

@@ -16,32 +16,44 @@ pub fn text_of(contents: [u8]) -> Str {
 }
 
 // A file that's being read. Its methods give the cells of the current row.
-pub type Sheet { reader: csv.Reader }
+pub type Sheet { reader: csv.Reader, names: List<Text> }
 
-// Other columns are allowed, since exports have many.
-pub fn Sheet.open(text: Str, required_columns: [Str]) -> Sheet {
-  var reader = csv.named_reader(text, ',') catch e { fail malformed(e) }
-  reader.rename_columns(name => unicode.trim(name).lower_ascii()) catch e { fail malformed(e) }
-  for column in required_columns {
-    if not reader.names.any(name => name == column) {
-      fail BadRow { line: reader.line, problem: "there's no column named {column}" }
+// Other columns are allowed, whatever their names, since exports have many.
+pub fn Sheet.open(text: Str, required: [Str], optional: [Str] = []) -> Sheet {
+  var reader = csv.reader(text, ',')
+  header = if next_row(edit reader) { copy reader.row } else { [] }
+  rows = Sheet { reader, names: header.map(name => unicode.trim(name).lower_ascii()) }
+  for column in required + optional {
+    if rows.names.count(name => name == column) > 1 {
+      fail rows.bad_row("two columns have the same name")
     }
   }
 
-  Sheet { reader }
-}
+  for column in required {
+    if not rows.names.any(name => name == column) {
+      fail rows.bad_row("there's no column named {column}")
+    }
+  }
 
-fn malformed(error: csv.ParseError) -> BadRow {
-  BadRow { line: error.line, problem: "{error.kind.message()}" }
+  rows
 }
 
 // Moves to the next row that has anything in it. Spreadsheets often end with rows of commas.
-pub fn Sheet.next(edit self) -> Bool {
-  while @reader.next() catch e { fail malformed(e) } {
-    if not @reader.row.all(cell => unicode.trim(cell).is_empty()) { return true }
+fn next_row(edit reader: csv.Reader) -> Bool {
+  while reader.next() catch e { fail BadRow { line: e.line, problem: "{e.kind.message()}" } } {
+    if not reader.row.all(cell => unicode.trim(cell).is_empty()) { return true }
   }
 
   false
+}
+
+pub fn Sheet.next(edit self) -> Bool {
+  if not next_row(edit @reader) { return false }
+  if @reader.row.size != @names.size {
+    fail @bad_row("a row has a different number of cells than the header")
+  }
+
+  true
 }
 
 pub fn Sheet.bad_row(self, problem: Str) -> BadRow { BadRow { line: @reader.line, problem } }
@@ -52,7 +64,10 @@ pub fn Sheet.bad_cell(self, column: Str, complaint: Str) -> BadRow {
 }
 
 // A column that the file doesn't have is blank.
-fn Sheet.cell(self, column: Str) -> Str { unicode.trim(@reader.get(column) else "") }
+fn Sheet.cell(self, column: Str) -> Str {
+  position = @names.find_where(name => name == column) else return ""
+  unicode.trim(@reader.row[position])
+}
 
 pub fn Sheet.is_blank(self, column: Str) -> Bool { @cell(column).is_empty() }
 
