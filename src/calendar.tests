@@ -52,3 +52,13 @@ test "every second is in an hour of the day that it's given" {
     }
   }
 }
+
+test "hours begin on the hour again after the clocks change by half of one" {
+  local = Calendar.in_zone("Australia/Lord_Howe") else panic("that's a zone")
+  expect local.hours(date("2026-10-04"))[1..5].map(hour => local.show(hour.period.from)) == [
+    "2026-10-04 01:00+10:30",
+    "2026-10-04 02:30+11:00",
+    "2026-10-04 03:00+11:00",
+    "2026-10-04 04:00+11:00",
+  ]
+}
