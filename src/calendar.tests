@@ -62,3 +62,19 @@ test "hours begin on the hour again after the clocks change by half of one" {
     "2026-10-04 04:00+11:00",
   ]
 }
+
+test "each time that the clocks show a whole hour, an hour begins" {
+  name = each(
+    "America/Chicago",
+    "America/St_Johns",
+    "Asia/Kathmandu",
+    "Australia/Lord_Howe",
+    "Pacific/Chatham",
+  )
+  local = Calendar.in_zone(name) else panic("that's a zone")
+  for hour in local.hours_through(date("2026-01-01"), date("2026-12-31")) {
+    for second in hour.period.from + 900..hour.period.until by 900 {
+      expect local.clocks.to_local(Moment.from_seconds(second)).time.minute != 0
+    }
+  }
+}
