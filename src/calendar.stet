@@ -80,9 +80,9 @@ pub fn Calendar.hours(self, date: Date) -> List<Hour> {
     invariant day.from <= from <= day.until
       and tiles(hours.map(hour => hour.period), day.from, from)
 
-    on_clock = @clocks.to_local(Moment.from_seconds(from)).time.hour
-    until = min(from + hour_seconds, day.until)
-    hours.push(Hour { date, on_clock, period: Period { from, until } })
+    clock = @clocks.to_local(Moment.from_seconds(from)).time
+    until = min(from + hour_seconds - (clock.minute * 60 + clock.second), day.until)
+    hours.push(Hour { date, on_clock: clock.hour, period: Period { from, until } })
     from = until
   }
 
