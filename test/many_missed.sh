@@ -29,3 +29,6 @@ check() {
 }
 
 check ,out,T  # Visitors drive out without showing their tickets.
+check ,in,T   # Their tickets aren't recorded when they're issued.
+check '^2026-02-[01].*,out,'  # The reader at the exit is broken for weeks.
+check '^2026-02-[01].*,in,'
