@@ -1,6 +1,6 @@
 // Lower and upper figures for a set of cars, tightened by hand counts.
 import ./bounds { Bounds, Figures, is_within }
-import ./doubtful { Count, Doubtful }
+import ./doubtful { Count, Doubtful, Nearby }
 import ./period { Period, Second, end_of, tiles, tiles_in_turn, tiles_join }
 import ./stays { Kind, Party, Stay, holds_during, is_complete_at, real_cars }
 import ./timeline { Span, Timeline }
@@ -104,7 +104,9 @@ pub fn Crowd.cars_at(self, second: Second) -> Bounds {
   claim if @is_right() { is_within(real_cars(@stays, second), result) }
 
   proof kinds_add_up(@stays)
-  Bounds.exactly(@complete.count_at(second)).plus(@doubtful_cars(Period.just(second)))
+  moment = Period.just(second)
+  in_doubt = @doubtful_cars(moment, @missed_exits.near(moment), @missed_entries.near(moment))
+  Bounds.exactly(@complete.count_at(second)).plus(in_doubt)
 }
 
 // Returns what `cars_at` would for each second of the period.
@@ -115,6 +117,7 @@ pub fn Crowd.timeline(self, period: Period) -> Timeline {
   // The doubtful cars cost far more to work out than the others, and change far less often.
   proof kinds_add_up(@stays)
   var spans = List<Span>()
+  (near_exits, near_entries) = (@missed_exits.near(period), @missed_entries.near(period))
   stretches = period.cut_at(@missed_exits.changes_in(period) + @missed_entries.changes_in(period))
   for index, stretch in stretches {
     invariant tiles(
@@ -128,7 +131,7 @@ pub fn Crowd.timeline(self, period: Period) -> Timeline {
     }
 
     prove @missed_exits.is_steady(stretch) and @missed_entries.is_steady(stretch)
-    in_doubt = @doubtful_cars(stretch)
+    in_doubt = @doubtful_cars(stretch, near_exits, near_entries)
     pieces = stretch.cut_at(@complete.changes_in(stretch))
     added = pieces.map(piece => Span {
       period: piece,
@@ -152,8 +155,10 @@ pub fn Crowd.timeline(self, period: Period) -> Timeline {
   Timeline { spans }
 }
 
-fn Crowd.doubtful_cars(self, period: Period) -> Bounds {
+fn Crowd.doubtful_cars(self, period: Period, near_exits: Nearby, near_entries: Nearby) -> Bounds {
   require period.from < period.until
+  proved require near_exits.serves(@missed_exits.stays, period),
+    near_entries.serves(@missed_entries.stays, period)
   claim if @missed_exits.is_steady(period) and @missed_entries.is_steady(period) {
     every second in period.from..period.until { result.equal(@doubtful_figures(second)) }
   }
@@ -167,7 +172,8 @@ fn Crowd.doubtful_cars(self, period: Period) -> Bounds {
     }
   }
 
-  var cars = @missed_exits.cars_during(period).plus(@missed_entries.cars_during(period))
+  var cars = @missed_exits.cars_during(period, near_exits)
+    .plus(@missed_entries.cars_during(period, near_entries))
   spec both = Figures { lower: cars.lower, upper: cars.upper }
   for index, count in @doubtful_counts {
     invariant if @missed_exits.is_steady(period) {

@@ -91,16 +91,56 @@ pub fn Doubtful.of(all_stays: [Stay], kind: Kind) -> Doubtful {
   Doubtful { kind, stays: all_stays.filter(stay => stay.kind == kind) }
 }
 
+// The stays that are open during some period. Most are open for all of it, and setting those apart
+// once spares each piece of the period from going through them.
+pub type Nearby { whole: Period, throughout: Windows, throughout_count: Size, partly: List<Stay> }
+
+pub spec fn Nearby.serves(self, stays: [Stay], piece: Period) -> Bool {
+  @whole.contains(piece)
+    and @throughout_count == stays.count(stay => stay.window.contains(@whole))
+    and every at: Second { @throughout.open_at(at) == linked(stays, at, @whole) }
+    and identical(@partly, stays.filter(stay => is_partly_open(stay, @whole)))
+}
+
+fn is_partly_open(stay: Stay, period: Period) -> Bool {
+  stay.window.overlaps(period) and not stay.window.contains(period)
+}
+
+pub fn Doubtful.near(self, whole: Period) -> Nearby {
+  claim every piece: Period {
+    if whole.contains(piece) { result.serves(@stays, piece) }
+  }
+
+  throughout = @stays.filter(stay => stay.window.contains(whole))
+  Nearby {
+    whole,
+    throughout: Windows.of(throughout),
+    throughout_count: throughout.size,
+    partly: @stays.filter(stay => is_partly_open(stay, whole)),
+  }
+}
+
+proof fn nearby_stays_are_enough(nearby: Nearby, stays: [Stay], piece: Period) {
+  require nearby.serves(stays, piece), piece.from < piece.until
+  claim nearby.throughout_count + nearby.partly.count(stay => stay.window.overlaps(piece))
+    == stays.count(stay => stay.window.overlaps(piece))
+  claim every at: Second {
+    nearby.throughout.open_at(at) + linked(nearby.partly, at, piece) == linked(stays, at, piece)
+  }
+}
+
 // Returns bounds that hold at every second of the period.
-pub fn Doubtful.cars_during(self, period: Period) -> Bounds {
+pub fn Doubtful.cars_during(self, period: Period, nearby: Nearby) -> Bounds {
   require period.from < period.until
+  proved require nearby.serves(@stays, period)
   claim if @is_right() { holds_during(@stays, period, result) }
   claim if @is_steady(period) {
     every second in period.from..period.until { result.equal(@figures_at(second)) }
   }
 
-  possible = @stays.count(stay => stay.window.overlaps(period))
-  throughout = Windows.of(@stays.filter(stay => stay.window.contains(period)))
+  proof nearby_stays_are_enough(nearby, @stays, period)
+  possible = nearby.throughout_count + nearby.partly.count(stay => stay.window.overlaps(period))
+  also_throughout = Windows.of(nearby.partly.filter(stay => stay.window.contains(period)))
   var cars = Bounds { lower: 0, upper: possible }
   spec var done = 0
   for at, finding in @findings {
@@ -111,25 +151,30 @@ pub fn Doubtful.cars_during(self, period: Period) -> Bounds {
       }
     }
 
-    prove throughout.open_at(at) == linked(@stays, at, period)
+    open_at_both = nearby.throughout.count_at(at) + also_throughout.count_at(at)
+    prove also_throughout.open_at(at) == linked(nearby.partly, at, period)
+    prove open_at_both == linked(@stays, at, period)
     spec done += 1
     if is_gone_for(@kind, at, period) {
       proof gone_cars_stay_gone(@stays, @kind, at, period)
-      surely_gone = throughout.count_at(at) - finding.cars.upper
+      surely_gone = open_at_both - finding.cars.upper
       cars.upper = min(cars.upper, possible - surely_gone)
     }
 
     if is_there_for(@kind, at, period) {
       proof present_cars_were_there(@stays, @kind, at, period)
       most_gone = finding.open - finding.cars.lower
-      cars.lower = max(cars.lower, throughout.count_at(at) - most_gone)
+      cars.lower = max(cars.lower, open_at_both - most_gone)
     }
   }
 
   cars
 }
 
-pub fn Doubtful.cars_at(self, second: Second) -> Bounds { @cars_during(Period.just(second)) }
+pub fn Doubtful.cars_at(self, second: Second) -> Bounds {
+  moment = Period.just(second)
+  @cars_during(moment, @near(moment))
+}
 
 // The times in the period at which the bounds may change.
 pub fn Doubtful.changes_in(self, period: Period) -> List<Second> {

@@ -5,7 +5,7 @@ fn doubtful(kind: Kind, windows: [(Second, Second)]) -> Doubtful {
 }
 
 fn Doubtful.figures(self, second: Second) -> (Int, Int) {
-  cars = @cars_during(Period.just(second))
+  cars = @cars_at(second)
   (cars.lower, cars.upper)
 }
 
