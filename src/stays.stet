@@ -194,7 +194,6 @@ pub fn pair(passages: [Passage], recorded: Period) -> List<Stay> {
 
     invariant every stay in stays { index > 0 and first_rank(stay) <= rank(ordered[index - 1]) }
 
-    proof neighbors_in_order(ordered, passages, index)
     if stay_for(ordered, index, recorded) is some(stay) {
       proof stay_is_borne_out(ordered, passages, index, recorded, stay)
       stays.push(stay)
@@ -269,8 +268,6 @@ proof fn only_turns_between(ordered: [Passage], passages: [Passage], before: Int
       or after < ordered.size and other.at >= ordered[after].at
       or is_turn(passages, other)
   }
-
-  turns_in_order(ordered, passages)
 }
 
 proof fn stay_is_borne_out(
