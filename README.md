@@ -61,7 +61,8 @@ All this rests on five conditions, which no records can confirm. Every visit has
 exit on record, at its true time (leaving and coming back at one recorded time doesn't end a visit).
 A card is one car at a time. No missed exit is followed by a missed entry of the same card, which
 looks like one long stay. No card passes the same way twice at one recorded time, which looks like a
-repeated row. The hand counts that are used are true.
+repeated row. The hand counts that are used are true. A time in the hour that the clocks repeat is
+only true if it has a UTC offset, or was the first of the two.
 
 ## What's proved
 
@@ -106,18 +107,20 @@ that it never stops.
 ## What's only tested
 
 - Reading the files, with the file and line of a bad row, and giving each record its card's holder.
-- Local time: where a day begins, which day a time is on, and which of the month's days are reported.
+- Local time: where a day or an hour begins, which day a time is on, and which of the month's days are reported.
 - That the figures are tight once there are hand counts. Against every possible history of small
   garages, the garage's are the tightest possible, and exactly the impossible counts are set aside. So
   are a tenant's the tightest if only exits were missed. With missed entries too, they may be wider
   than they need be.
-- That one more count only tightens the figures, that a count that's set aside changes nothing when
-  others are used, and that what's unattributed only tightens the garage's figures.
+- That one more count only tightens the figures, unless it gets another set aside. That a count that's
+  set aside changes nothing when others are used, that the order of the counts makes no difference,
+  and that what's unattributed only tightens the garage's figures.
 - The report's other figures (most cars, while full, days, by up to, the days that were full, typical
   days and lengths of stay), and writing all figures out. They're compared with a plain model on
   generated records, without hand counts.
 - A script simulates a garage of 1,700 spaces, with hand counts and without. It compares the hourly
   table with what really happened, and the report's time full and time over with both.
 
-Two months of that garage (210,000 records) take half a second, and a year (1.3 million) takes 12
-seconds and 190 MB.
+Two months of that garage (210,000 records) take half a second, or 5 seconds if no visitor's exit is
+recorded. A year (1.3 million) takes 9 seconds and 190 MB. The time grows faster than the number of
+hand counts does: with one every hour, the two months take half a minute.
