@@ -1,28 +1,7 @@
 # Notes
 
 ## Open questions
-- **How do the figures add up after a hand count?** A count can show that one of two cars with missed
-  exits is still there, without showing whose. The garage's figure is then exact, while both owners'
-  stay open. Giving the car to either could accuse a tenant wrongly, so the difference has a line of
-  its own, "unattributed", with which the figures add up. Without hand counts it's always 0.
-- **Which is right when a hand count and the gate records can't both be?** The spec doesn't say. The
-  records win, and of two counts that contradict each other the earlier wins, or the lower if they
-  have the same time. The report lists the counts that were set aside. So a count of an empty garage
-  doesn't clear a tenant whose missed exit and missed entry look like one long stay. The alternative is
-  to put the stays that such a count contradicts in doubt.
-- **Should a hand count be able to put a tenant over?** It can now. If a counted car has no record at
-  all, such as a tailgater's, or the count is one too high, it's taken for a car whose exit was missed,
-  and that car's tenant can be reported over wrongly. The alternatives are a default margin, or to
-  judge the time over from the gate records alone.
-- **Is a car that leaves and comes back at one recorded time parked throughout?** It's only in the
-  upper figure, even overnight, since the same records fit a car that was turned round between a missed
-  exit and a missed entry. One complete stay would be right more often, but could accuse a tenant wrongly.
-- **What about a time in the hour that the clocks repeat?** Without a UTC offset it's taken as the
-  first, so a tenant can be reported over wrongly for up to that hour. The alternative is to refuse the
-  row, which stops the month's report until someone adds the offset.
-- **Is a day with no gate records quiet, or missing?** It counts as quiet, and is listed at the end of
-  the report. So if a month's export is left out between two others, that month is "never full". The
-  alternative is to refuse a long gap, or to leave its days out.
+None.
 
 ## Rules that must always hold
 1. On the conditions below, the number of cars that were really there is never below the lower figure
@@ -45,6 +24,15 @@ What rules 1 and 2 say about the real cars rests on five conditions, which no re
 - Each hand count that's used is true, within its margin.
 
 ## Other rules
+The owner settled the first six, and README.md gives the limit of each.
+- What a hand count shows about the garage, but not about whose cars they are, has a line of its own,
+  "unattributed". A car is never given to a tenant by a guess.
+- The records win over a hand count. Of two counts that contradict each other the earlier wins, or the
+  lower if they have the same time. The report lists the counts that were set aside.
+- A hand count can put a tenant over. There's no default margin.
+- A car that leaves and comes back at one recorded time stays in doubt.
+- With `--zone`, a time that the clocks repeated is the first of the two, unless it has a UTC offset.
+- A reported day with no gate records counts as quiet, and is listed.
 - A stay belongs to whoever held the card on the day of its entry, or of its exit if the entry was missed.
 - A tenant has no spaces on a day that none of its allotments covers.
 - Overlapping allotments for one tenant, a card with two tenants on one day, and a permit for a tenant
@@ -61,9 +49,8 @@ What rules 1 and 2 say about the real cars rests on five conditions, which no re
 - A car with no exit by the end of the records is in doubt from its entry, since its exit may have
   been missed. A car with no earlier record before its exit is in doubt from the start of the records.
 - The records are taken to cover whole days, from the first one's to the last one's. Only those days
-  of the month are reported. A day between them with no records counts as quiet, and is listed.
-- With `--zone`, a time that the clocks skipped is refused. One that they repeated is taken as the
-  first, unless it has a UTC offset.
+  of the month are reported.
+- With `--zone`, a time that the clocks skipped is refused.
 - The garage is full at or above its capacity. The capacity never caps a figure.
 - Typical days split Monday to Friday from the weekend, and know nothing of holidays. Their averages
   are rounded to a tenth, so a row may miss its sum by that rounding.

@@ -61,8 +61,25 @@ All this rests on five conditions, which no records can confirm. Every visit has
 exit on record, at its true time (leaving and coming back at one recorded time doesn't end a visit).
 A card is one car at a time. No missed exit is followed by a missed entry of the same card, which
 looks like one long stay. No card passes the same way twice at one recorded time, which looks like a
-repeated row. The hand counts that are used are true. A time in the hour that the clocks repeat is
-only true if it has a UTC offset, or was the first of the two.
+repeated row. The hand counts that are used are true.
+
+## Limits
+
+- **A car is never given to a tenant by a guess.** So with hand counts, the tenants' and visitors'
+  figures add up to the garage's only with the unattributed line, and a tenant that was really over
+  may not be shown so.
+- **The records win over a hand count, and an earlier count over a later one.** So a true count can be
+  set aside. If a missed exit and a missed entry look like one long stay, even a count of an empty
+  garage doesn't clear the tenant.
+- **A hand count can put a tenant over, and has no margin unless you give one.** If it's one too high,
+  or includes a car with no record at all, that car can be taken for one whose exit was missed. Its
+  tenant can then be reported over wrongly.
+- **A car that leaves and comes back at one recorded time stays in doubt.** The records put it only in
+  the upper figure, even overnight, so its tenant's time over can be too low.
+- **A time in the hour that the clocks repeat is the first of the two,** unless it has a UTC offset. If
+  it was the second, a tenant can be reported over wrongly for up to that hour.
+- **A day with no gate records counts as quiet.** If its export was left out, the figures lack that
+  day's cars, and keep those that left on it.
 
 ## What's proved
 
