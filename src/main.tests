@@ -302,6 +302,36 @@ test "input that can't be reported on is refused, and nothing is printed" with s
   })
 }
 
+test "a month with no gate record of its own is refused" with scenarios {
+  (rows, in_zone) = each(
+    (
+      """
+        2026-02-27 08:00,in,A1
+        2026-02-27 17:00,out,A1
+        2026-04-01 08:00,in,A1
+        2026-04-01 17:00,out,A1
+        """,
+      "",
+    ),
+    // The first of these is on 28 February in Chicago.
+    (
+      """
+        2026-03-01T04:00:00Z,in,A1
+        2026-02-28 22:00,in,A2
+        2026-04-01 06:00,out,A1
+        2026-04-01 06:00,out,A2
+        """,
+      " --zone America/Chicago",
+    ),
+  )
+  form = each("", " --hourly")
+  with_tool(() => {
+    write_file("gate", "time,direction,card\n{rows}")
+    expect run_command("{march}{in_zone}{form}")
+      == refusal("the gate records don't cover any of 2026-03")
+  })
+}
+
 test "a row that can't be read is refused with its file and line, in any file" with scenarios {
   (name, good_lines, row) = each(
     ("gate", "time,direction,card,note\n2026-03-02 08:00,in,A1,", "2026-03-02 09:00,out,A1,"),
