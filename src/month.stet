@@ -35,9 +35,18 @@ pub data Month {
 
 pub data NoRecords { month: YearMonth }
 
+pub spec fn Garage.has_record_in(self, name: YearMonth) -> Bool {
+  any passages in @gate.cards() {
+    any passage in passages {
+      name.first_day() <= @local.date_of(passage.at) <= name.last_day()
+    }
+  }
+}
+
 // All that rules.stet needs in order to prove the rules of this garage's month.
 pub spec fn Month.is_made_from(self, garage: Garage) -> Bool {
-  @has_stays_of(garage.gate)
+  garage.has_record_in(@name)
+    and @has_stays_of(garage.gate)
     and @occupancy.counts.are_on(garage.counts, @occupancy.garage.stays)
     and @occupancy.tenants.size == garage.tenants.size
     and @has_hours_of(garage.local)
@@ -78,6 +87,7 @@ pub fn Month.of(garage: Garage, name: YearMonth) -> Month {
     }
   }
 
+  claim succeeds == garage.has_record_in(name)
   claim if succeeds { result.name == name and result.is_made_from(garage) }
 
   times = garage.gate.times()
