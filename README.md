@@ -27,6 +27,8 @@ The report has lines like these:
   Without it, times are taken as they're written.
 - You can name several gate files. Include a few days on each side of the month, so that cars that
   are parked across its ends have both their records. Each option can be given only once.
+- A month with no gate record of its own, by the garage's local date, is refused. One record is enough
+  for a report, and cars carry into it from any earlier month.
 
 It exits with 1 for input that it can't use, with 2 for a wrong command line, and with 3 if output
 was lost. A closed pipe ends it quietly with 141.
@@ -90,6 +92,7 @@ and src/totals.stet.
 
 Whatever really happened:
 
+- A month gets figures just when it has a gate record. Which month a time is in is only tested.
 - Pairing a card's records drops none of them, and makes up or repeats no stay. A stay is complete
   just when an entry's next record is an exit. At one recorded time, the entry counts as the first.
 - A car is in its party's lower figure and the garage's from its entry until that exit, however many

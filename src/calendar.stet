@@ -1,5 +1,5 @@
 // The garage's local time: how its times are read and shown, and where its days and hours begin.
-import time { Date }
+import time { Date, YearMonth }
 import tzdata
 import zone { Zone }
 import ./period { Period, Second, tiles }
@@ -46,6 +46,10 @@ pub fn Calendar.show(self, second: Second) -> Text {
 pub fn Calendar.date_of(self, second: Second) -> Date {
   date = @clocks.to_local(Moment.from_seconds(second)).date
   if second < @day(date).until { date } else { day_after(date) }
+}
+
+pub fn Calendar.is_in_month(self, second: Second, month: YearMonth) -> Bool {
+  month.first_day() <= @date_of(second) <= month.last_day()
 }
 
 fn day_after(date: Date) -> Date {

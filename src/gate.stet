@@ -34,6 +34,16 @@ fn read_direction(rows: Sheet) -> Direction {
 
 // The times of all the records, in no particular order.
 pub fn Gate.times(self) -> List<Second> {
+  claim every passages in @cards() {
+    every passage in passages { result.has(passage.at) }
+  }
+
+  claim every second in result {
+    any passages in @cards() {
+      any passage in passages { passage.at == second }
+    }
+  }
+
   var times = List<Second>()
   for _, passages in @by_card { times.append(passages.map(passage => passage.at)) }
   times

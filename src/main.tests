@@ -200,7 +200,15 @@ test "a month inside the records is reported whole, however long it is" with sce
     ("2028-02", 29 * 24, 21, 8),
   )
   with_tool(() => {
-    write_file("gate", "time,direction,card\n2026-01-05 08:00,in,A1\n2028-06-05 08:00,out,A1\n")
+    write_file(
+      "gate",
+      """
+        time,direction,card
+        2026-01-05 08:00,in,A1
+        {name}-15 08:00,in,T1
+        2028-06-05 08:00,out,A1
+        """,
+    )
     write_file("allotments", "tenant,spaces\nAcme,0\nBirch,1\n")
     arguments = "{march.replace("2026-03", name)} --zone America/Chicago"
     expect has_row(
@@ -290,8 +298,10 @@ test "input that can't be reported on is refused, and nothing is printed" with s
   with_tool(() => {
     expect run_command("{march} nowhere") == refusal("nowhere: no such file or folder")
     expect run_command("{march} --zone Mars") == refusal("there's no time zone named Mars")
-    expect run_command(march.replace("2026-03", "2026-04"))
-      == refusal("the gate records don't cover any of 2026-04")
+    for name in ["2025-03", "2026-04", "9999-12"] {
+      expect run_command(march.replace("2026-03", name))
+        == refusal("the gate records don't cover any of {name}")
+    }
 
     write_file("counts", "time,cars\n2026-03-02 11:00,3\n2026-03-02 12:00,lots\n")
     expect run_command("{march} --counts counts")
@@ -329,6 +339,18 @@ test "a month with no gate record of its own is refused" with scenarios {
     write_file("gate", "time,direction,card\n{rows}")
     expect run_command("{march}{in_zone}{form}")
       == refusal("the gate records don't cover any of 2026-03")
+  })
+}
+
+test "one record at either end of the local month is enough for a report" with scenarios {
+  time = each("2026-03-01 00:00", "2026-03-31 23:59:59")
+  in_zone = each("", " --zone America/Chicago", " --zone Asia/Tokyo")
+  with_tool(() => {
+    write_file(
+      "gate",
+      "time,direction,card\n2026-01-30 18:00,in,A1\n{time},in,T1\n2026-04-01 06:00,out,A1\n",
+    )
+    expect has_row(section("{march}{in_zone}", "TIME OVER"), "Acme 1 1 none")
   })
 }
 

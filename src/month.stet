@@ -37,9 +37,7 @@ pub data NoRecords { month: YearMonth }
 
 pub spec fn Garage.has_record_in(self, name: YearMonth) -> Bool {
   any passages in @gate.cards() {
-    any passage in passages {
-      name.first_day() <= @local.date_of(passage.at) <= name.last_day()
-    }
+    any passage in passages { @local.is_in_month(passage.at, name) }
   }
 }
 
@@ -91,10 +89,13 @@ pub fn Month.of(garage: Garage, name: YearMonth) -> Month {
   claim if succeeds { result.name == name and result.is_made_from(garage) }
 
   times = garage.gate.times()
-  first = garage.local.date_of(times.min() else fail NoRecords { month: name })
-  last = garage.local.date_of(times.max() else fail NoRecords { month: name })
+  if not times.any(second => garage.local.is_in_month(second, name)) {
+    fail NoRecords { month: name }
+  }
+
+  first = garage.local.date_of(times.min() else panic("the month has a record"))
+  last = garage.local.date_of(times.max() else panic("the month has a record"))
   (first_reported, last_reported) = (max(first, name.first_day()), min(last, name.last_day()))
-  if first_reported > last_reported { fail NoRecords { month: name } }
 
   // Records and counts from other months matter too, since stays cross the month's ends.
   recorded = garage.local.whole_days(first, last)
