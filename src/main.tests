@@ -273,6 +273,37 @@ test "counts that can't be true are listed, and change no figure" with scenarios
   })
 }
 
+// The report has just these lines after its heading, and `--hourly` has them on standard error.
+fn expect_warnings(arguments: Str, warnings: [Str]) {
+  lines = warnings.map(warning => "Warning: {warning}\n").join("")
+  report = run_command(arguments)
+  expect report.exit_code == 0 and report.stderr == ""
+  expect report.stdout.contains("from the least to the most.\n{lines}\nTIME FULL\n")
+
+  table = run_command("{arguments} --hourly")
+  expect table.exit_code == 0 and table.stderr == lines
+  expect not table.stdout.contains("Warning")
+}
+
+test "weekdays with no gate records give a warning, and a weekend doesn't" with scenarios {
+  with_tool(() => {
+    expect_warnings(march, [])
+    write_file(
+      "gate",
+      """
+        time,direction,card
+        2026-03-06 08:00,in,A1
+        2026-03-06 17:00,out,A1
+        2026-03-11 08:00,in,A1
+        2026-03-11 17:00,out,A1
+        """,
+    )
+    expect_warnings(march, ["an export may be missing. Weekdays with no gate records: 2."])
+    expect section(march, "THE RECORDS")
+      .contains("Days with no gate records: 2026-03-07, 2026-03-08, 2026-03-09, 2026-03-10\n")
+  })
+}
+
 test "of two counts at one time that disagree, the lower is used" with scenarios {
   rows =
     each("2026-03-02 11:00,3\n2026-03-02 11:00,2\n", "2026-03-02 11:00,2\n2026-03-02 11:00,3\n")
