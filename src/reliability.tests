@@ -1,0 +1,65 @@
+// Draws gate records for March and the days around it, and works out from the rows themselves what
+// the command has to warn of.
+import random
+import server/scenarios { run_command, write_file }
+import ./main
+
+// Day 1 is Sunday 1 March. Day 0 and those before it are in February, and day 32 is 1 April.
+fn date_on(day: Int) -> Text {
+  if day < 1 { return "2026-02-{28 + day}" }
+  if day > 31 { "2026-04-{(day - 31).zero_pad(2)}" } else { "2026-03-{day.zero_pad(2)}" }
+}
+
+data Time { day: Int, hour: Int }
+
+fn Time.written(self) -> Text { "{date_on(@day)} {@hour.zero_pad(2)}:00" }
+
+// The records may begin and end on any day, and leave out few days or most.
+fn random_times(edit rng: random.Rng) -> List<Time> {
+  first = rng.below(35) - 3
+  day_count = 1 + rng.below(36 - first)
+  List.filled_by(rng.below([4, 20, 90][rng.below(3)]), _ => Time {
+    day: first + rng.below(day_count),
+    hour: [0, 8, 12, 23][rng.below(4)],
+  })
+}
+
+fn write_files(records: [Time], edit rng: random.Rng) {
+  rows = records.map(time => "{time.written()},{["in", "out"][rng.below(2)]},A{rng.below(3)}\n")
+  write_file("gate", "time,direction,card\n{rows.join("")}")
+  write_file("allotments", "tenant,spaces\nAcme,1\n")
+  write_file("permits", "card,tenant\nA1,Acme\nA2,Acme\n")
+}
+
+fn is_reported(day: Int, records: [Time]) -> Bool {
+  1 <= day <= 31 and records.any(time => time.day <= day) and records.any(time => time.day >= day)
+}
+
+fn missing_export(records: [Time]) -> Text {
+  weekdays = List.filled_by(31, index => index + 1).filter(day => day % 7 >= 2)
+  silent = weekdays.count(day => is_reported(day, records) and records.all(time => time.day != day))
+  if silent == 0 { return "" }
+  "Warning: an export may be missing. Weekdays with no gate records: {silent}.\n"
+}
+
+test "the report and the hourly table warn of just what the rows call for" (seed: u64)
+    with scenarios {
+  var rng = random.new(seed)
+  records = random_times(edit rng)
+  in_zone = ["", " --zone America/Chicago", " --zone Asia/Tokyo"][rng.below(3)]
+  arguments = "gate --allotments allotments --permits permits --capacity 2 --month 2026-03{in_zone}"
+  scenarios.run(main.main, autostart: false, () => {
+    write_files(records, edit rng)
+    (report, table) = (run_command(arguments), run_command("{arguments} --hourly"))
+    if not records.any(time => 1 <= time.day <= 31) {
+      expect report.exit_code == 1 and report.stdout == "" and report.stderr.contains("2026-03")
+      expect table == report
+      return
+    }
+
+    expected = missing_export(records)
+    expect report.exit_code == 0 and report.stderr == ""
+    expect report.stdout.contains("from the least to the most.\n{expected}\nTIME FULL\n")
+    expect table.exit_code == 0 and table.stderr == expected
+  })
+}
