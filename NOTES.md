@@ -13,6 +13,9 @@ None.
 5. Hand counts only ever tighten what the records give, and one that can't be true changes nothing.
 6. A row that can't be understood stops the run, with its file and line. It's never skipped or guessed at.
 7. A month with no gate record in it, by the garage's local date, never gets figures. One is enough.
+8. A warning is given just when its rule says so, and the report and `--hourly` give the same ones.
+   One is for reported days from Monday to Friday with no gate record.
+9. A warning changes no figure.
 
 What rules 1 and 2 say about the real cars rests on five conditions, which no records can confirm:
 - Every visit has its entry or its exit on record, at its true time. Leaving and coming back at one
@@ -33,7 +36,7 @@ The owner settled the first six, and README.md gives the limit of each.
 - A hand count can put a tenant over. There's no default margin.
 - A car that leaves and comes back at one recorded time stays in doubt.
 - With `--zone`, a time that the clocks repeated is the first of the two, unless it has a UTC offset.
-- A reported day with no gate records counts as quiet, and is listed, but see rule 7.
+- A reported day with no gate records counts as quiet, and is listed, but see rules 7 and 8.
 - A stay belongs to whoever held the card on the day of its entry, or of its exit if the entry was missed.
 - A tenant has no spaces on a day that none of its allotments covers.
 - Overlapping allotments for one tenant, a card with two tenants on one day, and a permit for a tenant

@@ -33,6 +33,16 @@ The report has lines like these:
 It exits with 1 for input that it can't use, with 2 for a wrong command line, and with 3 if output
 was lost. A closed pipe ends it quietly with 141.
 
+## Warnings
+
+When the records may not be trusted, the report says so straight after its heading. With `--hourly`,
+the same lines go to standard error. They change no figure, and the exit code is still 0.
+
+    Warning: an export may be missing. Weekdays with no gate records: 2.
+
+That counts the reported days from Monday to Friday that have no gate record, holidays included. The
+report's last section lists them.
+
 ## The files
 
 Each is CSV in UTF-8, with a header. Rows may come in any order, and other columns are ignored.
@@ -81,7 +91,9 @@ repeated row. The hand counts that are used are true.
 - **A time in the hour that the clocks repeat is the first of the two,** unless it has a UTC offset. If
   it was the second, a tenant can be reported over wrongly for up to that hour.
 - **A day with no gate records counts as quiet.** If its export was left out, the figures lack that
-  day's cars, and keep those that left on it.
+  day's cars, and keep those that left on it. A missing weekend, or part of a day, gives no warning.
+  Nor do days before the first record or after the last, which aren't reported, so check the dates in
+  the report's heading.
 
 ## What's proved
 

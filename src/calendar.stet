@@ -52,6 +52,9 @@ pub fn Calendar.is_in_month(self, second: Second, month: YearMonth) -> Bool {
   month.first_day() <= @date_of(second) <= month.last_day()
 }
 
+// From Monday to Friday.
+pub fn is_weekday(date: Date) -> Bool { date.weekday() <= 5 }
+
 fn day_after(date: Date) -> Date {
   date.plus_days(1) else panic("no time is read on the last day of 9999")
 }

@@ -8,6 +8,7 @@ import ./gate { Gate }
 import ./hourly
 import ./leases
 import ./month { Garage, Month }
+import ./reliability
 import ./report
 import ./sheet { BadRow }
 
@@ -68,7 +69,11 @@ fn run(options: Options) -> Text {
     fail Refusal { message: "the gate records don't cover any of {e.month}" }
   }
 
-  if options.hourly { hourly.table_of(garage, figures) } else { report.report_of(garage, figures) }
+  if not options.hourly { return report.report_of(garage, figures) }
+
+  // These go first, so that they aren't lost if the table's reader stops early.
+  for warning in reliability.warnings(garage, figures) { io.print_error(warning) }
+  hourly.table_of(garage, figures)
 }
 
 fn main() -> u8 {

@@ -1,16 +1,30 @@
-// The report's section on how far the records can be trusted.
+// How far the records can be trusted: the warnings, and the report's last section.
+import time { Date }
+import ./calendar
 import ./crowd { Conflict }
 import ./month { Garage, Month }
 import ./wording { whole_range }
 
+// The lines that the report and the hourly table both give.
+pub fn warnings(garage: Garage, figures: Month) -> List<Text> {
+  var lines = List<Text>()
+  weekdays = silent_days(garage, figures).count(calendar.is_weekday)
+  if weekdays > 0 {
+    lines.push("Warning: an export may be missing. Weekdays with no gate records: {weekdays}.")
+  }
+
+  lines
+}
+
 pub fn section(garage: Garage, figures: Month) -> Text {
   in_month = figures.stays()
   counts = figures.occupancy.counts
+  silent = silent_days(garage, figures).map(date => "{date}")
   var text = """
     THE RECORDS
     Entries with no exit on record: {in_month.count(stay => stay.kind == :missed_exit)}
     Exits with no entry on record: {in_month.count(stay => stay.kind == :missed_entry)}
-    Days with no gate records: {silent_days(garage, figures)}
+    Days with no gate records: {if silent.is_empty() { "none" } else { silent.join(", ") }}
     Hand counts used, from any month: {counts.used.size}
     Hand counts set aside, from any month: {counts.set_aside.size}
 
@@ -27,10 +41,12 @@ pub fn section(garage: Garage, figures: Month) -> Text {
 }
 
 // These may be days when the garage was shut, or an export that's missing.
-fn silent_days(garage: Garage, figures: Month) -> Text {
-  heard = Set.of(garage.gate.times().map(second => garage.local.date_of(second)))
-  silent = figures.days().map(hours => hours[0].hour.date).filter(date => not heard.has(date))
-  if silent.is_empty() { "none" } else { silent.map(date => "{date}").join(", ") }
+fn silent_days(garage: Garage, figures: Month) -> List<Date> {
+  times = garage.gate.times()
+  figures.days().map(hours => hours[0].hour.date).filter(date => {
+    day = garage.local.day(date)
+    not times.any(second => day.has(second))
+  })
 }
 
 fn reason(conflict: Conflict, figures: Month) -> Text {

@@ -25,10 +25,11 @@ fn heading(garage: Garage, figures: Month) -> Text {
   first = garage.local.date_of(figures.period.from)
   last = garage.local.date_of(figures.period.until - 1)
   in_zone = if garage.local.zone_name is some(name) { ", {name} time" } else { "" }
+  warnings = reliability.warnings(garage, figures).map(warning => "{warning}\n").join("")
   """
     GARAGE OCCUPANCY, {time.month_names[figures.name.month - 1]} {figures.name.year}
     {garage.capacity.with_noun("space", "spaces")}, {first} to {last}{in_zone}
     Where the gate missed a car, a figure is given as a range from the least to the most.
-
+    {warnings}
     """
 }

@@ -1,5 +1,6 @@
 // The report's sections on a typical weekday and a typical weekend day.
 import ./bounds { Bounds }
+import ./calendar
 import ./month { Garage, HourFigures, Month }
 import ./occupancy { Snapshot }
 import ./wording
@@ -15,7 +16,7 @@ pub table DayKind | heading: Str {
 }
 
 fn kind_of(figures: HourFigures) -> DayKind {
-  if figures.hour.date.weekday() <= 5 { :weekday } else { :weekend }
+  if calendar.is_weekday(figures.hour.date) { :weekday } else { :weekend }
 }
 
 // Returns none if the records cover no such day of the month.
