@@ -304,6 +304,79 @@ test "weekdays with no gate records give a warning, and a weekend doesn't" with 
   })
 }
 
+fn low_counts(rows: Int) -> Text {
+  "a time over may be too high. Hand counts below the lower figure: {rows}."
+}
+
+test "a count below the lower figure gives a warning, and changes no figure" with scenarios {
+  with_tool(() => {
+    write_file(
+      "gate",
+      """
+        time,direction,card
+        2026-03-02 08:00,in,A1
+        2026-03-03 08:00,in,A2
+        2026-03-03 17:00,out,A2
+        2026-03-04 17:00,out,A1
+        """,
+    )
+    write_file("counts", "time,cars,margin\n2026-03-02 23:00,0,0\n")
+    arguments = "{march} --counts counts"
+    expect_warnings(arguments, [low_counts(1)])
+    expect has_row(section(arguments, "TIME OVER"), "Acme 1 2 9h 00m 00s 0h 00m 00s 1 1")
+    expect run_command("{arguments} --hourly").stdout == run_command("{march} --hourly").stdout
+
+    write_file("gate", "time,direction,card\n2026-03-02 08:00,in,A1\n2026-03-02 17:00,out,A1\n")
+    write_file("counts", "time,cars,margin\n2026-03-02 12:00,0,0\n")
+    expect_warnings(arguments, [low_counts(1)])
+  })
+}
+
+test "the warning of a missing export comes before that of low counts" with scenarios {
+  with_tool(() => {
+    write_file(
+      "gate",
+      """
+        time,direction,card
+        2026-01-30 18:00,in,A1
+        2026-01-30 18:00,in,A2
+        2026-03-03 07:00,out,A1
+        2026-03-03 09:00,out,A2
+        """,
+    )
+    write_file(
+      "counts",
+      "time,cars,margin\n2026-03-01 12:00,0,1\n2026-03-02 12:00,1,0\n2026-02-15 12:00,0,0\n",
+    )
+    arguments = "{march} --counts counts"
+    expect_warnings(arguments, [
+      "an export may be missing. Weekdays with no gate records: 1.",
+      low_counts(2),
+    ])
+    expect has_row(section(arguments, "TIME OVER"), "Acme 1 2 55h 00m 00s 0h 00m 00s 3 1")
+  })
+}
+
+test "a count in another month, within its margin or too high gives no warning" with scenarios {
+  with_tool(() => {
+    write_file("gate", "time,direction,card\n2026-02-27 18:00,in,A1\n2026-03-02 07:00,out,A1\n")
+    write_file(
+      "counts",
+      "time,cars,margin\n2026-02-28 12:00,0,0\n2026-03-01 12:00,0,1\n2026-03-02 12:00,3,0\n",
+    )
+    expect_warnings("{march} --counts counts", [])
+  })
+}
+
+test "each low row counts, even if it's only an earlier count that it's below" with scenarios {
+  with_tool(() => {
+    // A1's entry was missed, and the first count shows that it had come.
+    write_file("gate", "time,direction,card\n2026-03-02 17:00,out,A1\n")
+    write_file("counts", "time,cars\n2026-03-02 12:00,0\n2026-03-02 09:00,1\n2026-03-02 12:00,0\n")
+    expect_warnings("{march} --counts counts", [low_counts(2)])
+  })
+}
+
 test "of two counts at one time that disagree, the lower is used" with scenarios {
   rows =
     each("2026-03-02 11:00,3\n2026-03-02 11:00,2\n", "2026-03-02 11:00,2\n2026-03-02 11:00,3\n")
