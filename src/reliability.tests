@@ -1,5 +1,5 @@
-// Draws gate records for March and the days around it, and works out from the rows themselves what
-// the command has to warn of.
+// Draws gate records and hand counts for March and the days around it, and works out from the rows
+// themselves what the command has to warn of.
 import random
 import server/scenarios { run_command, write_file }
 import ./main
@@ -31,6 +31,43 @@ fn write_files(records: [Time], edit rng: random.Rng) {
   write_file("permits", "card,tenant\nA1,Acme\nA2,Acme\n")
 }
 
+data Row { time: Time, cars: Int, margin: Int }
+
+// Some counts are on days that aren't reported, and some share a time with a record or each other.
+fn random_counts(records: [Time], edit rng: random.Rng) -> List<Row> {
+  times = records + random_times(edit rng) + [Time { day: 0, hour: 23 }, Time { day: 32, hour: 0 }]
+  List.filled_by(rng.below(16), _ => Row {
+    time: times[rng.below(times.size)],
+    cars: rng.below(3),
+    margin: rng.below(3) / 2,
+  })
+}
+
+fn write_counts(rows: [Row]) {
+  lines = rows.map(row => "{row.time.written()},{row.cars},{row.margin}\n")
+  write_file("counts", "time,cars,margin\n{lines.join("")}")
+}
+
+// Goes by the lower figure in the hourly table, which has no hour on a day that isn't reported.
+fn Row.is_low(self, table: [Str]) -> Bool {
+  hour = @time.written()
+  line = table.first_where(line => line.starts_with(hour) and line.contains(",garage,"))
+    else return false
+  lower = line.split(',').list()[3].to_int() else panic("that's a number")
+  @cars + @margin < lower
+}
+
+fn low_counts(rows: Int) -> Text {
+  if rows == 0 { return "" }
+  "Warning: a time over may be too high. Hand counts below the lower figure: {rows}.\n"
+}
+
+// The report without its heading and its last section.
+fn figures_in(report: Str) -> Text {
+  rest = report.cut_text("TIME FULL").1 else panic("every report has that")
+  "{rest.cut_text("THE RECORDS").0}"
+}
+
 fn is_reported(day: Int, records: [Time]) -> Bool {
   1 <= day <= 31 and records.any(time => time.day <= day) and records.any(time => time.day >= day)
 }
@@ -46,10 +83,13 @@ test "the report and the hourly table warn of just what the rows call for" (seed
     with scenarios {
   var rng = random.new(seed)
   records = random_times(edit rng)
+  counts = random_counts(records, edit rng)
   in_zone = ["", " --zone America/Chicago", " --zone Asia/Tokyo"][rng.below(3)]
-  arguments = "gate --allotments allotments --permits permits --capacity 2 --month 2026-03{in_zone}"
+  files = "gate --allotments allotments --permits permits --counts counts"
+  arguments = "{files} --capacity 2 --month 2026-03{in_zone}"
   scenarios.run(main.main, autostart: false, () => {
     write_files(records, edit rng)
+    write_counts(counts)
     (report, table) = (run_command(arguments), run_command("{arguments} --hourly"))
     if not records.any(time => 1 <= time.day <= 31) {
       expect report.exit_code == 1 and report.stdout == "" and report.stderr.contains("2026-03")
@@ -57,9 +97,16 @@ test "the report and the hourly table warn of just what the rows call for" (seed
       return
     }
 
-    expected = missing_export(records)
+    lines = table.stdout.lines()
+    expected = missing_export(records) + low_counts(counts.count(row => row.is_low(lines)))
     expect report.exit_code == 0 and report.stderr == ""
     expect report.stdout.contains("from the least to the most.\n{expected}\nTIME FULL\n")
     expect table.exit_code == 0 and table.stderr == expected
+
+    // Without the low counts, their warning goes and the figures stay.
+    write_counts(counts.filter(row => not row.is_low(lines)))
+    without = run_command("{arguments} --hourly")
+    expect without.stderr == missing_export(records) and without.stdout == table.stdout
+    expect figures_in(run_command(arguments).stdout) == figures_in(report.stdout)
   })
 }
