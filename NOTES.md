@@ -14,7 +14,8 @@ None.
 6. A row that can't be understood stops the run, with its file and line. It's never skipped or guessed at.
 7. A month with no gate record in it, by the garage's local date, never gets figures. One is enough.
 8. A warning is given just when its rule says so, and the report and `--hourly` give the same ones.
-   One is for reported days from Monday to Friday with no gate record.
+   One is for reported days from Monday to Friday with no gate record. The other is for hand counts on
+   reported days that are set aside because their cars plus their margin are below the lower figure.
 9. A warning changes no figure.
 
 What rules 1 and 2 say about the real cars rests on five conditions, which no records can confirm:

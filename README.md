@@ -43,6 +43,12 @@ the same lines go to standard error. They change no figure, and the exit code is
 That counts the reported days from Monday to Friday that have no gate record, holidays included. The
 report's last section lists them.
 
+    Warning: a time over may be too high. Hand counts below the lower figure: 1.
+
+That counts the rows of hand counts, on reported days, that were set aside because their cars plus
+their margin are below the garage's lower figure at that time. The last section lists those too. A
+count that's too high gives no warning.
+
 ## The files
 
 Each is CSV in UTF-8, with a header. Rows may come in any order, and other columns are ignored.
@@ -82,7 +88,7 @@ repeated row. The hand counts that are used are true.
   may not be shown so.
 - **The records win over a hand count, and an earlier count over a later one.** So a true count can be
   set aside. If a missed exit and a missed entry look like one long stay, even a count of an empty
-  garage doesn't clear the tenant.
+  garage doesn't clear the tenant. It gives a warning, but only if its own day is reported.
 - **A hand count can put a tenant over, and has no margin unless you give one.** If it's one too high,
   or includes a car with no record at all, that car can be taken for one whose exit was missed. Its
   tenant can then be reported over wrongly.

@@ -13,7 +13,19 @@ pub fn warnings(garage: Garage, figures: Month) -> List<Text> {
     lines.push("Warning: an export may be missing. Weekdays with no gate records: {weekdays}.")
   }
 
+  low = counts_too_low(figures)
+  if low > 0 {
+    lines.push("Warning: a time over may be too high. Hand counts below the lower figure: {low}.")
+  }
+
   lines
+}
+
+// How many counts on the reported days were set aside for having too few cars.
+fn counts_too_low(figures: Month) -> Size {
+  figures.occupancy.counts.set_aside.count(conflict => {
+    figures.period.has(conflict.count.at) and conflict.count.cars.upper < conflict.allowed.lower
+  })
 }
 
 pub fn section(garage: Garage, figures: Month) -> Text {

@@ -38,6 +38,15 @@ expect_text out 'The garage was full for 0h 30m 00s.'
 expect_exit 0 garage gate.csv --hourly
 expect_text out '2026-03-02 09:00,tenant,Acme,1,1,2,2,1,1800,,'
 
+# A warning goes in the report, or beside the hourly table.
+printf 'time,cars\n2026-03-02 23:00,0\n' > counts.csv
+warning='Warning: a time over may be too high. Hand counts below the lower figure: 1.'
+expect_exit 0 garage gate.csv --counts counts.csv
+expect_text out "$warning"
+test ! -s err
+expect_exit 0 garage gate.csv --counts counts.csv --hourly
+test "$(cat err)" = "$warning"
+
 # The example in README.md.
 example=$(dirname "$0")/../example
 expect_exit 0 "$PROGRAM" "$example/gate.csv" --month 2026-01 --capacity 14 \
