@@ -105,8 +105,8 @@ repeated row. The hand counts that are used are true.
 
 The proofs start from each card's records and the hand counts, as they were read, and end at the
 month's figures. The report and the hourly table can only be given a month that was made from those.
-The proofs take it that repeats of a row were given the same holder. The main claims are in src/rules.stet
-and src/totals.stet.
+The proofs take it that repeats of a row were given the same holder. The main claims are in src/rules.stet,
+src/totals.stet and src/reliability.stet.
 
 Whatever really happened:
 
@@ -124,6 +124,8 @@ Whatever really happened:
   up with what's unattributed, but only because that's defined as the difference.
 - Hand counts never make a figure wider than the records alone do. Each is either used or set aside,
   and one that the records rule out is never used. If all are set aside, they change nothing.
+- The number of weekdays with no gate records is above 0 just when a reported weekday has none. That
+  of low hand counts is above 0 if a count on a reported day is below the cars with complete stays.
 - Looking up a day's allotment or a card's holder gives the one whose dates cover that day, or else no
   spaces, or the visitors.
 
@@ -135,6 +137,7 @@ On the five conditions, and no matter when the missed cars came and went:
   allotment. So its time over is never more than the real one. The real time full is within its range.
 - The tenants' and visitors' real cars add up to the garage's.
 - If all the hand counts are true, none is set aside, unless the gate records don't cover its day.
+  The number of low hand counts is then 0.
 
 ## What's checked on every run
 
@@ -145,7 +148,10 @@ that it never stops.
 ## What's only tested
 
 - Reading the files, with the file and line of a bad row, and giving each record its card's holder.
-- Local time: where a day or an hour begins, which day a time is on, and which of the month's days are reported.
+- Local time: where a day or an hour begins, which day a time is on, which days are weekdays, and which
+  of the month's days are reported.
+- The warnings' exact numbers, that the report and `--hourly` print the same ones, and that they change
+  no figure. They're compared with what generated gate records and hand counts call for.
 - That the figures are tight once there are hand counts. Against every possible history of small
   garages, the garage's are the tightest possible, and exactly the impossible counts are set aside. So
   are a tenant's the tightest if only exits were missed. With missed entries too, they may be wider

@@ -199,10 +199,13 @@ pub spec fn Verdicts.are_on(self, counts: [Count], all_stays: [Stay]) -> Bool {
     and @are_fair(all_stays)
 }
 
-// No count that's used is ruled out by the records. One that's set aside is false, unless one
-// that's used is.
+// No count that's used is ruled out by the records. One that's set aside was held against at least
+// their lower figure, and is false, unless one that's used is.
 pub spec fn Verdicts.are_fair(self, all_stays: [Stay]) -> Bool {
   every count in @used { fits_the_records(count, all_stays) }
+    and every conflict in @set_aside {
+      recorded_figures(all_stays, conflict.count.at).lower <= conflict.allowed.lower
+    }
     and if are_true(@used, all_stays) {
       every conflict in @set_aside {
         not is_within(real_cars(all_stays, conflict.count.at), conflict.count.cars)

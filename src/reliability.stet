@@ -1,19 +1,23 @@
 // How far the records can be trusted: the warnings, and the report's last section.
 import time { Date }
 import ./calendar
-import ./crowd { Conflict }
+import ./crowd { Conflict, recorded_figures }
 import ./month { Garage, Month }
+import ./rules
+import ./visits
 import ./wording { whole_range }
 
 // The lines that the report and the hourly table both give.
 pub fn warnings(garage: Garage, figures: Month) -> List<Text> {
+  proved require figures.is_made_from(garage)
+
   var lines = List<Text>()
-  weekdays = silent_days(garage, figures).count(calendar.is_weekday)
+  weekdays = silent_weekdays(garage, figures)
   if weekdays > 0 {
     lines.push("Warning: an export may be missing. Weekdays with no gate records: {weekdays}.")
   }
 
-  low = counts_too_low(figures)
+  low = counts_too_low(garage, figures)
   if low > 0 {
     lines.push("Warning: a time over may be too high. Hand counts below the lower figure: {low}.")
   }
@@ -21,8 +25,35 @@ pub fn warnings(garage: Garage, figures: Month) -> List<Text> {
   lines
 }
 
+fn silent_weekdays(garage: Garage, figures: Month) -> Size {
+  claim (result > 0) == any hour in figures.hours {
+    calendar.is_weekday(hour.hour.date)
+      and not garage.local.has_any_on(hour.hour.date, garage.gate.times())
+  }
+
+  silent_days(garage, figures).count(calendar.is_weekday)
+}
+
 // How many counts on the reported days were set aside for having too few cars.
-fn counts_too_low(figures: Month) -> Size {
+fn counts_too_low(garage: Garage, figures: Month) -> Size {
+  proved require figures.is_made_from(garage)
+
+  // A count that denies a complete stay never passes unnoticed.
+  claim every count in garage.counts {
+    if figures.period.has(count.at)
+        and count.cars.upper < recorded_figures(figures.occupancy.garage.stays, count.at).lower {
+      result > 0
+    }
+  }
+
+  // True counts and faithful records give no false alarm.
+  claim if every passages in garage.gate.cards() { visits.is_faithful(passages) }
+      and every count in garage.counts { rules.is_true(count, garage) } {
+    result == 0
+  } by {
+    rules.true_counts_are_used(garage, figures)
+  }
+
   figures.occupancy.counts.set_aside.count(conflict => {
     figures.period.has(conflict.count.at) and conflict.count.cars.upper < conflict.allowed.lower
   })
@@ -54,11 +85,18 @@ pub fn section(garage: Garage, figures: Month) -> Text {
 
 // These may be days when the garage was shut, or an export that's missing.
 fn silent_days(garage: Garage, figures: Month) -> List<Date> {
+  claim every hour in figures.hours {
+    result.has(hour.hour.date) == not garage.local.has_any_on(hour.hour.date, garage.gate.times())
+  }
+
+  claim every date in result {
+    any hour in figures.hours { hour.hour.date == date }
+  }
+
   times = garage.gate.times()
-  figures.days().map(hours => hours[0].hour.date).filter(date => {
-    day = garage.local.day(date)
-    not times.any(second => day.has(second))
-  })
+  dates = Set.of(figures.hours.map(hour => hour.hour.date)).keys()
+  prove every hour in figures.hours { dates.has(hour.hour.date) }
+  dates.filter(date => not garage.local.has_any_on(date, times))
 }
 
 fn reason(conflict: Conflict, figures: Month) -> Text {

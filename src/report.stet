@@ -22,6 +22,8 @@ pub fn report_of(garage: Garage, figures: Month) -> Text {
 }
 
 fn heading(garage: Garage, figures: Month) -> Text {
+  proved require figures.is_made_from(garage)
+
   first = garage.local.date_of(figures.period.from)
   last = garage.local.date_of(figures.period.until - 1)
   in_zone = if garage.local.zone_name is some(name) { ", {name} time" } else { "" }
