@@ -161,7 +161,7 @@ that it never stops.
   and that what's unattributed only tightens the garage's figures.
 - The report's other figures (most cars, while full, days, by up to, the days that were full, typical
   days and lengths of stay), and writing all figures out. They're compared with a plain model on
-  generated records, without hand counts.
+  generated records, without hand counts. The typical days' unattributed column is tested on examples.
 - A script simulates a garage of 1,700 spaces, with hand counts and without. It compares the hourly
   table with what really happened, and the report's time full and time over with both.
 

@@ -234,6 +234,26 @@ test "a typical day shows the cars that a count can't attribute" with scenarios 
   })
 }
 
+test "unattributed cars that were there and that had gone are averaged apart" with scenarios {
+  with_tool(() => {
+    write_file(
+      "gate",
+      """
+        time,direction,card
+        2026-03-02 08:00,in,A1
+        2026-03-02 08:00,in,T1
+        2026-03-02 08:00,in,T2
+        2026-03-03 10:00,in,A2
+        2026-03-03 11:00,out,A2
+        """,
+    )
+    write_file("counts", "time,cars,margin\n2026-03-02 09:00,1,0\n")
+    weekday = section("{march} --counts counts", "TYPICAL WEEKDAY")
+    expect has_row(weekday, "00:00 0.0 to 0.5 0.0 to 0.5 +0.0 / -0.5 0.0 to 0.5 |.. |")
+    expect has_row(weekday, "09:00 0.0 to 1.0 0.0 to 1.0 +0.5 / -1.0 0.5 to 1.0 |##.. |")
+  })
+}
+
 test "lengths of stay cover the stays that began in the month" with scenarios {
   with_tool(() => {
     expect section(march, "LENGTHS OF STAY").ends_with("""
