@@ -14,10 +14,11 @@ data Time { day: Int, hour: Int }
 
 fn Time.written(self) -> Text { "{date_on(@day)} {@hour.zero_pad(2)}:00" }
 
-// The records may begin and end on any day, and leave out few days or most.
+// The records often run past the month's ends, but may begin and end on any day. They leave out few
+// days or most.
 fn random_times(edit rng: random.Rng) -> List<Time> {
-  first = rng.below(35) - 3
-  day_count = 1 + rng.below(36 - first)
+  first = [-3, rng.below(35) - 3][rng.below(2)]
+  day_count = [36 - first, 1 + rng.below(36 - first)][rng.below(2)]
   List.filled_by(rng.below([4, 20, 90][rng.below(3)]), _ => Time {
     day: first + rng.below(day_count),
     hour: [0, 8, 12, 23][rng.below(4)],
