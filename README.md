@@ -125,7 +125,8 @@ Whatever really happened:
 - Hand counts never make a figure wider than the records alone do. Each is either used or set aside,
   and one that the records rule out is never used. If all are set aside, they change nothing.
 - The number of weekdays with no gate records is above 0 just when a reported weekday has none. That
-  of low hand counts is above 0 if a count on a reported day is below the cars with complete stays.
+  of low hand counts is above 0 if a count on a reported day, plus its margin, is below the cars with
+  complete stays at that time.
 - Looking up a day's allotment or a card's holder gives the one whose dates cover that day, or else no
   spaces, or the visitors.
 
