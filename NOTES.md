@@ -13,10 +13,17 @@ None.
 5. Hand counts only ever tighten what the records give, and one that can't be true changes nothing.
 6. A row that can't be understood stops the run, with its file and line. It's never skipped or guessed at.
 7. A month with no gate record in it, by the garage's local date, never gets figures. One is enough.
-8. A warning is given just when its rule says so, and the report and `--hourly` give the same ones.
-   One is for reported days from Monday to Friday with no gate record. The other is for hand counts on
-   reported days that are set aside because their cars plus their margin are below the lower figure.
+8. A warning is given just when its rule says so, and the report, `--hourly` and `--statement` give the
+   same ones. One is for reported days from Monday to Friday with no gate record. The other is for hand
+   counts on reported days that are set aside because their cars plus their margin are below the lower
+   figure.
 9. A warning changes no figure.
+10. A statement's spells are just the seconds for which the report has the tenant over, so their
+    lengths add up to its time over.
+11. At every second of a spell, more listed stays are under way than the allotment, except for just
+    the time given under `By hand count`.
+12. A statement never shows another tenant's or a visitor's stay.
+13. Whatever the report refuses, the statement refuses too.
 
 What rules 1 and 2 say about the real cars rests on five conditions, which no records can confirm:
 - Every visit has its entry or its exit on record, at its true time. Leaving and coming back at one
@@ -59,3 +66,8 @@ The owner settled the first six, and README.md gives the limit of each.
 - The garage is full at or above its capacity. The capacity never caps a figure.
 - Typical days split Monday to Friday from the weekend, and know nothing of holidays. Their averages
   are rounded to a tenth, so a row may miss its sum by that rounding.
+- A statement's spells are in order of time. Its stays are in order of entry and its missed records in
+  order of time, and then both by card, character by character, so `A10` comes before `A2`.
+- A statement shows cards with their ASCII letters in capitals, and its lengths are time that really
+  passed, whatever the clocks did.
+- A statement doesn't list a stay of no length, or a missed record whose own day isn't reported.
