@@ -2,6 +2,7 @@ import random
 
 fn crowd_of(outlines: [(Kind, Second, Second)]) -> Crowd {
   Crowd.of(outlines.map(((kind, from, until)) => Stay {
+    card: 0,
     party: :visitors,
     kind,
     window: Period { from, until },
@@ -34,7 +35,7 @@ test "of two counts that contradict each other, the later is set aside" {
 }
 
 fn never_left(party: Party, from: Second) -> Stay {
-  Stay { party, kind: :missed_exit, window: Period { from, until: 99 } }
+  Stay { card: 0, party, kind: :missed_exit, window: Period { from, until: 99 } }
 }
 
 test "a counted car that could be anyone's isn't pinned on a tenant" {
@@ -103,6 +104,7 @@ fn random_stays(edit rng: random.Rng, kinds: [Kind]) -> List<Stay> {
   List.filled_by(1 + rng.below(5), _ => {
     from = rng.below(horizon - 2)
     Stay {
+      card: 0,
       party: if rng.below(2) == 0 { :visitors } else { :tenant(0) },
       kind: kinds[rng.below(kinds.size)],
       window: Period { from, until: from + rng.below(horizon - from + 1) },

@@ -1,6 +1,11 @@
 fn doubtful(kind: Kind, windows: [(Second, Second)]) -> Doubtful {
-  all_stays =
-    windows.map(((from, until)) => Stay { party: :visitors, kind, window: Period { from, until } })
+  all_stays = windows.map(((from, until)) => Stay {
+    card: 0,
+    party: :visitors,
+    kind,
+    window: Period { from, until },
+  })
+
   Doubtful.of(all_stays, kind)
 }
 

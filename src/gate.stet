@@ -6,7 +6,7 @@ import ./leases { Card, Permits }
 import ./parked
 import ./period { Period, Second }
 import ./sheet { Sheet }
-import ./stays { Direction, Passage, Stay }
+import ./stays { CardId, Direction, Passage, Stay }
 import ./visits
 
 pub type Gate { by_card: Map<Card, List<Passage>> = Map() }
@@ -20,9 +20,12 @@ pub fn Gate.read(edit self, text: Str, permits: Permits, local: Calendar) {
     at = rows.time("time", local)
     card = leases.read_card(rows)
     party = permits.holder(card, local.date_of(at))
-    @by_card.get_or_insert(card, []).push(Passage { at, direction: read_direction(rows), party })
+    id = @by_card.position_or_insert(card, [])
+    @by_card.value_at(id).push(Passage { at, direction: read_direction(rows), card: id, party })
   }
 }
+
+pub fn Gate.card(self, id: CardId) -> read Card { @by_card.key_at(id) }
 
 fn read_direction(rows: Sheet) -> Direction {
   match rows.text("direction").lower_ascii() {

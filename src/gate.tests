@@ -21,6 +21,16 @@ test "an entry in one file is paired with an exit in another" {
     == [(:tenant(0), :complete, 60, 86_400), (:visitors, :missed_exit, 86_460, 99_999)]
 }
 
+test "each stay knows its card, in capitals, whichever file it came from" {
+  gate = gate_with([
+    "1970-01-01 00:01,in,p1\n1970-01-01 00:02,out,té\n",
+    "1970-01-01 00:03,in,T2\n1970-01-01 00:04,out,P1\n1970-01-01 00:05,in,Té\n",
+  ])
+  found = gate.stays(Period { from: 0, until: 99_999 })
+  expect found.map(stay => ("{gate.card(stay.card).key}", stay.kind))
+    == [("P1", :complete), ("Té", :missed_entry), ("Té", :missed_exit), ("T2", :missed_exit)]
+}
+
 test "a bad gate record is refused with its line" {
   (row, problem) = each(
     ("1970-01-01 00:01,up,P1", `direction "up" isn't in or out`),

@@ -7,6 +7,7 @@ data Visit { owner: Owner, kind: Kind, from: Small, length: Small }
 
 fn stays_of(visits: [Visit]) -> List<Stay> {
   visits.map(visit => Stay {
+    card: 0,
     party: if visit.owner == 2 { :visitors } else { :tenant(visit.owner) },
     kind: visit.kind,
     window: Period { from: visit.from, until: visit.from + visit.length },
@@ -57,7 +58,7 @@ fn busy_garage(seed: u64) -> (List<Stay>, List<Count>) {
     (kind, missed_at) = (Kind.all[rng.below(3)], from + rng.below(length + 1))
     window = Period { from, until: from + length }
     party: Party = if rng.below(3) == 0 { :visitors } else { :tenant(rng.below(2)) }
-    all_stays.push(Stay { party, kind, window })
+    all_stays.push(Stay { card: 0, party, kind, window })
     visits.push(match kind {
       :complete => window
       :missed_exit => Period { ..window, until: missed_at }

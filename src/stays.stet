@@ -13,10 +13,14 @@ pub type Whose = Party?
 
 pub spec fn is_among(party: Party, whose: Whose) -> Bool { whose is none or whose == party }
 
+// A card is known by its position among the gate's cards, so that stays hold no text.
+pub type CardId = Size
+
 // A card's passage through the gate, and whom the card belonged to at the time.
 pub data Passage {
   at: Second,
   direction: Direction,
+  card: CardId,
   party: Party,
   // When this car really left, if this is its entry, or really came, if it's its exit. No code can
   // read this, and claims are proved for every value of it.
@@ -28,6 +32,7 @@ pub type Kind = complete | missed_exit | missed_entry
 // A car's visit. In a complete one, the car was there for all of `window`. After a missed exit, it
 // left at some unknown time in the window, and after a missed entry it came at one.
 pub data Stay {
+  card: CardId,
   party: Party,
   kind: Kind,
   window: Period,
@@ -144,6 +149,7 @@ pub spec fn runs_back(stay: Stay, exit: Passage, passages: [Passage], recorded: 
 // The passage is the stay's first record, and the records around it bear out the rest.
 pub spec fn stands_for(first: Passage, stay: Stay, passages: [Passage], recorded: Period) -> Bool {
   has_record(stay, first)
+    and stay.card == first.card
     and stay.party == first.party
     and stay.missed_at == first.other_end
     and match first.direction {
@@ -315,7 +321,8 @@ fn stay_for(ordered: [Passage], index: Size, recorded: Period) -> Stay? {
     :exit => (Kind.missed_entry, earliest_entry(ordered, index) else recorded.from, passage.at)
   }
 
-  Stay { party: passage.party, kind, window: Period { from, until }, missed_at: passage.other_end }
+  window = Period { from, until }
+  Stay { card: passage.card, party: passage.party, kind, window, missed_at: passage.other_end }
 }
 
 // The latest that a car can have left, if its entry is at this position and its exit was missed.

@@ -1,9 +1,9 @@
 const day = 86_400
 const recorded = Period { from: 0, until: 40 * day }
 
-fn enters(at: Second) -> Passage { Passage { at, direction: :entry, party: :visitors } }
+fn enters(at: Second) -> Passage { Passage { at, direction: :entry, card: 0, party: :visitors } }
 
-fn leaves(at: Second) -> Passage { Passage { at, direction: :exit, party: :visitors } }
+fn leaves(at: Second) -> Passage { Passage { at, direction: :exit, card: 0, party: :visitors } }
 
 // Each stay's kind, and the two ends of its window.
 fn outline(passages: [Passage]) -> List<(Kind, Second, Second)> {
@@ -54,7 +54,7 @@ test "leaving and coming straight back, with no other record, looks like being t
 }
 
 test "a stay belongs to whoever held the card at the entry" {
-  entry = Passage { at: 1, direction: :entry, party: :tenant(2) }
+  entry = Passage { at: 1, direction: :entry, card: 0, party: :tenant(2) }
   expect pair([entry, leaves(5)], recorded).map(stay => stay.party) == [:tenant(2)]
 }
 

@@ -1,5 +1,5 @@
 fn stay(from: Second, until: Second) -> Stay {
-  Stay { party: :visitors, kind: :complete, window: Period { from, until } }
+  Stay { card: 0, party: :visitors, kind: :complete, window: Period { from, until } }
 }
 
 test "a car is counted from the second of its entry until that of its exit" {
