@@ -36,9 +36,14 @@ pub fn Calendar.parse(self, text: Str) -> Second {
 }
 
 // Shows a time to the minute, with its UTC offset if there's a zone.
-pub fn Calendar.show(self, second: Second) -> Text {
-  pattern = if @zone_name is none { "%Y-%m-%d %H:%M" } else { "%Y-%m-%d %H:%M%:z" }
-  @clocks.format(pattern, Moment.from_seconds(second))
+pub fn Calendar.show(self, second: Second) -> Text { @format("%Y-%m-%d %H:%M", second) }
+
+// The same, to the second.
+pub fn Calendar.show_exactly(self, second: Second) -> Text { @format("%Y-%m-%d %H:%M:%S", second) }
+
+fn Calendar.format(self, pattern: Str, second: Second) -> Text {
+  offset = if @zone_name is none { "" } else { "%:z" }
+  @clocks.format("{pattern}{offset}", Moment.from_seconds(second))
 }
 
 // Returns the date whose `day` has this second. That's the date on the clocks, unless they've just

@@ -11,6 +11,7 @@ import ./month { Garage, Month }
 import ./reliability
 import ./report
 import ./sheet { BadRow }
+import ./statement
 
 // Reports a month of a garage's occupancy by tenant, from its gate records. Each GATE is a CSV file
 // with the columns time, direction (in or out) and card.
@@ -23,13 +24,17 @@ data Options {
   counts: cli.File?,     // CSV of hand counts, with time and cars, and optionally margin
   zone: Text?,           // the garage's time zone, such as America/Chicago
   hourly: Bool,          // print every hour's figures as CSV, in place of the report
-}
+  statement: Text?,      // print this tenant's time over and its stays, in place of the report
+} where not hourly or statement is none, "--statement can't be used with --hourly"
 
 type GateFiles = List<cli.File> where it.size > 0
 type Capacity = Int where it > 0, "has to be at least 1"
 
 Options is cli.Cli {
-  gate_files as "GATE", month as "--month YYYY-MM", zone as "--zone NAME"
+  gate_files as "GATE",
+  month as "--month YYYY-MM",
+  zone as "--zone NAME",
+  statement as "--statement TENANT"
 }
 
 // The input can't be reported on. The message is for the user.
@@ -67,6 +72,12 @@ fn run(options: Options) -> Text {
   garage = read_garage(options)
   figures = Month.of(garage, options.month) catch e {
     fail Refusal { message: "the gate records don't cover any of {e.month}" }
+  }
+
+  if options.statement is some(name) {
+    index = garage.tenants.find_where(tenant => tenant.name == name)
+      else fail Refusal { message: "there's no tenant named \"{name}\" in the allotments" }
+    return statement.statement_of(garage, figures, index)
   }
 
   if not options.hourly { return report.report_of(garage, figures) }

@@ -1,5 +1,5 @@
-// Works out one month's figures, hour by hour. The report and the hourly table both start from
-// here.
+// Works out one month's figures, hour by hour. The report, the hourly table and the statement all
+// start from here.
 import time { YearMonth }
 import ./calendar { Calendar, Hour }
 import ./doubtful { Count }
@@ -144,7 +144,5 @@ pub fn Month.days(self) -> List<[HourFigures]> { @hours.chunks_by(figures => fig
 
 // The stays whose first record is in the month.
 pub fn Month.stays(self) -> List<Stay> {
-  @occupancy.garage.stays.filter(stay => {
-    @period.has(if stay.kind == :missed_entry { stay.window.until } else { stay.window.from })
-  })
+  @occupancy.garage.stays.filter(stay => @period.has(stay.first_record()))
 }

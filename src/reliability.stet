@@ -7,7 +7,7 @@ import ./rules
 import ./visits
 import ./wording { whole_range }
 
-// The lines that the report and the hourly table both give.
+// The lines that the report, the hourly table and the statement all give.
 pub fn warnings(garage: Garage, figures: Month) -> List<Text> {
   proved require figures.is_made_from(garage)
 

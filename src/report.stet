@@ -1,11 +1,11 @@
 // The monthly report. Each section is some paragraphs and tables, which all end with a newline.
-import time
 import ./fullness
 import ./lengths
 import ./month { Garage, Month }
 import ./overruns
 import ./reliability
 import ./typical_days { DayKind }
+import ./wording
 
 pub fn report_of(garage: Garage, figures: Month) -> Text {
   proved require figures.is_made_from(garage)
@@ -24,13 +24,10 @@ pub fn report_of(garage: Garage, figures: Month) -> Text {
 fn heading(garage: Garage, figures: Month) -> Text {
   proved require figures.is_made_from(garage)
 
-  first = garage.local.date_of(figures.period.from)
-  last = garage.local.date_of(figures.period.until - 1)
-  in_zone = if garage.local.zone_name is some(name) { ", {name} time" } else { "" }
   warnings = reliability.warnings(garage, figures).map(warning => "{warning}\n").join("")
   """
-    GARAGE OCCUPANCY, {time.month_names[figures.name.month - 1]} {figures.name.year}
-    {garage.capacity.with_noun("space", "spaces")}, {first} to {last}{in_zone}
+    GARAGE OCCUPANCY, {wording.month_name(figures.name)}
+    {garage.capacity.with_noun("space", "spaces")}, {wording.days(garage.local, figures.period)}
     Where the gate missed a car, a figure is given as a range from the least to the most.
     {warnings}
     """

@@ -1,6 +1,6 @@
 // The rules in NOTES.md, proved of any month that's made from a garage's records. `Month.of` claims
-// to make such a month, and the report and the hourly table accept no other. Only proofs use this
-// module.
+// to make such a month, and the report, the hourly table and the statement accept no other. Only
+// proofs use this module.
 import ./bounds { Bounds, is_within }
 import ./crowd { Crowd }
 import ./doubtful { Count }

@@ -41,6 +41,11 @@ pub data Stay {
   missed_at: ProofOnly<Second> = proof_only(0),
 }
 
+// The time of its entry, or of its exit if the entry was missed.
+pub fn Stay.first_record(self) -> Second {
+  if @kind == :missed_entry { @window.until } else { @window.from }
+}
+
 pub spec fn was_there(stay: Stay, second: Second) -> Bool {
   stay.window.from <= second < stay.window.until and match stay.kind {
     :complete => true

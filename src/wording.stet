@@ -1,6 +1,9 @@
-// How the report writes figures and tables.
+// How the report and the statement write figures, dates and tables.
+import time { YearMonth }
 import unicode { Align }
 import ./bounds { Bounds }
+import ./calendar { Calendar }
+import ./period { Period }
 
 // Writes bounds as a range, or as one figure if both ends read the same.
 pub fn range(bounds: Bounds, write: fn(Int) -> Text) -> Text {
@@ -16,6 +19,14 @@ pub fn duration(seconds: Int) -> Text {
 }
 
 expect duration(100 * 3600 + 65) == "100h 01m 05s"
+
+pub fn month_name(month: YearMonth) -> Text { "{time.month_names[month.month - 1]} {month.year}" }
+
+// The period's first and last days, and the zone if there is one.
+pub fn days(local: Calendar, period: Period) -> Text {
+  in_zone = if local.zone_name is some(name) { ", {name} time" } else { "" }
+  "{local.date_of(period.from)} to {local.date_of(period.until - 1)}{in_zone}"
+}
 
 // The first column is a label, and the others are figures.
 pub fn table_of(rows: [List<Text>]) -> Text {

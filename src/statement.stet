@@ -1,0 +1,52 @@
+// One tenant's statement. It's sent to that tenant, so it shows nobody else's stays.
+import ./month { Garage, Month }
+import ./reliability
+import ./stays { Stay }
+import ./wording
+
+// For the tenant at this position.
+pub fn statement_of(garage: Garage, figures: Month, index: Size) -> Text {
+  proved require figures.is_made_from(garage), index < garage.tenants.size
+
+  sections: List<Text> = [
+    heading(garage, figures, index),
+    missed_section(garage, missed_records(garage, figures, index)),
+  ]
+  sections.join("\n")
+}
+
+fn heading(garage: Garage, figures: Month, index: Size) -> Text {
+  proved require figures.is_made_from(garage), index < garage.tenants.size
+
+  warnings = reliability.warnings(garage, figures).map(warning => "{warning}\n").join("")
+  """
+    STATEMENT FOR {garage.tenants[index].name}, {wording.month_name(figures.name)}
+    {wording.days(garage.local, figures.period)}
+    {warnings}
+    """
+}
+
+// The tenant's stays that have only one record, if that's on a reported day.
+fn missed_records(garage: Garage, figures: Month, index: Size) -> List<Stay> {
+  missed = figures.stays().filter(stay => stay.party == :tenant(index) and stay.kind != :complete)
+  in_order(garage, missed)
+}
+
+fn in_order(garage: Garage, listed: [Stay]) -> List<Stay> {
+  listed.sorted_by(stay => (stay.first_record(), garage.gate.card(stay.card).key[..]))
+}
+
+fn missed_section(garage: Garage, missed: [Stay]) -> Text {
+  section("MISSED RECORDS", "{missed.size}", ["Card", "Recorded", "Missing"], missed.map(stay => [
+    garage.gate.card(stay.card).key,
+    garage.local.show_exactly(stay.first_record()),
+    if stay.kind == :missed_exit { "exit" } else { "entry" },
+  ]))
+}
+
+fn section(title: Str, total: Str, take columns: List<Text>, take rows: List<List<Text>>) -> Text {
+  if rows.is_empty() { return "{title}: none\n" }
+
+  rows.insert(0, columns)
+  "{title}: {total}\n{wording.table_of(rows)}"
+}
