@@ -14,6 +14,10 @@ pub fn Period.just(second: Second) -> Period { Period { from: second, until: sec
 
 pub fn Period.overlaps(self, other: Period) -> Bool { @from < other.until and other.from < @until }
 
+pub fn Period.seconds_shared_with(self, other: Period) -> Int {
+  max(min(@until, other.until) - max(@from, other.from), 0)
+}
+
 pub fn Period.contains(self, other: Period) -> Bool {
   @from <= other.from and other.until <= @until
 }

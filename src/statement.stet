@@ -1,15 +1,18 @@
 // One tenant's statement. It's sent to that tenant, so it shows nobody else's stays.
 import ./month { Garage, Month }
 import ./reliability
+import ./spells { Spell, spells_of }
 import ./stays { Stay }
-import ./wording
+import ./wording { duration }
 
 // For the tenant at this position.
 pub fn statement_of(garage: Garage, figures: Month, index: Size) -> Text {
   proved require figures.is_made_from(garage), index < garage.tenants.size
 
+  over = spells_of(garage, figures, index)
   sections: List<Text> = [
     heading(garage, figures, index),
+    spells_section(garage, over),
     missed_section(garage, missed_records(garage, figures, index)),
   ]
   sections.join("\n")
@@ -34,6 +37,23 @@ fn missed_records(garage: Garage, figures: Month, index: Size) -> List<Stay> {
 
 fn in_order(garage: Garage, listed: [Stay]) -> List<Stay> {
   listed.sorted_by(stay => (stay.first_record(), garage.gate.card(stay.card).key[..]))
+}
+
+fn spells_section(garage: Garage, over: [Spell]) -> Text {
+  section(
+    "TIME OVER ALLOTMENT",
+    duration(over.sum(spell => spell.period.seconds())),
+    ["From", "Until", "Length", "Allotment", "By up to", "While full", "By hand count"],
+    over.map(spell => [
+      garage.local.show_exactly(spell.period.from),
+      garage.local.show_exactly(spell.period.until),
+      duration(spell.period.seconds()),
+      "{spell.allotment}",
+      "{spell.most_cars - spell.allotment}",
+      duration(spell.seconds_while_full),
+      duration(spell.seconds_by_hand_count),
+    ]),
+  )
 }
 
 fn missed_section(garage: Garage, missed: [Stay]) -> Text {

@@ -19,6 +19,184 @@ fn expect_statement(options: Str, lines: Str) {
   expect run_command("{march} {options}") == CommandResult { stdout: "{lines}\n" }
 }
 
+test "a spell goes on across hours, and when one car leaves as another comes" with scenarios {
+  rows = """
+    2026-03-02 06:00,in,A3
+    2026-03-02 07:00,out,A3
+    2026-03-02 08:00,in,a1
+    2026-03-02 17:00,out,A1
+    2026-03-02 09:00,in,A2
+    2026-03-02 12:00,out,A2
+    2026-03-02 09:00,in,A10
+    2026-03-02 10:30:15,out,A10
+    2026-03-02 12:00,in,A3
+    2026-03-02 13:00,out,A3
+    2026-03-02 12:30,in,A2
+    2026-03-02 12:30,out,A2
+    2026-03-02 15:00,in,A2
+    2026-03-02 17:30,out,A2
+    2026-03-02 17:00,in,A10
+    2026-03-02 17:10,out,A10
+    2026-03-02 17:10,in,A3
+    2026-03-02 17:10,out,A3
+    2026-03-02 10:00,in,B1
+    2026-03-02 16:00,out,B1
+    2026-03-02 11:00,in,T1
+    2026-03-02 11:30,out,T1
+    """
+  with_records(rows, () => {
+    expect_statement(
+      "--capacity 4 --statement Acme",
+      """
+        STATEMENT FOR Acme, March 2026
+        2026-03-02 to 2026-03-02
+
+        TIME OVER ALLOTMENT: 6h 10m 00s
+        From                               Until      Length  Allotment  By up to  While full  By hand count
+        2026-03-02 09:00:00  2026-03-02 13:00:00  4h 00m 00s          1         2  1h 00m 15s     0h 00m 00s
+        2026-03-02 15:00:00  2026-03-02 17:10:00  2h 10m 00s          1         1  0h 00m 00s     0h 00m 00s
+
+        MISSED RECORDS: none
+        """,
+    )
+  })
+}
+
+test "a spell goes on across midnights, until the number of spaces changes" with scenarios {
+  rows = """
+    2026-02-28 18:00,in,A1
+    2026-02-28 19:00,in,A2
+    2026-03-01 20:00,in,A3
+    2026-03-03 07:00,out,A1
+    2026-03-03 08:00,out,A2
+    2026-03-03 09:00,out,A3
+    2026-02-28 10:00,in,A10
+    """
+  with_records(rows, () => {
+    write_file(
+      "allotments",
+      """
+        tenant,spaces,from,to
+        Acme,1,,2026-03-01
+        Acme,1,2026-03-02,2026-03-02
+        Acme,2,2026-03-03,
+        Birch Dental,1,,
+        """,
+    )
+    expect_statement(
+      "--capacity 3 --statement Acme",
+      """
+        STATEMENT FOR Acme, March 2026
+        2026-03-01 to 2026-03-03
+        Warning: an export may be missing. Weekdays with no gate records: 1.
+
+        TIME OVER ALLOTMENT: 55h 00m 00s
+        From                               Until       Length  Allotment  By up to   While full  By hand count
+        2026-03-01 00:00:00  2026-03-03 00:00:00  48h 00m 00s          1         2  28h 00m 00s     0h 00m 00s
+        2026-03-03 00:00:00  2026-03-03 07:00:00   7h 00m 00s          2         1   7h 00m 00s     0h 00m 00s
+
+        MISSED RECORDS: none
+        """,
+    )
+  })
+}
+
+test "a stay on a card that changed hands is its holder's at the entry" with scenarios {
+  rows = """
+    2026-03-31 08:00,in,B1
+    2026-03-31 17:00,out,B1
+    2026-03-30 18:00,in,X1
+    2026-03-31 10:00,out,X1
+    2026-03-31 15:00,in,X1
+    2026-04-01 09:00,out,X1
+    2026-03-31 20:00,in,B1
+    2026-04-01 08:00,out,B1
+    2026-03-31 09:00,in,A1
+    2026-03-31 09:30,out,T1
+    2026-04-01 10:00,in,B2
+    """
+  with_records(rows, () => {
+    write_file(
+      "permits",
+      """
+        card,tenant,from,to
+        A1,Acme,,
+        B1,Birch Dental,,
+        B2,Birch Dental,,
+        X1,Acme,,2026-03-30
+        X1,Birch Dental,2026-03-31,
+        """,
+    )
+    expect_statement(
+      "--capacity 10 --statement 'Birch Dental'",
+      """
+        STATEMENT FOR Birch Dental, March 2026
+        2026-03-30 to 2026-03-31
+
+        TIME OVER ALLOTMENT: 6h 00m 00s
+        From                               Until      Length  Allotment  By up to  While full  By hand count
+        2026-03-31 15:00:00  2026-03-31 17:00:00  2h 00m 00s          1         1  0h 00m 00s     0h 00m 00s
+        2026-03-31 20:00:00  2026-04-01 00:00:00  4h 00m 00s          1         1  0h 00m 00s     0h 00m 00s
+
+        MISSED RECORDS: none
+        """,
+    )
+  })
+}
+
+test "the time that only a hand count shows is set apart, and names no card" with scenarios {
+  rows = """
+    2026-03-02 08:00,in,A1
+    2026-03-02 17:00,out,A1
+    2026-03-02 09:00,in,A2
+    2026-03-02 11:00,in,A3
+    2026-03-02 14:00,out,A3
+    """
+  with_records(rows, () => {
+    write_file("counts", "time,cars\n2026-03-02 10:00,2\n")
+    expect_statement(
+      "--capacity 3 --counts counts --statement Acme",
+      """
+        STATEMENT FOR Acme, March 2026
+        2026-03-02 to 2026-03-02
+
+        TIME OVER ALLOTMENT: 4h 00m 01s
+        From                               Until      Length  Allotment  By up to  While full  By hand count
+        2026-03-02 09:00:00  2026-03-02 10:00:01  1h 00m 01s          1         1  0h 00m 00s     1h 00m 01s
+        2026-03-02 11:00:00  2026-03-02 14:00:00  3h 00m 00s          1         1  0h 00m 00s     0h 00m 00s
+
+        MISSED RECORDS: 1
+        Card             Recorded  Missing
+        A2    2026-03-02 09:00:00     exit
+        """,
+    )
+  })
+}
+
+test "lengths are time that really passed when the clocks change" with scenarios {
+  rows = """
+    2026-03-07 22:00,in,A1
+    2026-03-08 09:00,out,A1
+    2026-03-08 01:30,in,A2
+    2026-03-08 03:30,out,A2
+    """
+  with_records(rows, () => {
+    expect_statement(
+      "--capacity 2 --zone America/Chicago --statement Acme",
+      """
+        STATEMENT FOR Acme, March 2026
+        2026-03-07 to 2026-03-08, America/Chicago time
+
+        TIME OVER ALLOTMENT: 1h 00m 00s
+        From                                           Until      Length  Allotment  By up to  While full  By hand count
+        2026-03-08 01:30:00-06:00  2026-03-08 03:30:00-05:00  1h 00m 00s          1         1  1h 00m 00s     0h 00m 00s
+
+        MISSED RECORDS: none
+        """,
+    )
+  })
+}
+
 test "the warnings and the missed records are given, though the tenant wasn't over" with scenarios {
   rows = """
     2026-03-02 08:00,in,A2
@@ -37,6 +215,8 @@ test "the warnings and the missed records are given, though the tenant wasn't ov
         2026-03-02 to 2026-03-04
         Warning: an export may be missing. Weekdays with no gate records: 1.
         Warning: a time over may be too high. Hand counts below the lower figure: 1.
+
+        TIME OVER ALLOTMENT: none
 
         MISSED RECORDS: 3
         Card             Recorded  Missing

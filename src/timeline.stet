@@ -40,6 +40,10 @@ pub fn Timeline.over(self, allotment: Int) -> Timeline {
   Timeline { spans: @spans.filter(span => span.cars.lower > allotment) }
 }
 
+pub fn Timeline.not_over(self, allotment: Int) -> Timeline {
+  Timeline { spans: @spans.filter(span => span.cars.lower <= allotment) }
+}
+
 // No tenant is accused of a second at which it really kept to its allotment.
 pub proof fn over_is_really_over(timeline: Timeline, all_stays: [Stay], allotment: Int) {
   require timeline.holds_for(all_stays)
@@ -61,6 +65,10 @@ pub fn Timeline.seconds_full(self, capacity: Int) -> Bounds {
 }
 
 pub fn Timeline.seconds(self) -> Int { @spans.sum(span => span.period.seconds()) }
+
+pub fn Timeline.seconds_in(self, period: Period) -> Int {
+  @spans.sum(span => span.period.seconds_shared_with(period))
+}
 
 // The number of seconds that are in both timelines.
 pub fn Timeline.seconds_shared_with(self, other: Timeline) -> Int {
