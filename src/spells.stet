@@ -73,3 +73,9 @@ fn Spell.through(self, next: Spell) -> Spell {
     seconds_by_hand_count: @seconds_by_hand_count + next.seconds_by_hand_count,
   }
 }
+
+// Whether the period shares a second with any of the spells, which are in order of time.
+pub fn meet(spells: [Spell], period: Period) -> Bool {
+  ended = spells.partition_point(spell => spell.period.until <= period.from)
+  spells.get(ended) is some(next) and next.period.seconds_shared_with(period) > 0
+}

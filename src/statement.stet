@@ -13,6 +13,7 @@ pub fn statement_of(garage: Garage, figures: Month, index: Size) -> Text {
   sections: List<Text> = [
     heading(garage, figures, index),
     spells_section(garage, over),
+    stays_section(garage, stays_during(garage, figures, index, over)),
     missed_section(garage, missed_records(garage, figures, index)),
   ]
   sections.join("\n")
@@ -27,6 +28,12 @@ fn heading(garage: Garage, figures: Month, index: Size) -> Text {
     {wording.days(garage.local, figures.period)}
     {warnings}
     """
+}
+
+// The tenant's complete stays that share a second with a spell.
+fn stays_during(garage: Garage, figures: Month, index: Size, over: [Spell]) -> List<Stay> {
+  own = figures.occupancy.tenants[index].stays
+  in_order(garage, own.filter(stay => stay.kind == :complete and spells.meet(over, stay.window)))
 }
 
 // The tenant's stays that have only one record, if that's on a reported day.
@@ -52,6 +59,20 @@ fn spells_section(garage: Garage, over: [Spell]) -> Text {
       "{spell.most_cars - spell.allotment}",
       duration(spell.seconds_while_full),
       duration(spell.seconds_by_hand_count),
+    ]),
+  )
+}
+
+fn stays_section(garage: Garage, listed: [Stay]) -> Text {
+  section(
+    "STAYS IN THAT TIME",
+    "{listed.size}",
+    ["Card", "In", "Out", "Length"],
+    listed.map(stay => [
+      garage.gate.card(stay.card).key,
+      garage.local.show_exactly(stay.window.from),
+      garage.local.show_exactly(stay.window.until),
+      duration(stay.window.seconds()),
     ]),
   )
 }

@@ -56,6 +56,15 @@ test "a spell goes on across hours, and when one car leaves as another comes" wi
         2026-03-02 09:00:00  2026-03-02 13:00:00  4h 00m 00s          1         2  1h 00m 15s     0h 00m 00s
         2026-03-02 15:00:00  2026-03-02 17:10:00  2h 10m 00s          1         1  0h 00m 00s     0h 00m 00s
 
+        STAYS IN THAT TIME: 6
+        Card                   In                  Out      Length
+        A1    2026-03-02 08:00:00  2026-03-02 17:00:00  9h 00m 00s
+        A10   2026-03-02 09:00:00  2026-03-02 10:30:15  1h 30m 15s
+        A2    2026-03-02 09:00:00  2026-03-02 12:00:00  3h 00m 00s
+        A3    2026-03-02 12:00:00  2026-03-02 13:00:00  1h 00m 00s
+        A2    2026-03-02 15:00:00  2026-03-02 17:30:00  2h 30m 00s
+        A10   2026-03-02 17:00:00  2026-03-02 17:10:00  0h 10m 00s
+
         MISSED RECORDS: none
         """,
     )
@@ -94,6 +103,12 @@ test "a spell goes on across midnights, until the number of spaces changes" with
         From                               Until       Length  Allotment  By up to   While full  By hand count
         2026-03-01 00:00:00  2026-03-03 00:00:00  48h 00m 00s          1         2  28h 00m 00s     0h 00m 00s
         2026-03-03 00:00:00  2026-03-03 07:00:00   7h 00m 00s          2         1   7h 00m 00s     0h 00m 00s
+
+        STAYS IN THAT TIME: 3
+        Card                   In                  Out       Length
+        A1    2026-02-28 18:00:00  2026-03-03 07:00:00  61h 00m 00s
+        A2    2026-02-28 19:00:00  2026-03-03 08:00:00  61h 00m 00s
+        A3    2026-03-01 20:00:00  2026-03-03 09:00:00  37h 00m 00s
 
         MISSED RECORDS: none
         """,
@@ -138,6 +153,12 @@ test "a stay on a card that changed hands is its holder's at the entry" with sce
         2026-03-31 15:00:00  2026-03-31 17:00:00  2h 00m 00s          1         1  0h 00m 00s     0h 00m 00s
         2026-03-31 20:00:00  2026-04-01 00:00:00  4h 00m 00s          1         1  0h 00m 00s     0h 00m 00s
 
+        STAYS IN THAT TIME: 3
+        Card                   In                  Out       Length
+        B1    2026-03-31 08:00:00  2026-03-31 17:00:00   9h 00m 00s
+        X1    2026-03-31 15:00:00  2026-04-01 09:00:00  18h 00m 00s
+        B1    2026-03-31 20:00:00  2026-04-01 08:00:00  12h 00m 00s
+
         MISSED RECORDS: none
         """,
     )
@@ -165,6 +186,11 @@ test "the time that only a hand count shows is set apart, and names no card" wit
         2026-03-02 09:00:00  2026-03-02 10:00:01  1h 00m 01s          1         1  0h 00m 00s     1h 00m 01s
         2026-03-02 11:00:00  2026-03-02 14:00:00  3h 00m 00s          1         1  0h 00m 00s     0h 00m 00s
 
+        STAYS IN THAT TIME: 2
+        Card                   In                  Out      Length
+        A1    2026-03-02 08:00:00  2026-03-02 17:00:00  9h 00m 00s
+        A3    2026-03-02 11:00:00  2026-03-02 14:00:00  3h 00m 00s
+
         MISSED RECORDS: 1
         Card             Recorded  Missing
         A2    2026-03-02 09:00:00     exit
@@ -191,9 +217,48 @@ test "lengths are time that really passed when the clocks change" with scenarios
         From                                           Until      Length  Allotment  By up to  While full  By hand count
         2026-03-08 01:30:00-06:00  2026-03-08 03:30:00-05:00  1h 00m 00s          1         1  1h 00m 00s     0h 00m 00s
 
+        STAYS IN THAT TIME: 2
+        Card                         In                        Out       Length
+        A1    2026-03-07 22:00:00-06:00  2026-03-08 09:00:00-05:00  10h 00m 00s
+        A2    2026-03-08 01:30:00-06:00  2026-03-08 03:30:00-05:00   1h 00m 00s
+
         MISSED RECORDS: none
         """,
     )
+  })
+}
+
+test "a stay is listed for one second in a spell, even in the hour that repeats" with scenarios {
+  rows = """
+    2026-11-01T00:00-05:00,in,A10
+    2026-11-01T01:00-05:00,out,A10
+    2026-11-01T01:00-05:00,in,A1
+    2026-11-01T01:50-05:00,in,A3
+    2026-11-01T01:10-06:00,in,A2
+    2026-11-01T01:10:01-06:00,out,A1
+    2026-11-01T01:10:01-06:00,out,A3
+    2026-11-01T01:20-06:00,out,A2
+    """
+  with_records(rows, () => {
+    november = march.replace("2026-03", "2026-11")
+    expect run_command("{november} --capacity 3 --zone America/Chicago --statement Acme").stdout
+      == """
+        STATEMENT FOR Acme, November 2026
+        2026-11-01 to 2026-11-01, America/Chicago time
+
+        TIME OVER ALLOTMENT: 0h 20m 01s
+        From                                           Until      Length  Allotment  By up to  While full  By hand count
+        2026-11-01 01:50:00-05:00  2026-11-01 01:10:01-06:00  0h 20m 01s          1         2  0h 00m 01s     0h 00m 00s
+
+        STAYS IN THAT TIME: 3
+        Card                         In                        Out      Length
+        A1    2026-11-01 01:00:00-05:00  2026-11-01 01:10:01-06:00  1h 10m 01s
+        A3    2026-11-01 01:50:00-05:00  2026-11-01 01:10:01-06:00  0h 20m 01s
+        A2    2026-11-01 01:10:00-06:00  2026-11-01 01:20:00-06:00  0h 10m 00s
+
+        MISSED RECORDS: none
+
+        """
   })
 }
 
@@ -217,6 +282,8 @@ test "the warnings and the missed records are given, though the tenant wasn't ov
         Warning: a time over may be too high. Hand counts below the lower figure: 1.
 
         TIME OVER ALLOTMENT: none
+
+        STAYS IN THAT TIME: none
 
         MISSED RECORDS: 3
         Card             Recorded  Missing
