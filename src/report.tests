@@ -1,109 +1,10 @@
-// Compares whole reports with a plain model's, on made-up gate records. The model looks at one
-// moment at a time, and shares no code with the program.
+// Compares whole reports with a plain model's, on made-up gate records.
 import random
-import server/scenarios { run_command, write_file }
+import server/scenarios { run_command }
 import ./main
-
-// Time goes in ticks of 20 minutes. Day 0 is Saturday 28 February, and days 1 to 3 are reported.
-const hour_ticks = 3
-const day_ticks = 72
-const dates: List<Text> = ["2026-02-28", "2026-03-01", "2026-03-02", "2026-03-03"]
-const names: List<Text> = ["Acme", "Birch"]
-const visitors = 2
-
-data Record { tick: Int, is_in: Bool }
-
-// Its holder on each day is a tenant's position, or `visitors`.
-data Card { holders: List<Int>, records: List<Record> }
-
-// `spaces` has each tenant's allotment on each day.
-data World { capacity: Int, spaces: List<List<Int>>, cards: List<Card> }
-
-// Records may follow each other in any way, so entries and exits are missed in every combination.
-fn random_card(edit rng: random.Rng) -> Card {
-  (before, after, handed_over) = (rng.below(3), rng.below(3), rng.below(8))
-  longest = [4, 30, 120][rng.below(3)]
-  var records = List<Record>(), tick = rng.below(day_ticks), is_in = true
-  while tick < 4 * day_ticks and records.size < 20 {
-    if rng.below(6) > 0 { records.push(Record { tick, is_in }) }
-    tick += 1 + rng.below(longest)
-    is_in = not is_in
-  }
-
-  Card {
-    holders: List.filled_by(4, day => if day < handed_over { before } else { after }),
-    records,
-  }
-}
-
-fn random_world(edit rng: random.Rng) -> World {
-  var cards = List.filled_by(rng.below(10), _ => random_card(edit rng))
-
-  // This visitor makes the records cover all four days.
-  last = 3 * day_ticks
-  records = [(0, true), (1, false), (last, true), (last + 1, false)]
-  cards.push(Card {
-    holders: List.filled(4, visitors),
-    records: records.map(((tick, is_in)) => Record { tick, is_in }),
-  })
-
-  spaces = List.filled_by(2, _ => List.filled_by(4, _ => rng.below(3)))
-  World { capacity: 1 + rng.below(5), spaces, cards }
-}
-
-fn World.write_files(self, edit rng: random.Rng) {
-  var rows = List<Text>(), permits = "card,tenant,from,to\n", allotments = "tenant,spaces,from,to\n"
-  for number, card in @cards {
-    for record in card.records {
-      minutes = record.tick % day_ticks * 20
-      time =
-        "{dates[record.tick / day_ticks]} {(minutes / 60).zero_pad(2)}:{(minutes % 60).zero_pad(2)}"
-      row = "{time},{if record.is_in { "in" } else { "out" }},C{number}\n"
-      rows.grow_by(1 + rng.below(4) / 3, row)
-    }
-
-    for day, holder in card.holders {
-      if holder != visitors {
-        permits.add("c{number},{names[holder]},{dates[day]},{dates[day]}\n")
-      }
-    }
-  }
-
-  for tenant, name in names {
-    for day, date in dates {
-      allotments.add("{name},{@spaces[tenant][day]},{date},{date}\n")
-    }
-  }
-
-  rng.shuffle(edit rows)
-  write_file("gate", "time,direction,card\n{rows.join("")}")
-  write_file("permits", permits)
-  write_file("allotments", allotments)
-}
-
-// The least and the most cars of these holders that can have been there.
-fn World.cars(self, holders: [Int], tick: Int) -> (Int, Int) {
-  var least = 0, most = 0
-  for card in @cards {
-    came = card.records.last_where(record => record.tick <= tick)
-    left = card.records.first_where(record => record.tick > tick)
-    (has_entry, has_exit) = (came?.is_in == true, left?.is_in == false)
-    if not has_entry and not has_exit { continue }
-
-    first = (if has_entry { came?.tick } else { left?.tick }) else panic("there's a record")
-    if holders.has(card.holders[first / day_ticks]) {
-      most += 1
-      if has_entry and has_exit { least += 1 }
-    }
-  }
-
-  (least, most)
-}
-
-const everyone = [0, 1, visitors]
-
-fn ticks_of(first_day: Int, days: Int) -> List<Int> {
-  List.filled_by(days * day_ticks, index => first_day * day_ticks + index)
+import ./worlds {
+  World, between, dates, day_ticks, everyone, hour_ticks, lines_of, names, random_world, ticks_of,
+  time_of, visitors,
 }
 
 fn World.peak(self, holders: [Int], ticks: [Int]) -> Text {
@@ -114,8 +15,6 @@ fn World.peak(self, holders: [Int], ticks: [Int]) -> Text {
 fn span(least: Str, most: Str) -> Text {
   if least == most { least } else { "{least} to {most}" }
 }
-
-fn time_of(ticks: Int) -> Text { "{ticks / 3}h {["00", "20", "40"][ticks % 3]}m 00s" }
 
 fn World.time_full(self) -> List<Text> {
   var rows = List<Text>(), surely = 0, possibly = 0, sure_days = 0
@@ -144,10 +43,6 @@ fn World.time_full(self) -> List<Text> {
   lines + rows
 }
 
-fn World.extra_cars(self, tenant: Int, tick: Int) -> Int {
-  @cars([tenant], tick).0 - @spaces[tenant][tick / day_ticks]
-}
-
 fn World.time_over(self, tenant: Int) -> Text {
   var allotments = "{@spaces[tenant][1]}"
   for day in 2..4 {
@@ -161,18 +56,6 @@ fn World.time_over(self, tenant: Int) -> Text {
   while_full = over.count(tick => @cars(everyone, tick).0 >= @capacity)
   days = Set.of(over.map(tick => tick / day_ticks)).size
   "{start} {time_of(over.size)} {time_of(while_full)} {days} {most_extra}"
-}
-
-// The report's lines, without their padding, and without the blank ones.
-fn lines_of(report: Str) -> List<Text> {
-  report.lines().map(line => line.words().list().join(" ")).filter(line => not line.is_empty())
-}
-
-// The lines from the first that starts with `first`, up to the next that starts with `end`.
-fn between(lines: [Text], first: Str, end: Str) -> List<Text> {
-  from = lines.find_where(line => line.starts_with(first)) else panic("there's no {first}")
-  size = lines[from..].find_where(line => line.starts_with(end)) else panic("there's no {end}")
-  copy lines[from..from + size]
 }
 
 fn with_report(seed: u64, check: fn(World, [Text])) {
