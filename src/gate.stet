@@ -20,8 +20,7 @@ pub fn Gate.read(edit self, text: Str, permits: Permits, local: Calendar) {
     at = rows.time("time", local)
     card = leases.read_card(rows)
     party = permits.holder(card, local.date_of(at))
-    id = @by_card.position_or_insert(card, [])
-    @by_card.value_at(id).push(Passage { at, direction: read_direction(rows), card: id, party })
+    @by_card.get_or_insert(card, []).push(Passage { at, direction: read_direction(rows), party })
   }
 }
 
@@ -61,7 +60,7 @@ pub fn Gate.stays(self, recorded: Period) -> List<Stay> {
   claim every stay in result { recorded.contains(stay.window) }
 
   var all_stays = List<Stay>()
-  spec var done = 0
+  var done = 0
   for _, passages in @by_card {
     // A Map's loop has no position of its own, so `done` counts the cards.
     invariant 0 <= done <= @by_card.size and done + _rest.size() == @by_card.size
@@ -70,11 +69,11 @@ pub fn Gate.stays(self, recorded: Period) -> List<Stay> {
     invariant parked.are_carried(@cards()[..done], all_stays)
       and visits.are_matched(@cards()[..done], recorded, all_stays)
 
-    paired = stays.pair(passages, recorded)
+    paired = stays.pair(CardId(done), passages, recorded)
     proof parked.one_more_card(@cards()[..done], all_stays, passages, recorded, paired)
     proof visits.one_more_card(@cards()[..done], all_stays, passages, recorded, paired)
     all_stays.append(paired)
-    spec done += 1
+    done += 1
   }
 
   all_stays

@@ -13,14 +13,14 @@ pub type Whose = Party?
 
 pub spec fn is_among(party: Party, whose: Whose) -> Bool { whose is none or whose == party }
 
-// A card is known by its position among the gate's cards, so that stays hold no text.
-pub type CardId = Size
+// A card is known by its position in the gate's Map, which a u32 always holds. Beside a stay's
+// kind, that takes no more room.
+pub type CardId = u32
 
 // A card's passage through the gate, and whom the card belonged to at the time.
 pub data Passage {
   at: Second,
   direction: Direction,
-  card: CardId,
   party: Party,
   // When this car really left, if this is its entry, or really came, if it's its exit. No code can
   // read this, and claims are proved for every value of it.
@@ -32,9 +32,9 @@ pub type Kind = complete | missed_exit | missed_entry
 // A car's visit. In a complete one, the car was there for all of `window`. After a missed exit, it
 // left at some unknown time in the window, and after a missed entry it came at one.
 pub data Stay {
-  card: CardId,
   party: Party,
   kind: Kind,
+  card: CardId,
   window: Period,
   // When the missed passage really happened. No code can read this, and claims are proved for
   // every value of it, so they cover all that could have happened.
@@ -154,7 +154,6 @@ pub spec fn runs_back(stay: Stay, exit: Passage, passages: [Passage], recorded: 
 // The passage is the stay's first record, and the records around it bear out the rest.
 pub spec fn stands_for(first: Passage, stay: Stay, passages: [Passage], recorded: Period) -> Bool {
   has_record(stay, first)
-    and stay.card == first.card
     and stay.party == first.party
     and stay.missed_at == first.other_end
     and match first.direction {
@@ -183,9 +182,10 @@ pub spec fn are_paired(passages: [Passage], recorded: Period, stays: [Stay]) -> 
 
 // Returns one card's stays. `recorded` is all the time that the gate's records cover. Days and
 // months play no part, so an entry is paired with the next exit however much later that is.
-pub fn pair(passages: [Passage], recorded: Period) -> List<Stay> {
+pub fn pair(card: CardId, passages: [Passage], recorded: Period) -> List<Stay> {
   require passages.all(passage => recorded.has(passage.at))
   claim are_paired(passages, recorded, result)
+  claim every stay in result { stay.card == card }
 
   ordered = in_order(passages)
   var stays = List<Stay>()
@@ -205,7 +205,7 @@ pub fn pair(passages: [Passage], recorded: Period) -> List<Stay> {
 
     invariant every stay in stays { index > 0 and first_rank(stay) <= rank(ordered[index - 1]) }
 
-    if stay_for(ordered, index, recorded) is some(stay) {
+    if stay_for(card, ordered, index, recorded) is some(stay) {
       proof stay_is_borne_out(ordered, passages, index, recorded, stay)
       stays.push(stay)
     }
@@ -289,7 +289,7 @@ proof fn stay_is_borne_out(
   stay: Stay,
 ) {
   require is_order_of(ordered, passages), index < ordered.size
-  require identical(stay_for(ordered, index, recorded), some(stay))
+  require identical(stay_for(stay.card, ordered, index, recorded), some(stay))
   claim stands_for(ordered[index], stay, passages, recorded)
 
   neighbors_in_order(ordered, passages, index)
@@ -316,7 +316,7 @@ proof fn stay_is_borne_out(
 
 // Returns the stay that the passage at this position stands for. An exit that follows an entry has
 // none of its own.
-fn stay_for(ordered: [Passage], index: Size, recorded: Period) -> Stay? {
+fn stay_for(card: CardId, ordered: [Passage], index: Size, recorded: Period) -> Stay? {
   passage = ordered[index]
   (kind, from, until) = match passage.direction {
     :entry if ordered.get(index + 1)?.direction == :exit =>
@@ -327,7 +327,7 @@ fn stay_for(ordered: [Passage], index: Size, recorded: Period) -> Stay? {
   }
 
   window = Period { from, until }
-  Stay { card: passage.card, party: passage.party, kind, window, missed_at: passage.other_end }
+  Stay { card, party: passage.party, kind, window, missed_at: passage.other_end }
 }
 
 // The latest that a car can have left, if its entry is at this position and its exit was missed.

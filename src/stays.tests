@@ -1,13 +1,13 @@
 const day = 86_400
 const recorded = Period { from: 0, until: 40 * day }
 
-fn enters(at: Second) -> Passage { Passage { at, direction: :entry, card: 0, party: :visitors } }
+fn enters(at: Second) -> Passage { Passage { at, direction: :entry, party: :visitors } }
 
-fn leaves(at: Second) -> Passage { Passage { at, direction: :exit, card: 0, party: :visitors } }
+fn leaves(at: Second) -> Passage { Passage { at, direction: :exit, party: :visitors } }
 
 // Each stay's kind, and the two ends of its window.
 fn outline(passages: [Passage]) -> List<(Kind, Second, Second)> {
-  pair(passages, recorded).map(stay => (stay.kind, stay.window.from, stay.window.until))
+  pair(0, passages, recorded).map(stay => (stay.kind, stay.window.from, stay.window.until))
 }
 
 test "a car that's parked for many nights has one stay" {
@@ -54,8 +54,8 @@ test "leaving and coming straight back, with no other record, looks like being t
 }
 
 test "a stay belongs to whoever held the card at the entry" {
-  entry = Passage { at: 1, direction: :entry, card: 0, party: :tenant(2) }
-  expect pair([entry, leaves(5)], recorded).map(stay => stay.party) == [:tenant(2)]
+  entry = Passage { at: 1, direction: :entry, party: :tenant(2) }
+  expect pair(0, [entry, leaves(5)], recorded).map(stay => stay.party) == [:tenant(2)]
 }
 
 test "the order of the rows and repeated rows make no difference" (rows: List<(u8, Bool)>) {
@@ -65,7 +65,7 @@ test "the order of the rows and repeated rows make no difference" (rows: List<(u
 
 test "a card is never in the garage twice at once" (rows: List<(u8, Bool)>) {
   passages = rows.map(((at, is_in)) => if is_in { enters(at % 8) } else { leaves(at % 8) })
-  stays = pair(passages, recorded)
+  stays = pair(0, passages, recorded)
   for second in 0..9 { expect stays.count(stay => stay.window.has(second)) <= 1 }
 }
 
@@ -105,7 +105,7 @@ test "a car is within its figures, whichever of its records share a time" {
       if move.is_recorded { passages.push(passage) }
     }
 
-    stays = pair(passages, recorded)
+    stays = pair(0, passages, recorded)
     for second in 0..15 {
       real = moves.count(move => move.at <= second) % 2
       open = stays.filter(stay => stay.window.has(second))
