@@ -38,6 +38,10 @@ expect_text out 'The garage was full for 0h 30m 00s.'
 expect_exit 0 garage gate.csv --hourly
 expect_text out '2026-03-02 09:00,tenant,Acme,1,1,2,2,1,1800,,'
 
+expect_exit 0 garage gate.csv --statement Acme
+expect_text out 'TIME OVER ALLOTMENT: 0h 30m 00s'
+expect_text out 'A1    2026-03-02 08:00:00  2026-03-03 07:00:00  23h 00m 00s'
+
 # A warning goes in the report, or beside the hourly table.
 printf 'time,cars\n2026-03-02 23:00,0\n' > counts.csv
 warning='Warning: a time over may be too high. Hand counts below the lower figure: 1.'

@@ -51,6 +51,9 @@ check() {
   ' truth.csv hourly.csv
 
   awk -v missed="$missed" -f "$here/check_totals.awk" hourly.csv while_full.csv report.txt
+
+  "$PROGRAM" "$@" --statement 'Tenant 1' > statement.txt
+  awk -f "$here/check_statement.awk" gate.csv report.txt statement.txt
 }
 
 check 0 0
