@@ -14,7 +14,13 @@ pub fn Period.just(second: Second) -> Period { Period { from: second, until: sec
 
 pub fn Period.overlaps(self, other: Period) -> Bool { @from < other.until and other.from < @until }
 
+pub spec fn shared_seconds(one: Period, other: Period) -> Int {
+  max(min(one.until, other.until) - max(one.from, other.from), 0)
+}
+
 pub fn Period.seconds_shared_with(self, other: Period) -> Int {
+  claim result == shared_seconds(self, other)
+
   max(min(@until, other.until) - max(@from, other.from), 0)
 }
 

@@ -1,6 +1,6 @@
 // How a lower and an upper figure change over a period.
 import ./bounds { Bounds }
-import ./period { Period, Second, tiles }
+import ./period { Period, Second, shared_seconds, tiles }
 import ./stays { Stay, holds_during }
 
 pub data Span { period: Period, cars: Bounds }
@@ -21,6 +21,25 @@ pub proof fn each_second_has_a_span(spans: [Span], from: Second, until: Second) 
 
   if spans.last() is some(last) {
     each_second_has_a_span(spans[..spans.size - 1], from, last.period.from)
+  }
+}
+
+pub proof fn picked_spans_are_in_order(
+  spans: [Span],
+  from: Second,
+  until: Second,
+  is_picked: fn(Span) -> Bool,
+) {
+  require tiles(spans.map(span => span.period), from, until)
+
+  spec picked = spans.filter(is_picked)
+  claim every span in picked { span.period.until <= until }
+  claim every later in 0..picked.size {
+    every earlier in 0..later { picked[earlier].period.until <= picked[later].period.from }
+  }
+
+  if spans.last() is some(last) {
+    picked_spans_are_in_order(spans[..spans.size - 1], from, last.period.from, is_picked)
   }
 }
 
@@ -67,6 +86,8 @@ pub fn Timeline.seconds_full(self, capacity: Int) -> Bounds {
 pub fn Timeline.seconds(self) -> Int { @spans.sum(span => span.period.seconds()) }
 
 pub fn Timeline.seconds_in(self, period: Period) -> Int {
+  claim result == @spans.sum(span => shared_seconds(span.period, period))
+
   @spans.sum(span => span.period.seconds_shared_with(period))
 }
 

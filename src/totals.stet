@@ -152,7 +152,7 @@ pub fn month_full(garage: Garage, month: Month) -> Bounds {
 }
 
 // If spans cover a period, then the lengths of those that are picked add up to a count of seconds.
-proof fn spans_count_seconds(
+pub proof fn spans_count_seconds(
   spans: [Span],
   whole: Period,
   is_picked: fn(Span) -> Bool,
@@ -177,6 +177,39 @@ proof fn spans_count_seconds(
     range_list_join(whole.from, last.period.from, whole.until)
     prove seconds_where(last.period, holds)
       == if is_picked(last) { last.period.until - last.period.from } else { 0 }
+  }
+}
+
+// The same, for the seconds that they share with a part of that period.
+pub proof fn spans_count_seconds_in(
+  spans: [Span],
+  whole: Period,
+  part: Period,
+  is_picked: fn(Span) -> Bool,
+  holds: fn(Second) -> Bool,
+) {
+  require tiles(spans.map(span => span.period), whole.from, whole.until), whole.from <= part.from
+  require every span in spans {
+    every second in span.period.from..span.period.until { holds(second) == is_picked(span) }
+  }
+
+  spec until = max(part.from, min(part.until, whole.until))
+  claim spans.filter(is_picked).sum(span => period.shared_seconds(span.period, part))
+    == seconds_where(Period { from: part.from, until }, holds)
+
+  if spans.last() is some(last) {
+    period.tiles_are_inside(spans.map(span => span.period), whole.from, whole.until)
+    spans_count_seconds_in(
+      spans[..spans.size - 1],
+      Period { from: whole.from, until: last.period.from },
+      part,
+      is_picked,
+      holds,
+    )
+    spec middle = max(part.from, min(part.until, last.period.from))
+    range_list_join(part.from, middle, until)
+    prove seconds_where(Period { from: middle, until }, holds)
+      == if is_picked(last) { until - middle } else { 0 }
   }
 }
 
