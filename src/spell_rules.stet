@@ -67,6 +67,10 @@ pub spec fn have(over: [Spell], second: Second) -> Bool {
   any spell in over { spell.period.has(second) }
 }
 
+pub spec fn share_a_second(over: [Spell], period: Period) -> Bool {
+  any spell in over { shared_seconds(spell.period, period) > 0 }
+}
+
 pub spec fn length_of(over: [Spell]) -> Int {
   over.sum(spell => spell.period.until - spell.period.from)
 }
@@ -105,6 +109,21 @@ pub proof fn spells_are_real(spell: Spell, garage: Garage, month: Month, index: 
     }
   } by {
     rules.every_second_holds(garage, month, hour, :tenant(index))
+  }
+}
+
+// During a spell, the stays that meet the spells are all the complete ones that are under way.
+pub proof fn listed_stays_are_enough(over: [Spell], spell: Spell, own: [Stay], listed: [Stay]) {
+  require over.has(spell)
+  require is_permutation(
+    listed,
+    own.filter(stay => stay.kind == :complete and share_a_second(over, stay.window)),
+  )
+  claim seconds_not_over(spell.period, listed, spell.allotment)
+    == seconds_not_over(spell.period, own, spell.allotment)
+
+  prove every second in spell.period.from..spell.period.until {
+    recorded_figures(listed, second).lower == recorded_figures(own, second).lower
   }
 }
 

@@ -4,7 +4,7 @@ import ./month { Garage, Month }
 import ./period { Period, Second }
 import ./spell_rules {
   are_in_order, are_time_over, are_unbroken, cover, have, is_right, length_of, seconds_full,
-  seconds_not_over,
+  seconds_not_over, share_a_second,
 }
 import ./totals { surely_over }
 
@@ -172,6 +172,10 @@ fn Spell.through(self, next: Spell) -> Spell {
 
 // Whether the period shares a second with any of the spells, which are in order of time.
 pub fn meet(spells: [Spell], period: Period) -> Bool {
+  proved require are_in_order(spells),
+    every spell in spells { spell.period.from < spell.period.until }
+  claim result == share_a_second(spells, period)
+
   ended = spells.partition_point(spell => spell.period.until <= period.from)
   spells.get(ended) is some(next) and next.period.seconds_shared_with(period) > 0
 }

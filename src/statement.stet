@@ -1,6 +1,7 @@
 // One tenant's statement. It's sent to that tenant, so it shows nobody else's stays.
 import ./month { Garage, Month }
 import ./reliability
+import ./spell_rules { are_time_over, seconds_not_over, share_a_second }
 import ./spells { Spell, spells_of }
 import ./stays { Stay }
 import ./wording { duration }
@@ -32,17 +33,60 @@ fn heading(garage: Garage, figures: Month, index: Size) -> Text {
 
 // The tenant's complete stays that share a second with a spell.
 fn stays_during(garage: Garage, figures: Month, index: Size, over: [Spell]) -> List<Stay> {
+  proved require figures.is_made_from(garage), index < garage.tenants.size
+  proved require are_time_over(over, garage, figures, index)
+
+  // Rule 12.
+  claim every stay in result { stay.party == :tenant(index) }
+
+  // Each is listed once.
+  claim is_permutation(result, figures.occupancy.garage.stays.filter(stay => {
+    stay.party == :tenant(index) and stay.kind == :complete and share_a_second(over, stay.window)
+  }))
+
+  // Rule 11.
+  claim every spell in over {
+    seconds_not_over(spell.period, result, spell.allotment) == spell.seconds_by_hand_count
+  }
+
   own = figures.occupancy.tenants[index].stays
-  in_order(garage, own.filter(stay => stay.kind == :complete and spells.meet(over, stay.window)))
+  met = own.filter(stay => stay.kind == :complete and spells.meet(over, stay.window))
+  listed = in_order(garage, met)
+  prove identical(own, figures.occupancy.garage.stays.filter(stay => stay.party == :tenant(index)))
+  prove every stay in own { stay.party == :tenant(index) }
+  prove every stay in met { stay.party == :tenant(index) }
+  prove identical(
+    met,
+    own.filter(stay => stay.kind == :complete and share_a_second(over, stay.window)),
+  )
+  prove every spell in over {
+    seconds_not_over(spell.period, listed, spell.allotment)
+      == seconds_not_over(spell.period, own, spell.allotment)
+  } by {
+    spell_rules.listed_stays_are_enough(over, spell, own, listed)
+  }
+
+  listed
 }
 
 // The tenant's stays that have only one record, if that's on a reported day.
 fn missed_records(garage: Garage, figures: Month, index: Size) -> List<Stay> {
+  claim every stay in result { stay.party == :tenant(index) }
+  claim is_permutation(result, figures.occupancy.garage.stays.filter(stay => {
+    stay.party == :tenant(index) and match stay.kind {
+      :complete => false
+      :missed_exit => figures.period.has(stay.window.from)
+      :missed_entry => figures.period.has(stay.window.until)
+    }
+  }))
+
   missed = figures.stays().filter(stay => stay.party == :tenant(index) and stay.kind != :complete)
   in_order(garage, missed)
 }
 
 fn in_order(garage: Garage, listed: [Stay]) -> List<Stay> {
+  claim is_permutation(result, listed)
+
   listed.sorted_by(stay => (stay.first_record(), garage.gate.card(stay.card).key[..]))
 }
 
