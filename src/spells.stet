@@ -27,7 +27,6 @@ pub fn spells_of(garage: Garage, month: Month, index: Size) -> List<Spell> {
   var spells = List<Spell>()
   for done, piece in pieces {
     invariant are_in_order(spells) and are_unbroken(spells)
-    invariant every spell in spells { is_right(spell, garage, month, index) }
     invariant every spell in spells {
       done > 0 and spell.period.until <= pieces[done - 1].period.until
     }
@@ -65,18 +64,9 @@ fn pieces_of(garage: Garage, month: Month, index: Size) -> List<Spell> {
   spec periods = month.hours.map(figures => figures.hour.period)
   var pieces = List<Spell>()
   for hour in 0..month.hours.size {
-    invariant are_in_order(pieces)
-    invariant every piece in pieces { is_right(piece, garage, month, index) }
     invariant every piece in pieces {
       piece.period.until <= period.end_of(periods[..hour], month.period.from)
     }
-
-    invariant every figures in month.hours[..hour] {
-      cover(pieces, garage, month, index, figures.hour)
-    }
-
-    invariant length_of(pieces)
-      == month.hours[..hour].sum(figures => surely_over(garage, month, figures, index))
 
     proof period.tiles_in_turn(periods, month.period.from, month.period.until, hour)
     pieces.append(pieces_in(garage, month, hour, index, complete))

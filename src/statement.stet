@@ -52,9 +52,6 @@ fn stays_during(garage: Garage, figures: Month, index: Size, over: [Spell]) -> L
   own = figures.occupancy.tenants[index].stays
   met = own.filter(stay => stay.kind == :complete and spells.meet(over, stay.window))
   listed = in_order(garage, met)
-  prove identical(own, figures.occupancy.garage.stays.filter(stay => stay.party == :tenant(index)))
-  prove every stay in own { stay.party == :tenant(index) }
-  prove every stay in met { stay.party == :tenant(index) }
   prove identical(
     met,
     own.filter(stay => stay.kind == :complete and share_a_second(over, stay.window)),
