@@ -23,6 +23,7 @@ The report has lines like these:
 - `--hourly` prints CSV in place of the report. Each hour has a row for each tenant, the visitors,
   what's unattributed and the garage. `lower` and `upper` are the cars at the start of the hour, and
   add up to the garage's. The other columns cover the whole hour.
+- `--statement 'Acme Legal'` prints that tenant's statement in place of the report. See below.
 - `--zone America/Chicago` follows the garage's clock changes, and allows times with a UTC offset.
   Without it, times are taken as they're written.
 - You can name several gate files. Include a few days on each side of the month, so that cars that
@@ -33,10 +34,40 @@ The report has lines like these:
 It exits with 1 for input that it can't use, with 2 for a wrong command line, and with 3 if output
 was lost. A closed pipe ends it quietly with 141.
 
+## A tenant's statement
+
+`--statement TENANT` shows a tenant its time over, and can be sent to it, since it has nobody else's
+stays. The name has to be just as it is in the allotments. It can't be used with `--hourly`.
+
+    STATEMENT FOR Acme Legal, January 2026
+    2026-01-01 to 2026-01-09
+
+    TIME OVER ALLOTMENT: 10h 41m 00s
+    From                               Until      Length  Allotment  By up to  While full  By hand count
+    2026-01-02 09:57:00  2026-01-02 16:26:00  6h 29m 00s          3         1  2h 47m 00s     0h 00m 00s
+    2026-01-08 09:48:00  2026-01-08 14:00:00  4h 12m 00s          3         1  0h 00m 00s     0h 00m 00s
+
+    STAYS IN THAT TIME: 8
+    Card                   In                  Out      Length
+    P1-4  2026-01-02 08:16:00  2026-01-02 16:26:00  8h 10m 00s
+    ...
+
+    MISSED RECORDS: none
+
+- The first section has a row for each *spell*: an unbroken stretch of the reported days in which the
+  tenant is over, with one number of spaces. `Until` is the first second after it. `By hand count` is
+  the part for which the tenant's complete stays alone don't exceed the allotment. No card is named
+  for the cars that the counts add.
+- The second has each of the tenant's complete stays that shares a second with a spell. It's shown
+  whole, even if it begins or ends in another month.
+- The third has the tenant's entries with no exit and exits with no entry on the reported days,
+  whether or not it was over.
+
 ## Warnings
 
-When the records may not be trusted, the report says so straight after its heading. With `--hourly`,
-the same lines go to standard error. They change no figure, and the exit code is still 0.
+When the records may not be trusted, the report or the statement says so straight after its heading.
+With `--hourly`, the same lines go to standard error. They change no figure, and the exit code is
+still 0. They're about the whole garage, even in a statement.
 
     Warning: an export may be missing. Weekdays with no gate records: 2.
 
@@ -46,8 +77,8 @@ report's last section lists them.
     Warning: a time over may be too high. Hand counts below the lower figure: 1.
 
 That counts the rows of hand counts, on reported days, that were set aside because their cars plus
-their margin are below the garage's lower figure at that time. The last section lists those too. A
-count that's too high gives no warning.
+their margin are below the garage's lower figure at that time. The report's last section lists those
+too. A count that's too high gives no warning.
 
 ## The files
 
@@ -100,13 +131,15 @@ repeated row. The hand counts that are used are true.
   day's cars, and keep those that left on it. A missing weekend, or part of a day, gives no warning.
   Nor do days before the first record or after the last, which aren't reported, so check the dates in
   the report's heading.
+- **A statement may not show the cars behind `By hand count`.** They're stays with a missed record,
+  and one whose only record is in another month isn't under `MISSED RECORDS` either.
 
 ## What's proved
 
 The proofs start from each card's records and the hand counts, as they were read, and end at the
-month's figures. The report and the hourly table can only be given a month that was made from those.
-The proofs take it that repeats of a row were given the same holder. The main claims are in src/rules.stet,
-src/totals.stet and src/reliability.stet.
+month's figures. The report, the hourly table and a statement can only be given a month that was made
+from those. The proofs take it that repeats of a row were given the same holder. The main claims are in
+src/rules.stet, src/totals.stet, src/reliability.stet, src/spell_rules.stet and src/statement.stet.
 
 Whatever really happened:
 
@@ -129,13 +162,22 @@ Whatever really happened:
   complete stays at that time.
 - Looking up a day's allotment or a card's holder gives the one whose dates cover that day, or else no
   spaces, or the visitors.
+- A statement's spells are just the seconds at which the tenant is over, in order, and their lengths
+  add up to the report's time over. Two touch only where the number of spaces changes. Each has the
+  right allotment, highest lower figure, time while full and time by hand count.
+- The stays that are picked for a statement are just the tenant's complete ones that share a second
+  with a spell, and its missed records on the reported days, each once. None is another tenant's or a
+  visitor's. Giving a record its holder, and printing the rows, are only tested.
+- In each spell, more listed stays are under way than the allotment for all but just the time by hand
+  count.
 
 On the five conditions, and no matter when the missed cars came and went:
 
 - The number of cars that were really there is within the lower and upper figures at every second, for
   the garage, each tenant and the visitors.
 - At any second for which a tenant is found over, it really had more cars there than that day's
-  allotment. So its time over is never more than the real one. The real time full is within its range.
+  allotment. So its time over is never more than the real one, and it really was over throughout each
+  spell. The real time full is within its range.
 - The tenants' and visitors' real cars add up to the garage's.
 - If all the hand counts are true, none is set aside, unless the gate records don't cover its day.
   The number of low hand counts is then 0.
@@ -163,9 +205,15 @@ that it never stops.
 - The report's other figures (most cars, while full, days, by up to, the days that were full, typical
   days and lengths of stay), and writing all figures out. They're compared with a plain model on
   generated records, without hand counts. The typical days' unattributed column is tested on examples.
+- Finding a statement's tenant by name, its heading and warnings, each stay's card, the order of its
+  stays and missed records, and writing it out. On generated records it's compared with the plain
+  model, and with hand counts also with the report and the hourly table.
 - A script simulates a garage of 1,700 spaces, with hand counts and without. It compares the hourly
-  table with what really happened, and the report's time full and time over with both.
+  table with what really happened, the report's time full and time over with both, and one tenant's
+  statement with the report and the gate's records.
 
 Two months of that garage (210,000 records) take half a second, or 5 seconds if no visitor's exit is
 recorded. A year (1.3 million) takes 9 seconds and 190 MB. The time grows faster than the number of
 hand counts does: with one every hour, the two months take half a minute.
+A statement takes about as long as the report, unless it's huge: one with 600,000 spells takes 4
+seconds and 600 MB.

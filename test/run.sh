@@ -58,6 +58,11 @@ expect_exit 0 "$PROGRAM" "$example/gate.csv" --month 2026-01 --capacity 14 \
   --counts "$example/counts.csv"
 expect_text out 'The garage was full for 5h 03m 00s to 5h 26m 00s.'
 expect_text out 'Acme Legal            3          4  10h 41m 00s  2h 47m 00s     2         1'
+expect_exit 0 "$PROGRAM" "$example/gate.csv" --month 2026-01 --capacity 14 \
+  --allotments "$example/allotments.csv" --permits "$example/permits.csv" \
+  --counts "$example/counts.csv" --statement 'Acme Legal'
+expect_text out 'TIME OVER ALLOTMENT: 10h 41m 00s'
+expect_text out 'STAYS IN THAT TIME: 8'
 
 expect_exit 1 garage missing.csv
 expect_text err 'no such file or folder'
