@@ -1,7 +1,11 @@
 # Notes
 
 ## Open questions
-None.
+- Should `--visitor-limit` cut short a visitor's stay that has both its records? The ticket says that
+  a visitor's car is in no figure from that many hours after its entry. But the records show that this
+  car was there, so dropping it would break rules 1 and 4. It would break rule 2 too, since a true hand
+  count could then take it for a tenant's car. So such a stay is counted whole, and the limit applies
+  only where a record was missed.
 
 ## Rules that must always hold
 1. On the conditions below, the number of cars that were really there is never below the lower figure
@@ -24,8 +28,11 @@ None.
     the time given under `By hand count`.
 12. A statement never shows another tenant's or a visitor's stay.
 13. Whatever the report refuses, the statement refuses too.
+14. With `--visitor-limit`, a visitor's missed record never leaves a car in doubt for longer than the
+    limit. Without it, no doubt is cut short.
+15. Without hand counts, the limit changes no tenant's figures.
 
-What rules 1 and 2 say about the real cars rests on five conditions, which no records can confirm:
+What rules 1 and 2 say about the real cars rests on six conditions, which no records can confirm:
 - Every visit has its entry or its exit on record, at its true time. Leaving and coming back at one
   recorded time doesn't end a visit.
 - A card is one car at a time.
@@ -34,6 +41,8 @@ What rules 1 and 2 say about the real cars rests on five conditions, which no re
 - No card comes in twice, or goes out twice, within one second, or one minute if the times have no
   seconds. That looks like a repeated row, so the upper figure can lack a car that was there.
 - Each hand count that's used is true, within its margin.
+- With `--visitor-limit`, no visitor's stay that's taken to have a missed record lasted longer than
+  the limit.
 
 ## Other rules
 The owner settled the first six, and README.md gives the limit of each.
@@ -60,6 +69,9 @@ The owner settled the first six, and README.md gives the limit of each.
 - A hand count on a day that the gate records don't cover is set aside, unless it allows for no cars.
 - A car with no exit by the end of the records is in doubt from its entry, since its exit may have
   been missed. A car with no earlier record before its exit is in doubt from the start of the records.
+  For a visitor, `--visitor-limit` cuts both short.
+- The visitors' limit runs from the entry, or back from the exit, even if the card has an entry and an
+  exit at one recorded time in between. That pair doesn't start it again.
 - The records are taken to cover whole days, from the first one's to the last one's. Only those days
   of the month are reported.
 - With `--zone`, a time that the clocks skipped is refused.
