@@ -4,7 +4,7 @@ import tzdata
 import zone { Zone }
 import ./period { Period, Second, tiles }
 
-const hour_seconds = 3600
+pub const hour_seconds = 3600
 
 // With no zone, times are taken as they're written, on clocks that never change.
 pub type Calendar { clocks: Zone, pub readonly zone_name: Text? }

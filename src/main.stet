@@ -6,6 +6,7 @@ import time { YearMonth }
 import ./calendar { Calendar }
 import ./gate { Gate }
 import ./hourly
+import ./lapse { Hours }
 import ./leases
 import ./month { Garage, Month }
 import ./reliability
@@ -17,14 +18,15 @@ import ./statement
 // with the columns time, direction (in or out) and card.
 data Options {
   gate_files: GateFiles,
-  month: YearMonth,      // the month to report, such as 2026-03
-  capacity: Capacity,    // how many cars fill the garage
-  allotments: cli.File,  // CSV with tenant and spaces, and optionally from and to
-  permits: cli.File,     // CSV with card and tenant, and optionally from and to
-  counts: cli.File?,     // CSV of hand counts, with time and cars, and optionally margin
-  zone: Text?,           // the garage's time zone, such as America/Chicago
-  hourly: Bool,          // print every hour's figures as CSV, in place of the report
-  statement: Text?,      // print this tenant's time over and its stays, in place of the report
+  month: YearMonth,       // the month to report, such as 2026-03
+  capacity: Capacity,     // how many cars fill the garage
+  allotments: cli.File,   // CSV with tenant and spaces, and optionally from and to
+  permits: cli.File,      // CSV with card and tenant, and optionally from and to
+  counts: cli.File?,      // CSV of hand counts, with time and cars, and optionally margin
+  zone: Text?,            // the garage's time zone, such as America/Chicago
+  visitor_limit: Hours?,  // the longest that a visitor's stay with a missed record is taken to last
+  hourly: Bool,           // print every hour's figures as CSV, in place of the report
+  statement: Text?,       // print this tenant's time over and its stays, in place of the report
 } where not hourly or statement is none, "--statement can't be used with --hourly"
 
 type GateFiles = List<cli.File> where it.size > 0
@@ -34,6 +36,7 @@ Options is cli.Cli {
   gate_files as "GATE",
   month as "--month YYYY-MM",
   zone as "--zone NAME",
+  visitor_limit as "--visitor-limit HOURS",
   statement as "--statement TENANT"
 }
 
@@ -65,7 +68,14 @@ fn read_garage(options: Options) -> Garage {
     []
   }
 
-  Garage { capacity: options.capacity, local, tenants, gate: records, counts }
+  Garage {
+    capacity: options.capacity,
+    local,
+    tenants,
+    gate: records,
+    counts,
+    visitor_limit: options.visitor_limit,
+  }
 }
 
 fn run(options: Options) -> Text {

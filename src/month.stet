@@ -4,6 +4,7 @@ import time { YearMonth }
 import ./calendar { Calendar, Hour }
 import ./doubtful { Count }
 import ./gate { Gate }
+import ./lapse { Hours }
 import ./leases { Tenant }
 import ./occupancy { Occupancy, Snapshot, Timelines }
 import ./parked
@@ -19,6 +20,7 @@ pub data Garage {
   tenants: List<Tenant>,
   gate: Gate,
   counts: List<Count>,
+  visitor_limit: Hours?,
 }
 
 pub data HourFigures { hour: Hour, at_start: Snapshot, during: Timelines }
@@ -99,7 +101,8 @@ pub fn Month.of(garage: Garage, name: YearMonth) -> Month {
 
   // Records and counts from other months matter too, since stays cross the month's ends.
   recorded = garage.local.whole_days(first, last)
-  cars = Occupancy.of(garage.gate.stays(recorded), garage.counts, garage.tenants.size)
+  all_stays = lapse.limited(garage.gate.stays(recorded), garage.visitor_limit)
+  cars = Occupancy.of(all_stays, garage.counts, garage.tenants.size)
   clock_hours = garage.local.hours_through(first_reported, last_reported)
   hours = clock_hours.map(hour => HourFigures {
     hour,

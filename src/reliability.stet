@@ -63,11 +63,12 @@ pub fn section(garage: Garage, figures: Month) -> Text {
   in_month = figures.stays()
   counts = figures.occupancy.counts
   silent = silent_days(garage, figures).map(date => "{date}")
+  limit = garage.visitor_limit.map(hours => "Visitors' limit in hours: {hours}\n") else ""
   var text = """
     THE RECORDS
     Entries with no exit on record: {in_month.count(stay => stay.kind == :missed_exit)}
     Exits with no entry on record: {in_month.count(stay => stay.kind == :missed_entry)}
-    Days with no gate records: {if silent.is_empty() { "none" } else { silent.join(", ") }}
+    {limit}Days with no gate records: {if silent.is_empty() { "none" } else { silent.join(", ") }}
     Hand counts used, from any month: {counts.used.size}
     Hand counts set aside, from any month: {counts.set_aside.size}
 
