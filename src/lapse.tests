@@ -1,6 +1,8 @@
 // These tests run the real main, with `--visitor-limit`.
+import random
 import server/scenarios { CommandResult, run_command, write_file }
 import ./main
+import ./worlds { World, names, random_world }
 
 const march = "gate --allotments allotments --permits permits --month 2026-03"
 
@@ -253,5 +255,23 @@ test "a limit that isn't one whole number from 1 up is a wrong command line" wit
     result = run_command("{march} --capacity 2 --visitor-limit {hours}")
     expect result.exit_code == 2 and result.stdout == ""
     expect result.stderr.lines()[0].contains("--visitor-limit")
+  })
+}
+
+// Each tenant's rows of the hourly table, and its statement.
+fn World.tenants_figures(self) -> List<Text> {
+  table = run_command("{@arguments()} --hourly").stdout
+  rows = table.lines().filter(line => line.contains(",tenant,")).map(line => "{line}")
+  expect rows.size > 3 * 24
+  rows + names.map(name => run_command("{@arguments()} --statement {name}").stdout)
+}
+
+test "without hand counts, the limit changes no tenant's figures" (seed: u64) with scenarios {
+  var rng = random.new(seed)
+  world = random_world(edit rng)
+  scenarios.run(main.main, autostart: false, () => {
+    world.write_files(edit rng)
+    expect World { ..world, visitor_limit: 1 + rng.below(12) }.tenants_figures()
+      == World { ..world, visitor_limit: none }.tenants_figures()
   })
 }

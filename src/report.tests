@@ -63,8 +63,7 @@ fn with_report(seed: u64, check: fn(World, [Text])) {
   world = random_world(edit rng)
   scenarios.run(main.main, autostart: false, () => {
     world.write_files(edit rng)
-    files = "gate --allotments allotments --permits permits"
-    result = run_command("{files} --month 2026-03 --capacity {world.capacity}")
+    result = run_command(world.arguments())
     expect result.exit_code == 0
     check(world, lines_of(result.stdout))
   })
@@ -157,9 +156,11 @@ test "lengths of stay and missed records are the model's" (seed: u64) with scena
     for index, row in rows { expect row.ends_with(" {tenants[index]} {others[index]}") }
 
     visits = world.visits(everyone)
-    expect between(lines, "Entries with", "Days with") == [
+    var missed: List<Text> = [
       "Entries with no exit on record: {visits.missed_exits}",
       "Exits with no entry on record: {visits.missed_entries}",
     ]
+    if world.visitor_limit is some(hours) { missed.push("Visitors' limit in hours: {hours}") }
+    expect between(lines, "Entries with", "Days with") == missed
   })
 }

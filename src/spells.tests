@@ -66,8 +66,7 @@ fn World.records(self, tenant: Int, is_over: fn(Int) -> Bool) -> List<Text> {
 }
 
 fn World.run(self, options: Str) -> List<Text> {
-  files = "gate --allotments allotments --permits permits"
-  result = run_command("{files} --month 2026-03 --capacity {@capacity} {options}")
+  result = run_command("{@arguments()} {options}")
   expect result.exit_code == 0
   lines_of(result.stdout)
 }

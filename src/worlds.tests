@@ -15,8 +15,8 @@ pub data Record { tick: Int, is_in: Bool }
 // Its holder on each day is a tenant's position, or `visitors`.
 pub data Card { holders: List<Int>, records: List<Record> }
 
-// `spaces` has each tenant's allotment on each day.
-pub data World { capacity: Int, spaces: List<List<Int>>, cards: List<Card> }
+// `spaces` has each tenant's allotment on each day. `visitor_limit` is in hours.
+pub data World { capacity: Int, spaces: List<List<Int>>, cards: List<Card>, visitor_limit: Int? }
 
 // Records may follow each other in any way, so entries and exits are missed in every combination.
 fn random_card(edit rng: random.Rng) -> Card {
@@ -47,7 +47,14 @@ pub fn random_world(edit rng: random.Rng) -> World {
   })
 
   spaces = List.filled_by(2, _ => List.filled_by(4, _ => rng.below(3)))
-  World { capacity: 1 + rng.below(5), spaces, cards }
+  capacity = 1 + rng.below(5)
+  hours = 1 + rng.below([4, 40][rng.below(2)])
+  World { capacity, spaces, cards, visitor_limit: if rng.below(2) == 0 { hours } else { none } }
+}
+
+pub fn World.arguments(self) -> Text {
+  limit = @visitor_limit.map(hours => " --visitor-limit {hours}") else ""
+  "gate --allotments allotments --permits permits --month 2026-03 --capacity {@capacity}{limit}"
 }
 
 pub fn World.write_files(self, edit rng: random.Rng) {
@@ -90,7 +97,13 @@ pub fn World.cars(self, holders: [Int], tick: Int) -> (Int, Int) {
     if not has_entry and not has_exit { continue }
 
     first = (if has_entry { came?.tick } else { left?.tick }) else panic("there's a record")
-    if holders.has(card.holders[first / day_ticks]) {
+    holder = card.holders[first / day_ticks]
+    if holder == visitors and @visitor_limit is some(hours) {
+      if not has_exit and tick >= first + hours * hour_ticks { continue }
+      if not has_entry and tick < first - hours * hour_ticks { continue }
+    }
+
+    if holders.has(holder) {
       most += 1
       if has_entry and has_exit { least += 1 }
     }
