@@ -5,13 +5,14 @@ here=$(dirname "$0")
 capacity=1700
 
 # The first argument is the share of exits that the gate misses. If it's 0, the figures have to be
-# exact. The second is 1 if a missed exit may be followed by a missed entry.
+# exact. The second is 1 if a missed exit may be followed by a missed entry. Any others are options.
 check() {
   missed=$1
   awk -v days=61 -v tenants=40 -v cards=50 -v visitors=1000 -v capacity=$capacity -v missed="$missed" \
     -v hidden="$2" -f "$here/simulate.awk"
+  shift 2
   set -- gate.csv --month 2026-02 --capacity $capacity \
-    --allotments allotments.csv --permits permits.csv --counts counts.csv
+    --allotments allotments.csv --permits permits.csv --counts counts.csv "$@"
   "$PROGRAM" "$@" > report.txt
   grep -q 'set aside, from any month: 0$' report.txt
 
@@ -60,3 +61,7 @@ check 0 0
 check 0.02 0
 check 0.04 1
 test -s hidden.txt
+
+# These visitors stay for under 4 hours and come by 17:00, so the limit leaves none at midnight.
+check 0.03 0 --visitor-limit 4
+test "$(grep -c ' 00:00,visitors,,0,0,0,0,' hourly.csv)" = 28
