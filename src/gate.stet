@@ -2,6 +2,7 @@
 import ./bounds { Bounds }
 import ./calendar { Calendar }
 import ./doubtful { Count }
+import ./lapse_rules
 import ./leases { Card, Permits }
 import ./parked
 import ./period { Period, Second }
@@ -57,6 +58,7 @@ pub spec fn Gate.cards(self) -> [List<Passage>] { @by_card.values() }
 // `recorded` has to include all the records' times.
 pub fn Gate.stays(self, recorded: Period) -> List<Stay> {
   claim parked.are_carried(@cards(), result) and visits.are_matched(@cards(), recorded, result)
+  claim lapse_rules.were_brief(@cards(), result)
   claim every stay in result { recorded.contains(stay.window) }
 
   var all_stays = List<Stay>()
@@ -65,13 +67,15 @@ pub fn Gate.stays(self, recorded: Period) -> List<Stay> {
     // A Map's loop has no position of its own, so `done` counts the cards.
     invariant 0 <= done <= @by_card.size and done + _rest.size() == @by_card.size
 
-    // The first claim holds of the cards that are done.
+    // The first two claims hold of the cards that are done.
     invariant parked.are_carried(@cards()[..done], all_stays)
       and visits.are_matched(@cards()[..done], recorded, all_stays)
+    invariant lapse_rules.were_brief(@cards()[..done], all_stays)
 
     paired = stays.pair(CardId(done), passages, recorded)
     proof parked.one_more_card(@cards()[..done], all_stays, passages, recorded, paired)
     proof visits.one_more_card(@cards()[..done], all_stays, passages, recorded, paired)
+    proof lapse_rules.one_more_card(@cards()[..done], all_stays, passages, recorded, paired)
     all_stays.append(paired)
     done += 1
   }

@@ -1,5 +1,6 @@
 // The visitors' limit, which cuts short the doubt that a visitor's missed record leaves.
 import ./calendar { hour_seconds }
+import ./lapse_rules { are_limited, is_limited, leave_no_longer_doubt }
 import ./period { Period }
 import ./stays { Stay }
 
@@ -7,6 +8,9 @@ import ./stays { Stay }
 pub type Hours = Int where it > 0, "has to be at least 1"
 
 pub fn limited(take all_stays: List<Stay>, limit: Hours?) -> List<Stay> {
+  claim are_limited(old all_stays, limit, result)
+  claim leave_no_longer_doubt(result, limit)
+
   hours = limit else return all_stays
   for edit stay in all_stays { stay.window = window_within(stay, hours) }
   all_stays

@@ -5,6 +5,7 @@ import ./calendar { Calendar, Hour }
 import ./doubtful { Count }
 import ./gate { Gate }
 import ./lapse { Hours }
+import ./lapse_rules
 import ./leases { Tenant }
 import ./occupancy { Occupancy, Snapshot, Timelines }
 import ./parked
@@ -46,17 +47,20 @@ pub spec fn Garage.has_record_in(self, name: YearMonth) -> Bool {
 // All that rules.stet needs in order to prove the rules of this garage's month.
 pub spec fn Month.is_made_from(self, garage: Garage) -> Bool {
   garage.has_record_in(@name)
-    and @has_stays_of(garage.gate)
+    and @has_stays_of(garage.gate, garage.visitor_limit)
     and @occupancy.counts.are_on(garage.counts, @occupancy.garage.stays)
     and @occupancy.tenants.size == garage.tenants.size
     and @has_hours_of(garage.local)
     and every figures in @hours { figures.follow(@occupancy) }
 }
 
-pub spec fn Month.has_stays_of(self, gate: Gate) -> Bool {
+pub spec fn Month.has_stays_of(self, gate: Gate, limit: Hours?) -> Bool {
   all_stays = @occupancy.garage.stays
   parked.are_carried(gate.cards(), all_stays)
-    and visits.are_matched(gate.cards(), @recorded, all_stays)
+    and lapse_rules.leave_no_longer_doubt(all_stays, limit)
+    and if every passages in gate.cards() { lapse_rules.keeps_to(passages, limit) } {
+      visits.are_matched(gate.cards(), @recorded, all_stays)
+    }
     and every stay in all_stays { @recorded.contains(stay.window) }
 }
 
@@ -101,7 +105,11 @@ pub fn Month.of(garage: Garage, name: YearMonth) -> Month {
 
   // Records and counts from other months matter too, since stays cross the month's ends.
   recorded = garage.local.whole_days(first, last)
-  all_stays = lapse.limited(garage.gate.stays(recorded), garage.visitor_limit)
+  paired = garage.gate.stays(recorded)
+  spec (cards, before) = (garage.gate.cards(), paired)
+  all_stays = lapse.limited(paired, garage.visitor_limit)
+  proof lapse_rules.parked_cars_are_kept(cards, before, garage.visitor_limit, all_stays)
+  proof lapse_rules.real_cars_are_kept(cards, recorded, before, garage.visitor_limit, all_stays)
   cars = Occupancy.of(all_stays, garage.counts, garage.tenants.size)
   clock_hours = garage.local.hours_through(first_reported, last_reported)
   hours = clock_hours.map(hour => HourFigures {

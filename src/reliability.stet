@@ -4,7 +4,6 @@ import ./calendar
 import ./crowd { Conflict, recorded_figures }
 import ./month { Garage, Month }
 import ./rules
-import ./visits
 import ./wording { whole_range }
 
 // The lines that the report, the hourly table and the statement all give.
@@ -47,7 +46,7 @@ fn counts_too_low(garage: Garage, figures: Month) -> Size {
   }
 
   // True counts and faithful records give no false alarm.
-  claim if every passages in garage.gate.cards() { visits.is_faithful(passages) }
+  claim if rules.has_faithful_cards(garage)
       and every count in garage.counts { rules.is_true(count, garage) } {
     result == 0
   } by {

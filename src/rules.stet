@@ -4,6 +4,7 @@
 import ./bounds { Bounds, is_within }
 import ./crowd { Crowd }
 import ./doubtful { Count }
+import ./lapse_rules
 import ./month { Garage, HourFigures, Month }
 import ./occupancy { Occupancy }
 import ./parked { parked_cars }
@@ -14,10 +15,16 @@ import ./visits { cars_inside }
 
 // The conditions in NOTES.md, on which the figures say something about the real cars.
 pub spec fn meets_conditions(garage: Garage, month: Month) -> Bool {
-  every passages in garage.gate.cards() { visits.is_faithful(passages) }
-    and every count in month.occupancy.counts.used {
-      if month.recorded.has(count.at) { is_true(count, garage) }
-    }
+  has_faithful_cards(garage) and every count in month.occupancy.counts.used {
+    if month.recorded.has(count.at) { is_true(count, garage) }
+  }
+}
+
+// All of them but the one on hand counts.
+pub spec fn has_faithful_cards(garage: Garage) -> Bool {
+  every passages in garage.gate.cards() {
+    visits.is_faithful(passages) and lapse_rules.keeps_to(passages, garage.visitor_limit)
+  }
 }
 
 pub spec fn is_true(count: Count, garage: Garage) -> Bool {
@@ -170,7 +177,7 @@ pub spec fn has_parked_cars(
 // day.
 pub proof fn true_counts_are_used(garage: Garage, month: Month) {
   require month.is_made_from(garage)
-  require every passages in garage.gate.cards() { visits.is_faithful(passages) }
+  require has_faithful_cards(garage)
   require every count in garage.counts { is_true(count, garage) }
   claim every count in garage.counts {
     if month.recorded.has(count.at) { month.occupancy.counts.used.has(count) }
@@ -188,7 +195,7 @@ pub proof fn true_counts_are_used(garage: Garage, month: Month) {
 
 proof fn stays_are_the_real_cars(garage: Garage, month: Month, whose: Whose) {
   require month.is_made_from(garage), is_reported(whose, garage)
-  require every passages in garage.gate.cards() { visits.is_faithful(passages) }
+  require has_faithful_cards(garage)
   claim every second in month.recorded.from..month.recorded.until {
     real_cars(crowd_of(month.occupancy, whose).stays, second)
       == cars_inside(garage.gate.cards(), whose, second)
