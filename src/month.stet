@@ -93,6 +93,13 @@ pub fn Month.of(garage: Garage, name: YearMonth) -> Month {
 
   claim succeeds == garage.has_record_in(name)
   claim if succeeds { result.name == name and result.is_made_from(garage) }
+  claim if succeeds {
+    lapse_rules.are_limited(
+      garage.gate.stays(result.recorded),
+      garage.visitor_limit,
+      result.occupancy.garage.stays,
+    )
+  }
 
   times = garage.gate.times()
   if not times.any(second => garage.local.is_in_month(second, name)) {

@@ -1,9 +1,11 @@
 // The rules in NOTES.md, proved of any month that's made from a garage's records. `Month.of` claims
 // to make such a month, and the report, the hourly table and the statement accept no other. Only
 // proofs use this module.
+import time { YearMonth }
 import ./bounds { Bounds, is_within }
 import ./crowd { Crowd }
 import ./doubtful { Count }
+import ./lapse { Hours }
 import ./lapse_rules
 import ./month { Garage, HourFigures, Month }
 import ./occupancy { Occupancy }
@@ -191,6 +193,57 @@ pub proof fn true_counts_are_used(garage: Garage, month: Month) {
 
   used_counts_are_true(garage, month)
   stays_are_the_real_cars(garage, month, none)
+}
+
+// Rule 15. The garage's lower figure stays too, and with it a tenant's time over while full.
+pub proof fn limit_changes_no_tenant(
+  garage: Garage,
+  name: YearMonth,
+  whose: Whose,
+  second: Second,
+) {
+  require garage.counts.is_empty(), is_reported(whose, garage)
+
+  spec unlimited = Garage { ..garage, visitor_limit: none }
+  claim if Month.of(garage, name) returns limited and Month.of(unlimited, name) returns plain {
+    are_alike(plain.occupancy, limited.occupancy, whose, second)
+  }
+
+  if Month.of(garage, name) returns limited and Month.of(unlimited, name) returns plain {
+    prove limited.recorded == plain.recorded
+    prove identical(plain.occupancy.garage.stays, garage.gate.stays(plain.recorded))
+    limited_cars_are_alike(plain.occupancy, garage.visitor_limit, limited.occupancy, whose, second)
+  }
+}
+
+// The lower figure is the same in both, and for a tenant so is the upper one.
+pub spec fn are_alike(one: Occupancy, other: Occupancy, whose: Whose, second: Second) -> Bool {
+  ones = crowd_of(one, whose).figures_at(second)
+  others = crowd_of(other, whose).figures_at(second)
+  if whose is some(:tenant(_)) { ones == others } else { ones.lower == others.lower }
+}
+
+proof fn limited_cars_are_alike(
+  plain: Occupancy,
+  limit: Hours?,
+  limited: Occupancy,
+  whose: Whose,
+  second: Second,
+) {
+  require lapse_rules.are_limited(plain.garage.stays, limit, limited.garage.stays)
+  require plain.counts.used.is_empty(), limited.counts.used.is_empty()
+  require if whose is some(:tenant(index)) {
+    index < plain.tenants.size and index < limited.tenants.size
+  }
+
+  claim are_alike(plain, limited, whose, second)
+
+  crowd.counts_only_tighten(crowd_of(plain, whose), second)
+  crowd.counts_only_tighten(crowd_of(limited, whose), second)
+  crowd_has_its_own(plain, whose, stay => stays.is_complete_at(stay, second))
+  crowd_has_its_own(limited, whose, stay => stays.is_complete_at(stay, second))
+  crowd_has_its_own(plain, whose, stay => stay.window.has(second))
+  crowd_has_its_own(limited, whose, stay => stay.window.has(second))
 }
 
 proof fn stays_are_the_real_cars(garage: Garage, month: Month, whose: Whose) {
