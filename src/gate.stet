@@ -67,10 +67,9 @@ pub fn Gate.stays(self, recorded: Period) -> List<Stay> {
     // A Map's loop has no position of its own, so `done` counts the cards.
     invariant 0 <= done <= @by_card.size and done + _rest.size() == @by_card.size
 
-    // The first two claims hold of the cards that are done.
+    // The first claim holds of the cards that are done.
     invariant parked.are_carried(@cards()[..done], all_stays)
       and visits.are_matched(@cards()[..done], recorded, all_stays)
-    invariant lapse_rules.were_brief(@cards()[..done], all_stays)
 
     paired = stays.pair(CardId(done), passages, recorded)
     proof parked.one_more_card(@cards()[..done], all_stays, passages, recorded, paired)

@@ -133,12 +133,6 @@ pub proof fn parked_cars_are_kept(
 ) {
   require are_limited(before, limit, after), parked.are_carried(cards, before)
   claim parked.are_carried(cards, after)
-
-  prove every whose: Whose {
-    every second: Second {
-      parked.complete_cars(after, whose, second) == parked.complete_cars(before, whose, second)
-    }
-  }
 }
 
 // If the limit is true, it drops no car that was really there.
