@@ -24,6 +24,8 @@ The report has lines like these:
   what's unattributed and the garage. `lower` and `upper` are the cars at the start of the hour, and
   add up to the garage's. The other columns cover the whole hour.
 - `--statement 'Acme Legal'` prints that tenant's statement in place of the report. See below.
+- `--visitor-limit 4` takes a visitor with a missed record to have stayed for at most 4 hours. It
+  works with the report, `--hourly` and `--statement`. See below.
 - `--zone America/Chicago` follows the garage's clock changes, and allows times with a UTC offset.
   Without it, times are taken as they're written.
 - You can name several gate files. Include a few days on each side of the month, so that cars that
@@ -62,6 +64,25 @@ stays. The name has to be just as it is in the allotments. It can't be used with
   whole, even if it begins or ends in another month.
 - The third has the tenant's entries with no exit and exits with no entry on the reported days,
   whether or not it was over.
+
+## The visitors' limit
+
+A ticket is used once, so a visitor whose exit was missed stays in the upper figure to the end of the
+records. `--visitor-limit HOURS`, a whole number from 1 up, ends that doubt. With a limit of 4:
+
+- A visitor that came at 09:00:00 and has no exit is last counted at 12:59:59.
+- A visitor that left at 15:00:00 and has no entry is first counted at 11:00:00.
+- Doubt that's already shorter stays as it is, and tenants' cars have no limit.
+- A visitor with both its records is counted for its whole stay, however long, since the records show
+  that it was there.
+
+The hours are time that really passed, whatever the clocks did. Hand counts are weighed against what
+the limit leaves. A missed record is still counted as missed, and its stay's length is still unknown.
+The report's last section gives the limit, but the hourly table and a statement don't.
+
+**The figures then rest on the limit.** Where a record was missed, it's your word for what happened,
+as a hand count is. If such a visitor stayed longer, the upper figure lacks its car. A true hand count
+can then be set aside, or can take that car for a tenant's and put the tenant over wrongly.
 
 ## Warnings
 
@@ -106,11 +127,12 @@ A hand count shows how many of those doubtful cars were there. The ones that had
 the ones that were there had been there since their entry. What a count shows about the garage but
 not about any one tenant, or about the visitors, is listed as *unattributed*.
 
-All this rests on five conditions, which no records can confirm. Every visit has its entry or its
+All this rests on six conditions, which no records can confirm. Every visit has its entry or its
 exit on record, at its true time (leaving and coming back at one recorded time doesn't end a visit).
 A card is one car at a time. No missed exit is followed by a missed entry of the same card, which
 looks like one long stay. No card passes the same way twice at one recorded time, which looks like a
-repeated row. The hand counts that are used are true.
+repeated row. The hand counts that are used are true. With `--visitor-limit`, no visitor's stay that's
+taken to have a missed record lasted longer than the limit.
 
 ## Limits
 
@@ -124,7 +146,8 @@ repeated row. The hand counts that are used are true.
   or includes a car with no record at all, that car can be taken for one whose exit was missed. Its
   tenant can then be reported over wrongly.
 - **A car that leaves and comes back at one recorded time stays in doubt.** The records put it only in
-  the upper figure, even overnight, so its tenant's time over can be too low.
+  the upper figure, even overnight, so its tenant's time over can be too low. Its entry before and its
+  exit after each count as having a missed record, so for a visitor the limit applies to both.
 - **A time in the hour that the clocks repeat is the first of the two,** unless it has a UTC offset. If
   it was the second, a tenant can be reported over wrongly for up to that hour.
 - **A day with no gate records counts as quiet.** If its export was left out, the figures lack that
@@ -139,7 +162,8 @@ repeated row. The hand counts that are used are true.
 The proofs start from each card's records and the hand counts, as they were read, and end at the
 month's figures. The report, the hourly table and a statement can only be given a month that was made
 from those. The proofs take it that repeats of a row were given the same holder. The main claims are in
-src/rules.stet, src/totals.stet, src/reliability.stet, src/spell_rules.stet and src/statement.stet.
+src/rules.stet, src/totals.stet, src/reliability.stet, src/spell_rules.stet, src/lapse_rules.stet and
+src/statement.stet.
 
 Whatever really happened:
 
@@ -147,7 +171,11 @@ Whatever really happened:
 - Pairing a card's records drops none of them, and makes up or repeats no stay. A stay is complete
   just when an entry's next record is an exit. At one recorded time, the entry counts as the first.
 - A car is in its party's lower figure and the garage's from its entry until that exit, however many
-  nights later. Without hand counts, no other car is.
+  nights later, and whatever the visitors' limit. Without hand counts, no other car is.
+- A visitor's missed record never leaves a car in doubt for longer than the limit. The limit cuts just
+  the seconds of that doubt that are beyond it, and changes no other stay. With no limit, none changes.
+- Without hand counts, the limit changes no tenant's lower or upper figure at any second, and no lower
+  figure of the garage's or the visitors'.
 - Each second of the days that are reported is in exactly one hour, and has exactly one pair of
   figures for the garage, each tenant and the visitors.
 - A tenant's time over is just the seconds at which its lower figure exceeds that day's allotment.
@@ -155,8 +183,8 @@ Whatever really happened:
   capacity. Both hold for each hour and for the month's total.
 - Without hand counts, the tenants' and visitors' figures add up to the garage's. With them, they add
   up with what's unattributed, but only because that's defined as the difference.
-- Hand counts never make a figure wider than the records alone do. Each is either used or set aside,
-  and one that the records rule out is never used. If all are set aside, they change nothing.
+- Hand counts never make a figure wider than the records and any limit do. Each is either used or set
+  aside, and one that those rule out is never used. If all are set aside, they change nothing.
 - The number of weekdays with no gate records is above 0 just when a reported weekday has none. That
   of low hand counts is above 0 if a count on a reported day, plus its margin, is below the cars with
   complete stays at that time.
@@ -171,7 +199,7 @@ Whatever really happened:
 - In each spell, more listed stays are under way than the allotment for all but just the time by hand
   count.
 
-On the five conditions, and no matter when the missed cars came and went:
+On the six conditions, and no matter when the missed cars came and went:
 
 - The number of cars that were really there is within the lower and upper figures at every second, for
   the garage, each tenant and the visitors.
@@ -205,15 +233,17 @@ that it never stops.
 - The report's other figures (most cars, while full, days, by up to, the days that were full, typical
   days and lengths of stay), and writing all figures out. They're compared with a plain model on
   generated records, without hand counts. The typical days' unattributed column is tested on examples.
+- Reading `--visitor-limit`, and its line in the report. Half of the generated garages that are compared
+  with the plain model have a limit.
 - Finding a statement's tenant by name, its heading and warnings, each stay's card, the order of its
   stays and missed records, and writing it out. On generated records it's compared with the plain
   model, and with hand counts also with the report and the hourly table.
-- A script simulates a garage of 1,700 spaces, with hand counts and without. It compares the hourly
-  table with what really happened, the report's time full and time over with both, and one tenant's
-  statement with the report and the gate's records.
+- A script simulates a garage of 1,700 spaces, with hand counts and without, and once with a visitors'
+  limit. It compares the hourly table with what really happened, the report's time full and time over
+  with both, and one tenant's statement with the report and the gate's records.
 
 Two months of that garage (210,000 records) take half a second, or 5 seconds if no visitor's exit is
 recorded. A year (1.3 million) takes 9 seconds and 190 MB. The time grows faster than the number of
 hand counts does: with one every hour, the two months take half a minute.
 A statement takes about as long as the report, unless it's huge: one with 600,000 spells takes 4
-seconds and 600 MB.
+seconds and 600 MB. A visitors' limit didn't slow any run that was timed.
