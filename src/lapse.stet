@@ -1,6 +1,6 @@
 // The visitors' limit, which cuts short the doubt that a visitor's missed record leaves.
 import ./calendar { hour_seconds }
-import ./lapse_rules { are_limited, is_limited, leave_no_longer_doubt }
+import ./lapse_rules { are_limited, leave_no_longer_doubt }
 import ./period { Period }
 import ./stays { Stay }
 

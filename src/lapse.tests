@@ -1,6 +1,6 @@
 // These tests run the real main, with `--visitor-limit`.
 import random
-import server/scenarios { CommandResult, run_command, write_file }
+import server/scenarios { run_command, write_file }
 import ./main
 import ./worlds { World, names, random_world }
 

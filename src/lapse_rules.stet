@@ -3,7 +3,7 @@
 import ./lapse { Hours }
 import ./parked
 import ./period { Period, Second }
-import ./stays { Passage, Stay, Whose, are_paired, is_among, is_complete_at, stands_for, was_there }
+import ./stays { Passage, Stay, Whose, are_paired, stands_for }
 import ./visits { came_at, is_faithful, is_same_visit, left_at }
 
 // The stay is a visitor's, one of its records was missed, and the other is too far from this
