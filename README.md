@@ -159,56 +159,56 @@ taken to have a missed record lasted longer than the limit.
 
 ## What's proved
 
-The proofs start from each card's records and the hand counts, as they were read, and end at the
-month's figures. The report, the hourly table and a statement can only be given a month that was made
-from those. The proofs take it that repeats of a row were given the same holder. The main claims are in
-src/rules.stet, src/totals.stet, src/reliability.stet, src/spell_rules.stet, src/lapse_rules.stet and
-src/statement.stet.
+The proofs start from the records and hand counts as they were read, and end at the month's figures.
+**Reading the files, giving each record its card's holder, local time and printing are only tested,**
+and every rule here relies on them. A *complete* stay is one with both an entry and an exit.
 
 Whatever really happened:
 
-- A month gets figures just when it has a gate record. Which month a time is in is only tested.
+- A month gets figures just when it has a gate record.
 - Pairing a card's records drops none of them, and makes up or repeats no stay. A stay is complete
   just when an entry's next record is an exit. At one recorded time, the entry counts as the first.
-- A car is in its party's lower figure and the garage's from its entry until that exit, however many
-  nights later, and whatever the visitors' limit. Without hand counts, no other car is.
+- A complete stay is in the lower figure from its entry until its exit, however many nights later, and
+  whatever the visitors' limit. Without hand counts, no other car is.
 - A visitor's missed record never leaves a car in doubt for longer than the limit. The limit cuts just
-  the seconds of that doubt that are beyond it, and changes no other stay. With no limit, none changes.
-- Without hand counts, the limit changes no tenant's lower or upper figure at any second, and no lower
-  figure of the garage's or the visitors'.
-- Each second of the days that are reported is in exactly one hour, and has exactly one pair of
-  figures for the garage, each tenant and the visitors.
+  the doubt that's beyond it, and changes no other stay.
+- Without hand counts, the limit changes none of a tenant's figures, and nobody's lower figure.
+- Each second of the reported days is in exactly one hour. It has exactly one lower and one upper
+  figure for the garage, for each tenant and for the visitors.
 - A tenant's time over is just the seconds at which its lower figure exceeds that day's allotment.
-  The time full is just those at which the garage's lower figure, or its upper one, reaches the
-  capacity. Both hold for each hour and for the month's total.
+  The garage is surely full just when its lower figure reaches the capacity, and possibly full just
+  when its upper one does. Both times are right for each hour and for the month's total.
 - Without hand counts, the tenants' and visitors' figures add up to the garage's. With them, they add
   up with what's unattributed, but only because that's defined as the difference.
-- Hand counts never make a figure wider than the records and any limit do. Each is either used or set
-  aside, and one that those rule out is never used. If all are set aside, they change nothing.
-- The number of weekdays with no gate records is above 0 just when a reported weekday has none. That
-  of low hand counts is above 0 if a count on a reported day, plus its margin, is below the cars with
-  complete stays at that time.
-- Looking up a day's allotment or a card's holder gives the one whose dates cover that day, or else no
-  spaces, or the visitors.
+- Hand counts never widen a figure. Each is either used or set aside, and it's never used if the
+  records and the limit rule it out. If all are set aside, they change nothing.
+- The check for a missing export trips just when a reported weekday has no gate record. The check for
+  low hand counts always trips if a count on a reported day, plus its margin, is below the cars with
+  complete stays. Their exact numbers, and giving the warnings, are only tested.
+- A day's allotment, or a card's holder, is the one whose dates cover that day. If there's none, the
+  tenant has no spaces, or the card is a visitor's.
 - A statement's spells are just the seconds at which the tenant is over, in order, and their lengths
   add up to the report's time over. Two touch only where the number of spaces changes. Each has the
   right allotment, highest lower figure, time while full and time by hand count.
-- The stays that are picked for a statement are just the tenant's complete ones that share a second
-  with a spell, and its missed records on the reported days, each once. None is another tenant's or a
-  visitor's. Giving a record its holder, and printing the rows, are only tested.
-- In each spell, more listed stays are under way than the allotment for all but just the time by hand
-  count.
+- A statement lists just the tenant's complete stays that share a second with a spell, and its missed
+  records on the reported days, each once. It lists no stay that's counted as anyone else's. A stay
+  counts as the holder's at its entry, so if the card changed hands, the exit may be the next holder's.
+- Throughout a spell, the listed stays exceed the allotment, except for just the time by hand count.
 
-On the six conditions, and no matter when the missed cars came and went:
+On the six conditions under "How the figures are made", and no matter when the missed cars came and
+went:
 
 - The number of cars that were really there is within the lower and upper figures at every second, for
-  the garage, each tenant and the visitors.
-- At any second for which a tenant is found over, it really had more cars there than that day's
-  allotment. So its time over is never more than the real one, and it really was over throughout each
-  spell. The real time full is within its range.
+  the garage, each tenant and the visitors. That the range is no wider than it need be is only tested.
+- Whenever a tenant is found over, it really had more cars there than that day's allotment. So its
+  time over is never more than the real one, though it can be less.
+- The real time full is within its range.
 - The tenants' and visitors' real cars add up to the garage's.
-- If all the hand counts are true, none is set aside, unless the gate records don't cover its day.
-  The number of low hand counts is then 0.
+- If all the hand counts are true, none is set aside on a day that the gate records cover, and none is
+  taken for too low.
+
+The main claims are in src/rules.stet, src/totals.stet, src/reliability.stet, src/spell_rules.stet,
+src/lapse_rules.stet and src/statement.stet. They assume that repeats of a row were given one holder.
 
 ## What's checked on every run
 
@@ -231,8 +231,9 @@ that it never stops.
   set aside changes nothing when others are used, that the order of the counts makes no difference,
   and that what's unattributed only tightens the garage's figures.
 - The report's other figures (most cars, while full, days, by up to, the days that were full, typical
-  days and lengths of stay), and writing all figures out. They're compared with a plain model on
-  generated records, without hand counts. The typical days' unattributed column is tested on examples.
+  days, lengths of stay and the numbers of missed records), that an upper figure is no higher than the
+  records call for, and writing all figures out. They're compared with a plain model on generated
+  records, without hand counts. The typical days' unattributed column is tested on examples.
 - Reading `--visitor-limit`, and its line in the report. Half of the generated garages that are compared
   with the plain model have a limit.
 - Finding a statement's tenant by name, its heading and warnings, each stay's card, the order of its
