@@ -76,3 +76,76 @@ in January 2026, every hand count is true, and **there was no warning**.
    17:00, and P2 goes out and in at 12:00. A's time over is `none`, where it was really 9h.
 9. **The repeated hour can put a tenant over.** In Chicago on 1 November, P1 leaves at the first 01:40
    and P2 comes at the second 01:10, with no offsets. A is over for 30m.
+
+## 2027-01-07, second review, at 5d7c492
+
+The code is the same as above, so the numbers go on from there. Two bugs: another slow case, and a
+small one in reading. No panic was found, and no figure that SPEC.md, README.md or NOTES.md rules out.
+
+### What was tried
+- 6,000 made-up garages with up to 25 hand counts each, most of them at the very edge of what's possible
+  or one car past it. They had margins, limits, clock changes, a leap day, and cards and allotments that
+  change in mid-month. The garage's figures, its time and days full, and the counts set aside all matched
+  an exact solver. Typical days, each tenant's row and its statement agreed with that solver, the hourly
+  table and each other.
+- Text that resembles a time: ranges, AM and PM, zone names, fractions, 24:00 and a leap second.
+- Tenants' names with commas, quotes, line breaks, wide letters and control characters, in all three
+  forms. Empty options, no tenants at all, and the largest numbers.
+- Up to 2,000 tenants, a year of counts that are each off by up to 3 cars, and the gaps below.
+
+### Bug 2: with hundreds of tenants, occasional hand counts make a report take minutes
+Unlike bug 1, this has ordinary records and under one count a day. Make that year of 1,700 spaces, leave
+the visitors' exits in, and let 500 of its 2,000 permit holders rent one space each in their own name.
+
+    awk -v days=364 -v tenants=40 -v cards=50 -v visitors=1000 -v capacity=1700 \
+      -v missed=0.03 -v hidden=0 -f test/simulate.awk
+    awk -F, 'NR > 1 && NR <= 501 { print $1 ",1" }' permits.csv >> allotments.csv
+    awk -F, 'NR == 1 { print; next } { print $1 "," (NR <= 501 ? $1 : $2) }' permits.csv > own.csv
+    tmp/main gate.csv --month 2026-06 --capacity 1700 \
+      --allotments allotments.csv --permits own.csv --counts counts.csv
+
+It should take seconds. These are the records and counts for which README.md gives 9 seconds, and it
+doesn't say that the number of tenants matters. **It took 99 seconds, or 131 with a margin of 3 on each
+count,** against 2 without `--counts`. With the same cars and counts, February's report took 11 seconds
+for 40 tenants and 45 for 200. Try a cure for bug 1 on this too.
+
+### Bug 3: a space beside a quoted cell is refused
+With both tenants in the allotments, give these permits:
+
+    card, tenant
+    P1, A
+    P2, "Smith, Jones"
+
+They should be read, since NOTES.md says that spaces of any kind around a cell are ignored, and this name
+can't be written without quotes. The program exits with 1 and `line 3: an unquoted cell contains a
+quote`. A space after the closing quote is refused too. It's a small bug, as it gives no wrong figure.
+
+### For the owner to decide
+README.md or NOTES.md names or implies each of these, so none is counted as a bug. Each was seen, with
+**no warning**, and every hand count is true. Unless it says otherwise, tenant A has 1 space, and on
+5 January its P1 comes at 08:00 and leaves unrecorded before 09:00, and its P2 parks from 09:00 to 18:00.
+So A is never really over.
+
+10. **A count's time that's written as a range is read as a UTC offset.** A visitor parks from 09:30 to
+    11:00, and the attendant writes `2026-01-05 10:00-10:30,2`. Without `--zone`, the error says to add
+    it. With `--zone America/Chicago`, the count moves to 14:30, and A is over for 5h 30m 01s. With
+    `10:00` or `10:30`, it isn't. Even an offset that no zone has is taken, as in `22:00-23:00`.
+11. **One mistyped year, or an export that's missing from the next month, can put a tenant over.** Move
+    P1 and P2 to the 30th, and count 1 car on 2 February at 11:00. With January's records alone, A isn't
+    over. Add one visitor's record dated 2062, or one visitor's stay on 9 February, and it's over for
+    9h. The count is then used though its day has no records, and only January's days get a warning.
+12. **Cars that share one card are taken for one car.** A plate reader writes `NOREAD` for three cars
+    that come at 09:00, 09:10 and 09:20, and leave six hours later. A garage of 3 spaces "was never
+    full", with at most 1 car, and a count of 3 at noon is set aside. With the first two of them, P1 and
+    P2, that count puts A over for 3h 00m 01s.
+13. **A car that's stored for the whole of the records is charged to a tenant.** It has no record, so a
+    count of 1 at 23:00 takes it for P1, and A is over for 9h.
+14. **A count in the next month that disproves a stay gives no warning.** Move P1 and P2 to the 30th,
+    and give P1 an exit on 2 February whose entry was missed. A count of 0 on 1 February shows that it
+    wasn't one stay, but A's January statement has 9h over, and no word of that count. The same count
+    on 31 January gives the warning.
+15. **A card that's read twice shows as missed records.** P1 alone is read in at 08:00:00 and 08:00:02,
+    and out at 17:00:00 and 17:00:03. The statement that goes to A lists a missed exit and a missed entry.
+16. **A car can be unattributed when only one tenant could own it.** The only cars are A's: P1 with just
+    an entry at 08:00, P2 with just an exit at 18:00, and P3 from 07:00 to 19:00. Counts of 2 at 10:00,
+    12:00 and 14:00 each show that A was over, but it has "1 to 3" cars and no time over.
