@@ -1,0 +1,90 @@
+// These tests run the real main, with hand counts that the gate records don't reach.
+import server/scenarios { run_command, write_file }
+import ./main
+
+const january = "gate --allotments allotments --permits permits --month 2026-01 --capacity 2"
+
+fn with_records(rows: Str, scene: fn()) {
+  scenarios.run(main.main, autostart: false, () => {
+    write_file("gate", "time,direction,card\n{rows}")
+    write_file("allotments", "tenant,spaces\nAcme,1\n")
+    write_file("permits", "card,tenant\nA1,Acme\nA2,Acme\nA3,Acme\n")
+    scene()
+  })
+}
+
+fn output(counts: Str, options: Str) -> Text {
+  write_file("counts", "time,cars,margin\n{counts}")
+  result = run_command("{january} --counts counts {options}")
+  expect result.exit_code == 0
+  result.stdout
+}
+
+test "a count before the first record or after the last puts no tenant over" with scenarios {
+  rows = """
+    2026-01-28 12:00,in,A2
+    2026-01-28 15:00,out,A2
+    2026-01-28 17:00,out,A3
+    2026-01-29 08:00,in,A1
+    2026-01-30 09:00,in,A2
+    2026-01-30 17:00,out,A2
+    2026-02-02 07:00,in,T1
+    """
+  with_records(rows, () => {
+    counts = "2026-01-28 09:00,1,\n2026-02-02 11:00,2,\n"
+    expect output(counts, "--statement Acme") == """
+      STATEMENT FOR Acme, January 2026
+      2026-01-28 to 2026-01-31
+
+      TIME OVER ALLOTMENT: none
+
+      STAYS IN THAT TIME: none
+
+      MISSED RECORDS: 2
+      Card             Recorded  Missing
+      A3    2026-01-28 17:00:00    entry
+      A1    2026-01-29 08:00:00     exit
+
+      """
+    expect output(counts, "").contains("Hand counts used, from any month: 2\n")
+  })
+}
+
+test "a count on a day with no records only caps the cars, and is tested as written"
+    with scenarios {
+  rows = """
+    2026-01-30 07:00,in,A3
+    2026-01-30 08:00,in,A1
+    2026-01-30 09:00,in,A2
+    2026-01-30 18:00,out,A2
+    2026-02-09 10:00,in,T1
+    2026-02-09 11:00,out,T1
+    """
+  with_records(rows, () => {
+    report = output("2026-01-31 11:00,1,\n2026-02-02 11:00,1,\n2026-02-03 11:00,2,\n", "")
+    expect report.contains("""
+      2026-01-30   0h 00m 00s    16h 00m 00s     1 to 3
+      2026-01-31   0h 00m 00s    11h 00m 00s     0 to 2
+      """)
+    expect report.contains("Acme            1     1 to 3       none\n")
+    expect report.ends_with("""
+      Hand counts used, from any month: 2
+      Hand counts set aside, from any month: 1
+        2026-02-03 11:00: counted 2, but the records and earlier counts allow 0 to 1
+
+      """)
+  })
+}
+
+test "a count has its full force from the first record's second to the last's" with scenarios {
+  (missed, time, over) = each(
+    ("08:00,in", "18:00:00", "9h 00m 00s"),
+    ("08:00,in", "18:00:01", "none"),
+    ("19:00,out", "09:00:00", "9h 00m 00s"),
+    ("19:00,out", "08:59:59", "none"),
+  )
+  with_records("2026-01-05 {missed},A1\n2026-01-05 09:00,in,A2\n2026-01-05 18:00,out,A2\n", () => {
+    expect output("2026-01-05 {time},1,\n", "--statement Acme")
+      .contains("TIME OVER ALLOTMENT: {over}\n")
+  })
+}
