@@ -1,4 +1,5 @@
 // These tests run the real main, with hand counts that the gate records don't reach.
+import random
 import server/scenarios { run_command, write_file }
 import ./main
 
@@ -86,5 +87,66 @@ test "a count has its full force from the first record's second to the last's" w
   with_records("2026-01-05 {missed},A1\n2026-01-05 09:00,in,A2\n2026-01-05 18:00,out,A2\n", () => {
     expect output("2026-01-05 {time},1,\n", "--statement Acme")
       .contains("TIME OVER ALLOTMENT: {over}\n")
+  })
+}
+
+// Hours are numbered on the garage's clocks, from the start of the first of these days.
+const dates: List<Text> = ["2026-01-29", "2026-01-30", "2026-01-31", "2026-02-01", "2026-02-02"]
+
+fn written(hour: Int) -> Text { "{dates[hour / 24]} {(hour % 24).zero_pad(2)}:00" }
+
+fn random_hour(edit rng: random.Rng, days: Int) -> Int {
+  24 * rng.below(days) + [0, 8, 12, 23][rng.below(4)]
+}
+
+data Row { hour: Int, cars: Int, margin: Int }
+
+fn Row.is_beyond(self, records: [Int]) -> Bool {
+  records.all(hour => hour < @hour)
+    or records.all(hour => hour > @hour)
+    or records.all(hour => hour / 24 != @hour / 24)
+}
+
+fn file_of(rows: [Row]) -> Text {
+  rows.map(row => "{written(row.hour)},{row.cars},{row.margin}\n").join("")
+}
+
+// The garage's lower and upper figures in the hourly table, if that hour is reported.
+fn garage_at(hour: Int, table: Str) -> (Int, Int)? {
+  lines = table.lines()
+  line =
+    try lines.first_where(line => line.starts_with(written(hour)) and line.contains(",garage,"))
+  numbers = line.split(',').filter_map(cell => cell.to_int())
+  (numbers[0], numbers[1])
+}
+
+test "a count says all that's written just where the records reach it" (seed: u64) with scenarios {
+  var rng = random.new(seed)
+  records =
+    List.filled_by(1 + rng.below(8), index => random_hour(edit rng, if index == 0 { 3 } else { 5 }))
+  rows = records.map(hour => "{written(hour)},{["in", "out"][rng.below(2)]},A{rng.below(6)}\n")
+  hours = Set.of(List.filled_by(1 + rng.below(8), _ => random_hour(edit rng, 5)))
+  counts = hours.map(hour => Row { hour, cars: rng.below(4), margin: rng.below(3) / 2 })
+  in_zone = ["", "--zone America/Chicago", "--zone Asia/Tokyo"][rng.below(3)]
+  with_records(rows.join(""), () => {
+    report = output(file_of(counts), in_zone)
+    table = output(file_of(counts), "{in_zone} --hourly")
+    used = counts.filter(row => not report.contains("\n  {written(row.hour)}"))
+    for row in used.filter(row => not row.is_beyond(records)) {
+      if garage_at(row.hour, table) is some((lower, upper)) {
+        expect row.cars - row.margin <= lower and upper <= row.cars + row.margin
+      }
+    }
+
+    // A count of no cars with a margin says only that there were no more than that.
+    capped = used.map(row => {
+      if row.is_beyond(records) {
+        Row { ..row, cars: 0, margin: row.cars + row.margin }
+      } else {
+        row
+      }
+    })
+
+    expect table == output(file_of(capped), "{in_zone} --hourly")
   })
 }

@@ -11,6 +11,7 @@ import ./month { Garage, HourFigures, Month }
 import ./occupancy { Occupancy }
 import ./parked { parked_cars }
 import ./period { Second }
+import ./reach
 import ./stays { Party, Stay, Whose, real_cars }
 import ./timeline { Timeline }
 import ./visits { cars_inside }
@@ -18,8 +19,15 @@ import ./visits { cars_inside }
 // The conditions in NOTES.md, on which the figures say something about the real cars.
 pub spec fn meets_conditions(garage: Garage, month: Month) -> Bool {
   has_faithful_cards(garage) and every count in month.occupancy.counts.used {
-    if month.recorded.has(count.at) { is_true(count, garage) }
+    if month.recorded.has(count.at) { may_be_true(count, garage) }
   }
+}
+
+// Rule 16. Where the gate's records don't reach, a true count may include any number of cars that
+// they know nothing of.
+pub spec fn may_be_true(count: Count, garage: Garage) -> Bool {
+  if reach.is_reached(count.at, garage.gate.cards(), garage.local) { return is_true(count, garage) }
+  cars_inside(garage.gate.cards(), none, count.at) <= count.cars.upper
 }
 
 // All of them but the one on hand counts.
