@@ -31,6 +31,8 @@
 14. With `--visitor-limit`, a visitor's missed record never leaves a car in doubt for longer than the
     limit. Without it, no doubt is cut short.
 15. Without hand counts, the limit changes no tenant's figures.
+16. A hand count before the first gate record, after the last, or on a local day with none is never
+    taken to show that a car was there.
 
 What rules 1 and 2 say about the real cars rests on six conditions, which no records can confirm:
 - Every visit has its entry or its exit on record, at its true time. Leaving and coming back at one
@@ -40,7 +42,8 @@ What rules 1 and 2 say about the real cars rests on six conditions, which no rec
   lower figure has a car that was away, and its tenant can be reported over when it wasn't.
 - No card comes in twice, or goes out twice, within one second, or one minute if the times have no
   seconds. That looks like a repeated row, so the upper figure can lack a car that was there.
-- Each hand count that's used is true, within its margin.
+- Each hand count that's used is true, within its margin. One under rule 16 may also include cars that
+  have no record, which the figures then leave out.
 - With `--visitor-limit`, no visitor's stay that's taken to have a missed record lasted longer than
   the limit.
 
@@ -66,7 +69,8 @@ The owner settled the first six, and README.md gives the limit of each.
   that's in doubt before or after them is in doubt across them. An entry and an exit with such a pair
   between them are taken as a missed exit and then a missed entry.
 - A hand count is taken after any gate records of the same second.
-- A hand count on a day that the gate records don't cover is set aside, unless it allows for no cars.
+- A hand count on a day before the first gate record's or after the last one's is set aside, unless it
+  allows for no cars.
 - A car with no exit by the end of the records is in doubt from its entry, since its exit may have
   been missed. A car with no earlier record before its exit is in doubt from the start of the records.
   For a visitor, `--visitor-limit` cuts both short.

@@ -127,6 +127,12 @@ A hand count shows how many of those doubtful cars were there. The ones that had
 the ones that were there had been there since their entry. What a count shows about the garage but
 not about any one tenant, or about the visitors, is listed as *unattributed*.
 
+The records can't tell a quiet gate from a missing export. So they don't *reach* a count that's before
+the first gate record, after the last, or on a local day that has none, in any month. Such a count shows
+only that there were no more cars than it says, plus its margin, and never that a car was there. It's
+still set aside if the records and earlier counts rule it out as it's written, and is otherwise among
+those used. A count at the very second of the first or last record has its full force.
+
 All this rests on six conditions, which no records can confirm. Every visit has its entry or its
 exit on record, at its true time (leaving and coming back at one recorded time doesn't end a visit).
 A card is one car at a time. No missed exit is followed by a missed entry of the same card, which
@@ -145,6 +151,9 @@ taken to have a missed record lasted longer than the limit.
 - **A hand count can put a tenant over, and has no margin unless you give one.** If it's one too high,
   or includes a car with no record at all, that car can be taken for one whose exit was missed. Its
   tenant can then be reported over wrongly.
+- **A gap in the records within a day goes unseen.** If an export lacks some hours of a day, and there
+  are records before and after them, a count in those hours has its full force. Cars that came in the
+  gap can then put a tenant over wrongly.
 - **A car that leaves and comes back at one recorded time stays in doubt.** The records put it only in
   the upper figure, even overnight, so its tenant's time over can be too low. Its entry before and its
   exit after each count as having a missed record, so for a visitor the limit applies to both.
@@ -204,8 +213,11 @@ went:
   time over is never more than the real one, though it can be less.
 - The real time full is within its range.
 - The tenants' and visitors' real cars add up to the garage's.
-- If all the hand counts are true, none is set aside on a day that the gate records cover, and none is
-  taken for too low.
+- If all the hand counts are true, none is set aside from the first record's day to the last one's, and
+  none is taken for too low.
+
+All but the last of those still hold of the cars that have a record, however many other cars are in a
+count that the records don't reach. So those others never put a tenant over.
 
 The main claims are in src/rules.stet, src/totals.stet, src/reliability.stet, src/spell_rules.stet,
 src/lapse_rules.stet and src/statement.stet. They assume that repeats of a row were given one holder.
@@ -227,6 +239,7 @@ that it never stops.
   garages, the garage's are the tightest possible, and exactly the impossible counts are set aside. So
   are a tenant's the tightest if only exits were missed. With missed entries too, they may be wider
   than they need be.
+- That a count that the records reach has its full force, and that any other still caps the figures.
 - That one more count only tightens the figures, unless it gets another set aside. That a count that's
   set aside changes nothing when others are used, that the order of the counts makes no difference,
   and that what's unattributed only tightens the garage's figures.

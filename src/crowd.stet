@@ -191,7 +191,22 @@ fn Crowd.doubtful_cars(self, period: Period, near_exits: Nearby, near_entries: N
 // A hand count that can't be true, and what the records and the earlier counts allow instead.
 pub data Conflict { count: Count, allowed: Bounds }
 
-pub data Verdicts { used: List<Count> = [], set_aside: List<Conflict> = [] }
+// The counts are as they were written. `unreached` has the times that the gate's records don't
+// reach.
+pub data Verdicts { unreached: Set<Second>, used: List<Count> = [], set_aside: List<Conflict> = [] }
+
+// What a count shows about the cars that have a record. If the records don't reach it, any of the
+// cars that were counted may have none.
+fn shown_by(count: Count, unreached: Set<Second>) -> Bounds {
+  if unreached.has(count.at) { Bounds { ..count.cars, lower: 0 } } else { count.cars }
+}
+
+// All that the counts in use are taken to show is true.
+pub spec fn Verdicts.are_right(self, all_stays: [Stay]) -> Bool {
+  every count in @used {
+    is_within(real_cars(all_stays, count.at), shown_by(count, @unreached))
+  }
+}
 
 // Each of the counts is either used or set aside, and for good reason.
 pub spec fn Verdicts.are_on(self, counts: [Count], all_stays: [Stay]) -> Bool {
@@ -206,7 +221,7 @@ pub spec fn Verdicts.are_fair(self, all_stays: [Stay]) -> Bool {
     and every conflict in @set_aside {
       recorded_figures(all_stays, conflict.count.at).lower <= conflict.allowed.lower
     }
-    and if are_true(@used, all_stays) {
+    and if @are_right(all_stays) {
       every conflict in @set_aside {
         not is_within(real_cars(all_stays, conflict.count.at), conflict.count.cars)
       }
@@ -219,12 +234,12 @@ pub spec fn fits_the_records(count: Count, all_stays: [Stay]) -> Bool {
 }
 
 // Tightens the figures with every count that can be true, and sets the others aside.
-pub fn Crowd.tighten(edit self, counts: [Count]) -> Verdicts {
-  claim identical(@stays, old @stays)
+pub fn Crowd.tighten(edit self, counts: [Count], unreached: Set<Second> = Set()) -> Verdicts {
+  claim identical(@stays, old @stays) and identical(result.unreached, unreached)
   claim result.used.size + result.set_aside.size == counts.size
 
   // Only a false count that was used can make a figure wrong.
-  claim if (old self).is_right() and are_true(result.used, @stays) { @is_right() }
+  claim if (old self).is_right() and result.are_right(@stays) { @is_right() }
 
   // If all the counts are true, none is set aside.
   claim if (old self).is_right() and are_true(counts, @stays) { result.set_aside.is_empty() }
@@ -236,7 +251,7 @@ pub fn Crowd.tighten(edit self, counts: [Count]) -> Verdicts {
 
   // Taken in order of time, a count that fits the figures so far always has some history behind it.
   // Of those at one time, the lowest goes first.
-  var verdicts = Verdicts {}
+  var verdicts = Verdicts { unreached }
   ordered = counts.sorted_by(count => (count.at, count.cars.upper, count.cars.lower))
   for index, count in ordered {
     invariant is_permutation(
@@ -244,7 +259,7 @@ pub fn Crowd.tighten(edit self, counts: [Count]) -> Verdicts {
       ordered[..index],
     )
     invariant if (old self).is_right() { verdicts.are_fair(@stays) }
-    invariant if (old self).is_right() and are_true(verdicts.used, @stays) { @is_right() }
+    invariant if (old self).is_right() and verdicts.are_right(@stays) { @is_right() }
     invariant if (old self).is_right() and are_true(counts, @stays) {
       @is_right() and verdicts.set_aside.is_empty()
     }
@@ -252,7 +267,7 @@ pub fn Crowd.tighten(edit self, counts: [Count]) -> Verdicts {
     proof counts_only_tighten(self, count.at)
     allowed = @cars_at(count.at)
     if allowed.overlaps(count.cars) {
-      @use(count)
+      @use(Count { ..count, cars: shown_by(count, unreached) })
       verdicts.used.push(count)
     } else {
       verdicts.set_aside.push(Conflict { count, allowed })

@@ -145,13 +145,21 @@ test "the limit is time that really passed when the clocks change" with scenario
 test "a hand count is weighed against what the limit leaves" with scenarios {
   with_records("2026-03-02 08:00,in,A1\n2026-03-02 09:00,in,T1\n", () => {
     options = "--capacity 2 --counts counts --visitor-limit 4"
+
+    // This count is after the last record, so it doesn't show that A1 was there.
     write_file("counts", "time,cars\n2026-03-02 20:00,1\n")
-    expect changes(options, "tenant,Acme") == [
+    expect changes(options, "tenant,Acme")
+      == ["2026-03-02 00:00 0,0,0,0,1,0,,", "2026-03-02 08:00 0,1,0,1,1,0,,"]
+
+    write_file("later", "time,direction,card\n2026-03-02 22:00,in,T2\n")
+    expect changes("{options} later", "tenant,Acme") == [
       "2026-03-02 00:00 0,0,0,0,1,0,,",
       "2026-03-02 08:00 1,1,1,1,1,0,,",
       "2026-03-02 21:00 0,1,0,1,1,0,,",
     ]
-    expect changes(options, "unattributed,") == ["2026-03-02 00:00 0,0,,,,,,"]
+    for files in ["", "later"] {
+      expect changes("{options} {files}", "unattributed,") == ["2026-03-02 00:00 0,0,,,,,,"]
+    }
 
     write_file("counts", "time,cars\n2026-03-02 12:59:59,2\n2026-03-02 13:00,2\n")
     expect output(options).ends_with("""

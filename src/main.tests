@@ -223,8 +223,9 @@ test "a month inside the records is reported whole, however long it is" with sce
 test "a typical day shows the cars that a count can't attribute" with scenarios {
   with_tool(() => {
     write_file("gate", "time,direction,card\n2026-03-02 08:00,in,A1\n2026-03-02 08:00,in,T1\n")
+    write_file("later", "time,direction,card\n2026-03-02 10:00,in,T2\n")
     write_file("counts", "time,cars\n2026-03-02 09:00,1\n")
-    arguments = "{march} --counts counts"
+    arguments = "{march} later --counts counts"
     expect has_row(
       section(arguments, "TYPICAL WEEKDAY"),
       "09:00 0.0 to 1.0 0.0 to 1.0 +1.0 / -1.0 1.0 |#### |",
@@ -391,7 +392,7 @@ test "a count in another month, within its margin or too high gives no warning" 
 test "each low row counts, even if it's only an earlier count that it's below" with scenarios {
   with_tool(() => {
     // A1's entry was missed, and the first count shows that it had come.
-    write_file("gate", "time,direction,card\n2026-03-02 17:00,out,A1\n")
+    write_file("gate", "time,direction,card\n2026-03-02 07:00,out,T1\n2026-03-02 17:00,out,A1\n")
     write_file("counts", "time,cars\n2026-03-02 12:00,0\n2026-03-02 09:00,1\n2026-03-02 12:00,0\n")
     expect_warnings("{march} --counts counts", [low_counts(2)])
   })

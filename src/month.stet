@@ -10,6 +10,7 @@ import ./leases { Tenant }
 import ./occupancy { Occupancy, Snapshot, Timelines }
 import ./parked
 import ./period { Period, tiles }
+import ./reach
 import ./stays { Stay }
 import ./timeline { Timeline }
 import ./visits
@@ -49,6 +50,10 @@ pub spec fn Month.is_made_from(self, garage: Garage) -> Bool {
   garage.has_record_in(@name)
     and @has_stays_of(garage.gate, garage.visitor_limit)
     and @occupancy.counts.are_on(garage.counts, @occupancy.garage.stays)
+    and every count in garage.counts {
+      @occupancy.counts.unreached.has(count.at)
+        != reach.is_reached(count.at, garage.gate.cards(), garage.local)
+    }
     and @occupancy.tenants.size == garage.tenants.size
     and @has_hours_of(garage.local)
     and every figures in @hours { figures.follow(@occupancy) }
@@ -117,7 +122,8 @@ pub fn Month.of(garage: Garage, name: YearMonth) -> Month {
   all_stays = lapse.limited(paired, garage.visitor_limit)
   proof lapse_rules.parked_cars_are_kept(cards, before, garage.visitor_limit, all_stays)
   proof lapse_rules.real_cars_are_kept(cards, recorded, before, garage.visitor_limit, all_stays)
-  cars = Occupancy.of(all_stays, garage.counts, garage.tenants.size)
+  unreached = reach.unreached(garage.counts.map(count => count.at), garage.gate, garage.local)
+  cars = Occupancy.of(all_stays, garage.counts, garage.tenants.size, unreached)
   clock_hours = garage.local.hours_through(first_reported, last_reported)
   hours = clock_hours.map(hour => HourFigures {
     hour,

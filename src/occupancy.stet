@@ -1,6 +1,6 @@
 // The figures for the whole garage, for each tenant and for the visitors.
 import ./bounds { Bounds, is_within }
-import ./crowd { Crowd, Verdicts, are_true, recorded_figures }
+import ./crowd { Crowd, Verdicts, recorded_figures }
 import ./doubtful { Count }
 import ./period { Period, Second }
 import ./stays { Party, Stay, real_cars }
@@ -26,7 +26,7 @@ pub type Occupancy {
       and every tenant in @tenants { tenant.is_uncounted() }
   }
 
-pub spec fn Occupancy.has_true_counts(self) -> Bool { are_true(@counts.used, @garage.stays) }
+pub spec fn Occupancy.has_true_counts(self) -> Bool { @counts.are_right(@garage.stays) }
 
 fn is_known(party: Party, tenant_count: Int) -> Bool {
   match party {
@@ -39,13 +39,19 @@ pub spec fn have_known_parties(all_stays: [Stay], tenant_count: Int) -> Bool {
   every stay in all_stays { is_known(stay.party, tenant_count) }
 }
 
-pub fn Occupancy.of(take all_stays: List<Stay>, counts: [Count], tenant_count: Size) -> Occupancy {
+pub fn Occupancy.of(
+  take all_stays: List<Stay>,
+  counts: [Count],
+  tenant_count: Size,
+  unreached: Set<Second> = Set(),
+) -> Occupancy {
   require all_stays.all(stay => is_known(stay.party, tenant_count))
   claim identical(result.garage.stays, old all_stays) and result.tenants.size == tenant_count
   claim result.counts.are_on(counts, result.garage.stays)
+  claim identical(result.counts.unreached, unreached)
 
   var garage = Crowd.of(all_stays)
-  verdicts = garage.tighten(counts)
+  verdicts = garage.tighten(counts, unreached)
   tenants = List.filled_by(tenant_count, index => garage.part(:tenant(index)))
   visitors = garage.part(:visitors)
   Occupancy { garage, tenants, visitors, counts: verdicts }

@@ -78,14 +78,14 @@ test "a count on a day with no records only caps the cars, and is tested as writ
 }
 
 test "a count has its full force from the first record's second to the last's" with scenarios {
-  (missed, time, over) = each(
-    ("08:00,in", "18:00:00", "9h 00m 00s"),
-    ("08:00,in", "18:00:01", "none"),
-    ("19:00,out", "09:00:00", "9h 00m 00s"),
-    ("19:00,out", "08:59:59", "none"),
+  (missed, time, cars, over) = each(
+    ("08:00,in", "18:00:00", 1, "9h 00m 00s"),
+    ("08:00,in", "18:00:01", 1, "none"),
+    ("19:00,out", "09:00:00", 2, "9h 00m 00s"),
+    ("19:00,out", "08:59:59", 1, "none"),
   )
   with_records("2026-01-05 {missed},A1\n2026-01-05 09:00,in,A2\n2026-01-05 18:00,out,A2\n", () => {
-    expect output("2026-01-05 {time},1,\n", "--statement Acme")
+    expect output("2026-01-05 {time},{cars},\n", "--statement Acme")
       .contains("TIME OVER ALLOTMENT: {over}\n")
   })
 }

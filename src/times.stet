@@ -9,7 +9,7 @@ pub fn Times.of(take seconds: List<Second>) -> Times {
     result.through(last) == (old seconds).count(second => second <= last)
   }
 
-  claim result.seconds.size == (old seconds).size
+  claim is_permutation(result.seconds, old seconds)
 
   seconds.sort()
   Times { seconds }
@@ -22,6 +22,12 @@ pub fn Times.count_through(self, last: Second) -> Size {
   claim result == @through(last)
 
   @seconds.partition_point(second => second <= last)
+}
+
+pub fn Times.has_any_in(self, period: Period) -> Bool {
+  claim result == any second in @seconds { period.has(second) }
+
+  @count_through(period.from - 1) < @count_through(period.until - 1)
 }
 
 // The times that are in the period, after its first second.
