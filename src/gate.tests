@@ -53,3 +53,32 @@ test "a hand count can't have two margins" {
     problem: "two columns have the same name",
   }
 }
+
+// These days have the clock changes of Chicago and London. A range may end at midnight, which looks
+// like UTC.
+test "whatever follows a dash, a count is refused or stays at the time before it" {
+  name = each("America/Chicago", "America/St_Johns", "Europe/London", "Asia/Tokyo")
+  local = Calendar.in_zone(name) else panic("that's a zone")
+  date = each("2026-03-08", "2026-03-29", "2026-10-25", "2026-11-01")
+  clock_times = List.filled_by(48, half => "{(half / 2).zero_pad(2)}:{["00", "30"][half % 2]}")
+  for start in clock_times {
+    for end in clock_times {
+      for ending in ["-{end}", " -{end}", "-{end.replace(":", "")}", "-{end[..2]}"] {
+        counts = read_counts("time,cars\n{date} {start}{ending},1\n", local) catch e {
+          expect e.line == 2
+          continue
+        }
+
+        expect local.show(counts[0].at).starts_with("{date} {start}")
+      }
+    }
+  }
+}
+
+test "a count with the garage's own offset is read, all year round" {
+  name = each("America/Chicago", "America/St_Johns", "Atlantic/Azores", "Asia/Tokyo")
+  local = Calendar.in_zone(name) else panic("that's a zone")
+  for second in local.parse("2026-01-01 00:00")..local.parse("2027-01-01 00:00") by 1800 {
+    expect read_counts("time,cars\n{local.show(second)},1\n", local)[0].at == second
+  }
+}
