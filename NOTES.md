@@ -79,6 +79,7 @@ The owner settled the first six, and README.md gives the limit of each.
 - The records are taken to cover whole days, from the first one's to the last one's. Only those days
   of the month are reported.
 - With `--zone`, a time that the clocks skipped is refused.
+- In a hand count, `-00:00` has a minus sign like any other offset, since a range can end at midnight.
 - The garage is full at or above its capacity. The capacity never caps a figure.
 - Typical days split Monday to Friday from the weekend, and know nothing of holidays. Their averages
   are rounded to a tenth, so a row may miss its sum by that rounding.

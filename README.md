@@ -116,6 +116,10 @@ Times look like `2026-01-05 08:15`, with or without seconds.
 A card with no permit is a visitor's. Give a hand count a margin unless it's exact for that moment,
 since a wrong count that the records can't rule out makes the figures wrong.
 
+A hand count has one time, and not a range. The end of `10:00-10:30` looks like a UTC offset, so in a
+count, an offset with a minus sign is refused unless it's the garage's own at that moment. A range that
+ends at just that offset, as `05:00-06:00` does in a Chicago winter, is read as its start.
+
 ## How the figures are made
 
 A car with an entry and an exit is in both figures between them. If its exit was missed, it left at

@@ -19,6 +19,7 @@ pub table BadTime | message: Str {
   malformed       | "isn't a date and time like 2026-03-02 08:15"
   needs_zone      | "has a UTC offset, so name the garage's time zone with --zone"
   skipped         | "was skipped when the clocks went forward"
+  not_local       | "is a range, or has a UTC offset that isn't the garage's"
 }
 
 pub fn Calendar.parse(self, text: Str) -> Second {
@@ -33,6 +34,27 @@ pub fn Calendar.parse(self, text: Str) -> Second {
     :unique(moment) | :ambiguous(moment, _) => moment.seconds()
     :skipped(_, _) => fail BadTime.skipped
   }
+}
+
+// A person may write a range such as 10:00-10:30, whose end looks like a UTC offset. So an offset
+// with a minus sign has to be the garage's own.
+pub fn Calendar.parse_handwritten(self, text: Str) -> Second {
+  second = @parse(text)
+  own_offset = @clocks.offset_at(Moment.from_seconds(second)).seconds
+  if has_minus_offset(text) and zone.parse_iso8601(text)?.offset != own_offset {
+    fail BadTime.not_local
+  }
+
+  second
+}
+
+// One of these comes between a date and its time of day.
+const date_ends = ascii_set(" Tt")
+
+// This goes by the text, since -00:00 has no sign as a number. A tag in brackets may follow it.
+fn has_minus_offset(text: Str) -> Bool {
+  end = text.find_in(date_ends) else return false
+  text[end..].cut('[').0.has('-')
 }
 
 // Shows a time to the minute, with its UTC offset if there's a zone.

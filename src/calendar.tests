@@ -19,6 +19,11 @@ test "a time with an offset is converted, which takes a zone" {
   expect Calendar.plain().parse("2026-03-02T14:15Z") fails BadTime.needs_zone
 }
 
+test "only a minus sign makes a handwritten offset suspect" {
+  text = "2026-03-02T14:15{each("Z", "+00:00", "+10:30", "Z[America/Port-au-Prince]")}"
+  expect chicago().parse_handwritten(text) == chicago().parse(text)
+}
+
 test "a time that the clocks skip is refused, and one that they repeat is the first" {
   expect chicago().parse("2026-03-08 02:30") fails BadTime.skipped
   expect chicago().show(chicago().parse("2026-11-01 01:30")) == "2026-11-01 01:30-05:00"

@@ -86,7 +86,7 @@ pub fn Gate.stays(self, recorded: Period) -> List<Stay> {
 pub fn read_counts(text: Str, local: Calendar) -> List<Count> {
   var rows = Sheet.open(text, ["time", "cars"], optional: ["margin"]), counts = List<Count>()
   while rows.next() {
-    at = rows.time("time", local)
+    at = rows.handwritten_time("time", local)
     cars = rows.number("cars")
     margin = if rows.is_blank("margin") { 0 } else { rows.number("margin") }
     counts.push(Count { at, cars: Bounds { lower: max(cars - margin, 0), upper: cars + margin } })

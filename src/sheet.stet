@@ -90,3 +90,8 @@ pub fn Sheet.time(self, column: Str, local: Calendar) -> Second {
   text = @text(column)
   local.parse(text) catch e { fail @bad_cell(column, e.message) }
 }
+
+pub fn Sheet.handwritten_time(self, column: Str, local: Calendar) -> Second {
+  text = @text(column)
+  local.parse_handwritten(text) catch e { fail @bad_cell(column, e.message) }
+}
