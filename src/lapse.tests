@@ -207,6 +207,29 @@ test "a tenant's own missed record has no limit in its statement" with scenarios
   })
 }
 
+test "a statement that rests on the limit says so, ahead of its warnings" with scenarios {
+  // A1 left unrecorded before A2 came. The two cars that were counted are A2 and T1.
+  rows = """
+    2026-03-02 08:00,in,A1
+    2026-03-02 09:00,in,A2
+    2026-03-02 18:00,out,A2
+    2026-03-02 09:00,in,T1
+    2026-03-04 09:00,in,T2
+    2026-03-04 10:00,out,T2
+    """
+  with_records(rows, () => {
+    write_file("counts", "time,cars\n2026-03-02 15:00,2\n")
+    expect output("--capacity 5 --counts counts --visitor-limit 4 --statement Acme").starts_with("""
+      STATEMENT FOR Acme, March 2026
+      2026-03-02 to 2026-03-04
+      Visitors' limit in hours: 4
+      Warning: an export may be missing. Weekdays with no gate records: 1.
+
+      TIME OVER ALLOTMENT: 6h 00m 01s
+      """)
+  })
+}
+
 test "a visitor with both records is counted overnight, and puts no tenant over" with scenarios {
   // A2 left in the morning and the gate missed it. The two cars that were counted are A1 and T1.
   rows = """
