@@ -78,7 +78,8 @@ test "a statement is the model's" (seed: u64) with scenarios {
     world.write_files(edit rng)
     warnings = world.run("").filter(line => line.starts_with("Warning"))
     for tenant, name in names {
-      heading: List<Text> = ["STATEMENT FOR {name}, March 2026", "2026-03-01 to 2026-03-03"]
+      var heading: List<Text> = ["STATEMENT FOR {name}, March 2026", "2026-03-01 to 2026-03-03"]
+      if world.visitor_limit is some(hours) { heading.push("Visitors' limit in hours: {hours}") }
       records = world.records(tenant, tick => world.extra_cars(tenant, tick) > 0)
       expect world.run("--statement {name}") == heading + warnings + world.spells(tenant) + records
     }
