@@ -78,7 +78,7 @@ records. `--visitor-limit HOURS`, a whole number from 1 up, ends that doubt. Wit
 
 The hours are time that really passed, whatever the clocks did. Hand counts are weighed against what
 the limit leaves. A missed record is still counted as missed, and its stay's length is still unknown.
-The report's last section gives the limit, but the hourly table and a statement don't.
+The report's last section and a statement's third line give the limit, but the hourly table doesn't.
 
 **The figures then rest on the limit.** Where a record was missed, it's your word for what happened,
 as a hand count is. If such a visitor stayed longer, the upper figure lacks its car. A true hand count

@@ -184,6 +184,7 @@ test "a tenant's own missed record has no limit in its statement" with scenarios
     expect output("--capacity 3 --visitor-limit 2 --statement Acme") == """
       STATEMENT FOR Acme, March 2026
       2026-03-02 to 2026-03-02
+      Visitors' limit in hours: 2
 
       TIME OVER ALLOTMENT: 7h 00m 00s
       From                               Until      Length  Allotment  By up to  While full  By hand count
@@ -289,12 +290,16 @@ test "a limit that isn't one whole number from 1 up is a wrong command line" wit
   })
 }
 
-// Each tenant's rows of the hourly table, and its statement.
+// Each tenant's rows of the hourly table, and its statement without the line that gives the limit.
 fn World.tenants_figures(self) -> List<Text> {
   table = run_command("{@arguments()} --hourly").stdout
   rows = table.lines().filter(line => line.contains(",tenant,")).map(line => "{line}")
   expect rows.size > 3 * 24
-  rows + names.map(name => run_command("{@arguments()} --statement {name}").stdout)
+  rows + names.map(name => {
+    statement = run_command("{@arguments()} --statement {name}").stdout
+    hours = @visitor_limit else return statement
+    statement.replace("Visitors' limit in hours: {hours}\n", "")
+  })
 }
 
 test "without hand counts, the limit changes no tenant's figures" (seed: u64) with scenarios {

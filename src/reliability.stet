@@ -62,7 +62,7 @@ pub fn section(garage: Garage, figures: Month) -> Text {
   in_month = figures.stays()
   counts = figures.occupancy.counts
   silent = silent_days(garage, figures).map(date => "{date}")
-  limit = garage.visitor_limit.map(hours => "Visitors' limit in hours: {hours}\n") else ""
+  limit = wording.limit_line(garage.visitor_limit)
   var text = """
     THE RECORDS
     Entries with no exit on record: {in_month.count(stay => stay.kind == :missed_exit)}

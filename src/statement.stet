@@ -27,7 +27,7 @@ fn heading(garage: Garage, figures: Month, index: Size) -> Text {
   """
     STATEMENT FOR {garage.tenants[index].name}, {wording.month_name(figures.name)}
     {wording.days(garage.local, figures.period)}
-    {warnings}
+    {wording.limit_line(garage.visitor_limit)}{warnings}
     """
 }
 

@@ -3,6 +3,7 @@ import time { YearMonth }
 import unicode { Align }
 import ./bounds { Bounds }
 import ./calendar { Calendar }
+import ./lapse { Hours }
 import ./period { Period }
 
 // Writes bounds as a range, or as one figure if both ends read the same.
@@ -26,6 +27,11 @@ pub fn month_name(month: YearMonth) -> Text { "{time.month_names[month.month - 1
 pub fn days(local: Calendar, period: Period) -> Text {
   in_zone = if local.zone_name is some(name) { ", {name} time" } else { "" }
   "{local.date_of(period.from)} to {local.date_of(period.until - 1)}{in_zone}"
+}
+
+// A whole line, or nothing if there's no limit.
+pub fn limit_line(limit: Hours?) -> Text {
+  limit.map(hours => "Visitors' limit in hours: {hours}\n") else ""
 }
 
 // The first column is a label, and the others are figures.
