@@ -1,11 +1,7 @@
 # Notes
 
 ## Open questions
-- Should `--visitor-limit` cut short a visitor's stay that has both its records? The ticket says that
-  a visitor's car is in no figure from that many hours after its entry. But the records show that this
-  car was there, so dropping it would break rules 1 and 4. It would break rule 2 too, since a true hand
-  count could then take it for a tenant's car. So such a stay is counted whole, and the limit applies
-  only where a record was missed.
+None.
 
 ## Rules that must always hold
 1. On the conditions below, the number of cars that were really there is never below the lower figure
@@ -48,7 +44,7 @@ What rules 1 and 2 say about the real cars rests on six conditions, which no rec
   the limit.
 
 ## Other rules
-The owner settled the first six, and README.md gives the limit of each.
+The owner settled the first seven, and README.md gives the limit of each.
 - What a hand count shows about the garage, but not about whose cars they are, has a line of its own,
   "unattributed". A car is never given to a tenant by a guess.
 - The records win over a hand count. Of two counts that contradict each other the earlier wins, or the
@@ -57,6 +53,7 @@ The owner settled the first six, and README.md gives the limit of each.
 - A car that leaves and comes back at one recorded time stays in doubt.
 - With `--zone`, a time that the clocks repeated is the first of the two, unless it has a UTC offset.
 - A reported day with no gate records counts as quiet, and is listed, but see rules 7 and 8.
+- A visitor's stay with both its records is counted whole, whatever `--visitor-limit` says.
 - A stay belongs to whoever held the card on the day of its entry, or of its exit if the entry was missed.
 - A tenant has no spaces on a day that none of its allotments covers.
 - Overlapping allotments for one tenant, a card with two tenants on one day, and a permit for a tenant
