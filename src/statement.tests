@@ -316,6 +316,33 @@ test "a missed record is listed by its own local day, and with its offset" with 
   })
 }
 
+test "spaces beside a quoted name and hours of one digit are read" with scenarios {
+  with_records("2026-03-02 8:00,in,A1\n2026-03-02 9:00:30,in,A2\n2026-03-02 18:00,out,A2\n", () => {
+    write_file("allotments", "tenant, spaces\n\"Smith, Jones\" , 1\n")
+    write_file("permits", "card, tenant\nA1, \"Smith, Jones\"\nA2, \"Smith, Jones\" \n")
+    write_file("counts", "time,cars\n2026-03-02 9:45,2\n")
+    expect_statement(
+      "--capacity 5 --counts counts --statement 'Smith, Jones'",
+      """
+        STATEMENT FOR Smith, Jones, March 2026
+        2026-03-02 to 2026-03-02
+
+        TIME OVER ALLOTMENT: 0h 44m 31s
+        From                               Until      Length  Allotment  By up to  While full  By hand count
+        2026-03-02 09:00:30  2026-03-02 09:45:01  0h 44m 31s          1         1  0h 00m 00s     0h 44m 31s
+
+        STAYS IN THAT TIME: 1
+        Card                   In                  Out      Length
+        A2    2026-03-02 09:00:30  2026-03-02 18:00:00  8h 59m 30s
+
+        MISSED RECORDS: 1
+        Card             Recorded  Missing
+        A1    2026-03-02 08:00:00     exit
+        """,
+    )
+  })
+}
+
 const one_stay = "2026-03-02 08:00,in,A1\n2026-03-02 17:00,out,A1\n"
 
 test "a name that isn't exactly a tenant's is refused" with scenarios {
