@@ -82,3 +82,24 @@ test "a count with the garage's own offset is read, all year round" {
     expect read_counts("time,cars\n{local.show(second)},1\n", local)[0].at == second
   }
 }
+
+// What the time is read as, if it's read at all, in a gate record and in a hand count.
+fn readings_of(time: Str, local: Calendar) -> (List<Second>, List<Count>) {
+  var gate = Gate.new()
+  gate.read(
+    "time,direction,card\n{time},in,T1\n",
+    leases.read_permits("card,tenant\n", []),
+    local,
+  ) catch _ {}
+  (gate.times(), read_counts("time,cars\n{time},1\n", local) catch _ { [] })
+}
+
+test "an hour of one digit is read, or refused, just as if it had its zero" {
+  local = Calendar.in_zone("America/Chicago") else panic("that's a zone")
+  date = each("2026-01-05 ", "2026-01-05T", "2026-03-08 ", "2026-11-01 ")
+  rest =
+    each(":05", ":05:30", ":05:30.5", ":05Z", ":05-06:00", ":05-09:30", ":5", ":05:3", ":05 PM")
+  for hour in 0..=9 {
+    expect readings_of("{date}{hour}{rest}", local) == readings_of("{date}0{hour}{rest}", local)
+  }
+}

@@ -1,6 +1,7 @@
 // The cells that are read from a file, with the line of each row.
 fn rows_in(text: Str) -> List<(Int, Text, Size)> {
-  var rows = Sheet.open(text, ["card", "cars"]), found = List<(Int, Text, Size)>()
+  file = text_of(text)
+  var rows = Sheet.open(file, ["card", "cars"]), found = List<(Int, Text, Size)>()
   while rows.next() {
     found.push((rows.bad_row("").line, rows.text("card"), rows.number("cars")))
   }
@@ -37,4 +38,40 @@ test "a row with too few or too many cells is refused, and so is a column that's
     ("\ncard,cars, Cars\nA,1,2\n", 2, "two columns have the same name"),
   )
   expect rows_in(text) fails BadRow { line, problem }
+}
+
+data Padding { before: Few, after: Few, is_quoted: Bool }
+
+fn Padding.around(self, cell: Str) -> Text {
+  blanks = ["", " ", "\t", " \t  "]
+  is_plain = not @is_quoted and cell.bytes.all(byte => byte is not ',' | '"' | '\n')
+  written = if is_plain { "{cell}" } else { "\"{cell.replace(`"`, `""`)}\"" }
+  "{blanks[@before]}{written}{blanks[@after]}"
+}
+
+test "a cell is read the same with any spaces and tabs around it, quoted or not" (
+  header: (Padding, Padding),
+  rows: List<(Few, Padding, Padding)>,
+  is_from_windows: Bool,
+) {
+  (start, end) = if is_from_windows { ("\u{feff}", "\r\n") } else { ("", "\n") }
+  var text = "{start}{header.0.around("card")},{header.1.around("cars")}"
+  var expected = List<(Int, Text, Size)>()
+  for (choice, first, last) in rows {
+    card = ["A 1", "Smith, Jones", `A, "B" , C`, "A\n \"B\""][choice]
+    text.add(end)
+    expected.push((1 + text.count("\n"), card, choice))
+    text.add("{first.around(card)},{last.around("{choice}")}")
+  }
+
+  expect rows_in(text) == expected
+}
+
+test "any other stray quote is refused with its line" {
+  cell = each(`A "B"`, `A"B`, `"A" B`, `"A" "B"`, `"A`, `A"`)
+  blank = each("", " ", "\t")
+  expect rows_in("card,cars\n \"A\" ,1\n{blank}{cell}{blank},2\n \"C\" ,3\n") fails BadRow {
+    line: 3,
+    ..,
+  }
 }
