@@ -59,7 +59,8 @@ The owner settled the first seven, and README.md gives the limit of each.
 - Overlapping allotments for one tenant, a card with two tenants on one day, and a permit for a tenant
   that isn't in the allotments are refused.
 - Cards, column names and directions ignore ASCII case. Tenants' names have to match exactly.
-  `entry` and `exit` are read as `in` and `out`. Spaces of any kind around a cell are ignored.
+  `entry` and `exit` are read as `in` and `out`. Spaces of any kind around a cell's text are ignored,
+  but only plain spaces and tabs may stand outside its quotes. Any other stray quote is refused.
 - Repeated gate rows count once, and rows that are all blank are passed over.
 - A card's entry and exit at the same recorded time are a stay of no length. The car may have been
   turned round, or have left and come straight back. So they never complete another stay, and a car

@@ -104,7 +104,8 @@ too. A count that's too high gives no warning.
 ## The files
 
 Each is CSV in UTF-8, with a header. Rows may come in any order, and other columns are ignored.
-Times look like `2026-01-05 08:15`, with or without seconds.
+Times look like `2026-01-05 08:15` or `2026-01-05 8:15`, with or without seconds. Spaces and tabs around a
+cell are ignored, even if it's in quotes.
 
 | File | Columns | Optional columns |
 |-|-|-|

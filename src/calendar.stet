@@ -1,7 +1,7 @@
 // The garage's local time: how its times are read and shown, and where its days and hours begin.
 import time { Date, YearMonth }
 import tzdata
-import zone { Zone }
+import zone { ParsedTime, Zone }
 import ./period { Period, Second, tiles }
 
 pub const hour_seconds = 3600
@@ -23,7 +23,7 @@ pub table BadTime | message: Str {
 }
 
 pub fn Calendar.parse(self, text: Str) -> Second {
-  parsed = zone.parse_iso8601(text) else fail BadTime.malformed
+  parsed = parts_of(text) else fail BadTime.malformed
 
   // A date by itself would be read as midnight. In the first and last years that dates can have, a
   // time's day may not have both its ends.
@@ -41,15 +41,22 @@ pub fn Calendar.parse(self, text: Str) -> Second {
 pub fn Calendar.parse_handwritten(self, text: Str) -> Second {
   second = @parse(text)
   own_offset = @clocks.offset_at(Moment.from_seconds(second)).seconds
-  if has_minus_offset(text) and zone.parse_iso8601(text)?.offset != own_offset {
-    fail BadTime.not_local
-  }
+  if has_minus_offset(text) and parts_of(text)?.offset != own_offset { fail BadTime.not_local }
 
   second
 }
 
 // One of these comes between a date and its time of day.
 const date_ends = ascii_set(" Tt")
+
+// Reads ISO 8601, except that the hour may lack its zero, as it does in a spreadsheet's 8:00.
+fn parts_of(text: Str) -> ParsedTime? {
+  if text.find_in(date_ends) is some(end) and text.get(end + 2) == ':' {
+    return zone.parse_iso8601("{text[..end + 1]}0{text[end + 1..]}")
+  }
+
+  zone.parse_iso8601(text)
+}
 
 // This goes by the text, since -00:00 has no sign as a number. A tag in brackets may follow it.
 fn has_minus_offset(text: Str) -> Bool {

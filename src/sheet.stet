@@ -7,8 +7,11 @@ import ./period { Second }
 
 pub data BadRow { line: Int, problem: Text }
 
-pub fn text_of(contents: [u8]) -> Str {
-  if contents.utf8() is some(text) { return text }
+// Returns the text for `Sheet.open`, with no spaces or tabs around a quoted cell.
+pub fn text_of(contents: [u8]) -> Text {
+  if contents.utf8() is some(text) {
+    return csv.repair(text, ',', csv.Leniency { trim_around_quotes: true })
+  }
 
   bad_byte = contents.find_invalid_utf8() else panic("what isn't UTF-8 has a byte at fault")
   line = 1 + contents[..bad_byte].count(byte => byte == '\n')

@@ -68,10 +68,11 @@ test "a cell is read the same with any spaces and tabs around it, quoted or not"
 }
 
 test "any other stray quote is refused with its line" {
-  cell = each(`A "B"`, `A"B`, `"A" B`, `"A" "B"`, `"A`, `A"`)
+  // A quoted cell may have a line break, so one that's left open only goes wrong at the next quote.
+  (cell, line) = each((`A "B"`, 3), (`A"B`, 3), (`"A" B`, 3), (`"A" "B"`, 3), (`A"`, 3), (`"A`, 4))
   blank = each("", " ", "\t")
   expect rows_in("card,cars\n \"A\" ,1\n{blank}{cell}{blank},2\n \"C\" ,3\n") fails BadRow {
-    line: 3,
+    line,
     ..,
   }
 }
