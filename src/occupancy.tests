@@ -124,3 +124,93 @@ test "the order of the stays and of the counts makes no difference" (seed: u64) 
   expect one.counts == other.counts
   for second in 0..60 { expect one.at(second) == other.at(second) }
 }
+
+// A slow model of the tightening, which holds every count against every other. `known` has bounds
+// on these stays' cars at the counted seconds.
+data PlainCars { kind: Kind, stays: List<Stay>, known: Map<Second, Bounds> = Map() }
+
+fn PlainCars.open_at_both(self, one: Second, other: Second) -> Int {
+  @stays.count(stay => stay.kind == @kind and stay.window.has(one) and stay.window.has(other))
+}
+
+fn PlainCars.at(self, second: Second) -> Bounds {
+  open = @open_at_both(second, second)
+  var cars = Bounds { lower: 0, upper: open }
+  for at, counted in @known {
+    both = @open_at_both(at, second)
+    elapsed = if @kind == :missed_exit { second - at } else { at - second }
+    if elapsed >= 0 { cars.upper = min(cars.upper, counted.upper + open - both) }
+    if elapsed <= 0 {
+      cars.lower = max(cars.lower, counted.lower - @open_at_both(at, at) + both)
+    }
+  }
+
+  cars
+}
+
+fn share_plainly(edit one: PlainCars, edit other: PlainCars, totals: Map<Second, Bounds>) {
+  loop {
+    before = (copy one.known, copy other.known)
+    for at, total in totals {
+      one.known[at] = one.at(at).within(total.minus(other.at(at)))
+      other.known[at] = other.at(at).within(total.minus(one.at(at)))
+    }
+
+    if (one.known, other.known) == before { return }
+  }
+}
+
+fn PlainCars.part(self, party: Party) -> PlainCars {
+  var own = PlainCars { kind: @kind, stays: @stays.filter(stay => stay.party == party) }
+  var others = PlainCars { kind: @kind, stays: @stays.filter(stay => stay.party != party) }
+  share_plainly(edit own, edit others, @known)
+  own
+}
+
+fn complete_at(all_stays: [Stay], second: Second) -> Bounds {
+  Bounds.exactly(all_stays.count(stay => stay.kind == :complete and stay.window.has(second)))
+}
+
+fn plain_figures(
+  exits: PlainCars,
+  entries: PlainCars,
+  totals: Map<Second, Bounds>,
+  second: Second,
+) -> Bounds {
+  both = exits.at(second).plus(entries.at(second))
+  complete_at(exits.stays, second).plus(both.within(totals.get(second) else both))
+}
+
+test "a busy garage's figures and verdicts are the slow model's" (seed: u64) {
+  (all_stays, counts) = busy_garage(seed)
+  var rng = random.new(seed)
+  unreached = Set.of(List.filled_by(rng.below(30), _ => rng.below(60)))
+  occupancy = Occupancy.of(all_stays, counts, 2, unreached)
+
+  var exits = PlainCars { kind: :missed_exit, stays: all_stays }
+  var entries = PlainCars { kind: :missed_entry, stays: all_stays }
+  var totals = Map<Second, Bounds>(), set_aside = List<crowd.Conflict>()
+  for count in counts.sorted_by(count => (count.at, count.cars.upper, count.cars.lower)) {
+    allowed = plain_figures(exits, entries, totals, count.at)
+    if not allowed.overlaps(count.cars) {
+      set_aside.push(crowd.Conflict { count, allowed })
+      continue
+    }
+
+    least = if unreached.has(count.at) { 0 } else { count.cars.lower }
+    total = Bounds { ..count.cars, lower: least }.minus(complete_at(all_stays, count.at))
+    totals[count.at] = total.within(totals.get(count.at) else total)
+    share_plainly(edit exits, edit entries, totals)
+  }
+
+  expect occupancy.counts.set_aside == set_aside
+  parts = [Party.tenant(0), Party.tenant(1), Party.visitors].map(
+    party => (exits.part(party), entries.part(party))
+  )
+  for second in 0..60 {
+    snapshot = occupancy.at(second)
+    expect snapshot.garage == plain_figures(exits, entries, totals, second)
+    expect snapshot.tenants + [snapshot.visitors]
+      == parts.map(part => plain_figures(part.0, part.1, Map(), second))
+  }
+}
