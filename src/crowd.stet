@@ -1,6 +1,6 @@
 // Lower and upper figures for a set of cars, tightened by hand counts.
 import ./bounds { Bounds, Figures, is_within }
-import ./doubtful { Count, Doubtful, Nearby }
+import ./doubtful { Count, Doubtful, Nearby, Sweeps }
 import ./period { Period, Second, end_of, tiles, tiles_in_turn, tiles_join }
 import ./stays { Kind, Party, Stay, holds_during, is_complete_at, real_cars }
 import ./timeline { Span, Timeline }
@@ -252,6 +252,7 @@ pub fn Crowd.tighten(edit self, counts: [Count], unreached: Set<Second> = Set())
   // Taken in order of time, a count that fits the figures so far always has some history behind it.
   // Of those at one time, the lowest goes first.
   var verdicts = Verdicts { unreached }
+  var sweeps = Sweeps { one: @missed_exits.sweep(), other: @missed_entries.sweep() }
   ordered = counts.sorted_by(count => (count.at, count.cars.upper, count.cars.lower))
   for index, count in ordered {
     invariant is_permutation(
@@ -259,15 +260,18 @@ pub fn Crowd.tighten(edit self, counts: [Count], unreached: Set<Second> = Set())
       ordered[..index],
     )
     invariant if (old self).is_right() { verdicts.are_fair(@stays) }
-    invariant if (old self).is_right() and verdicts.are_right(@stays) { @is_right() }
-    invariant if (old self).is_right() and are_true(counts, @stays) {
-      @is_right() and verdicts.set_aside.is_empty()
+    invariant if (old self).is_right() and verdicts.are_right(@stays) {
+      @is_right() and sweeps.are_right()
     }
 
-    proof counts_only_tighten(self, count.at)
-    allowed = @cars_at(count.at)
+    invariant sweeps.are_of(@missed_exits, @missed_entries)
+    invariant if (old self).is_right() and are_true(counts, @stays) {
+      @is_right() and sweeps.are_right() and verdicts.set_aside.is_empty()
+    }
+
+    allowed = @sweep_to(edit sweeps, count.at)
     if allowed.overlaps(count.cars) {
-      @use(Count { ..count, cars: shown_by(count, unreached) })
+      @use(edit sweeps, Count { ..count, cars: allowed.within(shown_by(count, unreached)) })
       verdicts.used.push(count)
     } else {
       verdicts.set_aside.push(Conflict { count, allowed })
@@ -278,15 +282,43 @@ pub fn Crowd.tighten(edit self, counts: [Count], unreached: Set<Second> = Set())
   verdicts
 }
 
-fn Crowd.use(edit self, count: Count) {
-  claim identical(@stays, old @stays)
-  claim if (old self).is_right() and is_within(real_cars(@stays, count.at), count.cars) {
-    @is_right()
+// Returns what the records, and the counts that are used so far, allow at that moment.
+fn Crowd.sweep_to(self, edit sweeps: Sweeps, at: Second) -> Bounds {
+  proved require sweeps.are_of(@missed_exits, @missed_entries)
+  claim sweeps.are_of(@missed_exits, @missed_entries)
+
+  spec recorded = recorded_figures(@stays, at)
+  claim recorded.lower <= result.lower and result.upper <= recorded.upper
+  claim if @is_right() and (old sweeps).are_right() {
+    sweeps.are_right() and is_within(real_cars(@stays, at), result)
+  }
+
+  proof kinds_add_up(@stays)
+  proof windows_add_up(@stays, at)
+  prove @complete.open_at(at) == recorded.lower
+  exits = @missed_exits.sweep_to(edit sweeps.one, at)
+  var in_doubt = exits.plus(@missed_entries.sweep_to(edit sweeps.other, at))
+
+  // Each count is kept within what was allowed, so of those at one time the last is the narrowest.
+  if @doubtful_counts.last() is some(last) and last.at == at {
+    in_doubt = in_doubt.within(last.cars)
+  }
+
+  Bounds.exactly(@complete.count_at(at)).plus(in_doubt)
+}
+
+fn Crowd.use(edit self, edit sweeps: Sweeps, count: Count) {
+  proved require sweeps.are_of(@missed_exits, @missed_entries)
+  claim identical(@stays, old @stays) and sweeps.are_of(@missed_exits, @missed_entries)
+  claim if (old self).is_right()
+      and (old sweeps).are_right()
+      and is_within(real_cars(@stays, count.at), count.cars) {
+    @is_right() and sweeps.are_right()
   }
 
   proof kinds_add_up(@stays)
   total = Count { ..count, cars: count.cars.minus(Bounds.exactly(@complete.count_at(count.at))) }
-  _ = doubtful.share(edit @missed_exits, edit @missed_entries, total)
+  _ = doubtful.share(edit @missed_exits, edit @missed_entries, edit sweeps, total)
   @doubtful_counts.push(total)
 }
 

@@ -6,6 +6,7 @@
 import ./bounds { Bounds, Figures, is_within }
 import ./period { Period, Second }
 import ./stays { Kind, Party, Stay, holds_during, real_cars }
+import ./sweep { Sweep }
 import ./windows { Windows }
 
 // How many cars were there at one moment.
@@ -20,9 +21,13 @@ data Finding {
 pub type Doubtful {
   kind: Kind,
   pub readonly stays: List<Stay>,
+  windows: Windows,
   findings: Map<Second, Finding> = Map(),
 }
   claim @kind != :complete and every stay in @stays { stay.kind == @kind }
+  claim every at: Second {
+    @windows.open_at(at) == @stays.count(stay => stay.window.has(at))
+  }
   claim every at, finding in @findings { finding.open == @stays.count(stay => stay.window.has(at)) }
 
 // Nothing that was learned about these cars is false.
@@ -88,7 +93,14 @@ pub fn Doubtful.of(all_stays: [Stay], kind: Kind) -> Doubtful {
   claim identical(result.stays, all_stays.filter(stay => stay.kind == kind))
   claim result.is_right() and result.is_uncounted()
 
-  Doubtful { kind, stays: all_stays.filter(stay => stay.kind == kind) }
+  uncounted(all_stays.filter(stay => stay.kind == kind), kind)
+}
+
+fn uncounted(take stays: List<Stay>, kind: Kind) -> Doubtful {
+  proved require kind != :complete, every stay in stays { stay.kind == kind }
+
+  windows = Windows.of(stays)
+  Doubtful { kind, stays, windows }
 }
 
 // The stays that are open during some period. Most are open for all of it, and setting those apart
@@ -171,11 +183,6 @@ pub fn Doubtful.cars_during(self, period: Period, nearby: Nearby) -> Bounds {
   cars
 }
 
-pub fn Doubtful.cars_at(self, second: Second) -> Bounds {
-  moment = Period.just(second)
-  @cars_during(moment, @near(moment))
-}
-
 // The times in the period at which the bounds may change.
 pub fn Doubtful.changes_in(self, period: Period) -> List<Second> {
   claim every piece: Period {
@@ -208,6 +215,22 @@ fn is_there_for(kind: Kind, at: Second, period: Period) -> Bool {
   if kind == :missed_exit { at + 1 >= period.until } else { at <= period.from }
 }
 
+pub fn Doubtful.sweep(self) -> Sweep { Sweep.of(@stays, @kind) }
+
+// Moves the sweep on to that moment. Returns what's shown by the findings that it has passed, and
+// by any for the moment itself.
+pub fn Doubtful.sweep_to(self, edit sweep: Sweep, at: Second) -> Bounds {
+  proved require identical(sweep.stays, @stays)
+  claim identical(sweep.stays, @stays) and sweep.now() == at
+  claim 0 <= result.lower and result.upper <= @stays.count(stay => stay.window.has(at))
+  claim if @is_right() and (old sweep).is_right() {
+    sweep.is_right() and is_within(real_cars(@stays, at), result)
+  }
+
+  carried = sweep.move_to(at, @windows.count_at(at))
+  if @findings.get(at) is some(finding) { carried.within(finding.cars) } else { carried }
+}
+
 // Records that the number of cars at that moment was within these bounds. Returns whether that
 // narrows what had been recorded for the moment.
 fn Doubtful.learn(edit self, at: Second, cars: Bounds) -> Bool {
@@ -222,7 +245,7 @@ fn Doubtful.learn(edit self, at: Second, cars: Bounds) -> Bool {
     return is_news
   }
 
-  @findings[at] = Finding { open: @stays.count(stay => stay.window.has(at)), cars }
+  @findings[at] = Finding { open: @windows.count_at(at), cars }
   true
 }
 
@@ -231,51 +254,83 @@ pub spec fn is_total_of(total: Count, one: [Stay], other: [Stay]) -> Bool {
   is_within(real_cars(one, total.at) + real_cars(other, total.at), total.cars)
 }
 
+// The sweeps of two sets of cars that were counted together.
+pub data Sweeps { one: Sweep, other: Sweep }
+
+pub spec fn Sweeps.are_of(self, one: Doubtful, other: Doubtful) -> Bool {
+  identical(@one.stays, one.stays) and identical(@other.stays, other.stays)
+}
+
+pub spec fn Sweeps.are_right(self) -> Bool { @one.is_right() and @other.is_right() }
+
 // Tells each of two sets of cars what a count of both means for it: its cars are the total less
 // the other's. Returns whether that was news to either.
-pub fn share(edit one: Doubtful, edit other: Doubtful, total: Count) -> Bool {
+pub fn share(edit one: Doubtful, edit other: Doubtful, edit sweeps: Sweeps, total: Count) -> Bool {
+  proved require sweeps.are_of(one, other)
+  claim sweeps.are_of(one, other)
   claim identical(one.stays, old one.stays) and identical(other.stays, old other.stays)
   claim if (old one).is_right()
       and (old other).is_right()
+      and (old sweeps).are_right()
       and is_total_of(total, one.stays, other.stays) {
-    one.is_right() and other.is_right()
+    one.is_right() and other.is_right() and sweeps.are_right()
   }
 
   claim one.is_counted_at(total.at) and one.remembers(old one)
 
-  ones = one.cars_at(total.at)
-  others = other.cars_at(total.at)
+  ones = one.sweep_to(edit sweeps.one, total.at)
+  others = other.sweep_to(edit sweeps.other, total.at)
   if not ones.plus(others).overlaps(total.cars) { panic("a count that can't be true was used") }
 
-  is_news_to_one = one.learn(total.at, ones.within(total.cars.minus(others)))
-  is_news_to_other = other.learn(total.at, others.within(total.cars.minus(ones)))
+  ones_share = ones.within(total.cars.minus(others))
+  others_share = others.within(total.cars.minus(ones))
+  sweeps.one.learn(one.windows.count_at(total.at), ones_share)
+  sweeps.other.learn(other.windows.count_at(total.at), others_share)
+  is_news_to_one = one.learn(total.at, ones_share)
+  is_news_to_other = other.learn(total.at, others_share)
   is_news_to_one or is_news_to_other
 }
 
-// Shares out the totals until they show nothing more. What one count shows can sharpen an earlier
-// or a later one, so this sweeps both ways. It ends because all news narrows some bounds.
+// Shares out the totals, which are in order of time, until they show nothing more. What one count
+// shows can sharpen an earlier or a later one, so this sweeps both ways. It ends because all news
+// narrows some bounds.
 pub fn settle(edit one: Doubtful, edit other: Doubtful, totals: [Count]) {
   claim identical(one.stays, old one.stays) and identical(other.stays, old other.stays)
-  claim if (old one).is_right()
-      and (old other).is_right()
-      and every total in totals { is_total_of(total, one.stays, other.stays) } {
-    one.is_right() and other.is_right()
-  }
 
+  spec is_all_true = (old one).is_right()
+    and (old other).is_right()
+    and every total in totals { is_total_of(total, old one.stays, old other.stays) }
+  claim if is_all_true { one.is_right() and other.is_right() }
   claim one.remembers(old one)
   claim if totals.is_empty() { identical(one, old one) and identical(other, old other) }
 
-  var is_news = true
+  if totals.is_empty() { return }
+
+  var sweeps = Sweeps { one: one.sweep(), other: other.sweep() }, is_news = true
   while is_news {
+    invariant if is_all_true { one.is_right() and other.is_right() and sweeps.are_right() }
+
     is_news = false
     for total in totals {
-      if share(edit one, edit other, total) { is_news = true }
+      invariant if is_all_true { one.is_right() and other.is_right() and sweeps.are_right() }
+
+      if share(edit one, edit other, edit sweeps, total) { is_news = true }
     }
 
+    sweeps.turn()
     for total in reverse totals {
-      if share(edit one, edit other, total) { is_news = true }
+      invariant if is_all_true { one.is_right() and other.is_right() and sweeps.are_right() }
+
+      if share(edit one, edit other, edit sweeps, total) { is_news = true }
     }
+
+    sweeps.turn()
   }
+}
+
+fn Sweeps.turn(edit self) {
+  @one.turn()
+  @other.turn()
 }
 
 // Returns one party's cars, with what the findings about all the cars show about them.
@@ -284,15 +339,18 @@ pub fn Doubtful.part(self, party: Party) -> Doubtful {
   claim if @is_right() { result.is_right() }
   claim if @is_uncounted() { result.is_uncounted() }
 
-  var own = Doubtful { kind: @kind, stays: @stays.filter(stay => stay.party == party) }
-  if own.stays.is_empty() { return own }
+  var own = uncounted(@stays.filter(stay => stay.party == party), @kind)
+  if own.stays.is_empty() or @findings.is_empty() { return own }
 
-  var others = Doubtful { kind: @kind, stays: @stays.filter(stay => stay.party != party) }
+  var others = uncounted(@stays.filter(stay => stay.party != party), @kind)
   prove every second: Second {
     real_cars(@stays, second) == real_cars(own.stays, second) + real_cars(others.stays, second)
   }
 
   settle(edit own, edit others, @findings.map((at, finding) => Count { at, cars: finding.cars }))
+
+  // Most counts show nothing about a small party, and each of its figures would go through them.
+  own.findings.retain((_, finding) => finding.cars != Bounds { lower: 0, upper: finding.open })
   own
 }
 

@@ -10,7 +10,8 @@ fn doubtful(kind: Kind, windows: [(Second, Second)]) -> Doubtful {
 }
 
 fn Doubtful.figures(self, second: Second) -> (Int, Int) {
-  cars = @cars_at(second)
+  moment = Period.just(second)
+  cars = @cars_during(moment, @near(moment))
   (cars.lower, cars.upper)
 }
 

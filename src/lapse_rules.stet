@@ -135,6 +135,21 @@ pub proof fn parked_cars_are_kept(
   claim parked.are_carried(cards, after)
 }
 
+pub proof fn only_visitors_doubt_is_cut(
+  before: [Stay],
+  limit: Hours?,
+  after: [Stay],
+  whose: Whose,
+  second: Second,
+) {
+  require are_limited(before, limit, after)
+  claim parked.complete_cars(after, whose, second) == parked.complete_cars(before, whose, second)
+  claim if whose is some(:tenant(_)) {
+    after.count(stay => stays.is_among(stay.party, whose) and stay.window.has(second))
+      == before.count(stay => stays.is_among(stay.party, whose) and stay.window.has(second))
+  }
+}
+
 // If the limit is true, it drops no car that was really there.
 pub proof fn real_cars_are_kept(
   cards: [List<Passage>],

@@ -252,6 +252,9 @@ proof fn limited_cars_are_alike(
   crowd_has_its_own(limited, whose, stay => stays.is_complete_at(stay, second))
   crowd_has_its_own(plain, whose, stay => stay.window.has(second))
   crowd_has_its_own(limited, whose, stay => stay.window.has(second))
+  lapse_rules.only_visitors_doubt_is_cut(
+    plain.garage.stays, limit, limited.garage.stays, whose, second,
+  )
 }
 
 proof fn stays_are_the_real_cars(garage: Garage, month: Month, whose: Whose) {
