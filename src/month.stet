@@ -1,5 +1,6 @@
 // Works out one month's figures, hour by hour. The report, the hourly table and the statement all
 // start from here.
+import parallel
 import time { YearMonth }
 import ./calendar { Calendar, Hour }
 import ./doubtful { Count }
@@ -125,7 +126,7 @@ pub fn Month.of(garage: Garage, name: YearMonth) -> Month {
   unreached = reach.unreached(garage.counts.map(count => count.at), garage.gate, garage.local)
   cars = Occupancy.of(all_stays, garage.counts, garage.tenants.size, unreached)
   clock_hours = garage.local.hours_through(first_reported, last_reported)
-  hours = clock_hours.map(hour => HourFigures {
+  hours = parallel.map(clock_hours, hour => HourFigures {
     hour,
     at_start: cars.at(hour.period.from),
     during: cars.during(hour.period),

@@ -1,4 +1,5 @@
 // The figures for the whole garage, for each tenant and for the visitors.
+import parallel
 import ./bounds { Bounds, is_within }
 import ./crowd { Crowd, Verdicts, recorded_figures }
 import ./doubtful { Count }
@@ -52,7 +53,7 @@ pub fn Occupancy.of(
 
   var garage = Crowd.of(all_stays)
   verdicts = garage.tighten(counts, unreached)
-  tenants = List.filled_by(tenant_count, index => garage.part(:tenant(index)))
+  tenants = parallel.filled_by(tenant_count, index => garage.part(:tenant(index)))
   visitors = garage.part(:visitors)
   Occupancy { garage, tenants, visitors, counts: verdicts }
 }
