@@ -73,7 +73,23 @@ proof fn first_tenants_add_up(occupancy: Occupancy, size: Int, is_counted: fn(St
       + occupancy.visitors.stays.count(is_counted)
     == occupancy.garage.stays.count(stay => is_known(stay.party, size) and is_counted(stay))
 
-  if size > 0 { first_tenants_add_up(occupancy, size - 1, is_counted) }
+  if size > 0 {
+    first_tenants_add_up(occupancy, size - 1, is_counted)
+    one_more_tenant(occupancy.garage.stays, size - 1, is_counted)
+  } else {
+    visitors_come_first(occupancy.garage.stays, is_counted)
+  }
+}
+
+proof fn visitors_come_first(all_stays: [Stay], is_counted: fn(Stay) -> Bool) {
+  claim all_stays.count(stay => is_known(stay.party, 0) and is_counted(stay))
+    == all_stays.filter(stay => stay.party == :visitors).count(is_counted)
+}
+
+proof fn one_more_tenant(all_stays: [Stay], index: Size, is_counted: fn(Stay) -> Bool) {
+  claim all_stays.count(stay => is_known(stay.party, index + 1) and is_counted(stay))
+    == all_stays.count(stay => is_known(stay.party, index) and is_counted(stay))
+      + all_stays.filter(stay => stay.party == :tenant(index)).count(is_counted)
 }
 
 proof fn recorded_figures_add_up(occupancy: Occupancy, second: Second) {
