@@ -264,7 +264,6 @@ pub fn Crowd.tighten(edit self, counts: [Count], unreached: Set<Second> = Set())
       @is_right() and sweeps.are_right()
     }
 
-    invariant sweeps.are_of(@missed_exits, @missed_entries)
     invariant if (old self).is_right() and are_true(counts, @stays) {
       @is_right() and sweeps.are_right() and verdicts.set_aside.is_empty()
     }

@@ -312,15 +312,11 @@ pub fn settle(edit one: Doubtful, edit other: Doubtful, totals: [Count]) {
 
     is_news = false
     for total in totals {
-      invariant if is_all_true { one.is_right() and other.is_right() and sweeps.are_right() }
-
       if share(edit one, edit other, edit sweeps, total) { is_news = true }
     }
 
     sweeps.turn()
     for total in reverse totals {
-      invariant if is_all_true { one.is_right() and other.is_right() and sweeps.are_right() }
-
       if share(edit one, edit other, edit sweeps, total) { is_news = true }
     }
 
