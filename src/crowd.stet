@@ -331,12 +331,12 @@ pub fn Crowd.part(self, party: Party) -> Crowd {
   proof filters_commute(@stays, party, :missed_entry)
   own = @stays.filter(stay => stay.party == party)
   complete = Windows.of(own.filter(stay => stay.kind == :complete))
-  Crowd {
-    stays: own,
-    complete,
-    missed_exits: @missed_exits.part(party),
-    missed_entries: @missed_entries.part(party),
-  }
+  (missed_exits, missed_entries) = (@missed_exits.part(party), @missed_entries.part(party))
+
+  // Without these two steps, only a long search finds the proof.
+  prove identical(missed_exits.stays, own.filter(stay => stay.kind == :missed_exit))
+  prove identical(missed_entries.stays, own.filter(stay => stay.kind == :missed_entry))
+  Crowd { stays: own, complete, missed_exits, missed_entries }
 }
 
 proof fn filters_commute(all_stays: [Stay], party: Party, kind: Kind) {
