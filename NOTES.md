@@ -69,6 +69,8 @@ The owner settled the first seven, and README.md gives the limit of each.
 - A hand count is taken after any gate records of the same second.
 - A hand count on a day before the first gate record's or after the last one's is set aside, unless it
   allows for no cars.
+- A count under rule 16 can still show that cars had gone. That can settle whose car another count saw,
+  and so put a tenant over, but only if the records reach that other count.
 - A car with no exit by the end of the records is in doubt from its entry, since its exit may have
   been missed. A car with no earlier record before its exit is in doubt from the start of the records.
   For a visitor, `--visitor-limit` cuts both short.

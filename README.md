@@ -229,9 +229,9 @@ src/lapse_rules.stet and src/statement.stet. They assume that repeats of a row w
 
 ## What's checked on every run
 
-The program would stop if the counts in use contradicted each other, if a record or a reported day
-fell outside the recorded days, or if a stay belonged to a tenant that isn't listed. It isn't proved
-that it never stops.
+The program would stop if the counts in use contradicted each other or were taken out of order, if a
+record or a reported day fell outside the recorded days, or if a stay belonged to a tenant that isn't
+listed. It isn't proved that it never stops.
 
 ## What's only tested
 
@@ -243,7 +243,8 @@ that it never stops.
 - That the figures are tight once there are hand counts. Against every possible history of small
   garages, the garage's are the tightest possible, and exactly the impossible counts are set aside. So
   are a tenant's the tightest if only exits were missed. With missed entries too, they may be wider
-  than they need be.
+  than they need be. On busier garages, every figure and verdict is compared with a slow model that
+  holds each count against every other.
 - That a count that the records reach has its full force, and that any other still caps the figures.
 - That one more count only tightens the figures, unless it gets another set aside. That a count that's
   set aside changes nothing when others are used, that the order of the counts makes no difference,
@@ -252,8 +253,8 @@ that it never stops.
   days, lengths of stay and the numbers of missed records), that an upper figure is no higher than the
   records call for, and writing all figures out. They're compared with a plain model on generated
   records, without hand counts. The typical days' unattributed column is tested on examples.
-- Reading `--visitor-limit`, and its line in the report. Half of the generated garages that are compared
-  with the plain model have a limit.
+- Reading `--visitor-limit`, and its line in the report and the statement. Half of the generated garages
+  that are compared with the plain model have a limit.
 - Finding a statement's tenant by name, its heading and warnings, each stay's card, the order of its
   stays and missed records, and writing it out. On generated records it's compared with the plain
   model, and with hand counts also with the report and the hourly table.
@@ -261,8 +262,25 @@ that it never stops.
   limit. It compares the hourly table with what really happened, the report's time full and time over
   with both, and one tenant's statement with the report and the gate's records.
 
-Two months of that garage (210,000 records) take half a second, or 5 seconds if no visitor's exit is
-recorded. A year (1.3 million) takes 9 seconds and 190 MB. The time grows faster than the number of
-hand counts does: with one every hour, the two months take half a minute.
+## Speed
+
+These are times on four cores for one month's report from a year of records, with 40 tenants and 1,700
+spaces (1.3 million records) unless the row says otherwise. On one core, allow up to four times as long.
+
+| Garage | Hand counts | Seconds | MB |
+|-|-:|-:|-:|
+| Ordinary | 297 | 0.8 | 160 |
+| 400 spaces | 3,640 | 0.4 | 50 |
+| 540 tenants | 297 | 1.6 | 230 |
+| No visitors' exits | 297 | 3 to 5 | 280 |
+| 540 tenants and no visitors' exits | 8,736, one every hour | 16 | 640 |
+
+**What's still slow** is those together, and missed records by the hundred thousand:
+
+- With hand counts, each tenant goes through all the garage's missed records and all the counts.
+- Each reported hour goes through the missed records and the counts of every month. So with no
+  visitors' exits, the report takes over 2 seconds even without counts, and longer late in the year.
+
 A statement takes about as long as the report, unless it's huge: one with 600,000 spells takes 4
-seconds and 600 MB. A visitors' limit didn't slow any run that was timed.
+seconds and 600 MB. A visitors' limit didn't slow any run that was timed. slow/year_of_counts.sh times
+the table's middle three garages.
