@@ -138,21 +138,31 @@ only that there were no more cars than it says, plus its margin, and never that 
 still set aside if the records and earlier counts rule it out as it's written, and is otherwise among
 those used. A count at the very second of the first or last record has its full force.
 
-All this rests on six conditions, which no records can confirm. Every visit has its entry or its
-exit on record, at its true time (leaving and coming back at one recorded time doesn't end a visit).
-A card is one car at a time. No missed exit is followed by a missed entry of the same card, which
-looks like one long stay. No card passes the same way twice at one recorded time, which looks like a
-repeated row. The hand counts that are used are true. With `--visitor-limit`, no visitor's stay that's
-taken to have a missed record lasted longer than the limit.
+### The six conditions
+
+What the figures say about the real cars rests on six conditions, which no records can confirm.
+
+1. Every visit has its entry or its exit on record, at its true time. Leaving and coming back at one
+   recorded time doesn't end a visit.
+2. A card is one car at a time.
+3. No missed exit is followed by a missed entry of the same card. That looks like one long stay, so the
+   lower figure has a car that was away, and its tenant can be reported over when it wasn't.
+4. No card comes in twice, or goes out twice, within one second, or one minute if the times have no
+   seconds. That looks like a repeated row, so the upper figure can lack a car that was there.
+5. Each hand count that's used is true, within its margin. One that the records don't reach may also
+   include cars that have no record, which the figures then leave out.
+6. With `--visitor-limit`, no visitor's stay that's taken to have a missed record lasted longer than
+   the limit.
 
 ## Limits
 
 - **A car is never given to a tenant by a guess.** So with hand counts, the tenants' and visitors'
   figures add up to the garage's only with the unattributed line, and a tenant that was really over
   may not be shown so.
-- **The records win over a hand count, and an earlier count over a later one.** So a true count can be
-  set aside. If a missed exit and a missed entry look like one long stay, even a count of an empty
-  garage doesn't clear the tenant. It gives a warning, but only if its own day is reported.
+- **The records win over a hand count, and an earlier count over a later one.** Of two at the same time,
+  the lower wins. So a true count can be among those that the report lists as set aside. If a missed
+  exit and a missed entry look like one long stay, even a count of an empty garage doesn't clear the
+  tenant. It gives a warning, but only if its own day is reported.
 - **A hand count can put a tenant over, and has no margin unless you give one.** If it's one too high,
   or includes a car with no record at all, that car can be taken for one whose exit was missed. Its
   tenant can then be reported over wrongly.

@@ -35,7 +35,7 @@ pub spec fn are_limited(before: [Stay], limit: Hours?, after: [Stay]) -> Bool {
     and every index, stay in before { is_limited(stay, limit, after[index]) }
 }
 
-// Rule 14.
+// The first half of rule 13.
 pub spec fn leave_no_longer_doubt(all_stays: [Stay], limit: Hours?) -> Bool {
   every stay in all_stays {
     if limit is some(hours) and stay.party == :visitors and stay.kind != :complete {

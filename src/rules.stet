@@ -16,14 +16,14 @@ import ./stays { Party, Stay, Whose, real_cars }
 import ./timeline { Timeline }
 import ./visits { cars_inside }
 
-// The conditions in NOTES.md, on which the figures say something about the real cars.
+// The six conditions in README.md, on which the figures say something about the real cars.
 pub spec fn meets_conditions(garage: Garage, month: Month) -> Bool {
   has_faithful_cards(garage) and every count in month.occupancy.counts.used {
     if month.recorded.has(count.at) { may_be_true(count, garage) }
   }
 }
 
-// Rule 16. Where the gate's records don't reach, a true count may include any number of cars that
+// Rule 14. Where the gate's records don't reach, a true count may include any number of cars that
 // they know nothing of.
 pub spec fn may_be_true(count: Count, garage: Garage) -> Bool {
   if reach.is_reached(count.at, garage.gate.cards(), garage.local) { return is_true(count, garage) }
@@ -203,7 +203,8 @@ pub proof fn true_counts_are_used(garage: Garage, month: Month) {
   stays_are_the_real_cars(garage, month, none)
 }
 
-// Rule 15. The garage's lower figure stays too, and with it a tenant's time over while full.
+// The second half of rule 13. The garage's lower figure stays too, and with it a tenant's time over
+// while full.
 pub proof fn limit_changes_no_tenant(
   garage: Garage,
   name: YearMonth,

@@ -84,7 +84,7 @@ pub spec fn cover(over: [Spell], garage: Garage, month: Month, index: Size, hour
   }
 }
 
-// Rule 10. The last sum is what `totals.month_over` gives the report.
+// Rule 9. The last sum is what `totals.month_over` gives the report.
 pub spec fn are_time_over(over: [Spell], garage: Garage, month: Month, index: Size) -> Bool {
   are_in_order(over)
     and every spell in over { is_right(spell, garage, month, index) }

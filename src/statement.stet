@@ -36,7 +36,7 @@ fn stays_during(garage: Garage, figures: Month, index: Size, over: [Spell]) -> L
   proved require figures.is_made_from(garage), index < garage.tenants.size
   proved require are_time_over(over, garage, figures, index)
 
-  // Rule 12.
+  // Rule 11.
   claim every stay in result { stay.party == :tenant(index) }
 
   // Each is listed once.
@@ -44,7 +44,7 @@ fn stays_during(garage: Garage, figures: Month, index: Size, over: [Spell]) -> L
     stay.party == :tenant(index) and stay.kind == :complete and share_a_second(over, stay.window)
   }))
 
-  // Rule 11.
+  // Rule 10.
   claim every spell in over {
     seconds_not_over(spell.period, result, spell.allotment) == spell.seconds_by_hand_count
   }

@@ -41,8 +41,8 @@ test "a car that may have left and come straight back is in doubt on both sides"
   expect outline(turns[..] + others).filter(stay => stay.0 != :complete) == doubts
 }
 
-// These are the two histories that rule 1 in NOTES.md leaves out, because the records are the same
-// as for another.
+// These are the two histories that README.md's conditions leave out, because the records are the
+// same as for another.
 test "a missed exit and then a missed entry look like one long stay" {
   // The car may have been away from 3 to 7.
   expect outline([enters(1), leaves(9)]) == [(:complete, 1, 9)]
@@ -87,7 +87,7 @@ fn every_history(size: Int) -> List<List<Move>> {
   histories
 }
 
-// The conditions in NOTES.md: the card never passes the same way twice at one time, and two missed
+// The conditions in README.md: the card never passes the same way twice at one time, and two missed
 // moves never follow each other, or have only turns between them.
 fn can_be_followed(moves: [Move]) -> Bool {
   telling = moves.filter(move => moves.count(other => other == move and other.is_recorded) < 2)

@@ -16,7 +16,7 @@ function between(low, high) { return int(low + (rand() + rand()) / 2 * (high - l
 function stay(group, card, from, until,    has_entry) {
   has_entry = (missed_exit[card] && !hidden) || rand() >= missed / 4
 
-  # No program could tell a missed exit and then a missed entry from one long stay. As NOTES.md says,
+  # No program could tell a missed exit and then a missed entry from one long stay. As README.md says,
   # the figures then have the car while it was away, so here the truth has it too.
   if (missed_exit[card] && !has_entry) {
     from = left_at[card]
