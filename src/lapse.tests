@@ -1,29 +1,12 @@
 // These tests run the real main, with `--visitor-limit`.
 import random
 import server/scenarios { run_command, write_file }
-import ./main
+import ./tool { march, output, with_records, with_tool }
 import ./worlds { World, names, random_world }
 
-const march = "gate --allotments allotments --permits permits --month 2026-03"
-
-fn with_records(rows: Str, scene: fn()) {
-  scenarios.run(main.main, autostart: false, () => {
-    write_file("gate", "time,direction,card\n{rows}")
-    write_file("allotments", "tenant,spaces\nAcme,1\n")
-    write_file("permits", "card,tenant\nA1,Acme\nA2,Acme\nA3,Acme\n")
-    scene()
-  })
-}
-
-fn output(options: Str) -> Text {
-  result = run_command("{march} {options}")
-  expect result.exit_code == 0
-  result.stdout
-}
-
 // One group's rows of the hourly table, leaving out each that has the figures of the hour before.
-fn changes(options: Str, group: Str) -> List<Text> {
-  table = output("{options} --hourly")
+fn changes(arguments: Str, group: Str) -> List<Text> {
+  table = output("{arguments} --hourly")
   rows = table.lines().filter(line => line.contains(",{group},"))
   rows.chunks_by(row => "{row.cut(',').1 else ""}").map(same => same[0].replace(",{group},", " "))
 }
@@ -40,7 +23,7 @@ const one_lost_ticket = """
 
 test "the report gives the limit, and still counts the missed record" with scenarios {
   with_records(one_lost_ticket, () => {
-    report = output("--capacity 2 --visitor-limit 4")
+    report = output("{march(capacity: 2)} --visitor-limit 4")
     expect report.contains("""
       The garage was full for 1h 30m 00s to 5h 30m 00s.
       Days on which it filled: 1 of 2. Most cars at once: 2.
@@ -74,7 +57,7 @@ test "a visitor's missed exit lapses to the second, unless its doubt ends sooner
     2026-03-02 17:00,in,A1
     """
   with_records(rows, () => {
-    expect changes("--capacity 1 --visitor-limit 4", "garage,") == [
+    expect changes("{march(capacity: 1)} --visitor-limit 4", "garage,") == [
       "2026-03-02 00:00 0,0,0,0,,,0,0",
       "2026-03-02 06:00 0,0,0,1,,,0,3570",
       "2026-03-02 07:00 0,1,0,1,,,0,3600",
@@ -97,7 +80,7 @@ test "a visitor's exit with no entry is in doubt for at most the limit before it
     2026-03-02 07:00,out,A1
     """
   with_records(rows, () => {
-    expect changes("--capacity 1 --visitor-limit 4", "garage,") == [
+    expect changes("{march(capacity: 1)} --visitor-limit 4", "garage,") == [
       "2026-03-02 00:00 0,1,0,1,,,0,3600",
       "2026-03-02 07:00 0,0,0,0,,,0,0",
       "2026-03-02 11:00 0,1,0,1,,,0,3600",
@@ -119,9 +102,9 @@ test "the limit runs into the next month, and goes by the holder at the entry" w
     """
   with_records(rows, () => {
     write_file("permits", "card,tenant,from,to\nC1,Acme,2026-03-01,\nC2,Acme,,2026-02-28\n")
-    options = "--capacity 2 --visitor-limit 6"
-    expect changes(options, "tenant,Acme") == ["2026-03-01 00:00 0,1,0,1,1,0,,"]
-    expect changes(options, "garage,") == [
+    arguments = "{march(capacity: 2)} --visitor-limit 6"
+    expect changes(arguments, "tenant,Acme") == ["2026-03-01 00:00 0,1,0,1,1,0,,"]
+    expect changes(arguments, "garage,") == [
       "2026-03-01 00:00 0,2,0,2,,,0,3600",
       "2026-03-01 02:00 0,2,0,2,,,0,1800",
       "2026-03-01 03:00 0,1,0,1,,,0,0",
@@ -133,7 +116,7 @@ test "the limit runs into the next month, and goes by the holder at the entry" w
 
 test "the limit is time that really passed when the clocks change" with scenarios {
   with_records("2026-03-08 00:30,in,T1\n", () => {
-    expect changes("--capacity 1 --visitor-limit 3 --zone America/Chicago", "garage,") == [
+    expect changes("{march(capacity: 1)} --visitor-limit 3 --zone America/Chicago", "garage,") == [
       "2026-03-08 00:00-06:00 0,0,0,1,,,0,1800",
       "2026-03-08 01:00-06:00 0,1,0,1,,,0,3600",
       "2026-03-08 04:00-05:00 0,1,0,1,,,0,1800",
@@ -144,25 +127,25 @@ test "the limit is time that really passed when the clocks change" with scenario
 
 test "a hand count is weighed against what the limit leaves" with scenarios {
   with_records("2026-03-02 08:00,in,A1\n2026-03-02 09:00,in,T1\n", () => {
-    options = "--capacity 2 --counts counts --visitor-limit 4"
+    arguments = "{march(capacity: 2)} --counts counts --visitor-limit 4"
 
     // This count is after the last record, so it doesn't show that A1 was there.
     write_file("counts", "time,cars\n2026-03-02 20:00,1\n")
-    expect changes(options, "tenant,Acme")
+    expect changes(arguments, "tenant,Acme")
       == ["2026-03-02 00:00 0,0,0,0,1,0,,", "2026-03-02 08:00 0,1,0,1,1,0,,"]
 
     write_file("later", "time,direction,card\n2026-03-02 22:00,in,T2\n")
-    expect changes("{options} later", "tenant,Acme") == [
+    expect changes("{arguments} later", "tenant,Acme") == [
       "2026-03-02 00:00 0,0,0,0,1,0,,",
       "2026-03-02 08:00 1,1,1,1,1,0,,",
       "2026-03-02 21:00 0,1,0,1,1,0,,",
     ]
     for files in ["", "later"] {
-      expect changes("{options} {files}", "unattributed,") == ["2026-03-02 00:00 0,0,,,,,,"]
+      expect changes("{arguments} {files}", "unattributed,") == ["2026-03-02 00:00 0,0,,,,,,"]
     }
 
     write_file("counts", "time,cars\n2026-03-02 12:59:59,2\n2026-03-02 13:00,2\n")
-    expect output(options).ends_with("""
+    expect output(arguments).ends_with("""
       Hand counts used, from any month: 1
       Hand counts set aside, from any month: 1
         2026-03-02 13:00: counted 2, but the records and earlier counts allow 0 to 1
@@ -181,7 +164,7 @@ test "a tenant's own missed record has no limit in its statement" with scenarios
     2026-03-02 10:00,in,A3
     """
   with_records(rows, () => {
-    expect output("--capacity 3 --visitor-limit 2 --statement Acme") == """
+    expect output("{march(capacity: 3)} --visitor-limit 2 --statement Acme") == """
       STATEMENT FOR Acme, March 2026
       2026-03-02 to 2026-03-02
       Visitors' limit in hours: 2
@@ -203,7 +186,7 @@ test "a tenant's own missed record has no limit in its statement" with scenarios
 
     // T1 has lapsed by noon, so the third car is A3.
     write_file("counts", "time,cars\n2026-03-02 12:00,3\n")
-    expect output("--capacity 3 --counts counts --visitor-limit 2 --statement Acme")
+    expect output("{march(capacity: 3)} --counts counts --visitor-limit 2 --statement Acme")
       .contains("7h 00m 00s          1         2  2h 00m 01s     0h 00m 00s\n")
   })
 }
@@ -220,14 +203,15 @@ test "a statement that rests on the limit says so, ahead of its warnings" with s
     """
   with_records(rows, () => {
     write_file("counts", "time,cars\n2026-03-02 15:00,2\n")
-    expect output("--capacity 5 --counts counts --visitor-limit 4 --statement Acme").starts_with("""
-      STATEMENT FOR Acme, March 2026
-      2026-03-02 to 2026-03-04
-      Visitors' limit in hours: 4
-      Warning: an export may be missing. Weekdays with no gate records: 1.
+    expect output("{march(capacity: 5)} --counts counts --visitor-limit 4 --statement Acme")
+      .starts_with("""
+        STATEMENT FOR Acme, March 2026
+        2026-03-02 to 2026-03-04
+        Visitors' limit in hours: 4
+        Warning: an export may be missing. Weekdays with no gate records: 1.
 
-      TIME OVER ALLOTMENT: 6h 00m 01s
-      """)
+        TIME OVER ALLOTMENT: 6h 00m 01s
+        """)
   })
 }
 
@@ -242,14 +226,14 @@ test "a visitor with both records is counted overnight, and puts no tenant over"
     """
   with_records(rows, () => {
     write_file("counts", "time,cars\n2026-03-02 16:00,2\n")
-    options = "--capacity 2 --counts counts --visitor-limit 4"
-    expect changes(options, "visitors,") == [
+    arguments = "{march(capacity: 2)} --counts counts --visitor-limit 4"
+    expect changes(arguments, "visitors,") == [
       "2026-03-02 00:00 0,0,0,0,,,,",
       "2026-03-02 09:00 1,1,1,1,,,,",
       "2026-03-03 07:00 0,0,0,0,,,,",
     ]
-    expect output("{options} --statement Acme").contains("TIME OVER ALLOTMENT: none\n")
-    expect output(options).contains("12 to 24 hours                 0            1\n")
+    expect output("{arguments} --statement Acme").contains("TIME OVER ALLOTMENT: none\n")
+    expect output(arguments).contains("12 to 24 hours                 0            1\n")
   })
 }
 
@@ -263,7 +247,7 @@ test "leaving and coming straight back doesn't start the limit again" with scena
     2026-03-02 22:00,out,T1
     """
   with_records(rows, () => {
-    expect changes("--capacity 1 --visitor-limit 4", "visitors,") == [
+    expect changes("{march(capacity: 1)} --visitor-limit 4", "visitors,") == [
       "2026-03-02 00:00 0,0,0,0,,,,",
       "2026-03-02 06:00 0,1,0,1,,,,",
       "2026-03-02 10:00 0,0,0,0,,,,",
@@ -276,15 +260,16 @@ test "leaving and coming straight back doesn't start the limit again" with scena
 test "a limit that's longer than the records only adds its line" with scenarios {
   hours = each(48, Int.max_value() / 3600, Int.max_value())
   with_records("{one_lost_ticket}\n2026-03-03 12:00,out,T3\n", () => {
-    expect output("--capacity 2 --visitor-limit {hours}") == output("--capacity 2")
-      .replace("Days with no gate", "Visitors' limit in hours: {hours}\nDays with no gate")
+    expect output("{march(capacity: 2)} --visitor-limit {hours}")
+      == output(march(capacity: 2))
+        .replace("Days with no gate", "Visitors' limit in hours: {hours}\nDays with no gate")
   })
 }
 
 test "a limit that isn't one whole number from 1 up is a wrong command line" with scenarios {
   hours = each("0", "-1", "1.5", "4h", "four", "''", "", "4 --visitor-limit 4")
   with_records(one_lost_ticket, () => {
-    result = run_command("{march} --capacity 2 --visitor-limit {hours}")
+    result = run_command("{march(capacity: 2)} --visitor-limit {hours}")
     expect result.exit_code == 2 and result.stdout == ""
     expect result.stderr.lines()[0].contains("--visitor-limit")
   })
@@ -305,7 +290,7 @@ fn World.tenants_figures(self) -> List<Text> {
 test "without hand counts, the limit changes no tenant's figures" (seed: u64) with scenarios {
   var rng = random.new(seed)
   world = random_world(edit rng)
-  scenarios.run(main.main, autostart: false, () => {
+  with_tool(() => {
     world.write_files(edit rng)
     expect World { ..world, visitor_limit: 1 + rng.below(12) }.tenants_figures()
       == World { ..world, visitor_limit: none }.tenants_figures()

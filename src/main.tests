@@ -1,53 +1,12 @@
 // These tests run the real main on a simulated machine.
-import server/scenarios { CommandResult, run_command, start_command, write_file }
-
-const allotments = "tenant,spaces\nAcme,1\nBirch,1\n"
-const permits = "card,tenant\nA1,Acme\nA2,Acme\nB1,Birch\nB2,Birch\n"
-
-// A1 has been parked since February, so Acme is over while A2 is in. B2's exit is missed on the
-// 2nd, so Birch is only known to be over if a hand count shows that B2 was still there.
-const gate_records = """
-  time,direction,card
-  2026-02-28 22:00,in,A1
-  2026-03-02 08:00,in,B2
-  2026-03-02 08:30,in,A2
-  2026-03-02 09:00,in,B1
-  2026-03-02 09:15,in,T1
-  2026-03-02 09:45,out,T1
-  2026-03-02 10:15,out,A2
-  2026-03-02 17:00,out,B1
-  2026-03-03 07:00,out,A1
-  2026-03-03 08:00,in,B2
-  2026-03-03 12:00,out,B2
-  """
-
-const hand_counts = "time,cars,margin\n2026-03-02 11:00,3,\n2026-03-02 22:00,1,0\n"
-const march = "gate --allotments allotments --permits permits --capacity 5 --month 2026-03"
-
-fn with_tool(scene: fn()) {
-  files = [
-    ("gate", gate_records),
-    ("allotments", allotments),
-    ("permits", permits),
-    ("counts", hand_counts),
-  ]
-  scenarios.run(main, autostart: false, files: files.map(x => (x.0, x.1.bytes)), scene)
-}
-
-// The rows of the hourly table for one hour, without the hour itself.
-fn hourly_rows(arguments: Str, hour: Str) -> List<Text> {
-  run_command("{arguments} --hourly").stdout
-    .lines()
-    .filter_map(line => line.strip_prefix("{hour},").map(rest => "{rest}"))
-}
-
-fn refusal(message: Str) -> CommandResult {
-  CommandResult { exit_code: 1, stderr: "garage: {message}\n" }
+import server/scenarios { run_command, start_command, write_file }
+import ./tool {
+  command_line, has_row, hourly_rows, january, march, refusal, report_section, with_sample,
 }
 
 test "a tenant is over only when its lower figure is" with scenarios {
-  with_tool(() => {
-    expect hourly_rows(march, "2026-03-02 09:00") == [
+  with_sample(() => {
+    expect hourly_rows(march(), "2026-03-02 09:00") == [
       "tenant,Acme,2,2,2,2,1,3600,,",
       "tenant,Birch,1,2,1,2,1,0,,",
       "visitors,,0,0,1,1,,,,",
@@ -58,15 +17,15 @@ test "a tenant is over only when its lower figure is" with scenarios {
 }
 
 test "a hand count shows that a tenant was over, and that the garage was full" with scenarios {
-  with_tool(() => {
-    rows = hourly_rows("{march} --counts counts", "2026-03-02 09:00")
+  with_sample(() => {
+    rows = hourly_rows("{march()} --counts counts", "2026-03-02 09:00")
     expect rows[1] == "tenant,Birch,2,2,2,2,1,3600,,"
     expect rows[4] == "garage,,4,4,5,5,,,1800,1800"
   })
 }
 
 test "a car that leaves and comes straight back isn't counted as another tenant's" with scenarios {
-  with_tool(() => {
+  with_sample(() => {
     // B2 left at 09:00 and the gate missed it. The two cars that were counted are A1 and B1.
     write_file(
       "gate",
@@ -81,103 +40,85 @@ test "a car that leaves and comes straight back isn't counted as another tenant'
         """,
     )
     write_file("counts", "time,cars\n2026-03-02 14:00,2\n")
-    expect hourly_rows("{march} --counts counts", "2026-03-02 14:00")[..2]
+    expect hourly_rows("{march()} --counts counts", "2026-03-02 14:00")[..2]
       == ["tenant,Acme,0,1,0,1,1,0,,", "tenant,Birch,1,2,1,2,1,0,,"]
   })
 }
 
 test "a car that's parked overnight carries into the next day and the next month" with scenarios {
-  with_tool(() => {
+  with_sample(() => {
     for hour in ["2026-03-01 00:00", "2026-03-02 00:00", "2026-03-03 06:00"] {
-      expect hourly_rows(march, hour)[0] == "tenant,Acme,1,1,1,1,1,0,,"
+      expect hourly_rows(march(), hour)[0] == "tenant,Acme,1,1,1,1,1,0,,"
     }
 
-    expect hourly_rows(march, "2026-03-03 07:00")[0] == "tenant,Acme,0,0,0,0,1,0,,"
+    expect hourly_rows(march(), "2026-03-03 07:00")[0] == "tenant,Acme,0,0,0,0,1,0,,"
   })
 }
 
 test "only the month's days that the records cover have rows" with scenarios {
-  with_tool(() => {
-    expect hourly_rows(march, "2026-02-28 23:00").is_empty()
-    expect hourly_rows(march, "2026-03-03 23:00").size == 5
-    expect hourly_rows(march, "2026-03-04 00:00").is_empty()
+  with_sample(() => {
+    expect hourly_rows(march(), "2026-02-28 23:00").is_empty()
+    expect hourly_rows(march(), "2026-03-03 23:00").size == 5
+    expect hourly_rows(march(), "2026-03-04 00:00").is_empty()
   })
 }
 
 test "a day's allotment starts at local midnight" with scenarios {
-  with_tool(() => {
+  with_sample(() => {
     write_file("allotments", "tenant,spaces,from,to\nAcme,1,,2026-03-02\nBirch,1,,\n")
-    arguments = "{march} --zone America/Chicago"
+    arguments = "{march()} --zone America/Chicago"
     expect hourly_rows(arguments, "2026-03-02 23:00-06:00")[0] == "tenant,Acme,1,1,1,1,1,0,,"
     expect hourly_rows(arguments, "2026-03-03 00:00-06:00")[0] == "tenant,Acme,1,1,1,1,0,3600,,"
   })
 }
 
 test "a permit ends at local midnight" with scenarios {
-  with_tool(() => {
+  with_sample(() => {
     write_file("permits", "card,tenant,to\nA1,Acme,2026-03-02\nB1,Birch,2026-03-02\n")
     write_file("gate", "time,direction,card\n2026-03-02 23:59:59,in,A1\n2026-03-03 00:00,in,B1\n")
-    rows = hourly_rows("{march} --zone America/Chicago", "2026-03-03 00:00-06:00")
+    rows = hourly_rows("{march()} --zone America/Chicago", "2026-03-03 00:00-06:00")
     expect rows[..3]
       == ["tenant,Acme,0,1,0,1,1,0,,", "tenant,Birch,0,0,0,0,1,0,,", "visitors,,0,1,0,1,,,,"]
   })
 }
 
-// The report's lines from a heading up to the next one, or to the end.
-fn section(arguments: Str, heading: Str) -> Text {
-  lines = run_command(arguments).stdout.lines().map(line => "{line}")
-  start = lines.find_where(line => line.starts_with(heading)) else panic("there's no {heading}")
-  rest = lines[start + 1..]
-  size = rest.find_where(
-    line => line.size > 6
-      and line[..6].bytes.all(byte => byte is 'A'..='Z' | ' ')
-      and not line.starts_with(" ")
-  ) else rest.size
-  "{rest[..size].join("\n").trim_end()}"
-}
-
-// Whether a table has this row, however its columns are padded.
-fn has_row(text: Str, row: Str) -> Bool {
-  text.lines().any(line => line.words().list().join(" ") == row)
-}
-
 test "the report gives the time full as a range, which hand counts narrow" with scenarios {
-  with_tool(() => {
-    expect section(march, "TIME FULL") == """
+  with_sample(() => {
+    expect report_section(march(), "TIME FULL") == """
       The garage was full for 0h 00m 00s to 0h 30m 00s.
       Days on which it filled: 0 to 1 of 3. Most cars at once: 4 to 5.
 
       Day         Surely full  Possibly full  Most cars
       2026-03-02   0h 00m 00s     0h 30m 00s     4 to 5
       """
-    expect section("{march} --counts counts", "TIME FULL")
+    expect report_section("{march()} --counts counts", "TIME FULL")
       .starts_with("The garage was full for 0h 30m 00s.\nDays on which it filled: 1 of 3.")
-    expect section(march.replace("capacity 5", "capacity 6"), "TIME FULL")
+    expect report_section(march(capacity: 6), "TIME FULL")
       == "The garage was never full. Most cars at once: 4 to 5."
   })
 }
 
 test "the report gives each tenant's time over its allotment" with scenarios {
-  with_tool(() => {
-    expect section(march, "TIME OVER").ends_with("""
+  with_sample(() => {
+    expect report_section(march(), "TIME OVER").ends_with("""
       Tenant  Allotment  Most cars   Time over  While full  Days  By up to
       Acme            1          2  1h 45m 00s  0h 00m 00s     1         1
       Birch           1     1 to 2        none
       """)
-    expect section("{march} --counts counts", "TIME OVER").ends_with("""
+    expect report_section("{march()} --counts counts", "TIME OVER").ends_with("""
       Acme            1          2  1h 45m 00s  0h 30m 00s     1         1
       Birch           1          2  2h 00m 01s  0h 30m 00s     1         1
       """)
 
     write_file("allotments", "tenant,spaces,from,to\nAcme,1,,2026-03-01\nBirch,1,,\n")
-    expect section(march, "TIME OVER")
+    expect report_section(march(), "TIME OVER")
       .contains("Acme     1 then 0          2  31h 00m 00s  0h 00m 00s     2         2\n")
   })
 }
 
 test "typical days average the weekdays and the weekend apart" with scenarios {
-  with_tool(() => {
-    weekday = section(march, "TYPICAL WEEKDAY")
+  with_sample(() => {
+    weekday = report_section(march(), "TYPICAL WEEKDAY")
     expect weekday.starts_with("Cars on the hour, averaged over 2 days.")
     expect has_row(weekday, "09:00 2.0 to 2.5 0.0 2.0 to 2.5 |########.. |")
     expect has_row(weekday, "Acme 1.0 0.5 1.0 0.5 0.5 0.5 0.5")
@@ -186,7 +127,7 @@ test "typical days average the weekdays and the weekend apart" with scenarios {
       "Birch 0.0 to 0.5 0.5 to 1.0 1.0 to 1.5 0.5 to 1.0 0.5 to 1.0 0.5 to 1.0 0.0 to 0.5",
     )
 
-    weekend = section(march, "TYPICAL WEEKEND DAY")
+    weekend = report_section(march(), "TYPICAL WEEKEND DAY")
     expect weekend.starts_with("Cars on the hour, averaged over 1 day.")
     expect has_row(weekend, "09:00 1.0 0.0 1.0 |#### |")
   })
@@ -199,7 +140,7 @@ test "a month inside the records is reported whole, however long it is" with sce
     ("2026-12", 31 * 24, 23, 8),
     ("2028-02", 29 * 24, 21, 8),
   )
-  with_tool(() => {
+  with_sample(() => {
     write_file(
       "gate",
       """
@@ -210,24 +151,24 @@ test "a month inside the records is reported whole, however long it is" with sce
         """,
     )
     write_file("allotments", "tenant,spaces\nAcme,0\nBirch,1\n")
-    arguments = "{march.replace("2026-03", name)} --zone America/Chicago"
+    arguments = "{command_line(name)} --zone America/Chicago"
     expect has_row(
-      section(arguments, "TIME OVER"),
+      report_section(arguments, "TIME OVER"),
       "Acme 0 1 {hours}h 00m 00s 0h 00m 00s {weekdays + weekend_days} 1",
     )
-    expect section(arguments, "TYPICAL WEEKDAY").contains("over {weekdays} days.")
-    expect section(arguments, "TYPICAL WEEKEND").contains("over {weekend_days} days.")
+    expect report_section(arguments, "TYPICAL WEEKDAY").contains("over {weekdays} days.")
+    expect report_section(arguments, "TYPICAL WEEKEND").contains("over {weekend_days} days.")
   })
 }
 
 test "a typical day shows the cars that a count can't attribute" with scenarios {
-  with_tool(() => {
+  with_sample(() => {
     write_file("gate", "time,direction,card\n2026-03-02 08:00,in,A1\n2026-03-02 08:00,in,T1\n")
     write_file("later", "time,direction,card\n2026-03-02 10:00,in,T2\n")
     write_file("counts", "time,cars\n2026-03-02 09:00,1\n")
-    arguments = "{march} later --counts counts"
+    arguments = "{march()} later --counts counts"
     expect has_row(
-      section(arguments, "TYPICAL WEEKDAY"),
+      report_section(arguments, "TYPICAL WEEKDAY"),
       "09:00 0.0 to 1.0 0.0 to 1.0 +1.0 / -1.0 1.0 |#### |",
     )
     expect hourly_rows(arguments, "2026-03-02 09:00")[3] == "unattributed,,1,-1,,,,,,"
@@ -236,7 +177,7 @@ test "a typical day shows the cars that a count can't attribute" with scenarios 
 }
 
 test "unattributed cars that were there and that had gone are averaged apart" with scenarios {
-  with_tool(() => {
+  with_sample(() => {
     write_file(
       "gate",
       """
@@ -249,15 +190,15 @@ test "unattributed cars that were there and that had gone are averaged apart" wi
         """,
     )
     write_file("counts", "time,cars,margin\n2026-03-02 09:00,1,0\n")
-    weekday = section("{march} --counts counts", "TYPICAL WEEKDAY")
+    weekday = report_section("{march()} --counts counts", "TYPICAL WEEKDAY")
     expect has_row(weekday, "00:00 0.0 to 0.5 0.0 to 0.5 +0.0 / -0.5 0.0 to 0.5 |.. |")
     expect has_row(weekday, "09:00 0.0 to 1.0 0.0 to 1.0 +0.5 / -1.0 0.5 to 1.0 |##.. |")
   })
 }
 
 test "lengths of stay cover the stays that began in the month" with scenarios {
-  with_tool(() => {
-    expect section(march, "LENGTHS OF STAY").ends_with("""
+  with_sample(() => {
+    expect report_section(march(), "LENGTHS OF STAY").ends_with("""
       Length                   Tenants    Visitors
       Under 30 minutes               0           0
       30 minutes to 1 hour           0           1
@@ -270,18 +211,18 @@ test "lengths of stay cover the stays that began in the month" with scenarios {
       Unknown                        1           0
       Median of the known   4h 00m 00s  0h 30m 00s
       """)
-    february = section(march.replace("2026-03", "2026-02"), "LENGTHS OF STAY")
+    february = report_section(command_line("2026-02"), "LENGTHS OF STAY")
     expect has_row(february, "24 hours or more 1 0")
     expect has_row(february, "Median of the known 57h 00m 00s none")
   })
 }
 
 test "counts that can't be true are listed, and change no figure" with scenarios {
-  with_tool(() => {
+  with_sample(() => {
     write_file("counts", "time,cars\n2026-04-01 12:00,1\n2026-03-02 11:00,4\n")
     write_file("more", "time,direction,card\n2026-03-03 13:00,out,T2\n2026-02-28 09:00,out,T3\n")
-    expect run_command("{march} --hourly --counts counts") == run_command("{march} --hourly")
-    expect section("{march} --counts counts", "THE RECORDS") == """
+    expect run_command("{march()} --hourly --counts counts") == run_command("{march()} --hourly")
+    expect report_section("{march()} --counts counts", "THE RECORDS") == """
       Entries with no exit on record: 1
       Exits with no entry on record: 0
       Days with no gate records: 2026-03-01
@@ -290,7 +231,8 @@ test "counts that can't be true are listed, and change no figure" with scenarios
         2026-03-02 11:00: counted 4, but the records and earlier counts allow 2 to 3
         2026-04-01 12:00: counted 1, but the gate records don't cover that day
       """
-    expect section("{march} more", "THE RECORDS").contains("Exits with no entry on record: 1\n")
+    expect report_section("{march()} more", "THE RECORDS")
+      .contains("Exits with no entry on record: 1\n")
   })
 }
 
@@ -307,8 +249,8 @@ fn expect_warnings(arguments: Str, warnings: [Str]) {
 }
 
 test "weekdays with no gate records give a warning, and a weekend doesn't" with scenarios {
-  with_tool(() => {
-    expect_warnings(march, [])
+  with_sample(() => {
+    expect_warnings(march(), [])
     write_file(
       "gate",
       """
@@ -319,8 +261,8 @@ test "weekdays with no gate records give a warning, and a weekend doesn't" with 
         2026-03-11 17:00,out,A1
         """,
     )
-    expect_warnings(march, ["an export may be missing. Weekdays with no gate records: 2."])
-    expect section(march, "THE RECORDS")
+    expect_warnings(march(), ["an export may be missing. Weekdays with no gate records: 2."])
+    expect report_section(march(), "THE RECORDS")
       .contains("Days with no gate records: 2026-03-07, 2026-03-08, 2026-03-09, 2026-03-10\n")
   })
 }
@@ -330,7 +272,7 @@ fn low_counts(rows: Int) -> Text {
 }
 
 test "a count below the lower figure gives a warning, and changes no figure" with scenarios {
-  with_tool(() => {
+  with_sample(() => {
     write_file(
       "gate",
       """
@@ -342,10 +284,10 @@ test "a count below the lower figure gives a warning, and changes no figure" wit
         """,
     )
     write_file("counts", "time,cars,margin\n2026-03-02 23:00,0,0\n")
-    arguments = "{march} --counts counts"
+    arguments = "{march()} --counts counts"
     expect_warnings(arguments, [low_counts(1)])
-    expect has_row(section(arguments, "TIME OVER"), "Acme 1 2 9h 00m 00s 0h 00m 00s 1 1")
-    expect run_command("{arguments} --hourly").stdout == run_command("{march} --hourly").stdout
+    expect has_row(report_section(arguments, "TIME OVER"), "Acme 1 2 9h 00m 00s 0h 00m 00s 1 1")
+    expect run_command("{arguments} --hourly").stdout == run_command("{march()} --hourly").stdout
 
     write_file("gate", "time,direction,card\n2026-03-02 08:00,in,A1\n2026-03-02 17:00,out,A1\n")
     write_file("counts", "time,cars,margin\n2026-03-02 12:00,0,0\n")
@@ -354,7 +296,7 @@ test "a count below the lower figure gives a warning, and changes no figure" wit
 }
 
 test "the warning of a missing export comes before that of low counts" with scenarios {
-  with_tool(() => {
+  with_sample(() => {
     write_file(
       "gate",
       """
@@ -369,52 +311,52 @@ test "the warning of a missing export comes before that of low counts" with scen
       "counts",
       "time,cars,margin\n2026-03-01 12:00,0,1\n2026-03-02 12:00,1,0\n2026-02-15 12:00,0,0\n",
     )
-    arguments = "{march} --counts counts"
+    arguments = "{march()} --counts counts"
     expect_warnings(arguments, [
       "an export may be missing. Weekdays with no gate records: 1.",
       low_counts(2),
     ])
-    expect has_row(section(arguments, "TIME OVER"), "Acme 1 2 55h 00m 00s 0h 00m 00s 3 1")
+    expect has_row(report_section(arguments, "TIME OVER"), "Acme 1 2 55h 00m 00s 0h 00m 00s 3 1")
   })
 }
 
 test "a count in another month, within its margin or too high gives no warning" with scenarios {
-  with_tool(() => {
+  with_sample(() => {
     write_file("gate", "time,direction,card\n2026-02-27 18:00,in,A1\n2026-03-02 07:00,out,A1\n")
     write_file(
       "counts",
       "time,cars,margin\n2026-02-28 12:00,0,0\n2026-03-01 12:00,0,1\n2026-03-02 12:00,3,0\n",
     )
-    expect_warnings("{march} --counts counts", [])
+    expect_warnings("{march()} --counts counts", [])
   })
 }
 
 test "each low row counts, even if it's only an earlier count that it's below" with scenarios {
-  with_tool(() => {
+  with_sample(() => {
     // A1's entry was missed, and the first count shows that it had come.
     write_file("gate", "time,direction,card\n2026-03-02 07:00,out,T1\n2026-03-02 17:00,out,A1\n")
     write_file("counts", "time,cars\n2026-03-02 12:00,0\n2026-03-02 09:00,1\n2026-03-02 12:00,0\n")
-    expect_warnings("{march} --counts counts", [low_counts(2)])
+    expect_warnings("{march()} --counts counts", [low_counts(2)])
   })
 }
 
 test "of two counts at one time that disagree, the lower is used" with scenarios {
   rows =
     each("2026-03-02 11:00,3\n2026-03-02 11:00,2\n", "2026-03-02 11:00,2\n2026-03-02 11:00,3\n")
-  with_tool(() => {
+  with_sample(() => {
     write_file("counts", "time,cars\n{rows}")
-    arguments = "{march} --counts counts"
-    expect has_row(section(arguments, "TIME OVER"), "Birch 1 1 to 2 none")
-    expect section(arguments, "THE RECORDS").contains("2026-03-02 11:00: counted 3, but")
+    arguments = "{march()} --counts counts"
+    expect has_row(report_section(arguments, "TIME OVER"), "Birch 1 1 to 2 none")
+    expect report_section(arguments, "THE RECORDS").contains("2026-03-02 11:00: counted 3, but")
   })
 }
 
 test "the last record may be in an hour that repeats across midnight" with scenarios {
-  with_tool(() => {
+  with_sample(() => {
     // These clocks went back from 00:01 on the 7th to 23:01 on the 6th.
     write_file("gate", "time,direction,card\n2010-11-06T23:30-03:30,in,A1\n")
-    arguments = "{march.replace("2026-03", "2010-11")} --zone America/St_Johns"
-    expect section(arguments, "TIME FULL")
+    arguments = "{command_line("2010-11")} --zone America/St_Johns"
+    expect report_section(arguments, "TIME FULL")
       == "The garage was never full. Most cars at once: 0 to 1."
   })
 }
@@ -427,13 +369,11 @@ const one_missed_exit = """
   2026-01-05 18:00,out,A2
   """
 
-const january = march.replace("2026-03", "2026-01")
-
 test "a count's time that's written as a range is refused" with scenarios {
-  with_tool(() => {
+  with_sample(() => {
     write_file("gate", "{one_missed_exit}\n2026-01-05 09:30,in,T1\n2026-01-05 11:00,out,T1\n")
     write_file("counts", "time,cars\n2026-01-05 07:00-06:00,0\n2026-01-05 10:00-10:30,2\n")
-    expect run_command("{january} --counts counts --zone America/Chicago --statement Acme")
+    expect run_command("{january()} --counts counts --zone America/Chicago --statement Acme")
       == refusal(
         `counts: line 3: time "2026-01-05 10:00-10:30" is a range, or has a UTC offset that isn't the garage's`
       )
@@ -442,34 +382,34 @@ test "a count's time that's written as a range is refused" with scenarios {
 
 test "a count may have the garage's offset, Z or a plus sign, and a record any offset"
     with scenarios {
-  with_tool(() => {
+  with_sample(() => {
     write_file("gate", one_missed_exit)
     write_file(
       "counts",
       "time,cars\n2026-01-05 10:00-06:00,2\n2026-01-05 17:00Z,2\n2026-01-05 19:00+01:00,2\n",
     )
     expect has_row(
-      run_command("{january} --counts counts --zone America/Chicago --statement Acme").stdout,
+      run_command("{january()} --counts counts --zone America/Chicago --statement Acme").stdout,
       "2026-01-05 09:00:00-06:00 2026-01-05 12:00:01-06:00 3h 00m 01s 1 1 0h 00m 00s 3h 00m 01s",
     )
   })
 }
 
 test "input that can't be reported on is refused, and nothing is printed" with scenarios {
-  with_tool(() => {
-    expect run_command("{march} nowhere") == refusal("nowhere: no such file or folder")
-    expect run_command("{march} --zone Mars") == refusal("there's no time zone named Mars")
+  with_sample(() => {
+    expect run_command("{march()} nowhere") == refusal("nowhere: no such file or folder")
+    expect run_command("{march()} --zone Mars") == refusal("there's no time zone named Mars")
     for name in ["2025-03", "2026-04", "9999-12"] {
-      expect run_command(march.replace("2026-03", name))
+      expect run_command(command_line(name))
         == refusal("the gate records don't cover any of {name}")
     }
 
     write_file("counts", "time,cars\n2026-03-02 11:00,3\n2026-03-02 12:00,lots\n")
-    expect run_command("{march} --counts counts")
+    expect run_command("{march()} --counts counts")
       == refusal(`counts: line 3: cars "lots" isn't a whole number`)
 
     write_file("gate", "time,direction,card\n")
-    expect run_command(march) == refusal("the gate records don't cover any of 2026-03")
+    expect run_command(march()) == refusal("the gate records don't cover any of 2026-03")
   })
 }
 
@@ -496,9 +436,9 @@ test "a month with no gate record of its own is refused" with scenarios {
     ),
   )
   form = each("", " --hourly")
-  with_tool(() => {
+  with_sample(() => {
     write_file("gate", "time,direction,card\n{rows}")
-    expect run_command("{march}{in_zone}{form}")
+    expect run_command("{march()}{in_zone}{form}")
       == refusal("the gate records don't cover any of 2026-03")
   })
 }
@@ -506,12 +446,12 @@ test "a month with no gate record of its own is refused" with scenarios {
 test "one record at either end of the local month is enough for a report" with scenarios {
   time = each("2026-03-01 00:00", "2026-03-31 23:59:59")
   in_zone = each("", " --zone America/Chicago", " --zone Asia/Tokyo")
-  with_tool(() => {
+  with_sample(() => {
     write_file(
       "gate",
       "time,direction,card\n2026-01-30 18:00,in,A1\n{time},in,T1\n2026-04-01 06:00,out,A1\n",
     )
-    expect has_row(section("{march}{in_zone}", "TIME OVER"), "Acme 1 1 none")
+    expect has_row(report_section("{march()}{in_zone}", "TIME OVER"), "Acme 1 1 none")
   })
 }
 
@@ -531,24 +471,24 @@ test "a row that can't be read is refused with its file and line, in any file" w
 
   // The second line's note runs on to the third, and the fourth is blank.
   contents = concat([good_lines, "\"Café\nNoël\"\r\n\n", row, ending])
-  with_tool(() => {
+  with_sample(() => {
     write_file(name, contents)
-    expect run_command("{march} --counts counts") == refusal("{name}: line 5: {problem}")
+    expect run_command("{march()} --counts counts") == refusal("{name}: line 5: {problem}")
   })
 }
 
 // Cells that are pasted from a web page or an e-mail often end with one of these.
 test "spaces of any kind around a cell or a column's name make no difference" with scenarios {
   space = each(" ", "\u{a0}", "\u{3000}")
-  with_tool(() => {
+  with_sample(() => {
     write_file("permits", "card,tenant,to\nA1,Acme,\nA2,Acme,\nB1,Acme,2026-03-01\n")
-    plain = run_command(march)
+    plain = run_command(march())
     write_file("permits", "card,tenant,to\nA1{space},Acme,\n{space}A2,Acme,\nB1,Acme,2026-03-01\n")
-    expect run_command(march) == plain
+    expect run_command(march()) == plain
     write_file("permits", "card,tenant,to{space}\nA1,Acme,\nA2,Acme,\nB1,Acme,2026-03-01\n")
-    expect run_command(march) == plain
+    expect run_command(march()) == plain
     write_file("permits", "card,tenant,to\nA1,Acme{space},\nA2,Acme,{space}\n{space},,\n")
-    expect run_command(march) == plain
+    expect run_command(march()) == plain
   })
 }
 
@@ -558,40 +498,40 @@ test "blank rows and columns that aren't read don't stop the run" with scenarios
     ",,\ntenant,spaces\nAcme,1\n,,,,\nBirch,1\n",
     "tenant,spaces,Note,note\nAcme,1,a,b\nBirch,1,,\n",
   )
-  with_tool(() => {
-    plain = run_command(march)
+  with_sample(() => {
+    plain = run_command(march())
     write_file("allotments", text)
-    expect run_command(march) == plain
+    expect run_command(march()) == plain
   })
 }
 
 test "a header that lacks a column is refused with its own line" with scenarios {
-  with_tool(() => {
+  with_sample(() => {
     write_file("gate", "\n\ntime,direction\n")
-    expect run_command(march) == refusal("gate: line 3: there's no column named card")
+    expect run_command(march()) == refusal("gate: line 3: there's no column named card")
   })
 }
 
 test "a wrong command line exits with 2" with scenarios {
-  with_tool(() => {
-    expect run_command(march.replace("capacity 5", "capacity 0")).exit_code == 2
-    expect run_command(march.trim_prefix("gate ")).exit_code == 2
+  with_sample(() => {
+    expect run_command(march(capacity: 0)).exit_code == 2
+    expect run_command(march().trim_prefix("gate ")).exit_code == 2
     expect run_command("--help").stdout.contains("usage")
   })
 }
 
 test "an option that's given twice is refused, so that no file goes unread" with scenarios {
   option = each("--allotments", "--permits", "--counts")
-  with_tool(() => {
-    result = run_command("{march} --counts counts {option} {option.trim_prefix("--")}")
+  with_sample(() => {
+    result = run_command("{march()} --counts counts {option} {option.trim_prefix("--")}")
     expect result.exit_code == 2 and result.stdout == ""
     expect result.stderr.contains("{option} was given twice")
   })
 }
 
 test "a reader that goes away ends the tool with 141" with scenarios {
-  with_tool(() => {
-    process = start_command(march)
+  with_sample(() => {
+    process = start_command(march())
     process.close_output()
     expect process.wait_for_exit(1m) == 141
   })

@@ -1,24 +1,12 @@
 // These tests run the real main, with hand counts that the gate records don't reach.
 import random
-import server/scenarios { run_command, write_file }
-import ./main
+import server/scenarios { write_file }
+import ./tool { garage_at, january, output, with_records }
 
-const january = "gate --allotments allotments --permits permits --month 2026-01 --capacity 2"
-
-fn with_records(rows: Str, scene: fn()) {
-  scenarios.run(main.main, autostart: false, () => {
-    write_file("gate", "time,direction,card\n{rows}")
-    write_file("allotments", "tenant,spaces\nAcme,1\n")
-    write_file("permits", "card,tenant\nA1,Acme\nA2,Acme\nA3,Acme\n")
-    scene()
-  })
-}
-
-fn output(counts: Str, options: Str) -> Text {
-  write_file("counts", "time,cars,margin\n{counts}")
-  result = run_command("{january} --counts counts {options}")
-  expect result.exit_code == 0
-  result.stdout
+// January's output with these rows of hand counts.
+fn counted(rows: Str, options: Str) -> Text {
+  write_file("counts", "time,cars,margin\n{rows}")
+  output("{january(capacity: 2)} --counts counts {options}")
 }
 
 test "a count before the first record or after the last puts no tenant over" with scenarios {
@@ -33,7 +21,7 @@ test "a count before the first record or after the last puts no tenant over" wit
     """
   with_records(rows, () => {
     counts = "2026-01-28 09:00,1,\n2026-02-02 11:00,2,\n"
-    expect output(counts, "--statement Acme") == """
+    expect counted(counts, "--statement Acme") == """
       STATEMENT FOR Acme, January 2026
       2026-01-28 to 2026-01-31
 
@@ -47,7 +35,7 @@ test "a count before the first record or after the last puts no tenant over" wit
       A1    2026-01-29 08:00:00     exit
 
       """
-    expect output(counts, "").contains("Hand counts used, from any month: 2\n")
+    expect counted(counts, "").contains("Hand counts used, from any month: 2\n")
   })
 }
 
@@ -62,7 +50,7 @@ test "a count on a day with no records only caps the cars, and is tested as writ
     2026-02-09 11:00,out,T1
     """
   with_records(rows, () => {
-    report = output("2026-01-31 11:00,1,\n2026-02-02 11:00,1,\n2026-02-03 11:00,2,\n", "")
+    report = counted("2026-01-31 11:00,1,\n2026-02-02 11:00,1,\n2026-02-03 11:00,2,\n", "")
     expect report.contains("""
       2026-01-30   0h 00m 00s    16h 00m 00s     1 to 3
       2026-01-31   0h 00m 00s    11h 00m 00s     0 to 2
@@ -85,7 +73,7 @@ test "a count has its full force from the first record's second to the last's" w
     ("19:00,out", "08:59:59", 1, "none"),
   )
   with_records("2026-01-05 {missed},A1\n2026-01-05 09:00,in,A2\n2026-01-05 18:00,out,A2\n", () => {
-    expect output("2026-01-05 {time},{cars},\n", "--statement Acme")
+    expect counted("2026-01-05 {time},{cars},\n", "--statement Acme")
       .contains("TIME OVER ALLOTMENT: {over}\n")
   })
 }
@@ -111,15 +99,6 @@ fn file_of(rows: [Row]) -> Text {
   rows.map(row => "{written(row.hour)},{row.cars},{row.margin}\n").join("")
 }
 
-// The garage's lower and upper figures in the hourly table, if that hour is reported.
-fn garage_at(hour: Int, table: Str) -> (Int, Int)? {
-  lines = table.lines()
-  line =
-    try lines.first_where(line => line.starts_with(written(hour)) and line.contains(",garage,"))
-  numbers = line.split(',').filter_map(cell => cell.to_int())
-  (numbers[0], numbers[1])
-}
-
 test "a count says all that's written just where the records reach it" (seed: u64) with scenarios {
   var rng = random.new(seed)
   records =
@@ -129,11 +108,11 @@ test "a count says all that's written just where the records reach it" (seed: u6
   counts = hours.map(hour => Row { hour, cars: rng.below(4), margin: rng.below(3) / 2 })
   in_zone = ["", "--zone America/Chicago", "--zone Asia/Tokyo"][rng.below(3)]
   with_records(rows.join(""), () => {
-    report = output(file_of(counts), in_zone)
-    table = output(file_of(counts), "{in_zone} --hourly")
+    report = counted(file_of(counts), in_zone)
+    table = counted(file_of(counts), "{in_zone} --hourly")
     used = counts.filter(row => not report.contains("\n  {written(row.hour)}"))
     for row in used.filter(row => not row.is_beyond(records)) {
-      if garage_at(row.hour, table) is some((lower, upper)) {
+      if garage_at(written(row.hour), table.lines()) is some((lower, upper)) {
         expect row.cars - row.margin <= lower and upper <= row.cars + row.margin
       }
     }
@@ -147,6 +126,6 @@ test "a count says all that's written just where the records reach it" (seed: u6
       }
     })
 
-    expect table == output(file_of(capped), "{in_zone} --hourly")
+    expect table == counted(file_of(capped), "{in_zone} --hourly")
   })
 }

@@ -2,7 +2,7 @@
 // themselves what the command has to warn of.
 import random
 import server/scenarios { run_command, write_file }
-import ./main
+import ./tool { garage_at, march, with_records }
 
 // Day 1 is Sunday 1 March. Day 0 and those before it are in February, and day 32 is 1 April.
 fn date_on(day: Int) -> Text {
@@ -25,11 +25,8 @@ fn random_times(edit rng: random.Rng) -> List<Time> {
   })
 }
 
-fn write_files(records: [Time], edit rng: random.Rng) {
-  rows = records.map(time => "{time.written()},{["in", "out"][rng.below(2)]},A{rng.below(3)}\n")
-  write_file("gate", "time,direction,card\n{rows.join("")}")
-  write_file("allotments", "tenant,spaces\nAcme,1\n")
-  write_file("permits", "card,tenant\nA1,Acme\nA2,Acme\n")
+fn random_rows(records: [Time], edit rng: random.Rng) -> Text {
+  records.map(time => "{time.written()},{["in", "out"][rng.below(2)]},A{rng.below(3)}\n").join("")
 }
 
 data Row { time: Time, cars: Int, margin: Int }
@@ -51,10 +48,7 @@ fn write_counts(rows: [Row]) {
 
 // Goes by the lower figure in the hourly table, which has no hour on a day that isn't reported.
 fn Row.is_low(self, table: [Str]) -> Bool {
-  hour = @time.written()
-  line = table.first_where(line => line.starts_with(hour) and line.contains(",garage,"))
-    else return false
-  lower = line.split(',').list()[3].to_int() else panic("that's a number")
+  (lower, _) = garage_at(@time.written(), table) else return false
   @cars + @margin < lower
 }
 
@@ -86,10 +80,8 @@ test "the report and the hourly table warn of just what the rows call for" (seed
   records = random_times(edit rng)
   counts = random_counts(records, edit rng)
   in_zone = ["", " --zone America/Chicago", " --zone Asia/Tokyo"][rng.below(3)]
-  files = "gate --allotments allotments --permits permits --counts counts"
-  arguments = "{files} --capacity 2 --month 2026-03{in_zone}"
-  scenarios.run(main.main, autostart: false, () => {
-    write_files(records, edit rng)
+  arguments = "{march(capacity: 2)} --counts counts{in_zone}"
+  with_records(random_rows(records, edit rng), () => {
     write_counts(counts)
     (report, table) = (run_command(arguments), run_command("{arguments} --hourly"))
     if not records.any(time => 1 <= time.day <= 31) {

@@ -1,7 +1,7 @@
 // Compares whole reports with a plain model's, on made-up gate records.
 import random
-import server/scenarios { run_command }
-import ./main
+import server/scenarios
+import ./tool { output, with_tool }
 import ./worlds {
   World, between, dates, day_ticks, everyone, hour_ticks, lines_of, names, random_world, ticks_of,
   time_of, visitors,
@@ -61,11 +61,9 @@ fn World.time_over(self, tenant: Int) -> Text {
 fn with_report(seed: u64, check: fn(World, [Text])) {
   var rng = random.new(seed)
   world = random_world(edit rng)
-  scenarios.run(main.main, autostart: false, () => {
+  with_tool(() => {
     world.write_files(edit rng)
-    result = run_command(world.arguments())
-    expect result.exit_code == 0
-    check(world, lines_of(result.stdout))
+    check(world, lines_of(output(world.arguments())))
   })
 }
 

@@ -1,7 +1,7 @@
 // Compares statements on made-up garages with the model in worlds.tests, and with the report.
 import random
-import server/scenarios { run_command, write_file }
-import ./main
+import server/scenarios { write_file }
+import ./tool { output, with_tool }
 import ./worlds {
   World, between, dates, day_ticks, everyone, lines_of, names, random_world, ticks_of, time_of,
 }
@@ -65,16 +65,12 @@ fn World.records(self, tenant: Int, is_over: fn(Int) -> Bool) -> List<Text> {
     + section("MISSED RECORDS", "{missed.size}", "Card Recorded Missing", missed)
 }
 
-fn World.run(self, options: Str) -> List<Text> {
-  result = run_command("{@arguments()} {options}")
-  expect result.exit_code == 0
-  lines_of(result.stdout)
-}
+fn World.run(self, options: Str) -> List<Text> { lines_of(output("{@arguments()} {options}")) }
 
 test "a statement is the model's" (seed: u64) with scenarios {
   var rng = random.new(seed)
   world = random_world(edit rng)
-  scenarios.run(main.main, autostart: false, () => {
+  with_tool(() => {
     world.write_files(edit rng)
     warnings = world.run("").filter(line => line.starts_with("Warning"))
     for tenant, name in names {
@@ -150,7 +146,7 @@ test "with hand counts, a statement has the report's time over and the stays beh
     with scenarios {
   var rng = random.new(seed)
   world = random_world(edit rng)
-  scenarios.run(main.main, autostart: false, () => {
+  with_tool(() => {
     world.write_files(edit rng)
     world.write_counts(edit rng)
     report = between(world.run("--counts counts"), "Acme", "TYPICAL")

@@ -1,22 +1,9 @@
 // These tests run the real main, and compare the statement that it prints.
 import server/scenarios { CommandResult, run_command, write_file }
-import ./main
+import ./tool { allotments, command_line, march, permits, refusal, with_records }
 
-const allotments = "tenant,spaces\nAcme,1\nBirch Dental,1\n"
-const permits = "card,tenant\nA1,Acme\nA2,Acme\nA3,Acme\nA10,Acme\nB1,Birch Dental\n"
-const march = "gate --allotments allotments --permits permits --month 2026-03"
-
-fn with_records(rows: Str, scene: fn()) {
-  scenarios.run(main.main, autostart: false, () => {
-    write_file("gate", "time,direction,card\n{rows}")
-    write_file("allotments", allotments)
-    write_file("permits", permits)
-    scene()
-  })
-}
-
-fn expect_statement(options: Str, lines: Str) {
-  expect run_command("{march} {options}") == CommandResult { stdout: "{lines}\n" }
+fn expect_statement(arguments: Str, lines: Str) {
+  expect run_command(arguments) == CommandResult { stdout: "{lines}\n" }
 }
 
 test "a spell goes on across hours, and when one car leaves as another comes" with scenarios {
@@ -46,7 +33,7 @@ test "a spell goes on across hours, and when one car leaves as another comes" wi
     """
   with_records(rows, () => {
     expect_statement(
-      "--capacity 4 --statement Acme",
+      "{march(capacity: 4)} --statement Acme",
       """
         STATEMENT FOR Acme, March 2026
         2026-03-02 to 2026-03-02
@@ -89,11 +76,11 @@ test "a spell goes on across midnights, until the number of spaces changes" with
         Acme,1,,2026-03-01
         Acme,1,2026-03-02,2026-03-02
         Acme,2,2026-03-03,
-        Birch Dental,1,,
+        Birch,1,,
         """,
     )
     expect_statement(
-      "--capacity 3 --statement Acme",
+      "{march(capacity: 3)} --statement Acme",
       """
         STATEMENT FOR Acme, March 2026
         2026-03-01 to 2026-03-03
@@ -131,6 +118,7 @@ test "a stay on a card that changed hands is its holder's at the entry" with sce
     2026-04-01 10:00,in,B2
     """
   with_records(rows, () => {
+    write_file("allotments", "tenant,spaces\nAcme,1\nBirch Dental,1\n")
     write_file(
       "permits",
       """
@@ -143,7 +131,7 @@ test "a stay on a card that changed hands is its holder's at the entry" with sce
         """,
     )
     expect_statement(
-      "--capacity 10 --statement 'Birch Dental'",
+      "{march(capacity: 10)} --statement 'Birch Dental'",
       """
         STATEMENT FOR Birch Dental, March 2026
         2026-03-30 to 2026-03-31
@@ -176,7 +164,7 @@ test "the time that only a hand count shows is set apart, and names no card" wit
   with_records(rows, () => {
     write_file("counts", "time,cars\n2026-03-02 10:00,2\n")
     expect_statement(
-      "--capacity 3 --counts counts --statement Acme",
+      "{march(capacity: 3)} --counts counts --statement Acme",
       """
         STATEMENT FOR Acme, March 2026
         2026-03-02 to 2026-03-02
@@ -208,7 +196,7 @@ test "lengths are time that really passed when the clocks change" with scenarios
     """
   with_records(rows, () => {
     expect_statement(
-      "--capacity 2 --zone America/Chicago --statement Acme",
+      "{march(capacity: 2)} --zone America/Chicago --statement Acme",
       """
         STATEMENT FOR Acme, March 2026
         2026-03-07 to 2026-03-08, America/Chicago time
@@ -240,25 +228,24 @@ test "a stay is listed for one second in a spell, even in the hour that repeats"
     2026-11-01T01:20-06:00,out,A2
     """
   with_records(rows, () => {
-    november = march.replace("2026-03", "2026-11")
-    expect run_command("{november} --capacity 3 --zone America/Chicago --statement Acme").stdout
-      == """
-        STATEMENT FOR Acme, November 2026
-        2026-11-01 to 2026-11-01, America/Chicago time
+    november = command_line("2026-11", capacity: 3)
+    expect run_command("{november} --zone America/Chicago --statement Acme").stdout == """
+      STATEMENT FOR Acme, November 2026
+      2026-11-01 to 2026-11-01, America/Chicago time
 
-        TIME OVER ALLOTMENT: 0h 20m 01s
-        From                                           Until      Length  Allotment  By up to  While full  By hand count
-        2026-11-01 01:50:00-05:00  2026-11-01 01:10:01-06:00  0h 20m 01s          1         2  0h 00m 01s     0h 00m 00s
+      TIME OVER ALLOTMENT: 0h 20m 01s
+      From                                           Until      Length  Allotment  By up to  While full  By hand count
+      2026-11-01 01:50:00-05:00  2026-11-01 01:10:01-06:00  0h 20m 01s          1         2  0h 00m 01s     0h 00m 00s
 
-        STAYS IN THAT TIME: 3
-        Card                         In                        Out      Length
-        A1    2026-11-01 01:00:00-05:00  2026-11-01 01:10:01-06:00  1h 10m 01s
-        A3    2026-11-01 01:50:00-05:00  2026-11-01 01:10:01-06:00  0h 20m 01s
-        A2    2026-11-01 01:10:00-06:00  2026-11-01 01:20:00-06:00  0h 10m 00s
+      STAYS IN THAT TIME: 3
+      Card                         In                        Out      Length
+      A1    2026-11-01 01:00:00-05:00  2026-11-01 01:10:01-06:00  1h 10m 01s
+      A3    2026-11-01 01:50:00-05:00  2026-11-01 01:10:01-06:00  0h 20m 01s
+      A2    2026-11-01 01:10:00-06:00  2026-11-01 01:20:00-06:00  0h 10m 00s
 
-        MISSED RECORDS: none
+      MISSED RECORDS: none
 
-        """
+      """
   })
 }
 
@@ -274,7 +261,7 @@ test "the warnings and the missed records are given, though the tenant wasn't ov
   with_records(rows, () => {
     write_file("counts", "time,cars\n2026-03-04 12:00,0\n")
     expect_statement(
-      "--capacity 5 --counts counts --statement Acme",
+      "{march(capacity: 5)} --counts counts --statement Acme",
       """
         STATEMENT FOR Acme, March 2026
         2026-03-02 to 2026-03-04
@@ -304,7 +291,7 @@ test "a missed record is listed by its own local day, and with its offset" with 
     2026-04-01 00:00,out,A10
     """
   with_records(rows, () => {
-    statement = run_command("{march} --capacity 5 --zone America/Chicago --statement Acme").stdout
+    statement = run_command("{march(capacity: 5)} --zone America/Chicago --statement Acme").stdout
     expect statement.lines()[1] == "2026-03-01 to 2026-03-31, America/Chicago time"
     expect statement.ends_with("""
       MISSED RECORDS: 2
@@ -322,7 +309,7 @@ test "spaces beside a quoted name and hours of one digit are read" with scenario
     write_file("permits", "card, tenant\nA1, \"Smith, Jones\"\nA2, \"Smith, Jones\" \n")
     write_file("counts", "time,cars\n2026-03-02 9:45,2\n")
     expect_statement(
-      "--capacity 5 --counts counts --statement 'Smith, Jones'",
+      "{march(capacity: 5)} --counts counts --statement 'Smith, Jones'",
       """
         STATEMENT FOR Smith, Jones, March 2026
         2026-03-02 to 2026-03-02
@@ -348,17 +335,17 @@ const one_stay = "2026-03-02 08:00,in,A1\n2026-03-02 17:00,out,A1\n"
 test "a name that isn't exactly a tenant's is refused" with scenarios {
   name = each("acme", "Birch", "Acme ", "visitors", "")
   with_records(one_stay, () => {
-    expect run_command("{march} --capacity 5 --statement '{name}'") == CommandResult {
-      exit_code: 1,
-      stderr: "garage: there's no tenant named \"{name}\" in the allotments\n",
-    }
+    write_file("allotments", allotments.replace("Birch", "Birch Dental"))
+    write_file("permits", permits.replace("Birch", "Birch Dental"))
+    expect run_command("{march(capacity: 5)} --statement '{name}'")
+      == refusal("there's no tenant named \"{name}\" in the allotments")
   })
 }
 
 test "a statement can't be hourly, or for two tenants" with scenarios {
   other = each("--hourly", "--statement Acme")
   with_records(one_stay, () => {
-    result = run_command("{march} --capacity 5 {other} --statement Acme")
+    result = run_command("{march(capacity: 5)} {other} --statement Acme")
     expect result.exit_code == 2 and result.stdout == ""
     message = result.stderr.lines()[0]
     expect message.contains("--statement") and message.contains(other.cut(' ').0)
@@ -369,15 +356,15 @@ test "whatever the report refuses, the statement refuses too" with scenarios {
   (file, contents) = each(
     ("gate", "time,direction,card\n2026-02-27 08:00,in,A1\n2026-04-01 08:00,out,A1\n"),
     ("gate", "time,direction,card\n2026-03-02 08:00,up,B1\n"),
-    ("allotments", "{allotments}Birch Dental,2\n"),
+    ("allotments", "{allotments}Birch,2\n"),
     ("permits", "{permits}C1,Cobalt\n"),
     ("counts", "time,cars\nnoon,1\n"),
   )
   with_records(one_stay, () => {
     write_file("counts", "time,cars\n")
     write_file(file, contents)
-    arguments = "{march} --capacity 5 --counts counts"
-    refusal = run_command(arguments)
-    expect refusal.exit_code == 1 and run_command("{arguments} --statement Acme") == refusal
+    arguments = "{march(capacity: 5)} --counts counts"
+    refused = run_command(arguments)
+    expect refused.exit_code == 1 and run_command("{arguments} --statement Acme") == refused
   })
 }

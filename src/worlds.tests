@@ -2,6 +2,7 @@
 // shares no code with the program.
 import random
 import server/scenarios { write_file }
+import ./tool { march }
 
 // Time goes in ticks of 20 minutes. Day 0 is Saturday 28 February, and days 1 to 3 are reported.
 pub const hour_ticks = 3
@@ -54,7 +55,7 @@ pub fn random_world(edit rng: random.Rng) -> World {
 
 pub fn World.arguments(self) -> Text {
   limit = @visitor_limit.map(hours => " --visitor-limit {hours}") else ""
-  "gate --allotments allotments --permits permits --month 2026-03 --capacity {@capacity}{limit}"
+  "{march(@capacity)}{limit}"
 }
 
 pub fn World.write_files(self, edit rng: random.Rng) {
