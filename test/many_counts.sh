@@ -3,25 +3,19 @@
 # within reach of one without. The times are the processor's, and are compared with each other, so any
 # machine will do.
 set -eu
+. "$(dirname "$0")/timing.sh"
 awk -v days=240 -v tenants=10 -v cards=60 -v visitors=200 -v capacity=600 -v missed=0.03 -v hidden=0 \
   -f "$(dirname "$0")/simulate.awk"
-
-milliseconds_for() {
-  (
-    "$PROGRAM" "$@" --month 2026-04 --capacity 600 > report.txt
-    times > times.txt
-  )
-  awk -F '[ms ]' 'END { print int((($1 + $4) * 60 + $2 + $5) * 1000) }' times.txt
-}
 
 # The arguments are how many times slower the report may get, the hand counts, and the other files.
 check() {
   factor=$1 counts=$2
   shift 2
+  set -- "$@" --month 2026-04 --capacity 600
   limit=$((factor * $(milliseconds_for "$@")))
   taken=$(milliseconds_for "$@" --counts "$counts")
   echo "$* with $counts: $taken ms, of at most $limit"
-  grep -q 'used, from any month: [0-9]\{3\}' report.txt
+  grep -q 'used, from any month: [0-9]\{3\}' out.txt
   test "$taken" -le "$limit"
 }
 

@@ -2,29 +2,22 @@
 # A garage whose gate misses records by the thousand has to stay within reach of one that misses
 # none. The times are the processor's, and are compared with each other, so any machine will do.
 set -eu
+. "$(dirname "$0")/timing.sh"
 awk -v days=61 -v tenants=40 -v cards=50 -v visitors=1000 -v capacity=1700 -v missed=0 -v hidden=0 \
   -f "$(dirname "$0")/simulate.awk"
 
 # With seconds in the times, the figures change far more often.
 awk -F, -v OFS=, 'NR > 1 { $1 = $1 sprintf(":%02d", rand() * 60) } { print }' gate.csv > all.csv
 
-milliseconds_for() {
-  (
-    "$PROGRAM" "$1" --month 2026-02 --capacity 1700 --allotments allotments.csv \
-      --permits permits.csv > report.txt
-    times > times.txt
-  )
-  awk -F '[ms ]' 'END { print int((($1 + $4) * 60 + $2 + $5) * 1000) }' times.txt
-}
-
-limit=$((60 * $(milliseconds_for all.csv)))
+options='--month 2026-02 --capacity 1700 --allotments allotments.csv --permits permits.csv'
+limit=$((60 * $(milliseconds_for all.csv $options)))
 
 # The gate misses every record that matches the pattern.
 check() {
   grep -v "$1" all.csv > some.csv
-  taken=$(milliseconds_for some.csv)
+  taken=$(milliseconds_for some.csv $options)
   echo "without $1: $taken ms, of at most $limit"
-  grep -q 'on record: [0-9]\{5\}' report.txt
+  grep -q 'on record: [0-9]\{5\}' out.txt
   test "$taken" -le "$limit"
 }
 

@@ -2,6 +2,7 @@
 # A tenant that goes over every ten seconds for a month still gets its statement about as quickly as
 # the report. The times are the processor's, and are compared with each other, so any machine will do.
 set -eu
+. "$(dirname "$0")/timing.sh"
 printf 'tenant,spaces\nAcme,0\n' > allotments.csv
 printf 'card,tenant\nA1,Acme\n' > permits.csv
 awk 'BEGIN {
@@ -12,17 +13,9 @@ awk 'BEGIN {
   }
 }' > gate.csv
 
-milliseconds_for() {
-  (
-    "$PROGRAM" gate.csv --month 2026-02 --capacity 1 --allotments allotments.csv \
-      --permits permits.csv "$@" > out.txt
-    times > times.txt
-  )
-  awk -F '[ms ]' 'END { print int((($1 + $4) * 60 + $2 + $5) * 1000) }' times.txt
-}
-
-limit=$((20 * $(milliseconds_for)))
-taken=$(milliseconds_for --statement Acme)
+arguments='gate.csv --month 2026-02 --capacity 1 --allotments allotments.csv --permits permits.csv'
+limit=$((20 * $(milliseconds_for $arguments)))
+taken=$(milliseconds_for $arguments --statement Acme)
 echo "the statement: $taken ms, of at most $limit"
 grep -qx 'TIME OVER ALLOTMENT: 336h 00m 00s' out.txt
 grep -qx 'STAYS IN THAT TIME: 241920' out.txt
