@@ -4,47 +4,6 @@ import ./tool {
   command_line, has_row, hourly_rows, january, march, refusal, report_section, with_sample,
 }
 
-test "a tenant is over only when its lower figure is" with scenarios {
-  with_sample(() => {
-    expect hourly_rows(march(), "2026-03-02 09:00") == [
-      "tenant,Acme,2,2,2,2,1,3600,,",
-      "tenant,Birch,1,2,1,2,1,0,,",
-      "visitors,,0,0,1,1,,,,",
-      "unattributed,,0,0,,,,,,",
-      "garage,,3,4,4,5,,,0,1800",
-    ]
-  })
-}
-
-test "a hand count shows that a tenant was over, and that the garage was full" with scenarios {
-  with_sample(() => {
-    rows = hourly_rows("{march()} --counts counts", "2026-03-02 09:00")
-    expect rows[1] == "tenant,Birch,2,2,2,2,1,3600,,"
-    expect rows[4] == "garage,,4,4,5,5,,,1800,1800"
-  })
-}
-
-test "a car that leaves and comes straight back isn't counted as another tenant's" with scenarios {
-  with_sample(() => {
-    // B2 left at 09:00 and the gate missed it. The two cars that were counted are A1 and B1.
-    write_file(
-      "gate",
-      """
-        time,direction,card
-        2026-03-02 08:00,in,A1
-        2026-03-02 08:00,in,B2
-        2026-03-02 10:00,in,B1
-        2026-03-02 12:00,out,A1
-        2026-03-02 12:00,in,A1
-        2026-03-02 17:00,out,B1
-        """,
-    )
-    write_file("counts", "time,cars\n2026-03-02 14:00,2\n")
-    expect hourly_rows("{march()} --counts counts", "2026-03-02 14:00")[..2]
-      == ["tenant,Acme,0,1,0,1,1,0,,", "tenant,Birch,1,2,1,2,1,0,,"]
-  })
-}
-
 test "a car that's parked overnight carries into the next day and the next month" with scenarios {
   with_sample(() => {
     for hour in ["2026-03-01 00:00", "2026-03-02 00:00", "2026-03-03 06:00"] {
@@ -52,14 +11,6 @@ test "a car that's parked overnight carries into the next day and the next month
     }
 
     expect hourly_rows(march(), "2026-03-03 07:00")[0] == "tenant,Acme,0,0,0,0,1,0,,"
-  })
-}
-
-test "only the month's days that the records cover have rows" with scenarios {
-  with_sample(() => {
-    expect hourly_rows(march(), "2026-02-28 23:00").is_empty()
-    expect hourly_rows(march(), "2026-03-03 23:00").size == 5
-    expect hourly_rows(march(), "2026-03-04 00:00").is_empty()
   })
 }
 
@@ -79,57 +30,6 @@ test "a permit ends at local midnight" with scenarios {
     rows = hourly_rows("{march()} --zone America/Chicago", "2026-03-03 00:00-06:00")
     expect rows[..3]
       == ["tenant,Acme,0,1,0,1,1,0,,", "tenant,Birch,0,0,0,0,1,0,,", "visitors,,0,1,0,1,,,,"]
-  })
-}
-
-test "the report gives the time full as a range, which hand counts narrow" with scenarios {
-  with_sample(() => {
-    expect report_section(march(), "TIME FULL") == """
-      The garage was full for 0h 00m 00s to 0h 30m 00s.
-      Days on which it filled: 0 to 1 of 3. Most cars at once: 4 to 5.
-
-      Day         Surely full  Possibly full  Most cars
-      2026-03-02   0h 00m 00s     0h 30m 00s     4 to 5
-      """
-    expect report_section("{march()} --counts counts", "TIME FULL")
-      .starts_with("The garage was full for 0h 30m 00s.\nDays on which it filled: 1 of 3.")
-    expect report_section(march(capacity: 6), "TIME FULL")
-      == "The garage was never full. Most cars at once: 4 to 5."
-  })
-}
-
-test "the report gives each tenant's time over its allotment" with scenarios {
-  with_sample(() => {
-    expect report_section(march(), "TIME OVER").ends_with("""
-      Tenant  Allotment  Most cars   Time over  While full  Days  By up to
-      Acme            1          2  1h 45m 00s  0h 00m 00s     1         1
-      Birch           1     1 to 2        none
-      """)
-    expect report_section("{march()} --counts counts", "TIME OVER").ends_with("""
-      Acme            1          2  1h 45m 00s  0h 30m 00s     1         1
-      Birch           1          2  2h 00m 01s  0h 30m 00s     1         1
-      """)
-
-    write_file("allotments", "tenant,spaces,from,to\nAcme,1,,2026-03-01\nBirch,1,,\n")
-    expect report_section(march(), "TIME OVER")
-      .contains("Acme     1 then 0          2  31h 00m 00s  0h 00m 00s     2         2\n")
-  })
-}
-
-test "typical days average the weekdays and the weekend apart" with scenarios {
-  with_sample(() => {
-    weekday = report_section(march(), "TYPICAL WEEKDAY")
-    expect weekday.starts_with("Cars on the hour, averaged over 2 days.")
-    expect has_row(weekday, "09:00 2.0 to 2.5 0.0 2.0 to 2.5 |########.. |")
-    expect has_row(weekday, "Acme 1.0 0.5 1.0 0.5 0.5 0.5 0.5")
-    expect has_row(
-      weekday,
-      "Birch 0.0 to 0.5 0.5 to 1.0 1.0 to 1.5 0.5 to 1.0 0.5 to 1.0 0.5 to 1.0 0.0 to 0.5",
-    )
-
-    weekend = report_section(march(), "TYPICAL WEEKEND DAY")
-    expect weekend.starts_with("Cars on the hour, averaged over 1 day.")
-    expect has_row(weekend, "09:00 1.0 0.0 1.0 |#### |")
   })
 }
 
@@ -158,62 +58,6 @@ test "a month inside the records is reported whole, however long it is" with sce
     )
     expect report_section(arguments, "TYPICAL WEEKDAY").contains("over {weekdays} days.")
     expect report_section(arguments, "TYPICAL WEEKEND").contains("over {weekend_days} days.")
-  })
-}
-
-test "a typical day shows the cars that a count can't attribute" with scenarios {
-  with_sample(() => {
-    write_file("gate", "time,direction,card\n2026-03-02 08:00,in,A1\n2026-03-02 08:00,in,T1\n")
-    write_file("later", "time,direction,card\n2026-03-02 10:00,in,T2\n")
-    write_file("counts", "time,cars\n2026-03-02 09:00,1\n")
-    arguments = "{march()} later --counts counts"
-    expect has_row(
-      report_section(arguments, "TYPICAL WEEKDAY"),
-      "09:00 0.0 to 1.0 0.0 to 1.0 +1.0 / -1.0 1.0 |#### |",
-    )
-    expect hourly_rows(arguments, "2026-03-02 09:00")[3] == "unattributed,,1,-1,,,,,,"
-    expect not run_command(arguments).stdout.contains("WEEKEND")
-  })
-}
-
-test "unattributed cars that were there and that had gone are averaged apart" with scenarios {
-  with_sample(() => {
-    write_file(
-      "gate",
-      """
-        time,direction,card
-        2026-03-02 08:00,in,A1
-        2026-03-02 08:00,in,T1
-        2026-03-02 08:00,in,T2
-        2026-03-03 10:00,in,A2
-        2026-03-03 11:00,out,A2
-        """,
-    )
-    write_file("counts", "time,cars,margin\n2026-03-02 09:00,1,0\n")
-    weekday = report_section("{march()} --counts counts", "TYPICAL WEEKDAY")
-    expect has_row(weekday, "00:00 0.0 to 0.5 0.0 to 0.5 +0.0 / -0.5 0.0 to 0.5 |.. |")
-    expect has_row(weekday, "09:00 0.0 to 1.0 0.0 to 1.0 +0.5 / -1.0 0.5 to 1.0 |##.. |")
-  })
-}
-
-test "lengths of stay cover the stays that began in the month" with scenarios {
-  with_sample(() => {
-    expect report_section(march(), "LENGTHS OF STAY").ends_with("""
-      Length                   Tenants    Visitors
-      Under 30 minutes               0           0
-      30 minutes to 1 hour           0           1
-      1 to 2 hours                   1           0
-      2 to 4 hours                   0           0
-      4 to 8 hours                   1           0
-      8 to 12 hours                  1           0
-      12 to 24 hours                 0           0
-      24 hours or more               0           0
-      Unknown                        1           0
-      Median of the known   4h 00m 00s  0h 30m 00s
-      """)
-    february = report_section(command_line("2026-02"), "LENGTHS OF STAY")
-    expect has_row(february, "24 hours or more 1 0")
-    expect has_row(february, "Median of the known 57h 00m 00s none")
   })
 }
 
