@@ -61,140 +61,6 @@ test "a month inside the records is reported whole, however long it is" with sce
   })
 }
 
-test "counts that can't be true are listed, and change no figure" with scenarios {
-  with_sample(() => {
-    write_file("counts", "time,cars\n2026-04-01 12:00,1\n2026-03-02 11:00,4\n")
-    write_file("more", "time,direction,card\n2026-03-03 13:00,out,T2\n2026-02-28 09:00,out,T3\n")
-    expect run_command("{march()} --hourly --counts counts") == run_command("{march()} --hourly")
-    expect report_section("{march()} --counts counts", "THE RECORDS") == """
-      Entries with no exit on record: 1
-      Exits with no entry on record: 0
-      Days with no gate records: 2026-03-01
-      Hand counts used, from any month: 0
-      Hand counts set aside, from any month: 2
-        2026-03-02 11:00: counted 4, but the records and earlier counts allow 2 to 3
-        2026-04-01 12:00: counted 1, but the gate records don't cover that day
-      """
-    expect report_section("{march()} more", "THE RECORDS")
-      .contains("Exits with no entry on record: 1\n")
-  })
-}
-
-// The report has just these lines after its heading, and `--hourly` has them on standard error.
-fn expect_warnings(arguments: Str, warnings: [Str]) {
-  lines = warnings.map(warning => "Warning: {warning}\n").join("")
-  report = run_command(arguments)
-  expect report.exit_code == 0 and report.stderr == ""
-  expect report.stdout.contains("from the least to the most.\n{lines}\nTIME FULL\n")
-
-  table = run_command("{arguments} --hourly")
-  expect table.exit_code == 0 and table.stderr == lines
-  expect not table.stdout.contains("Warning")
-}
-
-test "weekdays with no gate records give a warning, and a weekend doesn't" with scenarios {
-  with_sample(() => {
-    expect_warnings(march(), [])
-    write_file(
-      "gate",
-      """
-        time,direction,card
-        2026-03-06 08:00,in,A1
-        2026-03-06 17:00,out,A1
-        2026-03-11 08:00,in,A1
-        2026-03-11 17:00,out,A1
-        """,
-    )
-    expect_warnings(march(), ["an export may be missing. Weekdays with no gate records: 2."])
-    expect report_section(march(), "THE RECORDS")
-      .contains("Days with no gate records: 2026-03-07, 2026-03-08, 2026-03-09, 2026-03-10\n")
-  })
-}
-
-fn low_counts(rows: Int) -> Text {
-  "a time over may be too high. Hand counts below the lower figure: {rows}."
-}
-
-test "a count below the lower figure gives a warning, and changes no figure" with scenarios {
-  with_sample(() => {
-    write_file(
-      "gate",
-      """
-        time,direction,card
-        2026-03-02 08:00,in,A1
-        2026-03-03 08:00,in,A2
-        2026-03-03 17:00,out,A2
-        2026-03-04 17:00,out,A1
-        """,
-    )
-    write_file("counts", "time,cars,margin\n2026-03-02 23:00,0,0\n")
-    arguments = "{march()} --counts counts"
-    expect_warnings(arguments, [low_counts(1)])
-    expect has_row(report_section(arguments, "TIME OVER"), "Acme 1 2 9h 00m 00s 0h 00m 00s 1 1")
-    expect run_command("{arguments} --hourly").stdout == run_command("{march()} --hourly").stdout
-
-    write_file("gate", "time,direction,card\n2026-03-02 08:00,in,A1\n2026-03-02 17:00,out,A1\n")
-    write_file("counts", "time,cars,margin\n2026-03-02 12:00,0,0\n")
-    expect_warnings(arguments, [low_counts(1)])
-  })
-}
-
-test "the warning of a missing export comes before that of low counts" with scenarios {
-  with_sample(() => {
-    write_file(
-      "gate",
-      """
-        time,direction,card
-        2026-01-30 18:00,in,A1
-        2026-01-30 18:00,in,A2
-        2026-03-03 07:00,out,A1
-        2026-03-03 09:00,out,A2
-        """,
-    )
-    write_file(
-      "counts",
-      "time,cars,margin\n2026-03-01 12:00,0,1\n2026-03-02 12:00,1,0\n2026-02-15 12:00,0,0\n",
-    )
-    arguments = "{march()} --counts counts"
-    expect_warnings(arguments, [
-      "an export may be missing. Weekdays with no gate records: 1.",
-      low_counts(2),
-    ])
-    expect has_row(report_section(arguments, "TIME OVER"), "Acme 1 2 55h 00m 00s 0h 00m 00s 3 1")
-  })
-}
-
-test "a count in another month, within its margin or too high gives no warning" with scenarios {
-  with_sample(() => {
-    write_file("gate", "time,direction,card\n2026-02-27 18:00,in,A1\n2026-03-02 07:00,out,A1\n")
-    write_file(
-      "counts",
-      "time,cars,margin\n2026-02-28 12:00,0,0\n2026-03-01 12:00,0,1\n2026-03-02 12:00,3,0\n",
-    )
-    expect_warnings("{march()} --counts counts", [])
-  })
-}
-
-test "each low row counts, even if it's only an earlier count that it's below" with scenarios {
-  with_sample(() => {
-    // A1's entry was missed, and the first count shows that it had come.
-    write_file("gate", "time,direction,card\n2026-03-02 07:00,out,T1\n2026-03-02 17:00,out,A1\n")
-    write_file("counts", "time,cars\n2026-03-02 12:00,0\n2026-03-02 09:00,1\n2026-03-02 12:00,0\n")
-    expect_warnings("{march()} --counts counts", [low_counts(2)])
-  })
-}
-
-test "of two counts at one time that disagree, the lower is used" with scenarios {
-  rows =
-    each("2026-03-02 11:00,3\n2026-03-02 11:00,2\n", "2026-03-02 11:00,2\n2026-03-02 11:00,3\n")
-  with_sample(() => {
-    write_file("counts", "time,cars\n{rows}")
-    arguments = "{march()} --counts counts"
-    expect has_row(report_section(arguments, "TIME OVER"), "Birch 1 1 to 2 none")
-    expect report_section(arguments, "THE RECORDS").contains("2026-03-02 11:00: counted 3, but")
-  })
-}
-
 test "the last record may be in an hour that repeats across midnight" with scenarios {
   with_sample(() => {
     // These clocks went back from 00:01 on the 7th to 23:01 on the 6th.

@@ -1,8 +1,148 @@
-// Draws gate records and hand counts for March and the days around it, and works out from the rows
-// themselves what the command has to warn of.
+// Tests of the warnings, and of the report's last section.
 import random
 import server/scenarios { run_command, write_file }
-import ./tool { garage_at, march, with_records }
+import ./tool { garage_at, has_row, march, report_section, with_records, with_sample }
+
+test "counts that can't be true are listed, and change no figure" with scenarios {
+  with_sample(() => {
+    write_file("counts", "time,cars\n2026-04-01 12:00,1\n2026-03-02 11:00,4\n")
+    write_file("more", "time,direction,card\n2026-03-03 13:00,out,T2\n2026-02-28 09:00,out,T3\n")
+    expect run_command("{march()} --hourly --counts counts") == run_command("{march()} --hourly")
+    expect report_section("{march()} --counts counts", "THE RECORDS") == """
+      Entries with no exit on record: 1
+      Exits with no entry on record: 0
+      Days with no gate records: 2026-03-01
+      Hand counts used, from any month: 0
+      Hand counts set aside, from any month: 2
+        2026-03-02 11:00: counted 4, but the records and earlier counts allow 2 to 3
+        2026-04-01 12:00: counted 1, but the gate records don't cover that day
+      """
+    expect report_section("{march()} more", "THE RECORDS")
+      .contains("Exits with no entry on record: 1\n")
+  })
+}
+
+test "of two counts at one time that disagree, the lower is used" with scenarios {
+  rows =
+    each("2026-03-02 11:00,3\n2026-03-02 11:00,2\n", "2026-03-02 11:00,2\n2026-03-02 11:00,3\n")
+  with_sample(() => {
+    write_file("counts", "time,cars\n{rows}")
+    arguments = "{march()} --counts counts"
+    expect has_row(report_section(arguments, "TIME OVER"), "Birch 1 1 to 2 none")
+    expect report_section(arguments, "THE RECORDS").contains("2026-03-02 11:00: counted 3, but")
+  })
+}
+
+// The line that warns of this many weekdays with no records, or nothing if there are none.
+fn missing_export(weekdays: Int) -> Text {
+  if weekdays == 0 { return "" }
+  "Warning: an export may be missing. Weekdays with no gate records: {weekdays}.\n"
+}
+
+// The same, for hand counts that are too low.
+fn low_counts(rows: Int) -> Text {
+  if rows == 0 { return "" }
+  "Warning: a time over may be too high. Hand counts below the lower figure: {rows}.\n"
+}
+
+// The report has just these lines after its heading, and `--hourly` has them on standard error.
+fn expect_warnings(arguments: Str, lines: Str) {
+  report = run_command(arguments)
+  expect report.exit_code == 0 and report.stderr == ""
+  expect report.stdout.contains("from the least to the most.\n{lines}\nTIME FULL\n")
+
+  table = run_command("{arguments} --hourly")
+  expect table.exit_code == 0 and table.stderr == lines
+  expect not table.stdout.contains("Warning")
+}
+
+test "weekdays with no gate records give a warning, and a weekend doesn't" with scenarios {
+  with_sample(() => {
+    expect_warnings(march(), "")
+    write_file(
+      "gate",
+      """
+        time,direction,card
+        2026-03-06 08:00,in,A1
+        2026-03-06 17:00,out,A1
+        2026-03-11 08:00,in,A1
+        2026-03-11 17:00,out,A1
+        """,
+    )
+    expect_warnings(march(), missing_export(2))
+    expect report_section(march(), "THE RECORDS")
+      .contains("Days with no gate records: 2026-03-07, 2026-03-08, 2026-03-09, 2026-03-10\n")
+  })
+}
+
+test "a count below the lower figure gives a warning, and changes no figure" with scenarios {
+  with_sample(() => {
+    write_file(
+      "gate",
+      """
+        time,direction,card
+        2026-03-02 08:00,in,A1
+        2026-03-03 08:00,in,A2
+        2026-03-03 17:00,out,A2
+        2026-03-04 17:00,out,A1
+        """,
+    )
+    write_file("counts", "time,cars,margin\n2026-03-02 23:00,0,0\n")
+    arguments = "{march()} --counts counts"
+    expect_warnings(arguments, low_counts(1))
+    expect has_row(report_section(arguments, "TIME OVER"), "Acme 1 2 9h 00m 00s 0h 00m 00s 1 1")
+    expect run_command("{arguments} --hourly").stdout == run_command("{march()} --hourly").stdout
+
+    write_file("gate", "time,direction,card\n2026-03-02 08:00,in,A1\n2026-03-02 17:00,out,A1\n")
+    write_file("counts", "time,cars,margin\n2026-03-02 12:00,0,0\n")
+    expect_warnings(arguments, low_counts(1))
+  })
+}
+
+test "the warning of a missing export comes before that of low counts" with scenarios {
+  with_sample(() => {
+    write_file(
+      "gate",
+      """
+        time,direction,card
+        2026-01-30 18:00,in,A1
+        2026-01-30 18:00,in,A2
+        2026-03-03 07:00,out,A1
+        2026-03-03 09:00,out,A2
+        """,
+    )
+    write_file(
+      "counts",
+      "time,cars,margin\n2026-03-01 12:00,0,1\n2026-03-02 12:00,1,0\n2026-02-15 12:00,0,0\n",
+    )
+    arguments = "{march()} --counts counts"
+    expect_warnings(arguments, missing_export(1) + low_counts(2))
+    expect has_row(report_section(arguments, "TIME OVER"), "Acme 1 2 55h 00m 00s 0h 00m 00s 3 1")
+  })
+}
+
+test "a count in another month, within its margin or too high gives no warning" with scenarios {
+  with_sample(() => {
+    write_file("gate", "time,direction,card\n2026-02-27 18:00,in,A1\n2026-03-02 07:00,out,A1\n")
+    write_file(
+      "counts",
+      "time,cars,margin\n2026-02-28 12:00,0,0\n2026-03-01 12:00,0,1\n2026-03-02 12:00,3,0\n",
+    )
+    expect_warnings("{march()} --counts counts", "")
+  })
+}
+
+test "each low row counts, even if it's only an earlier count that it's below" with scenarios {
+  with_sample(() => {
+    // A1's entry was missed, and the first count shows that it had come.
+    write_file("gate", "time,direction,card\n2026-03-02 07:00,out,T1\n2026-03-02 17:00,out,A1\n")
+    write_file("counts", "time,cars\n2026-03-02 12:00,0\n2026-03-02 09:00,1\n2026-03-02 12:00,0\n")
+    expect_warnings("{march()} --counts counts", low_counts(2))
+  })
+}
+
+// The model below draws gate records and hand counts for March and the days around it, and works
+// out from the rows themselves what the command has to warn of.
 
 // Day 1 is Sunday 1 March. Day 0 and those before it are in February, and day 32 is 1 April.
 fn date_on(day: Int) -> Text {
@@ -52,11 +192,6 @@ fn Row.is_low(self, table: [Str]) -> Bool {
   @cars + @margin < lower
 }
 
-fn low_counts(rows: Int) -> Text {
-  if rows == 0 { return "" }
-  "Warning: a time over may be too high. Hand counts below the lower figure: {rows}.\n"
-}
-
 // The report without its heading and its last section.
 fn figures_in(report: Str) -> Text {
   rest = report.cut_text("TIME FULL").1 else panic("every report has that")
@@ -67,11 +202,9 @@ fn is_reported(day: Int, records: [Time]) -> Bool {
   1 <= day <= 31 and records.any(time => time.day <= day) and records.any(time => time.day >= day)
 }
 
-fn missing_export(records: [Time]) -> Text {
+fn weekdays_without(records: [Time]) -> Int {
   weekdays = List.filled_by(31, index => index + 1).filter(day => day % 7 >= 2)
-  silent = weekdays.count(day => is_reported(day, records) and records.all(time => time.day != day))
-  if silent == 0 { return "" }
-  "Warning: an export may be missing. Weekdays with no gate records: {silent}.\n"
+  weekdays.count(day => is_reported(day, records) and records.all(time => time.day != day))
 }
 
 test "the report and the hourly table warn of just what the rows call for" (seed: u64)
@@ -91,7 +224,8 @@ test "the report and the hourly table warn of just what the rows call for" (seed
     }
 
     lines = table.stdout.lines()
-    expected = missing_export(records) + low_counts(counts.count(row => row.is_low(lines)))
+    missing = missing_export(weekdays_without(records))
+    expected = missing + low_counts(counts.count(row => row.is_low(lines)))
     expect report.exit_code == 0 and report.stderr == ""
     expect report.stdout.contains("from the least to the most.\n{expected}\nTIME FULL\n")
     expect table.exit_code == 0 and table.stderr == expected
@@ -99,7 +233,7 @@ test "the report and the hourly table warn of just what the rows call for" (seed
     // Without the low counts, their warning goes and the figures stay.
     write_counts(counts.filter(row => not row.is_low(lines)))
     without = run_command("{arguments} --hourly")
-    expect without.stderr == missing_export(records) and without.stdout == table.stdout
+    expect without.stderr == missing and without.stdout == table.stdout
     expect figures_in(run_command(arguments).stdout) == figures_in(report.stdout)
   })
 }
