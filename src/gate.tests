@@ -1,4 +1,6 @@
+import server/scenarios { run_command, write_file }
 import ./sheet { BadRow }
+import ./tool { has_row, january, refusal, with_sample }
 
 fn gate_with(files: [Str]) -> Gate {
   tenants = leases.read_allotments("tenant,spaces\nAcme,1\n")
@@ -102,4 +104,38 @@ test "an hour of one digit is read, or refused, just as if it had its zero" {
   for hour in 0..=9 {
     expect readings_of("{date}{hour}{rest}", local) == readings_of("{date}0{hour}{rest}", local)
   }
+}
+
+// A1 leaves unrecorded before A2 comes. The offset of its entry isn't the garage's.
+const one_missed_exit = """
+  time,direction,card
+  2026-01-05 09:00-05:00,in,A1
+  2026-01-05 09:00,in,A2
+  2026-01-05 18:00,out,A2
+  """
+
+test "a count's time that's written as a range is refused" with scenarios {
+  with_sample(() => {
+    write_file("gate", "{one_missed_exit}\n2026-01-05 09:30,in,T1\n2026-01-05 11:00,out,T1\n")
+    write_file("counts", "time,cars\n2026-01-05 07:00-06:00,0\n2026-01-05 10:00-10:30,2\n")
+    expect run_command("{january()} --counts counts --zone America/Chicago --statement Acme")
+      == refusal(
+        `counts: line 3: time "2026-01-05 10:00-10:30" is a range, or has a UTC offset that isn't the garage's`
+      )
+  })
+}
+
+test "a count may have the garage's offset, Z or a plus sign, and a record any offset"
+    with scenarios {
+  with_sample(() => {
+    write_file("gate", one_missed_exit)
+    write_file(
+      "counts",
+      "time,cars\n2026-01-05 10:00-06:00,2\n2026-01-05 17:00Z,2\n2026-01-05 19:00+01:00,2\n",
+    )
+    expect has_row(
+      run_command("{january()} --counts counts --zone America/Chicago --statement Acme").stdout,
+      "2026-01-05 09:00:00-06:00 2026-01-05 12:00:01-06:00 3h 00m 01s 1 1 0h 00m 00s 3h 00m 01s",
+    )
+  })
 }

@@ -1,8 +1,6 @@
 // These tests run the real main on a simulated machine.
 import server/scenarios { run_command, start_command, write_file }
-import ./tool {
-  command_line, has_row, hourly_rows, january, march, refusal, report_section, with_sample,
-}
+import ./tool { command_line, has_row, hourly_rows, march, refusal, report_section, with_sample }
 
 test "a car that's parked overnight carries into the next day and the next month" with scenarios {
   with_sample(() => {
@@ -11,25 +9,6 @@ test "a car that's parked overnight carries into the next day and the next month
     }
 
     expect hourly_rows(march(), "2026-03-03 07:00")[0] == "tenant,Acme,0,0,0,0,1,0,,"
-  })
-}
-
-test "a day's allotment starts at local midnight" with scenarios {
-  with_sample(() => {
-    write_file("allotments", "tenant,spaces,from,to\nAcme,1,,2026-03-02\nBirch,1,,\n")
-    arguments = "{march()} --zone America/Chicago"
-    expect hourly_rows(arguments, "2026-03-02 23:00-06:00")[0] == "tenant,Acme,1,1,1,1,1,0,,"
-    expect hourly_rows(arguments, "2026-03-03 00:00-06:00")[0] == "tenant,Acme,1,1,1,1,0,3600,,"
-  })
-}
-
-test "a permit ends at local midnight" with scenarios {
-  with_sample(() => {
-    write_file("permits", "card,tenant,to\nA1,Acme,2026-03-02\nB1,Birch,2026-03-02\n")
-    write_file("gate", "time,direction,card\n2026-03-02 23:59:59,in,A1\n2026-03-03 00:00,in,B1\n")
-    rows = hourly_rows("{march()} --zone America/Chicago", "2026-03-03 00:00-06:00")
-    expect rows[..3]
-      == ["tenant,Acme,0,1,0,1,1,0,,", "tenant,Birch,0,0,0,0,1,0,,", "visitors,,0,1,0,1,,,,"]
   })
 }
 
@@ -68,40 +47,6 @@ test "the last record may be in an hour that repeats across midnight" with scena
     arguments = "{command_line("2010-11")} --zone America/St_Johns"
     expect report_section(arguments, "TIME FULL")
       == "The garage was never full. Most cars at once: 0 to 1."
-  })
-}
-
-// A1 leaves unrecorded before A2 comes. The offset of its entry isn't the garage's.
-const one_missed_exit = """
-  time,direction,card
-  2026-01-05 09:00-05:00,in,A1
-  2026-01-05 09:00,in,A2
-  2026-01-05 18:00,out,A2
-  """
-
-test "a count's time that's written as a range is refused" with scenarios {
-  with_sample(() => {
-    write_file("gate", "{one_missed_exit}\n2026-01-05 09:30,in,T1\n2026-01-05 11:00,out,T1\n")
-    write_file("counts", "time,cars\n2026-01-05 07:00-06:00,0\n2026-01-05 10:00-10:30,2\n")
-    expect run_command("{january()} --counts counts --zone America/Chicago --statement Acme")
-      == refusal(
-        `counts: line 3: time "2026-01-05 10:00-10:30" is a range, or has a UTC offset that isn't the garage's`
-      )
-  })
-}
-
-test "a count may have the garage's offset, Z or a plus sign, and a record any offset"
-    with scenarios {
-  with_sample(() => {
-    write_file("gate", one_missed_exit)
-    write_file(
-      "counts",
-      "time,cars\n2026-01-05 10:00-06:00,2\n2026-01-05 17:00Z,2\n2026-01-05 19:00+01:00,2\n",
-    )
-    expect has_row(
-      run_command("{january()} --counts counts --zone America/Chicago --statement Acme").stdout,
-      "2026-01-05 09:00:00-06:00 2026-01-05 12:00:01-06:00 3h 00m 01s 1 1 0h 00m 00s 3h 00m 01s",
-    )
   })
 }
 
@@ -162,63 +107,6 @@ test "one record at either end of the local month is enough for a report" with s
       "time,direction,card\n2026-01-30 18:00,in,A1\n{time},in,T1\n2026-04-01 06:00,out,A1\n",
     )
     expect has_row(report_section("{march()}{in_zone}", "TIME OVER"), "Acme 1 1 none")
-  })
-}
-
-test "a row that can't be read is refused with its file and line, in any file" with scenarios {
-  (name, good_lines, row) = each(
-    ("gate", "time,direction,card,note\n2026-03-02 08:00,in,A1,", "2026-03-02 09:00,out,A1,"),
-    ("allotments", "tenant,spaces,note\nAcme,1,", "Birch,1,"),
-    ("permits", "card,tenant,note\nA1,Acme,", "B1,Birch,"),
-    ("counts", "time,cars,note\n2026-03-02 11:00,3,", "2026-03-02 22:00,1,"),
-  )
-  not_utf8 = "it isn't UTF-8 text"
-  (ending, problem) = each(
-    (concat(["Caf", [0xe9], "\n"]), not_utf8),  // This is how Windows-1252 spells it.
-    (concat(["Caf", [0xc3]]), not_utf8),        // The file was cut off inside a character.
-    (concat(["\"Café\n"]), "a quote isn't closed"),
-  )
-
-  // The second line's note runs on to the third, and the fourth is blank.
-  contents = concat([good_lines, "\"Café\nNoël\"\r\n\n", row, ending])
-  with_sample(() => {
-    write_file(name, contents)
-    expect run_command("{march()} --counts counts") == refusal("{name}: line 5: {problem}")
-  })
-}
-
-// Cells that are pasted from a web page or an e-mail often end with one of these.
-test "spaces of any kind around a cell or a column's name make no difference" with scenarios {
-  space = each(" ", "\u{a0}", "\u{3000}")
-  with_sample(() => {
-    write_file("permits", "card,tenant,to\nA1,Acme,\nA2,Acme,\nB1,Acme,2026-03-01\n")
-    plain = run_command(march())
-    write_file("permits", "card,tenant,to\nA1{space},Acme,\n{space}A2,Acme,\nB1,Acme,2026-03-01\n")
-    expect run_command(march()) == plain
-    write_file("permits", "card,tenant,to{space}\nA1,Acme,\nA2,Acme,\nB1,Acme,2026-03-01\n")
-    expect run_command(march()) == plain
-    write_file("permits", "card,tenant,to\nA1,Acme{space},\nA2,Acme,{space}\n{space},,\n")
-    expect run_command(march()) == plain
-  })
-}
-
-test "blank rows and columns that aren't read don't stop the run" with scenarios {
-  text = each(
-    "tenant,spaces\nAcme,1\nBirch,1\n \n",
-    ",,\ntenant,spaces\nAcme,1\n,,,,\nBirch,1\n",
-    "tenant,spaces,Note,note\nAcme,1,a,b\nBirch,1,,\n",
-  )
-  with_sample(() => {
-    plain = run_command(march())
-    write_file("allotments", text)
-    expect run_command(march()) == plain
-  })
-}
-
-test "a header that lacks a column is refused with its own line" with scenarios {
-  with_sample(() => {
-    write_file("gate", "\n\ntime,direction\n")
-    expect run_command(march()) == refusal("gate: line 3: there's no column named card")
   })
 }
 

@@ -1,3 +1,6 @@
+import server/scenarios { run_command, write_file }
+import ./tool { expect_output, march, refusal, with_records, with_sample }
+
 // The cells that are read from a file, with the line of each row.
 fn rows_in(text: Str) -> List<(Int, Text, Size)> {
   file = text_of(text)
@@ -75,4 +78,88 @@ test "any other stray quote is refused with its line" {
     line,
     ..,
   }
+}
+
+test "a row that can't be read is refused with its file and line, in any file" with scenarios {
+  (name, good_lines, row) = each(
+    ("gate", "time,direction,card,note\n2026-03-02 08:00,in,A1,", "2026-03-02 09:00,out,A1,"),
+    ("allotments", "tenant,spaces,note\nAcme,1,", "Birch,1,"),
+    ("permits", "card,tenant,note\nA1,Acme,", "B1,Birch,"),
+    ("counts", "time,cars,note\n2026-03-02 11:00,3,", "2026-03-02 22:00,1,"),
+  )
+  not_utf8 = "it isn't UTF-8 text"
+  (ending, problem) = each(
+    (concat(["Caf", [0xe9], "\n"]), not_utf8),  // This is how Windows-1252 spells it.
+    (concat(["Caf", [0xc3]]), not_utf8),        // The file was cut off inside a character.
+    (concat(["\"Café\n"]), "a quote isn't closed"),
+  )
+
+  // The second line's note runs on to the third, and the fourth is blank.
+  contents = concat([good_lines, "\"Café\nNoël\"\r\n\n", row, ending])
+  with_sample(() => {
+    write_file(name, contents)
+    expect run_command("{march()} --counts counts") == refusal("{name}: line 5: {problem}")
+  })
+}
+
+// Cells that are pasted from a web page or an e-mail often end with one of these.
+test "spaces of any kind around a cell or a column's name make no difference" with scenarios {
+  space = each(" ", "\u{a0}", "\u{3000}")
+  with_sample(() => {
+    write_file("permits", "card,tenant,to\nA1,Acme,\nA2,Acme,\nB1,Acme,2026-03-01\n")
+    plain = run_command(march())
+    write_file("permits", "card,tenant,to\nA1{space},Acme,\n{space}A2,Acme,\nB1,Acme,2026-03-01\n")
+    expect run_command(march()) == plain
+    write_file("permits", "card,tenant,to{space}\nA1,Acme,\nA2,Acme,\nB1,Acme,2026-03-01\n")
+    expect run_command(march()) == plain
+    write_file("permits", "card,tenant,to\nA1,Acme{space},\nA2,Acme,{space}\n{space},,\n")
+    expect run_command(march()) == plain
+  })
+}
+
+test "blank rows and columns that aren't read don't stop the run" with scenarios {
+  text = each(
+    "tenant,spaces\nAcme,1\nBirch,1\n \n",
+    ",,\ntenant,spaces\nAcme,1\n,,,,\nBirch,1\n",
+    "tenant,spaces,Note,note\nAcme,1,a,b\nBirch,1,,\n",
+  )
+  with_sample(() => {
+    plain = run_command(march())
+    write_file("allotments", text)
+    expect run_command(march()) == plain
+  })
+}
+
+test "a header that lacks a column is refused with its own line" with scenarios {
+  with_sample(() => {
+    write_file("gate", "\n\ntime,direction\n")
+    expect run_command(march()) == refusal("gate: line 3: there's no column named card")
+  })
+}
+
+test "spaces beside a quoted name and hours of one digit are read" with scenarios {
+  with_records("2026-03-02 8:00,in,A1\n2026-03-02 9:00:30,in,A2\n2026-03-02 18:00,out,A2\n", () => {
+    write_file("allotments", "tenant, spaces\n\"Smith, Jones\" , 1\n")
+    write_file("permits", "card, tenant\nA1, \"Smith, Jones\"\nA2, \"Smith, Jones\" \n")
+    write_file("counts", "time,cars\n2026-03-02 9:45,2\n")
+    expect_output(
+      "{march(capacity: 5)} --counts counts --statement 'Smith, Jones'",
+      """
+        STATEMENT FOR Smith, Jones, March 2026
+        2026-03-02 to 2026-03-02
+
+        TIME OVER ALLOTMENT: 0h 44m 31s
+        From                               Until      Length  Allotment  By up to  While full  By hand count
+        2026-03-02 09:00:30  2026-03-02 09:45:01  0h 44m 31s          1         1  0h 00m 00s     0h 44m 31s
+
+        STAYS IN THAT TIME: 1
+        Card                   In                  Out      Length
+        A2    2026-03-02 09:00:30  2026-03-02 18:00:00  8h 59m 30s
+
+        MISSED RECORDS: 1
+        Card             Recorded  Missing
+        A1    2026-03-02 08:00:00     exit
+        """,
+    )
+  })
 }

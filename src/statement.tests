@@ -1,10 +1,6 @@
 // These tests run the real main, and compare the statement that it prints.
-import server/scenarios { CommandResult, run_command, write_file }
-import ./tool { allotments, command_line, march, permits, refusal, with_records }
-
-fn expect_statement(arguments: Str, lines: Str) {
-  expect run_command(arguments) == CommandResult { stdout: "{lines}\n" }
-}
+import server/scenarios { run_command, write_file }
+import ./tool { allotments, command_line, expect_output, march, permits, refusal, with_records }
 
 test "a spell goes on across hours, and when one car leaves as another comes" with scenarios {
   rows = """
@@ -32,7 +28,7 @@ test "a spell goes on across hours, and when one car leaves as another comes" wi
     2026-03-02 11:30,out,T1
     """
   with_records(rows, () => {
-    expect_statement(
+    expect_output(
       "{march(capacity: 4)} --statement Acme",
       """
         STATEMENT FOR Acme, March 2026
@@ -79,7 +75,7 @@ test "a spell goes on across midnights, until the number of spaces changes" with
         Birch,1,,
         """,
     )
-    expect_statement(
+    expect_output(
       "{march(capacity: 3)} --statement Acme",
       """
         STATEMENT FOR Acme, March 2026
@@ -130,7 +126,7 @@ test "a stay on a card that changed hands is its holder's at the entry" with sce
         X1,Birch Dental,2026-03-31,
         """,
     )
-    expect_statement(
+    expect_output(
       "{march(capacity: 10)} --statement 'Birch Dental'",
       """
         STATEMENT FOR Birch Dental, March 2026
@@ -163,7 +159,7 @@ test "the time that only a hand count shows is set apart, and names no card" wit
     """
   with_records(rows, () => {
     write_file("counts", "time,cars\n2026-03-02 10:00,2\n")
-    expect_statement(
+    expect_output(
       "{march(capacity: 3)} --counts counts --statement Acme",
       """
         STATEMENT FOR Acme, March 2026
@@ -195,7 +191,7 @@ test "lengths are time that really passed when the clocks change" with scenarios
     2026-03-08 03:30,out,A2
     """
   with_records(rows, () => {
-    expect_statement(
+    expect_output(
       "{march(capacity: 2)} --zone America/Chicago --statement Acme",
       """
         STATEMENT FOR Acme, March 2026
@@ -260,7 +256,7 @@ test "the warnings and the missed records are given, though the tenant wasn't ov
     """
   with_records(rows, () => {
     write_file("counts", "time,cars\n2026-03-04 12:00,0\n")
-    expect_statement(
+    expect_output(
       "{march(capacity: 5)} --counts counts --statement Acme",
       """
         STATEMENT FOR Acme, March 2026
@@ -300,33 +296,6 @@ test "a missed record is listed by its own local day, and with its offset" with 
       A3    2026-03-31 23:59:59-05:00     exit
 
       """)
-  })
-}
-
-test "spaces beside a quoted name and hours of one digit are read" with scenarios {
-  with_records("2026-03-02 8:00,in,A1\n2026-03-02 9:00:30,in,A2\n2026-03-02 18:00,out,A2\n", () => {
-    write_file("allotments", "tenant, spaces\n\"Smith, Jones\" , 1\n")
-    write_file("permits", "card, tenant\nA1, \"Smith, Jones\"\nA2, \"Smith, Jones\" \n")
-    write_file("counts", "time,cars\n2026-03-02 9:45,2\n")
-    expect_statement(
-      "{march(capacity: 5)} --counts counts --statement 'Smith, Jones'",
-      """
-        STATEMENT FOR Smith, Jones, March 2026
-        2026-03-02 to 2026-03-02
-
-        TIME OVER ALLOTMENT: 0h 44m 31s
-        From                               Until      Length  Allotment  By up to  While full  By hand count
-        2026-03-02 09:00:30  2026-03-02 09:45:01  0h 44m 31s          1         1  0h 00m 00s     0h 44m 31s
-
-        STAYS IN THAT TIME: 1
-        Card                   In                  Out      Length
-        A2    2026-03-02 09:00:30  2026-03-02 18:00:00  8h 59m 30s
-
-        MISSED RECORDS: 1
-        Card             Recorded  Missing
-        A1    2026-03-02 08:00:00     exit
-        """,
-    )
   })
 }
 

@@ -93,3 +93,8 @@ pub fn garage_at(hour: Str, table: [Str]) -> (Int, Int)? {
   numbers = line.split(',').filter_map(cell => cell.to_int())
   (numbers[0], numbers[1])
 }
+
+// The run prints just these lines, and nothing on standard error.
+pub fn expect_output(arguments: Str, lines: Str) {
+  expect run_command(arguments) == CommandResult { stdout: "{lines}\n" }
+}
