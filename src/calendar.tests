@@ -1,3 +1,6 @@
+import server/scenarios
+import ./tool { command_line, expect_output, with_records }
+
 fn chicago() -> Calendar {
   Calendar.in_zone("America/Chicago") else panic("that's a zone")
 }
@@ -82,4 +85,33 @@ test "each time that the clocks show a whole hour, an hour begins" {
       expect local.clocks.to_local(Moment.from_seconds(second)).time.minute != 0
     }
   }
+}
+
+test "a record in the hour that repeats is in the first of the two" with scenarios {
+  rows = """
+    2026-11-01 00:30,in,A1
+    2026-11-01 01:10,in,A2
+    2026-11-01 01:40,out,A1
+    2026-11-01 01:50,out,A2
+    """
+  with_records(rows, () => {
+    expect_output(
+      "{command_line("2026-11", capacity: 2)} --zone America/Chicago --statement Acme",
+      """
+        STATEMENT FOR Acme, November 2026
+        2026-11-01 to 2026-11-01, America/Chicago time
+
+        TIME OVER ALLOTMENT: 0h 30m 00s
+        From                                           Until      Length  Allotment  By up to  While full  By hand count
+        2026-11-01 01:10:00-05:00  2026-11-01 01:40:00-05:00  0h 30m 00s          1         1  0h 30m 00s     0h 00m 00s
+
+        STAYS IN THAT TIME: 2
+        Card                         In                        Out      Length
+        A1    2026-11-01 00:30:00-05:00  2026-11-01 01:40:00-05:00  1h 10m 00s
+        A2    2026-11-01 01:10:00-05:00  2026-11-01 01:50:00-05:00  0h 40m 00s
+
+        MISSED RECORDS: none
+        """,
+    )
+  })
 }

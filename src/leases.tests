@@ -1,6 +1,6 @@
-import server/scenarios { write_file }
+import server/scenarios { run_command, write_file }
 import ./sheet { BadRow }
-import ./tool { hourly_rows, march, with_sample }
+import ./tool { hourly_rows, january, march, refusal, with_records, with_sample }
 
 fn in_march(day: Int) -> Date { Date.of(2026, 3, day) else panic("that's a date") }
 
@@ -83,5 +83,13 @@ test "a permit ends at local midnight" with scenarios {
     rows = hourly_rows("{march()} --zone America/Chicago", "2026-03-03 00:00-06:00")
     expect rows[..3]
       == ["tenant,Acme,0,1,0,1,1,0,,", "tenant,Birch,0,0,0,0,1,0,,", "visitors,,0,1,0,1,,,,"]
+  })
+}
+
+test "a card with two tenants on one day is refused with its file and line" with scenarios {
+  with_records("2026-01-05 08:00,in,A1\n", () => {
+    write_file("permits", "card,tenant,from,to\nA1,Acme,,2026-01-15\n\n\"a1\" ,Birch,2026-01-15,\n")
+    expect run_command(january())
+      == refusal(`permits: line 4: card "a1" is another tenant's on some of those days`)
   })
 }

@@ -1,7 +1,7 @@
 // These tests run the real main, with hand counts that the gate records don't reach.
 import random
 import server/scenarios { write_file }
-import ./tool { garage_at, january, output, with_records }
+import ./tool { expect_output, garage_at, january, output, with_records }
 
 // January's output with these rows of hand counts.
 fn counted(rows: Str, options: Str) -> Text {
@@ -127,5 +127,65 @@ test "a count says all that's written just where the records reach it" (seed: u6
     })
 
     expect table == counted(file_of(capped), "{in_zone} --hourly")
+  })
+}
+
+test "a weekend count that shows a car had gone settles whose car another saw" with scenarios {
+  rows = """
+    2026-01-09 10:00,in,T1
+    2026-01-12 08:00,in,A1
+    2026-01-12 09:00,in,A2
+    2026-01-12 17:00,out,A2
+    """
+  with_records(rows, () => {
+    write_file("counts", "time,cars,margin\n2026-01-10 12:00,0,\n2026-01-12 11:00,2,\n")
+    expect_output(
+      "{january()} --counts counts --statement Acme",
+      """
+        STATEMENT FOR Acme, January 2026
+        2026-01-09 to 2026-01-12
+
+        TIME OVER ALLOTMENT: 2h 00m 01s
+        From                               Until      Length  Allotment  By up to  While full  By hand count
+        2026-01-12 09:00:00  2026-01-12 11:00:01  2h 00m 01s          1         1  0h 00m 00s     2h 00m 01s
+
+        STAYS IN THAT TIME: 1
+        Card                   In                  Out      Length
+        A2    2026-01-12 09:00:00  2026-01-12 17:00:00  8h 00m 00s
+
+        MISSED RECORDS: 1
+        Card             Recorded  Missing
+        A1    2026-01-12 08:00:00     exit
+        """,
+    )
+  })
+}
+
+test "a count at local midnight goes by the records of the day that it begins" with scenarios {
+  rows = """
+    2026-01-05 08:00,in,A1
+    2026-01-05 09:00,in,A2
+    2026-01-05 19:00,out,A2
+    2026-01-07 09:00,in,T1
+    2026-01-07 10:00,out,T1
+    """
+  with_records(rows, () => {
+    write_file("counts", "time,cars,margin\n2026-01-06 00:00,1,\n")
+    expect_output(
+      "{january()} --counts counts --zone America/Chicago --statement Acme",
+      """
+        STATEMENT FOR Acme, January 2026
+        2026-01-05 to 2026-01-07, America/Chicago time
+        Warning: an export may be missing. Weekdays with no gate records: 1.
+
+        TIME OVER ALLOTMENT: none
+
+        STAYS IN THAT TIME: none
+
+        MISSED RECORDS: 1
+        Card                   Recorded  Missing
+        A1    2026-01-05 08:00:00-06:00     exit
+        """,
+    )
   })
 }

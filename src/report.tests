@@ -1,7 +1,7 @@
-// Compares whole reports with a plain model's, on made-up gate records.
+// Compares whole reports with a plain model's, on made-up gate records, and with two examples.
 import random
-import server/scenarios
-import ./tool { output, with_tool }
+import server/scenarios { write_file }
+import ./tool { expect_output, january, output, with_records, with_tool }
 import ./worlds {
   World, between, dates, day_ticks, everyone, hour_ticks, lines_of, names, random_world, ticks_of,
   time_of, visitors,
@@ -160,5 +160,199 @@ test "lengths of stay and missed records are the model's" (seed: u64) with scena
     ]
     if world.visitor_limit is some(hours) { missed.push("Visitors' limit in hours: {hours}") }
     expect between(lines, "Entries with", "Days with") == missed
+  })
+}
+
+test "exports that overlap make one report, in any order and any case" with scenarios {
+  rows = """
+    2026-01-05 17:00,EXIT,a2
+    2026-01-05 18:00,Entry,B1
+    2026-01-06 07:30,exit,a1
+    2026-01-06 09:00,exit,b1
+    """
+  earlier = """
+    time,direction,card
+    2026-01-05 08:00,in,A1
+    2026-01-05 09:00,in,A2
+    2026-01-05 10:00,in,T1
+    2026-01-05 10:30,out,T1
+    2026-01-05 17:00,out,A2
+    2026-01-05 18:00,in,B1
+    """
+  with_records(rows, () => {
+    write_file("earlier", earlier)
+    expect_output(
+      "{january(capacity: 3)} earlier",
+      """
+        GARAGE OCCUPANCY, January 2026
+        3 spaces, 2026-01-05 to 2026-01-06
+        Where the gate missed a car, a figure is given as a range from the least to the most.
+
+        TIME FULL
+        The garage was full for 0h 30m 00s.
+        Days on which it filled: 1 of 2. Most cars at once: 3.
+
+        Day         Surely full  Possibly full  Most cars
+        2026-01-05   0h 30m 00s     0h 30m 00s          3
+
+        TIME OVER ALLOTMENT
+        A tenant is over only when even its lower figure exceeds its allotment.
+        "While full" is the part of that time for which the garage was surely full.
+
+        Tenant  Allotment  Most cars   Time over  While full  Days  By up to
+        Acme            1          2  8h 00m 00s  0h 30m 00s     1         1
+        Birch           1          1        none
+
+        TYPICAL WEEKDAY
+        Cars on the hour, averaged over 2 days.
+        Unattributed cars are those that hand counts show were there (+) or gone (-), but not whose.
+
+        Hour   Tenants  Visitors  Unattributed  Garage    # surely, . possibly
+        00:00      1.0       0.0                   1.0  |######              |
+        01:00      1.0       0.0                   1.0  |######              |
+        02:00      1.0       0.0                   1.0  |######              |
+        03:00      1.0       0.0                   1.0  |######              |
+        04:00      1.0       0.0                   1.0  |######              |
+        05:00      1.0       0.0                   1.0  |######              |
+        06:00      1.0       0.0                   1.0  |######              |
+        07:00      1.0       0.0                   1.0  |######              |
+        08:00      1.0       0.0                   1.0  |######              |
+        09:00      1.0       0.0                   1.0  |######              |
+        10:00      1.0       0.5                   1.5  |##########          |
+        11:00      1.0       0.0                   1.0  |######              |
+        12:00      1.0       0.0                   1.0  |######              |
+        13:00      1.0       0.0                   1.0  |######              |
+        14:00      1.0       0.0                   1.0  |######              |
+        15:00      1.0       0.0                   1.0  |######              |
+        16:00      1.0       0.0                   1.0  |######              |
+        17:00      0.5       0.0                   0.5  |###                 |
+        18:00      1.0       0.0                   1.0  |######              |
+        19:00      1.0       0.0                   1.0  |######              |
+        20:00      1.0       0.0                   1.0  |######              |
+        21:00      1.0       0.0                   1.0  |######              |
+        22:00      1.0       0.0                   1.0  |######              |
+        23:00      1.0       0.0                   1.0  |######              |
+
+        Tenant  00:00  08:00  10:00  12:00  14:00  16:00  18:00
+        Acme      0.5    0.5    1.0    1.0    1.0    1.0    0.5
+        Birch     0.5    0.5    0.0    0.0    0.0    0.0    0.5
+
+        LENGTHS OF STAY
+        Stays that began in the month. A length is unknown if the entry or the exit isn't on record.
+
+        Length                    Tenants    Visitors
+        Under 30 minutes                0           0
+        30 minutes to 1 hour            0           1
+        1 to 2 hours                    0           0
+        2 to 4 hours                    0           0
+        4 to 8 hours                    0           0
+        8 to 12 hours                   1           0
+        12 to 24 hours                  2           0
+        24 hours or more                0           0
+        Unknown                         0           0
+        Median of the known   15h 00m 00s  0h 30m 00s
+
+        THE RECORDS
+        Entries with no exit on record: 0
+        Exits with no entry on record: 0
+        Days with no gate records: none
+        Hand counts used, from any month: 0
+        Hand counts set aside, from any month: 0
+        """,
+    )
+  })
+}
+
+test "the report follows the lower of two counts at one time, and lists the other" with scenarios {
+  rows = """
+    2026-01-05 08:00,in,A1
+    2026-01-05 09:00,in,A2
+    2026-01-05 18:00,out,A2
+    """
+  with_records(rows, () => {
+    write_file(
+      "counts",
+      "time,cars,margin\n2026-01-05 11:00,2,\n2026-01-05 11:00,1,\n2026-01-05 10:00,2,1\n2026-01-07 10:00,0,\n",
+    )
+    expect_output(
+      "{january(capacity: 2)} --counts counts",
+      """
+        GARAGE OCCUPANCY, January 2026
+        2 spaces, 2026-01-05 to 2026-01-05
+        Where the gate missed a car, a figure is given as a range from the least to the most.
+
+        TIME FULL
+        The garage was full for 0h 00m 00s to 2h 00m 00s.
+        Days on which it filled: 0 to 1 of 1. Most cars at once: 1 to 2.
+
+        Day         Surely full  Possibly full  Most cars
+        2026-01-05   0h 00m 00s     2h 00m 00s     1 to 2
+
+        TIME OVER ALLOTMENT
+        A tenant is over only when even its lower figure exceeds its allotment.
+        "While full" is the part of that time for which the garage was surely full.
+
+        Tenant  Allotment  Most cars  Time over  While full  Days  By up to
+        Acme            1     1 to 2       none
+        Birch           1          0       none
+
+        TYPICAL WEEKDAY
+        Cars on the hour, averaged over 1 day.
+        Unattributed cars are those that hand counts show were there (+) or gone (-), but not whose.
+
+        Hour      Tenants  Visitors  Unattributed      Garage    # surely, . possibly
+        00:00         0.0       0.0                       0.0  |                    |
+        01:00         0.0       0.0                       0.0  |                    |
+        02:00         0.0       0.0                       0.0  |                    |
+        03:00         0.0       0.0                       0.0  |                    |
+        04:00         0.0       0.0                       0.0  |                    |
+        05:00         0.0       0.0                       0.0  |                    |
+        06:00         0.0       0.0                       0.0  |                    |
+        07:00         0.0       0.0                       0.0  |                    |
+        08:00  0.0 to 1.0       0.0                0.0 to 1.0  |..........          |
+        09:00  1.0 to 2.0       0.0                1.0 to 2.0  |##########..........|
+        10:00  1.0 to 2.0       0.0                1.0 to 2.0  |##########..........|
+        11:00         1.0       0.0                       1.0  |##########          |
+        12:00         1.0       0.0                       1.0  |##########          |
+        13:00         1.0       0.0                       1.0  |##########          |
+        14:00         1.0       0.0                       1.0  |##########          |
+        15:00         1.0       0.0                       1.0  |##########          |
+        16:00         1.0       0.0                       1.0  |##########          |
+        17:00         1.0       0.0                       1.0  |##########          |
+        18:00         0.0       0.0                       0.0  |                    |
+        19:00         0.0       0.0                       0.0  |                    |
+        20:00         0.0       0.0                       0.0  |                    |
+        21:00         0.0       0.0                       0.0  |                    |
+        22:00         0.0       0.0                       0.0  |                    |
+        23:00         0.0       0.0                       0.0  |                    |
+
+        Tenant  00:00       08:00       10:00  12:00  14:00  16:00  18:00
+        Acme      0.0  0.0 to 1.0  1.0 to 2.0    1.0    1.0    1.0    0.0
+        Birch     0.0         0.0         0.0    0.0    0.0    0.0    0.0
+
+        LENGTHS OF STAY
+        Stays that began in the month. A length is unknown if the entry or the exit isn't on record.
+
+        Length                   Tenants  Visitors
+        Under 30 minutes               0         0
+        30 minutes to 1 hour           0         0
+        1 to 2 hours                   0         0
+        2 to 4 hours                   0         0
+        4 to 8 hours                   0         0
+        8 to 12 hours                  1         0
+        12 to 24 hours                 0         0
+        24 hours or more               0         0
+        Unknown                        1         0
+        Median of the known   9h 00m 00s      none
+
+        THE RECORDS
+        Entries with no exit on record: 1
+        Exits with no entry on record: 0
+        Days with no gate records: none
+        Hand counts used, from any month: 3
+        Hand counts set aside, from any month: 1
+          2026-01-05 11:00: counted 2, but the records and earlier counts allow 1
+        """,
+    )
   })
 }

@@ -1,6 +1,8 @@
 // These tests run the real main, and compare the statement that it prints.
 import server/scenarios { run_command, write_file }
-import ./tool { allotments, command_line, expect_output, march, permits, refusal, with_records }
+import ./tool {
+  allotments, command_line, expect_output, january, march, permits, refusal, with_records,
+}
 
 test "a spell goes on across hours, and when one car leaves as another comes" with scenarios {
   rows = """
@@ -335,5 +337,70 @@ test "whatever the report refuses, the statement refuses too" with scenarios {
     arguments = "{march(capacity: 5)} --counts counts"
     refused = run_command(arguments)
     expect refused.exit_code == 1 and run_command("{arguments} --statement Acme") == refused
+  })
+}
+
+test "a count shows that a car that came straight back was there until its exit" with scenarios {
+  rows = """
+    2026-01-05 08:00,in,A1
+    2026-01-05 08:00,in,A2
+    2026-01-05 12:00,out,A2
+    2026-01-05 12:00,in,A2
+    2026-01-05 17:00,out,A1
+    2026-01-05 17:00,out,A2
+    """
+  with_records(rows, () => {
+    write_file("counts", "time,cars,margin\n2026-01-05 15:00,2,\n")
+    expect_output(
+      "{january()} --counts counts --statement Acme",
+      """
+        STATEMENT FOR Acme, January 2026
+        2026-01-05 to 2026-01-05
+
+        TIME OVER ALLOTMENT: 2h 00m 00s
+        From                               Until      Length  Allotment  By up to  While full  By hand count
+        2026-01-05 15:00:00  2026-01-05 17:00:00  2h 00m 00s          1         1  0h 00m 00s     2h 00m 00s
+
+        STAYS IN THAT TIME: 1
+        Card                   In                  Out      Length
+        A1    2026-01-05 08:00:00  2026-01-05 17:00:00  9h 00m 00s
+
+        MISSED RECORDS: 2
+        Card             Recorded  Missing
+        A2    2026-01-05 08:00:00     exit
+        A2    2026-01-05 17:00:00    entry
+        """,
+    )
+  })
+}
+
+test "a later count settles whose car an earlier one saw" with scenarios {
+  rows = """
+    2026-01-05 07:00,in,A2
+    2026-01-05 08:00,in,A1
+    2026-01-05 16:00,out,A2
+    2026-01-05 18:00,out,B1
+    """
+  with_records(rows, () => {
+    write_file("counts", "time,cars,margin\n2026-01-05 14:00,1,\n2026-01-05 10:00,2,\n")
+    expect_output(
+      "{january(capacity: 2)} --counts counts --statement Acme",
+      """
+        STATEMENT FOR Acme, January 2026
+        2026-01-05 to 2026-01-05
+
+        TIME OVER ALLOTMENT: 2h 00m 01s
+        From                               Until      Length  Allotment  By up to  While full  By hand count
+        2026-01-05 08:00:00  2026-01-05 10:00:01  2h 00m 01s          1         1  2h 00m 01s     2h 00m 01s
+
+        STAYS IN THAT TIME: 1
+        Card                   In                  Out      Length
+        A2    2026-01-05 07:00:00  2026-01-05 16:00:00  9h 00m 00s
+
+        MISSED RECORDS: 1
+        Card             Recorded  Missing
+        A1    2026-01-05 08:00:00     exit
+        """,
+    )
   })
 }
