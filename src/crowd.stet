@@ -1,6 +1,7 @@
 // Lower and upper figures for a set of cars, tightened by hand counts.
 import ./bounds { Bounds, Figures, is_within }
-import ./doubtful { Count, Doubtful, Nearby, Sweeps }
+import ./counts { Count, MarkedCount }
+import ./doubtful { Doubtful, Nearby, Sweeps }
 import ./period { Period, Second, end_of, tiles, tiles_in_turn, tiles_join }
 import ./stays { Kind, Party, Stay, holds_during, is_complete_at, real_cars }
 import ./timeline { Span, Timeline }
@@ -28,8 +29,10 @@ pub spec fn Crowd.is_right(self) -> Bool {
   }
 }
 
-pub spec fn are_true(counts: [Count], all_stays: [Stay]) -> Bool {
-  every count in counts { is_within(real_cars(all_stays, count.at), count.cars) }
+pub spec fn are_true(counts: [MarkedCount], all_stays: [Stay]) -> Bool {
+  every count in counts {
+    is_within(real_cars(all_stays, count.written.at), count.written.cars)
+  }
 }
 
 // The lower and the upper figure. `cars_at` and `timeline` both give just these.
@@ -189,27 +192,19 @@ fn Crowd.doubtful_cars(self, period: Period, near_exits: Nearby, near_entries: N
 }
 
 // A hand count that can't be true, and what the records and the earlier counts allow instead.
-pub data Conflict { count: Count, allowed: Bounds }
+pub data Conflict { count: MarkedCount, allowed: Bounds }
 
-// The counts are as they were written. `unreached` has the times that the gate's records don't
-// reach.
-pub data Verdicts { unreached: Set<Second>, used: List<Count> = [], set_aside: List<Conflict> = [] }
-
-// What a count shows about the cars that have a record. If the records don't reach it, any of the
-// cars that were counted may have none.
-fn shown_by(count: Count, unreached: Set<Second>) -> Bounds {
-  if unreached.has(count.at) { Bounds { ..count.cars, lower: 0 } } else { count.cars }
-}
+pub data Verdicts { used: List<MarkedCount> = [], set_aside: List<Conflict> = [] }
 
 // All that the counts in use are taken to show is true.
 pub spec fn Verdicts.are_right(self, all_stays: [Stay]) -> Bool {
   every count in @used {
-    is_within(real_cars(all_stays, count.at), shown_by(count, @unreached))
+    is_within(real_cars(all_stays, count.written.at), count.taken().cars)
   }
 }
 
 // Each of the counts is either used or set aside, and for good reason.
-pub spec fn Verdicts.are_on(self, counts: [Count], all_stays: [Stay]) -> Bool {
+pub spec fn Verdicts.are_on(self, counts: [MarkedCount], all_stays: [Stay]) -> Bool {
   is_permutation(@used + @set_aside.map(conflict => conflict.count), counts)
     and @are_fair(all_stays)
 }
@@ -217,13 +212,13 @@ pub spec fn Verdicts.are_on(self, counts: [Count], all_stays: [Stay]) -> Bool {
 // No count that's used is ruled out by the records. One that's set aside was held against at least
 // their lower figure, and is false, unless one that's used is.
 pub spec fn Verdicts.are_fair(self, all_stays: [Stay]) -> Bool {
-  every count in @used { fits_the_records(count, all_stays) }
+  every count in @used { fits_the_records(count.written, all_stays) }
     and every conflict in @set_aside {
-      recorded_figures(all_stays, conflict.count.at).lower <= conflict.allowed.lower
+      recorded_figures(all_stays, conflict.count.written.at).lower <= conflict.allowed.lower
     }
     and if @are_right(all_stays) {
       every conflict in @set_aside {
-        not is_within(real_cars(all_stays, conflict.count.at), conflict.count.cars)
+        not is_within(real_cars(all_stays, conflict.count.written.at), conflict.count.written.cars)
       }
     }
 }
@@ -234,8 +229,8 @@ pub spec fn fits_the_records(count: Count, all_stays: [Stay]) -> Bool {
 }
 
 // Tightens the figures with every count that can be true, and sets the others aside.
-pub fn Crowd.tighten(edit self, counts: [Count], unreached: Set<Second> = Set()) -> Verdicts {
-  claim identical(@stays, old @stays) and identical(result.unreached, unreached)
+pub fn Crowd.tighten(edit self, counts: [MarkedCount]) -> Verdicts {
+  claim identical(@stays, old @stays)
   claim result.used.size + result.set_aside.size == counts.size
 
   // Only a false count that was used can make a figure wrong.
@@ -251,9 +246,11 @@ pub fn Crowd.tighten(edit self, counts: [Count], unreached: Set<Second> = Set())
 
   // Taken in order of time, a count that fits the figures so far always has some history behind it.
   // Of those at one time, the lowest goes first.
-  var verdicts = Verdicts { unreached }
+  var verdicts = Verdicts {}
   var sweeps = Sweeps { one: @missed_exits.sweep(), other: @missed_entries.sweep() }
-  ordered = counts.sorted_by(count => (count.at, count.cars.upper, count.cars.lower))
+  ordered = counts.sorted_by(
+    count => (count.written.at, count.written.cars.upper, count.written.cars.lower)
+  )
   for index, count in ordered {
     invariant is_permutation(
       verdicts.used + verdicts.set_aside.map(conflict => conflict.count),
@@ -268,9 +265,9 @@ pub fn Crowd.tighten(edit self, counts: [Count], unreached: Set<Second> = Set())
       @is_right() and sweeps.are_right() and verdicts.set_aside.is_empty()
     }
 
-    allowed = @sweep_to(edit sweeps, count.at)
-    if allowed.overlaps(count.cars) {
-      @use(edit sweeps, Count { ..count, cars: allowed.within(shown_by(count, unreached)) })
+    allowed = @sweep_to(edit sweeps, count.written.at)
+    if allowed.overlaps(count.written.cars) {
+      @use(edit sweeps, Count { ..count.written, cars: allowed.within(count.taken().cars) })
       verdicts.used.push(count)
     } else {
       verdicts.set_aside.push(Conflict { count, allowed })

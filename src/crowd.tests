@@ -1,4 +1,5 @@
 import random
+import ./counts { counted, reached }
 
 fn crowd_of(outlines: [(Kind, Second, Second)]) -> Crowd {
   Crowd.of(outlines.map(((kind, from, until)) => Stay {
@@ -8,8 +9,6 @@ fn crowd_of(outlines: [(Kind, Second, Second)]) -> Crowd {
     window: Period { from, until },
   }))
 }
-
-fn counted(at: Second, cars: Int) -> Count { Count { at, cars: Bounds.exactly(cars) } }
 
 test "a hand count settles how many doubtful cars are left" {
   var crowd = crowd_of([(:complete, 0, 50), (:missed_exit, 0, 99), (:missed_exit, 5, 99)])
@@ -126,7 +125,8 @@ test "the garage's figures are the least and the most of all possible histories"
   (histories, impossible) = model(all_stays, counts)
 
   var crowd = Crowd.of(all_stays)
-  expect crowd.tighten(counts).set_aside.map(conflict => conflict.count) == impossible
+  expect crowd.tighten(counts.map(reached)).set_aside.map(conflict => conflict.count.written)
+    == impossible
   for second in 0..=horizon {
     expect crowd.cars_at(second) == range_of(histories.map(history => cars_in(history, second)))
   }
@@ -160,7 +160,7 @@ test "a party's figures cover all histories, and no more if only exits were miss
   (histories, _) = model(all_stays, counts)
 
   var garage = Crowd.of(all_stays)
-  _ = garage.tighten(counts)
+  _ = garage.tighten(counts.map(reached))
   for party in [Party.visitors, Party.tenant(0)] {
     tightened = garage.part(party)
     untightened = Crowd.of(all_stays).part(party)
@@ -177,7 +177,7 @@ test "a party's figures cover all histories, and no more if only exits were miss
 test "a timeline has each second's figures, in order" (seed: u64) {
   var rng = random.new(seed)
   var garage = Crowd.of(random_stays(edit rng, Kind.all))
-  _ = garage.tighten(random_counts(edit rng))
+  _ = garage.tighten(random_counts(edit rng).map(reached))
   period = Period { from: rng.below(3), until: horizon + 1 - rng.below(3) }
   for crowd in [garage.part(:tenant(0)), garage] {
     var second = period.from

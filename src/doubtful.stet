@@ -4,13 +4,11 @@
 // with a missed exit that had gone by noon is still gone that night, and one that was there at noon
 // had been there since its entry. For a missed entry it's the same, with time reversed.
 import ./bounds { Bounds, Figures, is_within }
+import ./counts { Count }
 import ./period { Period, Second }
 import ./stays { Kind, Party, Stay, holds_during, real_cars }
 import ./sweep { Sweep }
 import ./windows { Windows }
-
-// How many cars were there at one moment.
-pub data Count { at: Second, cars: Bounds }
 
 // What hand counts show about these cars at one moment.
 data Finding {

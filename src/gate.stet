@@ -1,7 +1,7 @@
 // Reads what was seen at the garage: the gate's records and the attendants' hand counts.
 import ./bounds { Bounds }
 import ./calendar { Calendar }
-import ./doubtful { Count }
+import ./counts { Count }
 import ./lapse_rules
 import ./leases { Card, Permits }
 import ./parked

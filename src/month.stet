@@ -3,7 +3,7 @@
 import parallel
 import time { YearMonth }
 import ./calendar { Calendar, Hour }
-import ./doubtful { Count }
+import ./counts { Count }
 import ./gate { Gate }
 import ./lapse { Hours }
 import ./lapse_rules
@@ -48,13 +48,10 @@ pub spec fn Garage.has_record_in(self, name: YearMonth) -> Bool {
 
 // All that rules.stet needs in order to prove the rules of this garage's month.
 pub spec fn Month.is_made_from(self, garage: Garage) -> Bool {
+  counts = reach.marked(garage.counts, garage.gate.cards(), garage.local)
   garage.has_record_in(@name)
     and @has_stays_of(garage.gate, garage.visitor_limit)
-    and @occupancy.counts.are_on(garage.counts, @occupancy.garage.stays)
-    and every count in garage.counts {
-      @occupancy.counts.unreached.has(count.at)
-        != reach.is_reached(count.at, garage.gate.cards(), garage.local)
-    }
+    and @occupancy.counts.are_on(counts, @occupancy.garage.stays)
     and @occupancy.tenants.size == garage.tenants.size
     and @has_hours_of(garage.local)
     and every figures in @hours { figures.follow(@occupancy) }
@@ -123,8 +120,8 @@ pub fn Month.of(garage: Garage, name: YearMonth) -> Month {
   all_stays = lapse.limited(paired, garage.visitor_limit)
   proof lapse_rules.parked_cars_are_kept(cards, before, garage.visitor_limit, all_stays)
   proof lapse_rules.real_cars_are_kept(cards, recorded, before, garage.visitor_limit, all_stays)
-  unreached = reach.unreached(garage.counts.map(count => count.at), garage.gate, garage.local)
-  cars = Occupancy.of(all_stays, garage.counts, garage.tenants.size, unreached)
+  counts = reach.mark(garage.counts, garage.gate, garage.local)
+  cars = Occupancy.of(all_stays, counts, garage.tenants.size)
   clock_hours = garage.local.hours_through(first_reported, last_reported)
   hours = parallel.map(clock_hours, hour => HourFigures {
     hour,

@@ -1,8 +1,8 @@
 // The figures for the whole garage, for each tenant and for the visitors.
 import parallel
 import ./bounds { Bounds, is_within }
+import ./counts { MarkedCount }
 import ./crowd { Crowd, Verdicts, recorded_figures }
-import ./doubtful { Count }
 import ./period { Period, Second }
 import ./stays { Party, Stay, real_cars }
 import ./timeline { Timeline }
@@ -42,17 +42,15 @@ pub spec fn have_known_parties(all_stays: [Stay], tenant_count: Int) -> Bool {
 
 pub fn Occupancy.of(
   take all_stays: List<Stay>,
-  counts: [Count],
+  counts: [MarkedCount],
   tenant_count: Size,
-  unreached: Set<Second> = Set(),
 ) -> Occupancy {
   require all_stays.all(stay => is_known(stay.party, tenant_count))
   claim identical(result.garage.stays, old all_stays) and result.tenants.size == tenant_count
   claim result.counts.are_on(counts, result.garage.stays)
-  claim identical(result.counts.unreached, unreached)
 
   var garage = Crowd.of(all_stays)
-  verdicts = garage.tighten(counts, unreached)
+  verdicts = garage.tighten(counts)
   tenants = parallel.filled_by(tenant_count, index => garage.part(:tenant(index)))
   visitors = garage.part(:visitors)
   Occupancy { garage, tenants, visitors, counts: verdicts }

@@ -1,4 +1,5 @@
 import random
+import ./counts { Count, counted, reached }
 import ./stays { Kind }
 
 type Small = Int where 0 <= it <= 5
@@ -27,7 +28,7 @@ test "what's unattributed only ever tightens the garage's figures" (
   visits: List<Visit>,
   rows: List<(Small, Small)>,
 ) {
-  counts = rows.map(((at, cars)) => Count { at, cars: Bounds.exactly(cars) })
+  counts = rows.map(((at, cars)) => counted(at, cars))
   occupancy = Occupancy.of(stays_of(visits), counts, 2)
   for second in 0..=10 {
     snapshot = occupancy.at(second)
@@ -40,18 +41,17 @@ test "what's unattributed only ever tightens the garage's figures" (
 test "a counted car that could be either tenant's is unattributed" {
   visits = [0, 1].map(owner => Visit { owner, kind: :missed_exit, from: 0, length: 5 })
   either = Bounds { lower: 0, upper: 1 }
-  expect Occupancy.of(stays_of(visits), [Count { at: 3, cars: Bounds.exactly(1) }], 2).at(3)
-    == Snapshot {
-      tenants: [either, either],
-      visitors: Bounds.exactly(0),
-      unattributed: Unattributed { to_lower: 1, to_upper: -1 },
-      garage: Bounds.exactly(1),
-    }
+  expect Occupancy.of(stays_of(visits), [counted(3, 1)], 2).at(3) == Snapshot {
+    tenants: [either, either],
+    visitors: Bounds.exactly(0),
+    unattributed: Unattributed { to_lower: 1, to_upper: -1 },
+    garage: Bounds.exactly(1),
+  }
 }
 
 // Too many stays to try every history of. Each count is near what really happened in one history,
 // so some are true, some are false but possible, and some can't be true.
-fn busy_garage(seed: u64) -> (List<Stay>, List<Count>) {
+fn busy_garage(seed: u64) -> (List<Stay>, List<MarkedCount>) {
   var rng = random.new(seed), all_stays = List<Stay>(), visits = List<Period>()
   for _ in 0..rng.below(30) {
     (from, length) = (rng.below(30), rng.below(30))
@@ -70,7 +70,7 @@ fn busy_garage(seed: u64) -> (List<Stay>, List<Count>) {
   counts = List.filled_by(rng.below(25), _ => {
     at = rng.below(60)
     lower = max(visits.count(visit => visit.has(at)) + rng.below(2 * error + 1) - error, 0)
-    Count { at, cars: Bounds { lower, upper: lower + rng.below(4) / 3 } }
+    reached(Count { at, cars: Bounds { lower, upper: lower + rng.below(4) / 3 } })
   })
 
   (all_stays, counts)
@@ -85,7 +85,7 @@ test "a busy garage's figures make sense, whatever is counted" (seed: u64) {
     expect (tenants + [visitors, garage]).all(cars => cars.lower <= cars.upper)
   }
 
-  for count in occupancy.counts.used {
+  for count in occupancy.counts.used.map(used => used.written) {
     cars = occupancy.at(count.at).garage
     expect count.cars.lower <= cars.lower and cars.upper <= count.cars.upper
   }
@@ -185,15 +185,18 @@ test "a busy garage's figures and verdicts are the slow model's" (seed: u64) {
   (all_stays, counts) = busy_garage(seed)
   var rng = random.new(seed)
   unreached = Set.of(List.filled_by(rng.below(30), _ => rng.below(60)))
-  occupancy = Occupancy.of(all_stays, counts, 2, unreached)
+  written = counts.map(count => count.written)
+  marked =
+    written.map(count => MarkedCount { written: count, is_reached: not unreached.has(count.at) })
+  occupancy = Occupancy.of(all_stays, marked, 2)
 
   var exits = PlainCars { kind: :missed_exit, stays: all_stays }
   var entries = PlainCars { kind: :missed_entry, stays: all_stays }
-  var totals = Map<Second, Bounds>(), set_aside = List<crowd.Conflict>()
-  for count in counts.sorted_by(count => (count.at, count.cars.upper, count.cars.lower)) {
+  var totals = Map<Second, Bounds>(), set_aside = List<(Count, Bounds)>()
+  for count in written.sorted_by(count => (count.at, count.cars.upper, count.cars.lower)) {
     allowed = plain_figures(exits, entries, totals, count.at)
     if not allowed.overlaps(count.cars) {
-      set_aside.push(crowd.Conflict { count, allowed })
+      set_aside.push((count, allowed))
       continue
     }
 
@@ -203,7 +206,8 @@ test "a busy garage's figures and verdicts are the slow model's" (seed: u64) {
     share_plainly(edit exits, edit entries, totals)
   }
 
-  expect occupancy.counts.set_aside == set_aside
+  expect occupancy.counts.set_aside.map(conflict => (conflict.count.written, conflict.allowed))
+    == set_aside
   parts = [Party.tenant(0), Party.tenant(1), Party.visitors].map(
     party => (exits.part(party), entries.part(party))
   )

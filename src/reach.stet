@@ -1,6 +1,7 @@
 // Which moments the gate's records reach. Elsewhere a quiet gate looks just like a missing export,
 // so a hand count may include cars that have no record.
 import ./calendar { Calendar }
+import ./counts { Count, MarkedCount }
 import ./gate { Gate }
 import ./period { Second }
 import ./stays { Passage }
@@ -19,16 +20,18 @@ spec fn has_record(cards: [List<Passage>], is_wanted: fn(Second) -> Bool) -> Boo
   }
 }
 
-// Returns those of the seconds that the records don't reach.
-pub fn unreached(seconds: [Second], gate: Gate, local: Calendar) -> Set<Second> {
-  claim every second in seconds {
-    result.has(second) != is_reached(second, gate.cards(), local)
-  }
+pub spec fn marked(counts: [Count], cards: [List<Passage>], local: Calendar) -> [MarkedCount] {
+  counts.map(written => MarkedCount { written, is_reached: is_reached(written.at, cards, local) })
+}
 
-  if seconds.is_empty() { return Set() }
+// Marks each count with whether the records reach it.
+pub fn mark(counts: [Count], gate: Gate, local: Calendar) -> List<MarkedCount> {
+  claim identical(result, marked(counts, gate.cards(), local))
+
+  if counts.is_empty() { return [] }
 
   records = Times.of(gate.times())
-  Set.of(seconds.filter(second => not reaches(records, second, local)))
+  counts.map(written => MarkedCount { written, is_reached: reaches(records, written.at, local) })
 }
 
 fn reaches(records: Times, second: Second, local: Calendar) -> Bool {

@@ -54,7 +54,8 @@ fn counts_too_low(garage: Garage, figures: Month) -> Size {
   }
 
   figures.occupancy.counts.set_aside.count(conflict => {
-    figures.period.has(conflict.count.at) and conflict.count.cars.upper < conflict.allowed.lower
+    count = conflict.count.written
+    figures.period.has(count.at) and count.cars.upper < conflict.allowed.lower
   })
 }
 
@@ -74,7 +75,7 @@ pub fn section(garage: Garage, figures: Month) -> Text {
     """
 
   for conflict in counts.set_aside {
-    count = conflict.count
+    count = conflict.count.written
     text.add(
       "  {garage.local.show(count.at)}: counted {whole_range(count.cars)}, but {reason(conflict, figures)}\n"
     )
@@ -100,6 +101,9 @@ fn silent_days(garage: Garage, figures: Month) -> List<Date> {
 }
 
 fn reason(conflict: Conflict, figures: Month) -> Text {
-  if not figures.recorded.has(conflict.count.at) { return "the gate records don't cover that day" }
+  if not figures.recorded.has(conflict.count.written.at) {
+    return "the gate records don't cover that day"
+  }
+
   "the records and earlier counts allow {whole_range(conflict.allowed)}"
 }

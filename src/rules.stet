@@ -3,8 +3,8 @@
 // proofs use this module.
 import time { YearMonth }
 import ./bounds { Bounds, is_within }
+import ./counts { Count }
 import ./crowd { Crowd }
-import ./doubtful { Count }
 import ./lapse { Hours }
 import ./lapse_rules
 import ./month { Garage, HourFigures, Month }
@@ -19,7 +19,7 @@ import ./visits { cars_inside }
 // The six conditions in README.md, on which the figures say something about the real cars.
 pub spec fn meets_conditions(garage: Garage, month: Month) -> Bool {
   has_faithful_cards(garage) and every count in month.occupancy.counts.used {
-    if month.recorded.has(count.at) { may_be_true(count, garage) }
+    if month.recorded.has(count.written.at) { may_be_true(count.written, garage) }
   }
 }
 
@@ -190,14 +190,18 @@ pub proof fn true_counts_are_used(garage: Garage, month: Month) {
   require has_faithful_cards(garage)
   require every count in garage.counts { is_true(count, garage) }
   claim every count in garage.counts {
-    if month.recorded.has(count.at) { month.occupancy.counts.used.has(count) }
+    if month.recorded.has(count.at) {
+      any used in month.occupancy.counts.used { used.written == count }
+    }
   }
 
   claim every conflict in month.occupancy.counts.set_aside {
-    not month.recorded.has(conflict.count.at)
+    not month.recorded.has(conflict.count.written.at)
   }
 
-  prove every conflict in month.occupancy.counts.set_aside { garage.counts.has(conflict.count) }
+  prove every conflict in month.occupancy.counts.set_aside {
+    garage.counts.has(conflict.count.written)
+  }
 
   used_counts_are_true(garage, month)
   stays_are_the_real_cars(garage, month, none)
