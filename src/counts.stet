@@ -1,6 +1,11 @@
 // Hand counts, and what each is taken to show.
-import ./bounds { Bounds }
+//
+// A count is used or set aside "as written", but tightens the figures only "as taken", which may
+// say less. In claims, either form "holds" for some stays, as below, or "is true" of the garage's
+// real visits, as in rules.stet.
+import ./bounds { Bounds, is_within }
 import ./period { Second }
+import ./stays { Stay, real_cars }
 
 // How many cars were there at one moment.
 pub data Count { at: Second, cars: Bounds }
@@ -16,4 +21,16 @@ pub fn MarkedCount.taken(self) -> Count {
   } else {
     Count { ..@written, cars: Bounds { ..@written.cars, lower: 0 } }
   }
+}
+
+pub spec fn Count.holds_for(self, all_stays: [Stay]) -> Bool {
+  is_within(real_cars(all_stays, @at), @cars)
+}
+
+pub spec fn hold_as_written(counts: [MarkedCount], all_stays: [Stay]) -> Bool {
+  every count in counts { count.written.holds_for(all_stays) }
+}
+
+pub spec fn hold_as_taken(counts: [MarkedCount], all_stays: [Stay]) -> Bool {
+  every count in counts { count.taken().holds_for(all_stays) }
 }

@@ -1,6 +1,6 @@
 // Lower and upper figures for a set of cars, tightened by hand counts.
 import ./bounds { Bounds, Figures, is_within }
-import ./counts { Count, MarkedCount }
+import ./counts { Count, MarkedCount, hold_as_taken, hold_as_written }
 import ./doubtful { Doubtful, Nearby, Sweeps }
 import ./period { Period, Second, end_of, tiles, tiles_in_turn, tiles_join }
 import ./stays { Kind, Party, Stay, holds_during, is_complete_at, real_cars }
@@ -26,12 +26,6 @@ pub type Crowd {
 pub spec fn Crowd.is_right(self) -> Bool {
   @missed_exits.is_right() and @missed_entries.is_right() and every count in @doubtful_counts {
     doubtful.is_total_of(count, @missed_exits.stays, @missed_entries.stays)
-  }
-}
-
-pub spec fn are_true(counts: [MarkedCount], all_stays: [Stay]) -> Bool {
-  every count in counts {
-    is_within(real_cars(all_stays, count.written.at), count.written.cars)
   }
 }
 
@@ -196,13 +190,6 @@ pub data Conflict { count: MarkedCount, allowed: Bounds }
 
 pub data Verdicts { used: List<MarkedCount> = [], set_aside: List<Conflict> = [] }
 
-// All that the counts in use are taken to show is true.
-pub spec fn Verdicts.are_right(self, all_stays: [Stay]) -> Bool {
-  every count in @used {
-    is_within(real_cars(all_stays, count.written.at), count.taken().cars)
-  }
-}
-
 // Each of the counts is either used or set aside, and for good reason.
 pub spec fn Verdicts.are_on(self, counts: [MarkedCount], all_stays: [Stay]) -> Bool {
   is_permutation(@used + @set_aside.map(conflict => conflict.count), counts)
@@ -216,10 +203,8 @@ pub spec fn Verdicts.are_fair(self, all_stays: [Stay]) -> Bool {
     and every conflict in @set_aside {
       recorded_figures(all_stays, conflict.count.written.at).lower <= conflict.allowed.lower
     }
-    and if @are_right(all_stays) {
-      every conflict in @set_aside {
-        not is_within(real_cars(all_stays, conflict.count.written.at), conflict.count.written.cars)
-      }
+    and if hold_as_taken(@used, all_stays) {
+      every conflict in @set_aside { not conflict.count.written.holds_for(all_stays) }
     }
 }
 
@@ -234,10 +219,10 @@ pub fn Crowd.tighten(edit self, counts: [MarkedCount]) -> Verdicts {
   claim result.used.size + result.set_aside.size == counts.size
 
   // Only a false count that was used can make a figure wrong.
-  claim if (old self).is_right() and result.are_right(@stays) { @is_right() }
+  claim if (old self).is_right() and hold_as_taken(result.used, @stays) { @is_right() }
 
-  // If all the counts are true, none is set aside.
-  claim if (old self).is_right() and are_true(counts, @stays) { result.set_aside.is_empty() }
+  // If all the counts hold as written, none is set aside.
+  claim if (old self).is_right() and hold_as_written(counts, @stays) { result.set_aside.is_empty() }
 
   claim if (old self).is_right() { result.are_on(counts, @stays) }
 
@@ -257,11 +242,11 @@ pub fn Crowd.tighten(edit self, counts: [MarkedCount]) -> Verdicts {
       ordered[..index],
     )
     invariant if (old self).is_right() { verdicts.are_fair(@stays) }
-    invariant if (old self).is_right() and verdicts.are_right(@stays) {
+    invariant if (old self).is_right() and hold_as_taken(verdicts.used, @stays) {
       @is_right() and sweeps.are_right()
     }
 
-    invariant if (old self).is_right() and are_true(counts, @stays) {
+    invariant if (old self).is_right() and hold_as_written(counts, @stays) {
       @is_right() and sweeps.are_right() and verdicts.set_aside.is_empty()
     }
 
@@ -306,9 +291,7 @@ fn Crowd.sweep_to(self, edit sweeps: Sweeps, at: Second) -> Bounds {
 fn Crowd.use(edit self, edit sweeps: Sweeps, count: Count) {
   proved require sweeps.are_of(@missed_exits, @missed_entries)
   claim identical(@stays, old @stays) and sweeps.are_of(@missed_exits, @missed_entries)
-  claim if (old self).is_right()
-      and (old sweeps).are_right()
-      and is_within(real_cars(@stays, count.at), count.cars) {
+  claim if (old self).is_right() and (old sweeps).are_right() and count.holds_for(@stays) {
     @is_right() and sweeps.are_right()
   }
 

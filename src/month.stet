@@ -81,13 +81,13 @@ pub spec fn HourFigures.follow(self, cars: Occupancy) -> Bool {
   @at_start.follows(cars, @hour.period.from)
     and @at_start.adds_up(cars)
     and @during.follows(cars, @hour.period)
-    and if cars.has_true_counts() {
+    and if cars.used_counts_hold_as_taken() {
       @at_start.holds_for(cars, @hour.period.from) and @during.holds_for(cars)
     }
 }
 
 pub fn Month.of(garage: Garage, name: YearMonth) -> Month {
-  claim if succeeds and result.occupancy.has_true_counts() {
+  claim if succeeds and result.occupancy.used_counts_hold_as_taken() {
     every figures in result.hours {
       figures.at_start.holds_for(result.occupancy, figures.hour.period.from)
         and figures.during.holds_for(result.occupancy)

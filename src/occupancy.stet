@@ -1,7 +1,7 @@
 // The figures for the whole garage, for each tenant and for the visitors.
 import parallel
 import ./bounds { Bounds, is_within }
-import ./counts { MarkedCount }
+import ./counts { MarkedCount, hold_as_taken }
 import ./crowd { Crowd, Verdicts, recorded_figures }
 import ./period { Period, Second }
 import ./stays { Party, Stay, real_cars }
@@ -18,7 +18,7 @@ pub type Occupancy {
   }
   claim identical(@visitors.stays, @garage.stays.filter(stay => stay.party == :visitors))
   claim have_known_parties(@garage.stays, @tenants.size)
-  claim if @has_true_counts() {
+  claim if @used_counts_hold_as_taken() {
     @garage.is_right() and @visitors.is_right() and every tenant in @tenants { tenant.is_right() }
   }
   claim if @counts.used.is_empty() {
@@ -27,7 +27,9 @@ pub type Occupancy {
       and every tenant in @tenants { tenant.is_uncounted() }
   }
 
-pub spec fn Occupancy.has_true_counts(self) -> Bool { @counts.are_right(@garage.stays) }
+pub spec fn Occupancy.used_counts_hold_as_taken(self) -> Bool {
+  hold_as_taken(@counts.used, @garage.stays)
+}
 
 fn is_known(party: Party, tenant_count: Int) -> Bool {
   match party {
@@ -152,7 +154,7 @@ pub spec fn Snapshot.adds_up(self, cars: Occupancy) -> Bool {
 
 pub fn Occupancy.at(self, second: Second) -> Snapshot {
   claim result.follows(self, second)
-  claim if @has_true_counts() { result.holds_for(self, second) }
+  claim if @used_counts_hold_as_taken() { result.holds_for(self, second) }
   claim result.adds_up(self)
 
   garage = @garage.cars_at(second)
@@ -204,7 +206,7 @@ pub spec fn Timelines.follows(self, cars: Occupancy, period: Period) -> Bool {
 
 pub fn Occupancy.during(self, period: Period) -> Timelines {
   claim result.follows(self, period)
-  claim if @has_true_counts() { result.holds_for(self) }
+  claim if @used_counts_hold_as_taken() { result.holds_for(self) }
 
   Timelines {
     tenants: @tenants.map(tenant => tenant.timeline(period)),

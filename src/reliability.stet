@@ -47,7 +47,7 @@ fn counts_too_low(garage: Garage, figures: Month) -> Size {
 
   // True counts and faithful records give no false alarm.
   claim if rules.has_faithful_cards(garage)
-      and every count in garage.counts { rules.is_true(count, garage) } {
+      and every count in garage.counts { rules.is_true_as_written(count, garage) } {
     result == 0
   } by {
     rules.true_counts_are_used(garage, figures)

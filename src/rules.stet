@@ -19,15 +19,8 @@ import ./visits { cars_inside }
 // The six conditions in README.md, on which the figures say something about the real cars.
 pub spec fn meets_conditions(garage: Garage, month: Month) -> Bool {
   has_faithful_cards(garage) and every count in month.occupancy.counts.used {
-    if month.recorded.has(count.written.at) { may_be_true(count.written, garage) }
+    if month.recorded.has(count.written.at) { is_true_as_taken(count.written, garage) }
   }
-}
-
-// Rule 14. Where the gate's records don't reach, a true count may include any number of cars that
-// they know nothing of.
-pub spec fn may_be_true(count: Count, garage: Garage) -> Bool {
-  if reach.is_reached(count.at, garage.gate.cards(), garage.local) { return is_true(count, garage) }
-  cars_inside(garage.gate.cards(), none, count.at) <= count.cars.upper
 }
 
 // All of them but the one on hand counts.
@@ -37,8 +30,18 @@ pub spec fn has_faithful_cards(garage: Garage) -> Bool {
   }
 }
 
-pub spec fn is_true(count: Count, garage: Garage) -> Bool {
+pub spec fn is_true_as_written(count: Count, garage: Garage) -> Bool {
   is_within(cars_inside(garage.gate.cards(), none, count.at), count.cars)
+}
+
+// Rule 14. Where the gate's records don't reach, a true count may include any number of cars that
+// they know nothing of.
+pub spec fn is_true_as_taken(count: Count, garage: Garage) -> Bool {
+  if reach.is_reached(count.at, garage.gate.cards(), garage.local) {
+    return is_true_as_written(count, garage)
+  }
+
+  cars_inside(garage.gate.cards(), none, count.at) <= count.cars.upper
 }
 
 // The whole garage, the visitors or one of its tenants.
@@ -91,7 +94,7 @@ pub proof fn real_cars_are_within_the_figures(
     }
   }
 
-  used_counts_are_true(garage, month)
+  used_counts_hold_as_taken(garage, month)
   hour_is_recorded(garage, month, hour, whose)
   stays_are_the_real_cars(garage, month, whose)
   prove during(figures, whose).holds_for(crowd_of(month.occupancy, whose).stays)
@@ -188,7 +191,7 @@ pub spec fn has_parked_cars(
 pub proof fn true_counts_are_used(garage: Garage, month: Month) {
   require month.is_made_from(garage)
   require has_faithful_cards(garage)
-  require every count in garage.counts { is_true(count, garage) }
+  require every count in garage.counts { is_true_as_written(count, garage) }
   claim every count in garage.counts {
     if month.recorded.has(count.at) {
       any used in month.occupancy.counts.used { used.written == count }
@@ -203,7 +206,7 @@ pub proof fn true_counts_are_used(garage: Garage, month: Month) {
     garage.counts.has(conflict.count.written)
   }
 
-  used_counts_are_true(garage, month)
+  used_counts_hold_as_taken(garage, month)
   stays_are_the_real_cars(garage, month, none)
 }
 
@@ -304,9 +307,9 @@ proof fn filter_keeps_own(all_stays: [Stay], party: Party, is_counted: fn(Stay) 
 }
 
 // Outside the recorded days there are no stays, and a count is only used if it allows for no cars.
-proof fn used_counts_are_true(garage: Garage, month: Month) {
+proof fn used_counts_hold_as_taken(garage: Garage, month: Month) {
   require month.is_made_from(garage), meets_conditions(garage, month)
-  claim month.occupancy.has_true_counts()
+  claim month.occupancy.used_counts_hold_as_taken()
 
   stays_are_the_real_cars(garage, month, none)
 }
