@@ -11,7 +11,7 @@ import ./leases { Tenant }
 import ./occupancy { Occupancy, Snapshot, Timelines }
 import ./parked
 import ./period { Period, tiles }
-import ./reach
+import ./reach { Reach }
 import ./stays { Stay }
 import ./timeline { Timeline }
 import ./visits
@@ -34,6 +34,7 @@ pub data Month {
   recorded: Period,
   // Those of them that are in this month.
   period: Period,
+  reach: Reach,
   occupancy: Occupancy,
   hours: List<HourFigures>,
 } where recorded.contains(period)
@@ -51,6 +52,7 @@ pub spec fn Month.is_made_from(self, garage: Garage) -> Bool {
   counts = reach.marked(garage.counts, garage.gate.cards(), garage.local)
   garage.has_record_in(@name)
     and @has_stays_of(garage.gate, garage.visitor_limit)
+    and identical(@reach.cards, garage.gate.cards())
     and @occupancy.counts.are_on(counts, @occupancy.garage.stays)
     and @occupancy.tenants.size == garage.tenants.size
     and @has_hours_of(garage.local)
@@ -120,7 +122,8 @@ pub fn Month.of(garage: Garage, name: YearMonth) -> Month {
   all_stays = lapse.limited(paired, garage.visitor_limit)
   proof lapse_rules.parked_cars_are_kept(cards, before, garage.visitor_limit, all_stays)
   proof lapse_rules.real_cars_are_kept(cards, recorded, before, garage.visitor_limit, all_stays)
-  counts = reach.mark(garage.counts, garage.gate, garage.local)
+  reach = Reach.of(garage.gate, times)
+  counts = reach.mark(garage.counts, garage.local)
   cars = Occupancy.of(all_stays, counts, garage.tenants.size)
   clock_hours = garage.local.hours_through(first_reported, last_reported)
   hours = parallel.map(clock_hours, hour => HourFigures {
@@ -131,7 +134,7 @@ pub fn Month.of(garage: Garage, name: YearMonth) -> Month {
 
   proof periods_are_kept(hours, clock_hours)
   period = garage.local.whole_days(first_reported, last_reported)
-  Month { name, recorded, period, occupancy: cars, hours }
+  Month { name, recorded, period, reach, occupancy: cars, hours }
 }
 
 proof fn periods_are_kept(hours: [HourFigures], clock_hours: [Hour]) {

@@ -1,5 +1,6 @@
 // Which moments the gate's records reach. Elsewhere a quiet gate looks just like a missing export,
 // so a hand count may include cars that have no record.
+import time { Date }
 import ./calendar { Calendar }
 import ./counts { Count, MarkedCount }
 import ./gate { Gate }
@@ -11,7 +12,12 @@ import ./times { Times }
 pub spec fn is_reached(second: Second, cards: [List<Passage>], local: Calendar) -> Bool {
   has_record(cards, at => at <= second)
     and has_record(cards, at => at >= second)
-    and has_record(cards, at => local.is_on_day_of(at, second))
+    and has_record_on(local.date_of(second), cards, local)
+}
+
+pub spec fn has_record_on(date: Date, cards: [List<Passage>], local: Calendar) -> Bool {
+  day = local.day(date)
+  has_record(cards, at => day.has(at))
 }
 
 spec fn has_record(cards: [List<Passage>], is_wanted: fn(Second) -> Bool) -> Bool {
@@ -24,23 +30,39 @@ pub spec fn marked(counts: [Count], cards: [List<Passage>], local: Calendar) -> 
   counts.map(written => MarkedCount { written, is_reached: is_reached(written.at, cards, local) })
 }
 
-// Marks each count with whether the records reach it.
-pub fn mark(counts: [Count], gate: Gate, local: Calendar) -> List<MarkedCount> {
-  claim identical(result, marked(counts, gate.cards(), local))
+// The times of all the cards' records, and no others.
+pub type Reach { pub readonly cards: ProofOnly<List<List<Passage>>>, records: Times }
+  claim every passages in @cards {
+    every passage in passages { @records.seconds.has(passage.at) }
+  }
+  claim every second in @records.seconds { has_record(@cards, at => at == second) }
 
-  if counts.is_empty() { return [] }
+// This takes the times, since its caller has already gathered them.
+pub fn Reach.of(gate: Gate, take times: List<Second>) -> Reach {
+  proved require identical(times, gate.times())
+  claim identical(result.cards, gate.cards())
 
-  records = Times.of(gate.times())
-  counts.map(written => MarkedCount { written, is_reached: reaches(records, written.at, local) })
+  Reach { cards: proof_only(gate.cards()), records: Times.of(times) }
 }
 
-fn reaches(records: Times, second: Second, local: Calendar) -> Bool {
-  claim result
-    == (any at in records.seconds { at <= second }
-      and any at in records.seconds { at >= second }
-      and any at in records.seconds { local.is_on_day_of(at, second) })
+// Whether the day has no record. The garage may have been shut, or an export may be missing.
+pub fn Reach.is_silent(self, date: Date, local: Calendar) -> Bool {
+  claim result == not has_record_on(date, @cards, local)
 
-  records.count_through(second) > 0
-    and records.count_through(second - 1) < records.seconds.size
-    and records.has_any_in(local.day(local.date_of(second)))
+  not @records.has_any_in(local.day(date))
+}
+
+fn Reach.has(self, second: Second, local: Calendar) -> Bool {
+  claim result == is_reached(second, @cards, local)
+
+  @records.count_through(second) > 0
+    and @records.count_through(second - 1) < @records.seconds.size
+    and not @is_silent(local.date_of(second), local)
+}
+
+// Marks each count with whether the records reach it.
+pub fn Reach.mark(self, counts: [Count], local: Calendar) -> List<MarkedCount> {
+  claim identical(result, marked(counts, @cards, local))
+
+  counts.map(written => MarkedCount { written, is_reached: @has(written.at, local) })
 }

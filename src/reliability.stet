@@ -3,6 +3,7 @@ import time { Date }
 import ./calendar
 import ./crowd { Conflict, recorded_figures }
 import ./month { Garage, Month }
+import ./reach { has_record_on }
 import ./rules
 import ./wording { whole_range }
 
@@ -25,9 +26,10 @@ pub fn warnings(garage: Garage, figures: Month) -> List<Text> {
 }
 
 fn silent_weekdays(garage: Garage, figures: Month) -> Size {
+  proved require figures.is_made_from(garage)
   claim (result > 0) == any hour in figures.hours {
     calendar.is_weekday(hour.hour.date)
-      and not garage.local.has_any_on(hour.hour.date, garage.gate.times())
+      and not has_record_on(hour.hour.date, garage.gate.cards(), garage.local)
   }
 
   silent_days(garage, figures).count(calendar.is_weekday)
@@ -60,6 +62,8 @@ fn counts_too_low(garage: Garage, figures: Month) -> Size {
 }
 
 pub fn section(garage: Garage, figures: Month) -> Text {
+  proved require figures.is_made_from(garage)
+
   in_month = figures.stays()
   counts = figures.occupancy.counts
   silent = silent_days(garage, figures).map(date => "{date}")
@@ -84,20 +88,21 @@ pub fn section(garage: Garage, figures: Month) -> Text {
   text
 }
 
-// These may be days when the garage was shut, or an export that's missing.
+// The reported days that have no gate record.
 fn silent_days(garage: Garage, figures: Month) -> List<Date> {
+  proved require figures.is_made_from(garage)
   claim every hour in figures.hours {
-    result.has(hour.hour.date) == not garage.local.has_any_on(hour.hour.date, garage.gate.times())
+    result.has(hour.hour.date)
+      == not has_record_on(hour.hour.date, garage.gate.cards(), garage.local)
   }
 
   claim every date in result {
     any hour in figures.hours { hour.hour.date == date }
   }
 
-  times = garage.gate.times()
   dates = Set.of(figures.hours.map(hour => hour.hour.date)).keys()
   prove every hour in figures.hours { dates.has(hour.hour.date) }
-  dates.filter(date => not garage.local.has_any_on(date, times))
+  dates.filter(date => figures.reach.is_silent(date, garage.local))
 }
 
 fn reason(conflict: Conflict, figures: Month) -> Text {
