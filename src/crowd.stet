@@ -3,7 +3,7 @@ import ./bounds { Bounds, Figures, is_within }
 import ./counts { Count, MarkedCount, hold_as_taken, hold_as_written }
 import ./doubtful { Doubtful, Nearby, Sweeps }
 import ./period { Period, Second, end_of, tiles, tiles_in_turn, tiles_join }
-import ./stays { Kind, Party, Stay, holds_during, is_complete_at, real_cars }
+import ./stays { Kind, Party, Stay, holds_during, is_complete_at, open_stays, real_cars }
 import ./timeline { Span, Timeline }
 import ./windows { Windows }
 
@@ -61,7 +61,7 @@ pub spec fn Crowd.is_uncounted(self) -> Bool {
 pub spec fn recorded_figures(all_stays: [Stay], second: Second) -> Figures {
   Figures {
     lower: all_stays.count(stay => is_complete_at(stay, second)),
-    upper: all_stays.count(stay => stay.window.has(second)),
+    upper: open_stays(all_stays, second),
   }
 }
 
@@ -336,8 +336,8 @@ proof fn kinds_add_up(all_stays: [Stay]) {
 }
 
 proof fn windows_add_up(all_stays: [Stay], second: Second) {
-  claim all_stays.count(stay => stay.window.has(second))
+  claim open_stays(all_stays, second)
     == all_stays.count(stay => is_complete_at(stay, second))
-      + all_stays.filter(stay => stay.kind == :missed_exit).count(stay => stay.window.has(second))
-      + all_stays.filter(stay => stay.kind == :missed_entry).count(stay => stay.window.has(second))
+      + open_stays(all_stays.filter(stay => stay.kind == :missed_exit), second)
+      + open_stays(all_stays.filter(stay => stay.kind == :missed_entry), second)
 }

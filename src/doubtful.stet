@@ -6,7 +6,7 @@
 import ./bounds { Bounds, Figures, is_within }
 import ./counts { Count }
 import ./period { Period, Second }
-import ./stays { Kind, Party, Stay, holds_during, real_cars }
+import ./stays { Kind, Party, Stay, holds_during, open_at_and_throughout, open_stays, real_cars }
 import ./sweep { Sweep }
 import ./windows { Windows }
 
@@ -23,10 +23,8 @@ pub type Doubtful {
   findings: Map<Second, Finding> = Map(),
 }
   claim @kind != :complete and every stay in @stays { stay.kind == @kind }
-  claim every at: Second {
-    @windows.open_at(at) == @stays.count(stay => stay.window.has(at))
-  }
-  claim every at, finding in @findings { finding.open == @stays.count(stay => stay.window.has(at)) }
+  claim every at: Second { @windows.open_at(at) == open_stays(@stays, at) }
+  claim every at, finding in @findings { finding.open == open_stays(@stays, at) }
 
 // Nothing that was learned about these cars is false.
 pub spec fn Doubtful.is_right(self) -> Bool {
@@ -55,9 +53,9 @@ spec fn figures_from(
   findings: [MapEntry<Second, Finding>],
   second: Second,
 ) -> Figures {
-  claim 0 <= result.lower and result.upper <= stays.count(stay => stay.window.has(second))
+  claim 0 <= result.lower and result.upper <= open_stays(stays, second)
 
-  open = stays.count(stay => stay.window.has(second))
+  open = open_stays(stays, second)
   last = findings.last() else return Figures { lower: 0, upper: open }
   (at, finding) = (last.key, last.value)
   both = stays.count(stay => stay.window.has(at) and stay.window.has(second))
@@ -74,7 +72,7 @@ spec fn figures_from(
 }
 
 pub proof fn findings_only_tighten(cars: Doubtful, second: Second) {
-  spec open = cars.stays.count(stay => stay.window.has(second))
+  spec open = open_stays(cars.stays, second)
   claim 0 <= cars.figures_at(second).lower and cars.figures_at(second).upper <= open
   claim if cars.is_uncounted() { cars.figures_at(second) == Figures { lower: 0, upper: open } }
 }
@@ -108,7 +106,9 @@ pub type Nearby { whole: Period, throughout: Windows, throughout_count: Size, pa
 pub spec fn Nearby.serves(self, stays: [Stay], piece: Period) -> Bool {
   @whole.contains(piece)
     and @throughout_count == stays.count(stay => stay.window.contains(@whole))
-    and every at: Second { @throughout.open_at(at) == linked(stays, at, @whole) }
+    and every at: Second {
+      @throughout.open_at(at) == open_at_and_throughout(stays, at, @whole)
+    }
     and identical(@partly, stays.filter(stay => is_partly_open(stay, @whole)))
 }
 
@@ -135,7 +135,8 @@ proof fn nearby_stays_are_enough(nearby: Nearby, stays: [Stay], piece: Period) {
   claim nearby.throughout_count + nearby.partly.count(stay => stay.window.overlaps(piece))
     == stays.count(stay => stay.window.overlaps(piece))
   claim every at: Second {
-    nearby.throughout.open_at(at) + linked(nearby.partly, at, piece) == linked(stays, at, piece)
+    nearby.throughout.open_at(at) + open_at_and_throughout(nearby.partly, at, piece)
+      == open_at_and_throughout(stays, at, piece)
   }
 }
 
@@ -162,8 +163,8 @@ pub fn Doubtful.cars_during(self, period: Period, nearby: Nearby) -> Bounds {
     }
 
     open_at_both = nearby.throughout.count_at(at) + also_throughout.count_at(at)
-    prove also_throughout.open_at(at) == linked(nearby.partly, at, period)
-    prove open_at_both == linked(@stays, at, period)
+    prove also_throughout.open_at(at) == open_at_and_throughout(nearby.partly, at, period)
+    prove open_at_both == open_at_and_throughout(@stays, at, period)
     spec done += 1
     if is_gone_for(@kind, at, period) {
       proof gone_cars_stay_gone(@stays, @kind, at, period)
@@ -220,7 +221,7 @@ pub fn Doubtful.sweep(self) -> Sweep { Sweep.of(@stays, @kind) }
 pub fn Doubtful.sweep_to(self, edit sweep: Sweep, at: Second) -> Bounds {
   proved require identical(sweep.stays, @stays)
   claim identical(sweep.stays, @stays) and sweep.now() == at
-  claim 0 <= result.lower and result.upper <= @stays.count(stay => stay.window.has(at))
+  claim 0 <= result.lower and result.upper <= open_stays(@stays, at)
   claim if @is_right() and (old sweep).is_right() {
     sweep.is_right() and is_within(real_cars(@stays, at), result)
   }
@@ -348,16 +349,11 @@ pub fn Doubtful.part(self, party: Party) -> Doubtful {
   own
 }
 
-// The number of stays that are open both at `at` and throughout the period.
-spec fn linked(stays: [Stay], at: Second, period: Period) -> Int {
-  stays.count(stay => stay.window.has(at) and stay.window.contains(period))
-}
-
 proof fn gone_cars_stay_gone(stays: [Stay], kind: Kind, at: Second, period: Period) {
   require kind != :complete, every stay in stays { stay.kind == kind }
   require if kind == :missed_exit { at <= period.from } else { at + 1 >= period.until }
   claim every second in period.from..period.until {
-    real_cars(stays, second) + linked(stays, at, period)
+    real_cars(stays, second) + open_at_and_throughout(stays, at, period)
       <= stays.count(stay => stay.window.overlaps(period)) + real_cars(stays, at)
   }
 }
@@ -366,7 +362,7 @@ proof fn present_cars_were_there(stays: [Stay], kind: Kind, at: Second, period: 
   require kind != :complete, every stay in stays { stay.kind == kind }
   require if kind == :missed_exit { at + 1 >= period.until } else { at <= period.from }
   claim every second in period.from..period.until {
-    real_cars(stays, second) + stays.count(stay => stay.window.has(at))
-      >= linked(stays, at, period) + real_cars(stays, at)
+    real_cars(stays, second) + open_stays(stays, at)
+      >= open_at_and_throughout(stays, at, period) + real_cars(stays, at)
   }
 }

@@ -1,6 +1,8 @@
 // The overnight carry, stated from a card's records alone. Only proofs use this module.
 import ./period { Period, Second }
-import ./stays { Passage, Stay, Whose, are_neighbors, are_paired, is_among, is_complete_at, rank }
+import ./stays {
+  Passage, Stay, Whose, are_neighbors, are_paired, is_among, is_complete_at, open_stays, rank,
+}
 
 // A card is never in the garage twice at once.
 pub proof fn stays_never_overlap(
@@ -10,7 +12,7 @@ pub proof fn stays_never_overlap(
   second: Second,
 ) {
   require are_paired(passages, recorded, stays)
-  claim stays.count(stay => stay.window.has(second)) <= 1
+  claim open_stays(stays, second) <= 1
 
   prove every later in 0..stays.size {
     every earlier in 0..later {

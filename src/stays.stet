@@ -59,6 +59,16 @@ pub spec fn real_cars(stays: [Stay], second: Second) -> Int {
   stays.count(stay => was_there(stay, second))
 }
 
+// A stay is open at each second of its window, whether or not its car was there.
+pub spec fn open_stays(stays: [Stay], second: Second) -> Int {
+  stays.count(stay => stay.window.has(second))
+}
+
+// The number of stays that are open both at `at` and throughout the period.
+pub spec fn open_at_and_throughout(stays: [Stay], at: Second, period: Period) -> Int {
+  stays.count(stay => stay.window.has(at) and stay.window.contains(period))
+}
+
 pub spec fn is_complete_at(stay: Stay, second: Second) -> Bool {
   stay.kind == :complete and stay.window.has(second)
 }

@@ -7,7 +7,7 @@
 import ./bounds { Bounds, is_within }
 import ./ceiling { Ceiling, newly_open, open_at }
 import ./period { Period, Second }
-import ./stays { Kind, Stay, real_cars }
+import ./stays { Kind, Stay, open_stays, real_cars }
 
 pub type Sweep {
   pub readonly stays: ProofOnly<List<Stay>>,
@@ -27,18 +27,19 @@ fn along(second: Second, is_forward: Bool) -> Second {
 
 fn mirrored(window: Period) -> Period { Period { from: -window.until, until: -window.from } }
 
+// The stays that are open at this second, and weren't at `before`.
+spec fn newly_open_stays(stays: [Stay], before: Second, second: Second) -> Int {
+  stays.count(stay => stay.window.has(second) and not stay.window.has(before))
+}
+
 spec fn are_windows_of(windows: [Period], stays: [Stay], is_forward: Bool) -> Bool {
   every second: Second {
     open_at(windows, along(second, is_forward)) == open_stays(stays, second)
       and every before: Second {
         newly_open(windows, along(before, is_forward), along(second, is_forward))
-          == stays.count(stay => stay.window.has(second) and not stay.window.has(before))
+          == newly_open_stays(stays, before, second)
       }
   }
-}
-
-spec fn open_stays(stays: [Stay], second: Second) -> Int {
-  stays.count(stay => stay.window.has(second))
 }
 
 fn Sweep.do_cars_leave(self) -> Bool { @is_forward == (@kind == :missed_exit) }
@@ -108,7 +109,7 @@ pub fn Sweep.turn(edit self) {
 proof fn moved_cars_stay_moved(stays: [Stay], kind: Kind, is_forward: Bool, now: Second) {
   require kind != :complete, every stay in stays { stay.kind == kind }
   claim every second: Second {
-    newcomers = stays.count(stay => stay.window.has(second) and not stay.window.has(now))
+    newcomers = newly_open_stays(stays, now, second)
     if along(second, is_forward) >= along(now, is_forward) {
       if is_forward == (kind == :missed_exit) {
         real_cars(stays, second) <= real_cars(stays, now) + newcomers

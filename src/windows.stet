@@ -1,7 +1,7 @@
 // Says quickly how many stays' windows are open. For complete stays, that's the number of cars.
 import ./bounds { Bounds, is_within }
 import ./period { Period, Second }
-import ./stays { Stay }
+import ./stays { Stay, open_stays }
 import ./times { Times }
 
 pub type Windows { pub readonly starts: Times, pub readonly ends: Times }
@@ -17,9 +17,7 @@ pub spec fn Windows.is_steady(self, period: Period) -> Bool {
 }
 
 pub fn Windows.of(stays: [Stay]) -> Windows {
-  claim every second: Second {
-    result.open_at(second) == stays.count(stay => stay.window.has(second))
-  }
+  claim every second: Second { result.open_at(second) == open_stays(stays, second) }
 
   Windows {
     starts: Times.of(stays.map(stay => stay.window.from)),
