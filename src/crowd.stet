@@ -1,7 +1,8 @@
 // Lower and upper figures for a set of cars, tightened by hand counts.
 import ./bounds { Bounds, Figures, is_within }
 import ./counts { Count, MarkedCount, hold_as_taken, hold_as_written }
-import ./doubtful { Doubtful, Nearby, Sweeps }
+import ./doubtful { Doubtful, Sweeps }
+import ./nearby { Nearby }
 import ./period { Period, Second, end_of, tiles, tiles_in_turn, tiles_join }
 import ./stays { Kind, Party, Stay, holds_during, is_complete_at, open_stays, real_cars }
 import ./timeline { Span, Timeline }

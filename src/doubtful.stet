@@ -5,6 +5,7 @@
 // had been there since its entry. For a missed entry it's the same, with time reversed.
 import ./bounds { Bounds, Figures, is_within }
 import ./counts { Count }
+import ./nearby { Nearby }
 import ./period { Period, Second }
 import ./stays { Kind, Party, Stay, holds_during, open_at_and_throughout, open_stays, real_cars }
 import ./sweep { Sweep }
@@ -99,46 +100,7 @@ fn uncounted(take stays: List<Stay>, kind: Kind) -> Doubtful {
   Doubtful { kind, stays, windows }
 }
 
-// The stays that are open during some period. Most are open for all of it, and setting those apart
-// once spares each piece of the period from going through them.
-pub type Nearby { whole: Period, throughout: Windows, throughout_count: Size, partly: List<Stay> }
-
-pub spec fn Nearby.serves(self, stays: [Stay], piece: Period) -> Bool {
-  @whole.contains(piece)
-    and @throughout_count == stays.count(stay => stay.window.contains(@whole))
-    and every at: Second {
-      @throughout.open_at(at) == open_at_and_throughout(stays, at, @whole)
-    }
-    and identical(@partly, stays.filter(stay => is_partly_open(stay, @whole)))
-}
-
-fn is_partly_open(stay: Stay, period: Period) -> Bool {
-  stay.window.overlaps(period) and not stay.window.contains(period)
-}
-
-pub fn Doubtful.near(self, whole: Period) -> Nearby {
-  claim every piece: Period {
-    if whole.contains(piece) { result.serves(@stays, piece) }
-  }
-
-  throughout = @stays.filter(stay => stay.window.contains(whole))
-  Nearby {
-    whole,
-    throughout: Windows.of(throughout),
-    throughout_count: throughout.size,
-    partly: @stays.filter(stay => is_partly_open(stay, whole)),
-  }
-}
-
-proof fn nearby_stays_are_enough(nearby: Nearby, stays: [Stay], piece: Period) {
-  require nearby.serves(stays, piece), piece.from < piece.until
-  claim nearby.throughout_count + nearby.partly.count(stay => stay.window.overlaps(piece))
-    == stays.count(stay => stay.window.overlaps(piece))
-  claim every at: Second {
-    nearby.throughout.open_at(at) + open_at_and_throughout(nearby.partly, at, piece)
-      == open_at_and_throughout(stays, at, piece)
-  }
-}
+pub fn Doubtful.near(self, whole: Period) -> Nearby { Nearby.of(@stays, whole) }
 
 // Returns bounds that hold at every second of the period.
 pub fn Doubtful.cars_during(self, period: Period, nearby: Nearby) -> Bounds {
@@ -149,9 +111,8 @@ pub fn Doubtful.cars_during(self, period: Period, nearby: Nearby) -> Bounds {
     every second in period.from..period.until { result.equal(@figures_at(second)) }
   }
 
-  proof nearby_stays_are_enough(nearby, @stays, period)
-  possible = nearby.throughout_count + nearby.partly.count(stay => stay.window.overlaps(period))
-  also_throughout = Windows.of(nearby.partly.filter(stay => stay.window.contains(period)))
+  possible = nearby.count_during(period)
+  throughout = nearby.open_throughout(period)
   var cars = Bounds { lower: 0, upper: possible }
   spec var done = 0
   for at, finding in @findings {
@@ -162,8 +123,7 @@ pub fn Doubtful.cars_during(self, period: Period, nearby: Nearby) -> Bounds {
       }
     }
 
-    open_at_both = nearby.throughout.count_at(at) + also_throughout.count_at(at)
-    prove also_throughout.open_at(at) == open_at_and_throughout(nearby.partly, at, period)
+    open_at_both = throughout.count_at(at)
     prove open_at_both == open_at_and_throughout(@stays, at, period)
     spec done += 1
     if is_gone_for(@kind, at, period) {
