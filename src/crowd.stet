@@ -1,9 +1,10 @@
 // Lower and upper figures for a set of cars, tightened by hand counts.
 import ./bounds { Bounds, Figures, is_within }
 import ./counts { Count, MarkedCount, hold_as_taken, hold_as_written }
-import ./doubtful { Doubtful, Sweeps }
+import ./doubtful { Doubtful }
 import ./nearby { Nearby }
 import ./period { Period, Second, end_of, tiles, tiles_in_turn, tiles_join }
+import ./sharing { Sweeps }
 import ./stays { Kind, Party, Stay, holds_during, is_complete_at, open_stays, real_cars }
 import ./timeline { Span, Timeline }
 import ./windows { Windows }
@@ -26,7 +27,7 @@ pub type Crowd {
 // Nothing that was learned about these cars is false.
 pub spec fn Crowd.is_right(self) -> Bool {
   @missed_exits.is_right() and @missed_entries.is_right() and every count in @doubtful_counts {
-    doubtful.is_total_of(count, @missed_exits.stays, @missed_entries.stays)
+    sharing.is_total_of(count, @missed_exits.stays, @missed_entries.stays)
   }
 }
 
@@ -92,8 +93,8 @@ pub fn Crowd.of(take all_stays: List<Stay>) -> Crowd {
   claim identical(result.stays, old all_stays) and result.is_right() and result.is_uncounted()
 
   complete = Windows.of(all_stays.filter(stay => stay.kind == :complete))
-  missed_exits = Doubtful.of(all_stays, :missed_exit)
-  missed_entries = Doubtful.of(all_stays, :missed_entry)
+  missed_exits = Doubtful.of(all_stays.filter(stay => stay.kind == :missed_exit), :missed_exit)
+  missed_entries = Doubtful.of(all_stays.filter(stay => stay.kind == :missed_entry), :missed_entry)
   Crowd { stays: all_stays, complete, missed_exits, missed_entries }
 }
 
@@ -260,7 +261,7 @@ pub fn Crowd.tighten(edit self, counts: [MarkedCount]) -> Verdicts {
     }
   }
 
-  doubtful.settle(edit @missed_exits, edit @missed_entries, @doubtful_counts)
+  sharing.settle(edit @missed_exits, edit @missed_entries, @doubtful_counts)
   verdicts
 }
 
@@ -298,7 +299,7 @@ fn Crowd.use(edit self, edit sweeps: Sweeps, count: Count) {
 
   proof kinds_add_up(@stays)
   total = Count { ..count, cars: count.cars.minus(Bounds.exactly(@complete.count_at(count.at))) }
-  _ = doubtful.share(edit @missed_exits, edit @missed_entries, edit sweeps, total)
+  _ = sharing.share(edit @missed_exits, edit @missed_entries, edit sweeps, total)
   @doubtful_counts.push(total)
 }
 
@@ -312,7 +313,8 @@ pub fn Crowd.part(self, party: Party) -> Crowd {
   proof filters_commute(@stays, party, :missed_entry)
   own = @stays.filter(stay => stay.party == party)
   complete = Windows.of(own.filter(stay => stay.kind == :complete))
-  (missed_exits, missed_entries) = (@missed_exits.part(party), @missed_entries.part(party))
+  missed_exits = sharing.part_of(@missed_exits, party)
+  missed_entries = sharing.part_of(@missed_entries, party)
 
   // Without these two steps, only a long search finds the proof.
   prove identical(missed_exits.stays, own.filter(stay => stay.kind == :missed_exit))

@@ -7,7 +7,7 @@ import ./bounds { Bounds, Figures, is_within }
 import ./counts { Count }
 import ./nearby { Nearby }
 import ./period { Period, Second }
-import ./stays { Kind, Party, Stay, holds_during, open_at_and_throughout, open_stays, real_cars }
+import ./stays { Kind, Stay, holds_during, open_at_and_throughout, open_stays, real_cars }
 import ./sweep { Sweep }
 import ./windows { Windows }
 
@@ -18,7 +18,7 @@ data Finding {
 }
 
 pub type Doubtful {
-  kind: Kind,
+  pub readonly kind: Kind,
   pub readonly stays: List<Stay>,
   windows: Windows,
   findings: Map<Second, Finding> = Map(),
@@ -34,7 +34,7 @@ pub spec fn Doubtful.is_right(self) -> Bool {
 
 pub spec fn Doubtful.is_counted_at(self, second: Second) -> Bool { @findings.has(second) }
 
-pub spec fn Doubtful.is_uncounted(self) -> Bool { @findings.is_empty() }
+pub fn Doubtful.is_uncounted(self) -> Bool { @findings.is_empty() }
 
 // No finding has been forgotten.
 pub spec fn Doubtful.remembers(self, before: Doubtful) -> Bool {
@@ -85,16 +85,9 @@ pub spec fn Doubtful.is_steady(self, period: Period) -> Bool {
   } and every at, _ in @findings { not period.is_cut_by(at) and not period.is_cut_by(at + 1) }
 }
 
-pub fn Doubtful.of(all_stays: [Stay], kind: Kind) -> Doubtful {
-  require kind != :complete
-  claim identical(result.stays, all_stays.filter(stay => stay.kind == kind))
-  claim result.is_right() and result.is_uncounted()
-
-  uncounted(all_stays.filter(stay => stay.kind == kind), kind)
-}
-
-fn uncounted(take stays: List<Stay>, kind: Kind) -> Doubtful {
+pub fn Doubtful.of(take stays: List<Stay>, kind: Kind) -> Doubtful {
   proved require kind != :complete, every stay in stays { stay.kind == kind }
+  claim identical(result.stays, old stays) and result.is_right() and result.is_uncounted()
 
   windows = Windows.of(stays)
   Doubtful { kind, stays, windows }
@@ -142,6 +135,34 @@ pub fn Doubtful.cars_during(self, period: Period, nearby: Nearby) -> Bounds {
   cars
 }
 
+// Whether a car that isn't there at `at` can't be there during the period either.
+fn is_gone_for(kind: Kind, at: Second, period: Period) -> Bool {
+  if kind == :missed_exit { at <= period.from } else { at + 1 >= period.until }
+}
+
+// Whether a car that's there at `at` must be there during the period too.
+fn is_there_for(kind: Kind, at: Second, period: Period) -> Bool {
+  if kind == :missed_exit { at + 1 >= period.until } else { at <= period.from }
+}
+
+proof fn gone_cars_stay_gone(stays: [Stay], kind: Kind, at: Second, period: Period) {
+  require kind != :complete, every stay in stays { stay.kind == kind }
+  require if kind == :missed_exit { at <= period.from } else { at + 1 >= period.until }
+  claim every second in period.from..period.until {
+    real_cars(stays, second) + open_at_and_throughout(stays, at, period)
+      <= stays.count(stay => stay.window.overlaps(period)) + real_cars(stays, at)
+  }
+}
+
+proof fn present_cars_were_there(stays: [Stay], kind: Kind, at: Second, period: Period) {
+  require kind != :complete, every stay in stays { stay.kind == kind }
+  require if kind == :missed_exit { at + 1 >= period.until } else { at <= period.from }
+  claim every second in period.from..period.until {
+    real_cars(stays, second) + open_stays(stays, at)
+      >= open_at_and_throughout(stays, at, period) + real_cars(stays, at)
+  }
+}
+
 // The times in the period at which the bounds may change.
 pub fn Doubtful.changes_in(self, period: Period) -> List<Second> {
   claim every piece: Period {
@@ -162,16 +183,6 @@ pub fn Doubtful.changes_in(self, period: Period) -> List<Second> {
   }
 
   changes
-}
-
-// Whether a car that isn't there at `at` can't be there during the period either.
-fn is_gone_for(kind: Kind, at: Second, period: Period) -> Bool {
-  if kind == :missed_exit { at <= period.from } else { at + 1 >= period.until }
-}
-
-// Whether a car that's there at `at` must be there during the period too.
-fn is_there_for(kind: Kind, at: Second, period: Period) -> Bool {
-  if kind == :missed_exit { at + 1 >= period.until } else { at <= period.from }
 }
 
 pub fn Doubtful.sweep(self) -> Sweep { Sweep.of(@stays, @kind) }
@@ -208,121 +219,28 @@ fn Doubtful.learn(edit self, at: Second, cars: Bounds) -> Bool {
   true
 }
 
-// The count is true of these two sets of cars together.
-pub spec fn is_total_of(total: Count, one: [Stay], other: [Stay]) -> Bool {
-  is_within(real_cars(one, total.at) + real_cars(other, total.at), total.cars)
-}
-
-// The sweeps of two sets of cars that were counted together.
-pub data Sweeps { one: Sweep, other: Sweep }
-
-pub spec fn Sweeps.are_of(self, one: Doubtful, other: Doubtful) -> Bool {
-  identical(@one.stays, one.stays) and identical(@other.stays, other.stays)
-}
-
-pub spec fn Sweeps.are_right(self) -> Bool { @one.is_right() and @other.is_right() }
-
-// Tells each of two sets of cars what a count of both means for it: its cars are the total less
-// the other's. Returns whether that was news to either.
-pub fn share(edit one: Doubtful, edit other: Doubtful, edit sweeps: Sweeps, total: Count) -> Bool {
-  proved require sweeps.are_of(one, other)
-  claim sweeps.are_of(one, other)
-  claim identical(one.stays, old one.stays) and identical(other.stays, old other.stays)
-  claim if (old one).is_right()
-      and (old other).is_right()
-      and (old sweeps).are_right()
-      and is_total_of(total, one.stays, other.stays) {
-    one.is_right() and other.is_right() and sweeps.are_right()
+// The same, for a sweep's present moment. The sweep carries the bounds on from there.
+pub fn Doubtful.learn_along(edit self, edit sweep: Sweep, at: Second, cars: Bounds) -> Bool {
+  proved require identical(sweep.stays, @stays), sweep.now() == at
+  claim identical(@stays, old @stays) and identical(sweep.stays, @stays)
+  claim if (old self).is_right()
+      and (old sweep).is_right()
+      and is_within(real_cars(@stays, at), cars) {
+    @is_right() and sweep.is_right()
   }
 
-  claim one.is_counted_at(total.at) and one.remembers(old one)
+  claim @is_counted_at(at) and @remembers(old self)
 
-  ones = one.sweep_to(edit sweeps.one, total.at)
-  others = other.sweep_to(edit sweeps.other, total.at)
-  if not ones.plus(others).overlaps(total.cars) { panic("a count that can't be true was used") }
-
-  ones_share = ones.within(total.cars.minus(others))
-  others_share = others.within(total.cars.minus(ones))
-  sweeps.one.learn(one.windows.count_at(total.at), ones_share)
-  sweeps.other.learn(other.windows.count_at(total.at), others_share)
-  is_news_to_one = one.learn(total.at, ones_share)
-  is_news_to_other = other.learn(total.at, others_share)
-  is_news_to_one or is_news_to_other
+  sweep.learn(@windows.count_at(at), cars)
+  @learn(at, cars)
 }
 
-// Shares out the totals, which are in order of time, until they show nothing more. What one count
-// shows can sharpen an earlier or a later one, so this sweeps both ways. It ends because all news
-// narrows some bounds.
-pub fn settle(edit one: Doubtful, edit other: Doubtful, totals: [Count]) {
-  claim identical(one.stays, old one.stays) and identical(other.stays, old other.stays)
-
-  spec is_all_true = (old one).is_right()
-    and (old other).is_right()
-    and every total in totals { is_total_of(total, old one.stays, old other.stays) }
-  claim if is_all_true { one.is_right() and other.is_right() }
-  claim one.remembers(old one)
-  claim if totals.is_empty() { identical(one, old one) and identical(other, old other) }
-
-  if totals.is_empty() { return }
-
-  var sweeps = Sweeps { one: one.sweep(), other: other.sweep() }, is_news = true
-  while is_news {
-    invariant if is_all_true { one.is_right() and other.is_right() and sweeps.are_right() }
-
-    is_news = false
-    for total in totals {
-      if share(edit one, edit other, edit sweeps, total) { is_news = true }
-    }
-
-    sweeps.turn()
-    for total in reverse totals {
-      if share(edit one, edit other, edit sweeps, total) { is_news = true }
-    }
-
-    sweeps.turn()
-  }
+// The findings, in the order in which they were first made.
+pub fn Doubtful.counts(self) -> List<Count> {
+  @findings.map((at, finding) => Count { at, cars: finding.cars })
 }
 
-fn Sweeps.turn(edit self) {
-  @one.turn()
-  @other.turn()
-}
-
-// Returns one party's cars, with what the findings about all the cars show about them.
-pub fn Doubtful.part(self, party: Party) -> Doubtful {
-  claim identical(result.stays, @stays.filter(stay => stay.party == party))
-  claim if @is_right() { result.is_right() }
-  claim if @is_uncounted() { result.is_uncounted() }
-
-  var own = uncounted(@stays.filter(stay => stay.party == party), @kind)
-  if own.stays.is_empty() or @findings.is_empty() { return own }
-
-  var others = uncounted(@stays.filter(stay => stay.party != party), @kind)
-  prove every second: Second {
-    real_cars(@stays, second) == real_cars(own.stays, second) + real_cars(others.stays, second)
-  }
-
-  settle(edit own, edit others, @findings.map((at, finding) => Count { at, cars: finding.cars }))
-
-  // Most counts show nothing about a small party, and each of its figures would go through them.
-  own.findings.retain((_, finding) => finding.cars != Bounds { lower: 0, upper: finding.open })
-  own
-}
-
-proof fn gone_cars_stay_gone(stays: [Stay], kind: Kind, at: Second, period: Period) {
-  require kind != :complete, every stay in stays { stay.kind == kind }
-  require if kind == :missed_exit { at <= period.from } else { at + 1 >= period.until }
-  claim every second in period.from..period.until {
-    real_cars(stays, second) + open_at_and_throughout(stays, at, period)
-      <= stays.count(stay => stay.window.overlaps(period)) + real_cars(stays, at)
-  }
-}
-
-proof fn present_cars_were_there(stays: [Stay], kind: Kind, at: Second, period: Period) {
-  require kind != :complete, every stay in stays { stay.kind == kind }
-  require if kind == :missed_exit { at + 1 >= period.until } else { at <= period.from }
-  claim every second in period.from..period.until {
-    real_cars(stays, second) + open_stays(stays, at)
-      >= open_at_and_throughout(stays, at, period) + real_cars(stays, at)
-  }
+// Drops the findings that say no more than the windows do.
+pub fn Doubtful.drop_empty_findings(edit self) {
+  @findings.retain((_, finding) => finding.cars != Bounds { lower: 0, upper: finding.open })
 }
