@@ -1,5 +1,6 @@
-// Goes through some windows in order of time. Each has a car that's "unmoved" when it opens, and
-// that may move once. This keeps the most cars that can still be unmoved in the open windows.
+// Goes through some windows in order of time, for sweep.stet. Each has a car that's "unmoved" when
+// it opens, and that may move once. This keeps the most cars that can still be unmoved in the open
+// windows.
 //
 // When a cap shows that some have moved, it doesn't show which. Keeping the windows that close last
 // leaves the most for every later second at once, so the caps themselves needn't be kept.

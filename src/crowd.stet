@@ -1,4 +1,14 @@
 // Lower and upper figures for a set of cars, tightened by hand counts.
+//
+// Cars with complete stays are simply counted. The rest are two sets of doubtful cars, those with a
+// missed exit and those with a missed entry. Their figures are made in two stages.
+//
+// 1. Learning, in `tighten` and `part`. sharing.stet goes through the counts in order of time, and
+//    divides each between two sets. Each set (doubtful.stet) keeps its share as a finding, and has
+//    a sweep (sweep.stet) that carries it to the next count. A sweep keeps just one running bound,
+//    which is its ceiling (ceiling.stet).
+// 2. Answering, in `cars_at` and `timeline`. The sweeps are gone by then. Each set holds the time
+//    that's asked about against all its findings, and nearby.stet counts the open stays for it.
 import ./bounds { Bounds, Figures, is_within }
 import ./counts { Count, MarkedCount, hold_as_taken, hold_as_written }
 import ./doubtful { Doubtful }

@@ -3,6 +3,11 @@
 // What's known about one moment carries over to others, because such cars only move one way. A car
 // with a missed exit that had gone by noon is still gone that night, and one that was there at noon
 // had been there since its entry. For a missed entry it's the same, with time reversed.
+//
+// There are two ways to carry a finding, which give the same bounds. `sweep_to` is used while the
+// counts are being learned. It's quick, but has to pass every counted moment in order.
+// `cars_during` is used afterward. It answers for any period, in any order, but goes through all
+// the findings.
 import ./bounds { Bounds, Figures, is_within }
 import ./counts { Count }
 import ./nearby { Nearby }

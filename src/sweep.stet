@@ -1,6 +1,6 @@
 // Carries what hand counts show about doubtful cars from each count to the next, forward or back in
 // time. That gives the same bounds as holding each count against all those that were passed, which
-// would take the square of their number.
+// would take the square of their number. crowd.stet says where this fits in.
 //
 // Along a sweep, a car moves at most once. Going forward, it leaves if its exit was missed, and
 // comes if its entry was. Going back, it's the other way round.
