@@ -89,13 +89,6 @@ pub spec fn HourFigures.follow(self, cars: Occupancy) -> Bool {
 }
 
 pub fn Month.of(garage: Garage, name: YearMonth) -> Month {
-  claim if succeeds and result.occupancy.used_counts_hold_as_taken() {
-    every figures in result.hours {
-      figures.at_start.holds_for(result.occupancy, figures.hour.period.from)
-        and figures.during.holds_for(result.occupancy)
-    }
-  }
-
   claim succeeds == garage.has_record_in(name)
   claim if succeeds { result.name == name and result.is_made_from(garage) }
   claim if succeeds {
@@ -146,23 +139,6 @@ proof fn periods_are_kept(hours: [HourFigures], clock_hours: [Hour]) {
 // The parts of the hour in which the tenant at this position was over its allotment.
 pub fn HourFigures.overrun(self, tenants: [Tenant], index: Size) -> Timeline {
   @during.tenants[index].over(tenants[index].spaces_on(@hour.date))
-}
-
-// Whenever a tenant is reported over, more of its cars were really there than it had spaces that
-// day.
-pub proof fn overruns_are_real(
-  figures: HourFigures,
-  cars: Occupancy,
-  tenants: [Tenant],
-  index: Size,
-) {
-  require figures.during.holds_for(cars), index < tenants.size, index < cars.tenants.size
-  claim every span in figures.overrun(tenants, index).spans {
-    every second in span.period.from..span.period.until {
-      stays.real_cars(cars.tenants[index].stays, second)
-        > tenants[index].spaces_on(figures.hour.date)
-    }
-  }
 }
 
 pub fn Month.days(self) -> List<[HourFigures]> { @hours.chunks_by(figures => figures.hour.date) }

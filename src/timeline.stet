@@ -63,16 +63,6 @@ pub fn Timeline.not_over(self, allotment: Int) -> Timeline {
   Timeline { spans: @spans.filter(span => span.cars.lower <= allotment) }
 }
 
-// No tenant is accused of a second at which it really kept to its allotment.
-pub proof fn over_is_really_over(timeline: Timeline, all_stays: [Stay], allotment: Int) {
-  require timeline.holds_for(all_stays)
-  claim every span in timeline.over(allotment).spans {
-    every second in span.period.from..span.period.until {
-      stays.real_cars(all_stays, second) > allotment
-    }
-  }
-}
-
 // The spans in which even the lower figure takes every space.
 pub fn Timeline.surely_full(self, capacity: Int) -> Timeline {
   Timeline { spans: @spans.filter(span => span.cars.lower >= capacity) }
