@@ -25,6 +25,13 @@ pub fn warnings(garage: Garage, figures: Month) -> List<Text> {
   lines
 }
 
+// The same as one text, for a heading. Each line ends with a newline.
+pub fn warning_lines(garage: Garage, figures: Month) -> Text {
+  proved require figures.is_made_from(garage)
+
+  warnings(garage, figures).map(warning => "{warning}\n").join("")
+}
+
 fn silent_weekdays(garage: Garage, figures: Month) -> Size {
   proved require figures.is_made_from(garage)
   claim (result > 0) == any hour in figures.hours {

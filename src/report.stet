@@ -24,7 +24,7 @@ pub fn report_of(garage: Garage, figures: Month) -> Text {
 fn heading(garage: Garage, figures: Month) -> Text {
   proved require figures.is_made_from(garage)
 
-  warnings = reliability.warnings(garage, figures).map(warning => "{warning}\n").join("")
+  warnings = reliability.warning_lines(garage, figures)
   """
     GARAGE OCCUPANCY, {wording.month_name(figures.name)}
     {garage.capacity.with_noun("space", "spaces")}, {wording.days(garage.local, figures.period)}

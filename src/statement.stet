@@ -23,7 +23,7 @@ pub fn statement_of(garage: Garage, figures: Month, index: Size) -> Text {
 fn heading(garage: Garage, figures: Month, index: Size) -> Text {
   proved require figures.is_made_from(garage), index < garage.tenants.size
 
-  warnings = reliability.warnings(garage, figures).map(warning => "{warning}\n").join("")
+  warnings = reliability.warning_lines(garage, figures)
   """
     STATEMENT FOR {garage.tenants[index].name}, {wording.month_name(figures.name)}
     {wording.days(garage.local, figures.period)}

@@ -87,10 +87,7 @@ pub fn Timeline.seconds_shared_with(self, other: Timeline) -> Int {
   while own_index < @spans.size and other_index < other.spans.size {
     own = @spans[own_index].period
     others = other.spans[other_index].period
-    if own.overlaps(others) {
-      seconds += min(own.until, others.until) - max(own.from, others.from)
-    }
-
+    seconds += own.seconds_shared_with(others)
     if own.until <= others.until { own_index += 1 } else { other_index += 1 }
   }
 
