@@ -22,17 +22,17 @@ fn day_of(hours: [HourFigures], capacity: Int) -> Day {
   day
 }
 
-pub fn section(garage: Garage, figures: Month) -> Text {
-  proved require figures.is_made_from(garage)
+pub fn section(garage: Garage, month: Month) -> Text {
+  proved require month.is_made_from(garage)
 
-  days = figures.days().map(hours => day_of(hours, garage.capacity))
+  days = month.days().map(hours => day_of(hours, garage.capacity))
   peak = whole_range(Bounds.highest(days.map(day => day.peak)))
   maybe_full = days.filter(day => day.seconds_full.upper > 0)
   if maybe_full.is_empty() {
     return "TIME FULL\nThe garage was never full. Most cars at once: {peak}.\n"
   }
 
-  seconds = totals.month_full(garage, figures)
+  seconds = totals.month_full(garage, month)
   days_full = Bounds {
     lower: days.count(day => day.seconds_full.lower > 0),
     upper: maybe_full.size,

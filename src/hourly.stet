@@ -23,15 +23,15 @@ Row is csv.Csv
 
 type Group = tenant | visitors | unattributed | garage
 
-pub fn table_of(garage: Garage, figures: Month) -> Text {
-  proved require figures.is_made_from(garage)
+pub fn table_of(garage: Garage, month: Month) -> Text {
+  proved require month.is_made_from(garage)
 
   // `for_people` would quote every cell of a row that has a negative number, which hides those rows
   // from a search by hour. The only free text is the names in the user's own allotments.
   var out = csv.Writer.for_programs(',', line_ending: :lf)
   out.write_header<Row>()
-  for position in 0..figures.hours.size {
-    for row in rows_of(garage, figures, position) {
+  for position in 0..month.hours.size {
+    for row in rows_of(garage, month, position) {
       out.write_record(row) catch e { panic("a row always fits its own header: {e}") }
     }
   }

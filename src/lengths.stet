@@ -26,8 +26,8 @@ table band_of(minutes: Int) -> Band {
   else       => :days
 }
 
-pub fn section(figures: Month) -> Text {
-  in_month = figures.stays()
+pub fn section(month: Month) -> Text {
+  in_month = month.stays()
   columns = [
     in_month.filter(stay => stay.party is :tenant(_)),
     in_month.filter(stay => stay.party is :visitors),

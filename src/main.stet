@@ -80,21 +80,21 @@ fn read_garage(options: Options) -> Garage {
 
 fn run(options: Options) -> Text {
   garage = read_garage(options)
-  figures = Month.of(garage, options.month) catch e {
+  month = Month.of(garage, options.month) catch e {
     fail Refusal { message: "the gate records don't cover any of {e.month}" }
   }
 
   if options.statement is some(name) {
     index = garage.tenants.find_where(tenant => tenant.name == name)
       else fail Refusal { message: "there's no tenant named \"{name}\" in the allotments" }
-    return statement.statement_of(garage, figures, index)
+    return statement.statement_of(garage, month, index)
   }
 
-  if not options.hourly { return report.report_of(garage, figures) }
+  if not options.hourly { return report.report_of(garage, month) }
 
   // These go first, so that they aren't lost if the table's reader stops early.
-  for warning in reliability.warnings(garage, figures) { io.print_error(warning) }
-  hourly.table_of(garage, figures)
+  for warning in reliability.warnings(garage, month) { io.print_error(warning) }
+  hourly.table_of(garage, month)
 }
 
 fn main() -> u8 {

@@ -7,11 +7,11 @@ import ./wording { duration, whole_range }
 // One tenant's month.
 data Overrun { seconds: Int, seconds_while_full: Int = 0, days: Int = 0, most_extra_cars: Int = 0 }
 
-fn overrun_of(garage: Garage, figures: Month, index: Size) -> Overrun {
-  proved require figures.is_made_from(garage), index < garage.tenants.size
+fn overrun_of(garage: Garage, month: Month, index: Size) -> Overrun {
+  proved require month.is_made_from(garage), index < garage.tenants.size
 
-  var overrun = Overrun { seconds: totals.month_over(garage, figures, index) }
-  for hours in figures.days() {
+  var overrun = Overrun { seconds: totals.month_over(garage, month, index) }
+  for hours in month.days() {
     allotment = garage.tenants[index].spaces_on(hours[0].hour.date)
     var was_over = false
     for hour in hours {
@@ -32,22 +32,22 @@ fn overrun_of(garage: Garage, figures: Month, index: Size) -> Overrun {
 }
 
 // Each allotment that the tenant had, in order.
-fn allotments_of(garage: Garage, figures: Month, index: Size) -> Text {
-  var spaces = figures.days().map(hours => "{garage.tenants[index].spaces_on(hours[0].hour.date)}")
+fn allotments_of(garage: Garage, month: Month, index: Size) -> Text {
+  var spaces = month.days().map(hours => "{garage.tenants[index].spaces_on(hours[0].hour.date)}")
   spaces.dedup()
   spaces.join(" then ")
 }
 
-pub fn section(garage: Garage, figures: Month) -> Text {
-  proved require figures.is_made_from(garage)
+pub fn section(garage: Garage, month: Month) -> Text {
+  proved require month.is_made_from(garage)
 
   var rows: List<List<Text>> = [
     ["Tenant", "Allotment", "Most cars", "Time over", "While full", "Days", "By up to"],
   ]
   for index, tenant in garage.tenants {
-    peak = Bounds.highest(figures.hours.map(hour => hour.during.tenants[index].peak()))
-    var row: List<Text> = [tenant.name, allotments_of(garage, figures, index), whole_range(peak)]
-    overrun = overrun_of(garage, figures, index)
+    peak = Bounds.highest(month.hours.map(hour => hour.during.tenants[index].peak()))
+    var row: List<Text> = [tenant.name, allotments_of(garage, month, index), whole_range(peak)]
+    overrun = overrun_of(garage, month, index)
     if overrun.seconds == 0 {
       row.push("none")
     } else {

@@ -8,16 +8,16 @@ import ./rules
 import ./wording { whole_range }
 
 // The lines that the report, the hourly table and the statement all give.
-pub fn warnings(garage: Garage, figures: Month) -> List<Text> {
-  proved require figures.is_made_from(garage)
+pub fn warnings(garage: Garage, month: Month) -> List<Text> {
+  proved require month.is_made_from(garage)
 
   var lines = List<Text>()
-  weekdays = silent_weekdays(garage, figures)
+  weekdays = silent_weekdays(garage, month)
   if weekdays > 0 {
     lines.push("Warning: an export may be missing. Weekdays with no gate records: {weekdays}.")
   }
 
-  low = counts_too_low(garage, figures)
+  low = counts_too_low(garage, month)
   if low > 0 {
     lines.push("Warning: a time over may be too high. Hand counts below the lower figure: {low}.")
   }
@@ -26,30 +26,30 @@ pub fn warnings(garage: Garage, figures: Month) -> List<Text> {
 }
 
 // The same as one text, for a heading. Each line ends with a newline.
-pub fn warning_lines(garage: Garage, figures: Month) -> Text {
-  proved require figures.is_made_from(garage)
+pub fn warning_lines(garage: Garage, month: Month) -> Text {
+  proved require month.is_made_from(garage)
 
-  warnings(garage, figures).map(warning => "{warning}\n").join("")
+  warnings(garage, month).map(warning => "{warning}\n").join("")
 }
 
-fn silent_weekdays(garage: Garage, figures: Month) -> Size {
-  proved require figures.is_made_from(garage)
-  claim (result > 0) == any hour in figures.hours {
+fn silent_weekdays(garage: Garage, month: Month) -> Size {
+  proved require month.is_made_from(garage)
+  claim (result > 0) == any hour in month.hours {
     calendar.is_weekday(hour.hour.date)
       and not has_record_on(hour.hour.date, garage.gate.cards(), garage.local)
   }
 
-  silent_days(garage, figures).count(calendar.is_weekday)
+  silent_days(garage, month).count(calendar.is_weekday)
 }
 
 // How many counts on the reported days were set aside for having too few cars.
-fn counts_too_low(garage: Garage, figures: Month) -> Size {
-  proved require figures.is_made_from(garage)
+fn counts_too_low(garage: Garage, month: Month) -> Size {
+  proved require month.is_made_from(garage)
 
   // A count that denies a complete stay never passes unnoticed.
   claim every count in garage.counts {
-    if figures.period.has(count.at)
-        and count.cars.upper < recorded_figures(figures.occupancy.garage.stays, count.at).lower {
+    if month.period.has(count.at)
+        and count.cars.upper < recorded_figures(month.occupancy.garage.stays, count.at).lower {
       result > 0
     }
   }
@@ -59,21 +59,21 @@ fn counts_too_low(garage: Garage, figures: Month) -> Size {
       and every count in garage.counts { rules.is_true_as_written(count, garage) } {
     result == 0
   } by {
-    rules.true_counts_are_used(garage, figures)
+    rules.true_counts_are_used(garage, month)
   }
 
-  figures.occupancy.counts.set_aside.count(conflict => {
+  month.occupancy.counts.set_aside.count(conflict => {
     count = conflict.count.written
-    figures.period.has(count.at) and count.cars.upper < conflict.allowed.lower
+    month.period.has(count.at) and count.cars.upper < conflict.allowed.lower
   })
 }
 
-pub fn section(garage: Garage, figures: Month) -> Text {
-  proved require figures.is_made_from(garage)
+pub fn section(garage: Garage, month: Month) -> Text {
+  proved require month.is_made_from(garage)
 
-  in_month = figures.stays()
-  counts = figures.occupancy.counts
-  silent = silent_days(garage, figures).map(date => "{date}")
+  in_month = month.stays()
+  counts = month.occupancy.counts
+  silent = silent_days(garage, month).map(date => "{date}")
   limit = wording.limit_line(garage.visitor_limit)
   var text = """
     THE RECORDS
@@ -88,7 +88,7 @@ pub fn section(garage: Garage, figures: Month) -> Text {
   for conflict in counts.set_aside {
     count = conflict.count.written
     text.add(
-      "  {garage.local.show(count.at)}: counted {whole_range(count.cars)}, but {reason(conflict, figures)}\n"
+      "  {garage.local.show(count.at)}: counted {whole_range(count.cars)}, but {reason(conflict, month)}\n"
     )
   }
 
@@ -96,24 +96,24 @@ pub fn section(garage: Garage, figures: Month) -> Text {
 }
 
 // The reported days that have no gate record.
-fn silent_days(garage: Garage, figures: Month) -> List<Date> {
-  proved require figures.is_made_from(garage)
-  claim every hour in figures.hours {
+fn silent_days(garage: Garage, month: Month) -> List<Date> {
+  proved require month.is_made_from(garage)
+  claim every hour in month.hours {
     result.has(hour.hour.date)
       == not has_record_on(hour.hour.date, garage.gate.cards(), garage.local)
   }
 
   claim every date in result {
-    any hour in figures.hours { hour.hour.date == date }
+    any hour in month.hours { hour.hour.date == date }
   }
 
-  dates = Set.of(figures.hours.map(hour => hour.hour.date)).keys()
-  prove every hour in figures.hours { dates.has(hour.hour.date) }
-  dates.filter(date => figures.reach.is_silent(date, garage.local))
+  dates = Set.of(month.hours.map(hour => hour.hour.date)).keys()
+  prove every hour in month.hours { dates.has(hour.hour.date) }
+  dates.filter(date => month.reach.is_silent(date, garage.local))
 }
 
-fn reason(conflict: Conflict, figures: Month) -> Text {
-  if not figures.recorded.has(conflict.count.written.at) {
+fn reason(conflict: Conflict, month: Month) -> Text {
+  if not month.recorded.has(conflict.count.written.at) {
     return "the gate records don't cover that day"
   }
 

@@ -7,40 +7,40 @@ import ./stays { Stay }
 import ./wording { duration }
 
 // For the tenant at this position.
-pub fn statement_of(garage: Garage, figures: Month, index: Size) -> Text {
-  proved require figures.is_made_from(garage), index < garage.tenants.size
+pub fn statement_of(garage: Garage, month: Month, index: Size) -> Text {
+  proved require month.is_made_from(garage), index < garage.tenants.size
 
-  over = spells_of(garage, figures, index)
+  over = spells_of(garage, month, index)
   sections: List<Text> = [
-    heading(garage, figures, index),
+    heading(garage, month, index),
     spells_section(garage, over),
-    stays_section(garage, stays_during(garage, figures, index, over)),
-    missed_section(garage, missed_records(garage, figures, index)),
+    stays_section(garage, stays_during(garage, month, index, over)),
+    missed_section(garage, missed_records(garage, month, index)),
   ]
   sections.join("\n")
 }
 
-fn heading(garage: Garage, figures: Month, index: Size) -> Text {
-  proved require figures.is_made_from(garage), index < garage.tenants.size
+fn heading(garage: Garage, month: Month, index: Size) -> Text {
+  proved require month.is_made_from(garage), index < garage.tenants.size
 
-  warnings = reliability.warning_lines(garage, figures)
+  warnings = reliability.warning_lines(garage, month)
   """
-    STATEMENT FOR {garage.tenants[index].name}, {wording.month_name(figures.name)}
-    {wording.days(garage.local, figures.period)}
+    STATEMENT FOR {garage.tenants[index].name}, {wording.month_name(month.name)}
+    {wording.days(garage.local, month.period)}
     {wording.limit_line(garage.visitor_limit)}{warnings}
     """
 }
 
 // The tenant's complete stays that share a second with a spell.
-fn stays_during(garage: Garage, figures: Month, index: Size, over: [Spell]) -> List<Stay> {
-  proved require figures.is_made_from(garage), index < garage.tenants.size
-  proved require are_time_over(over, garage, figures, index)
+fn stays_during(garage: Garage, month: Month, index: Size, over: [Spell]) -> List<Stay> {
+  proved require month.is_made_from(garage), index < garage.tenants.size
+  proved require are_time_over(over, garage, month, index)
 
   // Rule 11.
   claim every stay in result { stay.party == :tenant(index) }
 
   // Each is listed once.
-  claim is_permutation(result, figures.occupancy.garage.stays.filter(stay => {
+  claim is_permutation(result, month.occupancy.garage.stays.filter(stay => {
     stay.party == :tenant(index) and stay.kind == :complete and share_a_second(over, stay.window)
   }))
 
@@ -49,7 +49,7 @@ fn stays_during(garage: Garage, figures: Month, index: Size, over: [Spell]) -> L
     seconds_not_over(spell.period, result, spell.allotment) == spell.seconds_by_hand_count
   }
 
-  own = figures.occupancy.tenants[index].stays
+  own = month.occupancy.tenants[index].stays
   met = own.filter(stay => stay.kind == :complete and spells.meet(over, stay.window))
   listed = in_order(garage, met)
   prove identical(
@@ -67,17 +67,17 @@ fn stays_during(garage: Garage, figures: Month, index: Size, over: [Spell]) -> L
 }
 
 // The tenant's stays that have only one record, if that's on a reported day.
-fn missed_records(garage: Garage, figures: Month, index: Size) -> List<Stay> {
+fn missed_records(garage: Garage, month: Month, index: Size) -> List<Stay> {
   claim every stay in result { stay.party == :tenant(index) }
-  claim is_permutation(result, figures.occupancy.garage.stays.filter(stay => {
+  claim is_permutation(result, month.occupancy.garage.stays.filter(stay => {
     stay.party == :tenant(index) and match stay.kind {
       :complete => false
-      :missed_exit => figures.period.has(stay.window.from)
-      :missed_entry => figures.period.has(stay.window.until)
+      :missed_exit => month.period.has(stay.window.from)
+      :missed_entry => month.period.has(stay.window.until)
     }
   }))
 
-  missed = figures.stays().filter(stay => stay.party == :tenant(index) and stay.kind != :complete)
+  missed = month.stays().filter(stay => stay.party == :tenant(index) and stay.kind != :complete)
   in_order(garage, missed)
 }
 

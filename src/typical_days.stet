@@ -20,13 +20,13 @@ fn kind_of(figures: HourFigures) -> DayKind {
 }
 
 // Returns none if the records cover no such day of the month.
-pub fn section(garage: Garage, figures: Month, kind: DayKind) -> Text? {
-  day_count = figures.days().count(hours => kind_of(hours[0]) == kind)
+pub fn section(garage: Garage, month: Month, kind: DayKind) -> Text? {
+  day_count = month.days().count(hours => kind_of(hours[0]) == kind)
   if day_count == 0 { return none }
 
   // For each hour of the clock, the figures on each day that had that hour.
   var by_hour = List.filled(24, List<Snapshot>())
-  for hour in figures.hours {
+  for hour in month.hours {
     if kind_of(hour) == kind { by_hour[hour.hour.on_clock].push(hour.at_start) }
   }
 
