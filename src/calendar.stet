@@ -102,56 +102,70 @@ pub fn Calendar.whole_days(self, first: Date, last: Date) -> Period {
   Period { from: @start_of(first), until: @start_of(day_after(last)) }
 }
 
-// `on_clock` is from 0 to 23. When the clocks change, a day lacks one of those or has it twice.
-pub data Hour { date: Date, on_clock: Int, period: Period }
+// `number` is from 0 to 23. When the clocks change, a day lacks one of those or has it twice.
+pub data ClockHour { date: Date, number: Int, period: Period }
 
-pub spec fn Calendar.is_on_its_day(self, hour: Hour) -> Bool {
-  hour.date.plus_days(1) is some(next)
-    and @start_of(hour.date) <= hour.period.from
-    and hour.period.until <= @start_of(next)
+pub spec fn Calendar.is_on_its_day(self, clock_hour: ClockHour) -> Bool {
+  clock_hour.date.plus_days(1) is some(next)
+    and @start_of(clock_hour.date) <= clock_hour.period.from
+    and clock_hour.period.until <= @start_of(next)
 }
 
-pub fn Calendar.hours(self, date: Date) -> List<Hour> {
-  claim tiles(result.map(hour => hour.period), @start_of(date), @start_of(day_after(date)))
-  claim every hour in result { hour.date == date and @is_on_its_day(hour) }
+pub fn Calendar.hours(self, date: Date) -> List<ClockHour> {
+  claim tiles(
+    result.map(clock_hour => clock_hour.period),
+    @start_of(date),
+    @start_of(day_after(date)),
+  )
+  claim every clock_hour in result { clock_hour.date == date and @is_on_its_day(clock_hour) }
 
   day = @day(date)
-  var hours = List<Hour>(), from = day.from
+  var clock_hours = List<ClockHour>(), from = day.from
   while from < day.until {
     invariant day.from <= from <= day.until
-      and tiles(hours.map(hour => hour.period), day.from, from)
+      and tiles(clock_hours.map(clock_hour => clock_hour.period), day.from, from)
 
     clock = @clocks.to_local(Moment.from_seconds(from)).time
     until = min(from + hour_seconds - (clock.minute * 60 + clock.second), day.until)
-    hours.push(Hour { date, on_clock: clock.hour, period: Period { from, until } })
+    clock_hours.push(ClockHour { date, number: clock.hour, period: Period { from, until } })
     from = until
   }
 
-  hours
+  clock_hours
 }
 
-pub fn Calendar.hours_through(self, first: Date, last: Date) -> List<Hour> {
+pub fn Calendar.hours_through(self, first: Date, last: Date) -> List<ClockHour> {
   require first <= last
-  claim tiles(result.map(hour => hour.period), @start_of(first), @start_of(day_after(last)))
-  claim every hour in result { first <= hour.date <= last and @is_on_its_day(hour) }
+  claim tiles(
+    result.map(clock_hour => clock_hour.period),
+    @start_of(first),
+    @start_of(day_after(last)),
+  )
+  claim every clock_hour in result {
+    first <= clock_hour.date <= last and @is_on_its_day(clock_hour)
+  }
 
   end = day_after(last)
-  var hours = List<Hour>(), date = first
+  var clock_hours = List<ClockHour>(), date = first
   while date < end {
     invariant first <= date <= end
-    invariant tiles(hours.map(hour => hour.period), @start_of(first), @start_of(date))
+    invariant tiles(
+      clock_hours.map(clock_hour => clock_hour.period),
+      @start_of(first),
+      @start_of(date),
+    )
 
     (added, next) = (@hours(date), day_after(date))
     proof period.tiles_join(
-      hours.map(hour => hour.period),
-      added.map(hour => hour.period),
+      clock_hours.map(clock_hour => clock_hour.period),
+      added.map(clock_hour => clock_hour.period),
       @start_of(first),
       @start_of(date),
       @start_of(next),
     )
-    hours.append(added)
+    clock_hours.append(added)
     date = next
   }
 
-  hours
+  clock_hours
 }

@@ -33,8 +33,8 @@ test "a time that the clocks skip is refused, and one that they repeat is the fi
 }
 
 test "a day has 23 or 25 hours when the clocks change" {
-  spring = chicago().hours(date("2026-03-08")).map(hour => hour.on_clock)
-  autumn = chicago().hours(date("2026-11-01")).map(hour => hour.on_clock)
+  spring = chicago().hours(date("2026-03-08")).map(clock_hour => clock_hour.number)
+  autumn = chicago().hours(date("2026-11-01")).map(clock_hour => clock_hour.number)
   expect spring.size == 23 and spring[..3] == [0, 1, 3]
   expect autumn.size == 25 and autumn[..4] == [0, 1, 1, 2]
   expect Calendar.plain().hours(date("2026-03-08")).size == 24
@@ -56,19 +56,21 @@ test "every second is in an hour of the day that it's given" {
   middle = local.start_of(date(near))
   for second in middle - 2 * 86_400..middle + 2 * 86_400 by 600 {
     for moment in [second - 1, second] {
-      expect local.hours(local.date_of(moment)).count(hour => hour.period.has(moment)) == 1
+      expect local.hours(local.date_of(moment)).count(clock_hour => clock_hour.period.has(moment))
+        == 1
     }
   }
 }
 
 test "hours begin on the hour again after the clocks change by half of one" {
   local = Calendar.in_zone("Australia/Lord_Howe") else panic("that's a zone")
-  expect local.hours(date("2026-10-04"))[1..5].map(hour => local.show(hour.period.from)) == [
-    "2026-10-04 01:00+10:30",
-    "2026-10-04 02:30+11:00",
-    "2026-10-04 03:00+11:00",
-    "2026-10-04 04:00+11:00",
-  ]
+  expect local.hours(date("2026-10-04"))[1..5].map(clock_hour => local.show(clock_hour.period.from))
+    == [
+      "2026-10-04 01:00+10:30",
+      "2026-10-04 02:30+11:00",
+      "2026-10-04 03:00+11:00",
+      "2026-10-04 04:00+11:00",
+    ]
 }
 
 test "each time that the clocks show a whole hour, an hour begins" {
@@ -80,8 +82,8 @@ test "each time that the clocks show a whole hour, an hour begins" {
     "Pacific/Chatham",
   )
   local = Calendar.in_zone(name) else panic("that's a zone")
-  for hour in local.hours_through(date("2026-01-01"), date("2026-12-31")) {
-    for second in hour.period.from + 900..hour.period.until by 900 {
+  for clock_hour in local.hours_through(date("2026-01-01"), date("2026-12-31")) {
+    for second in clock_hour.period.from + 900..clock_hour.period.until by 900 {
       expect local.clocks.to_local(Moment.from_seconds(second)).time.minute != 0
     }
   }

@@ -1,22 +1,22 @@
 // The report's section on how often the garage fills.
 import time { Date }
 import ./bounds { Bounds }
-import ./month { Garage, HourFigures, Month }
+import ./month { Garage, Month, ReportedHour }
 import ./totals
 import ./wording { duration, whole_range }
 
 data Day { date: Date, seconds_full: Bounds, peak: Bounds }
 
-fn day_of(hours: [HourFigures], capacity: Int) -> Day {
+fn day_of(hours: [ReportedHour], capacity: Int) -> Day {
   var day = Day {
-    date: hours[0].hour.date,
+    date: hours[0].clock.date,
     seconds_full: Bounds.exactly(0),
     peak: Bounds.exactly(0),
   }
 
-  for figures in hours {
-    day.seconds_full = day.seconds_full.plus(figures.during.garage.seconds_full(capacity))
-    day.peak = day.peak.higher(figures.during.garage.peak())
+  for hour in hours {
+    day.seconds_full = day.seconds_full.plus(hour.during.garage.seconds_full(capacity))
+    day.peak = day.peak.higher(hour.during.garage.peak())
   }
 
   day

@@ -1,7 +1,7 @@
 // The month as CSV, with a row for each tenant in each hour.
 import csv
 import ./bounds { Bounds }
-import ./month { Garage, HourFigures, Month }
+import ./month { Garage, Month, ReportedHour }
 import ./totals
 
 // `lower` and `upper` are the figures at the start of the hour, so they add up. Peaks don't.
@@ -30,8 +30,8 @@ pub fn table_of(garage: Garage, month: Month) -> Text {
   // from a search by hour. The only free text is the names in the user's own allotments.
   var out = csv.Writer.for_programs(',', line_ending: :lf)
   out.write_header<Row>()
-  for position in 0..month.hours.size {
-    for row in rows_of(garage, month, position) {
+  for hour_index in 0..month.hours.size {
+    for row in rows_of(garage, month, hour_index) {
       out.write_record(row) catch e { panic("a row always fits its own header: {e}") }
     }
   }
@@ -39,33 +39,33 @@ pub fn table_of(garage: Garage, month: Month) -> Text {
   out.take_text()
 }
 
-fn rows_of(garage: Garage, month: Month, position: Size) -> List<Row> {
-  proved require month.is_made_from(garage), position < month.hours.size
+fn rows_of(garage: Garage, month: Month, hour_index: Size) -> List<Row> {
+  proved require month.is_made_from(garage), hour_index < month.hours.size
 
-  figures = month.hours[position]
-  HourFigures { at_start, during, .. } = figures
-  hour = garage.local.show(figures.hour.period.from)
-  seconds_full = totals.hour_full(garage, month, position)
+  hour = month.hours[hour_index]
+  ReportedHour { at_start, during, .. } = hour
+  label = garage.local.show(hour.clock.period.from)
+  seconds_full = totals.hour_full(garage, month, hour_index)
   var rows = List<Row>()
   for index, tenant in garage.tenants {
     rows.push(Row {
-      ..row_of(hour, :tenant, at_start.tenants[index], during.tenants[index].peak()),
+      ..row_of(label, :tenant, at_start.tenants[index], during.tenants[index].peak()),
       tenant: tenant.name,
-      allotment: tenant.spaces_on(figures.hour.date),
-      seconds_over: totals.hour_over(garage, month, position, index),
+      allotment: tenant.spaces_on(hour.clock.date),
+      seconds_over: totals.hour_over(garage, month, hour_index, index),
     })
   }
 
-  rows.push(row_of(hour, :visitors, at_start.visitors, during.visitors.peak()))
+  rows.push(row_of(label, :visitors, at_start.visitors, during.visitors.peak()))
   rows.push(Row {
-    hour,
+    hour: label,
     group: :unattributed,
     lower: at_start.unattributed.to_lower,
     upper: at_start.unattributed.to_upper,
   })
 
   rows.push(Row {
-    ..row_of(hour, :garage, at_start.garage, during.garage.peak()),
+    ..row_of(label, :garage, at_start.garage, during.garage.peak()),
     seconds_full_lower: seconds_full.lower,
     seconds_full_upper: seconds_full.upper,
   })
@@ -73,9 +73,9 @@ fn rows_of(garage: Garage, month: Month, position: Size) -> List<Row> {
   rows
 }
 
-fn row_of(hour: Str, group: Group, cars: Bounds, peak: Bounds) -> Row {
+fn row_of(label: Str, group: Group, cars: Bounds, peak: Bounds) -> Row {
   Row {
-    hour,
+    hour: label,
     group,
     lower: cars.lower,
     upper: cars.upper,

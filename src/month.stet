@@ -2,7 +2,7 @@
 // start from here.
 import parallel
 import time { YearMonth }
-import ./calendar { Calendar, Hour }
+import ./calendar { Calendar, ClockHour }
 import ./counts { Count }
 import ./gate { Gate }
 import ./lapse { Hours }
@@ -26,7 +26,8 @@ pub data Garage {
   visitor_limit: Hours?,
 }
 
-pub data HourFigures { hour: Hour, at_start: Snapshot, during: Timelines }
+// An hour of the garage's clocks, with everyone's figures for it.
+pub data ReportedHour { clock: ClockHour, at_start: Snapshot, during: Timelines }
 
 pub data Month {
   name: YearMonth,
@@ -36,7 +37,7 @@ pub data Month {
   period: Period,
   reach: Reach,
   occupancy: Occupancy,
-  hours: List<HourFigures>,
+  hours: List<ReportedHour>,
 } where recorded.contains(period)
 
 pub data NoRecords { month: YearMonth }
@@ -56,7 +57,7 @@ pub spec fn Month.is_made_from(self, garage: Garage) -> Bool {
     and @occupancy.counts.are_on(counts, @occupancy.garage.stays)
     and @occupancy.tenants.size == garage.tenants.size
     and @has_hours_of(garage.local)
-    and every figures in @hours { figures.follow(@occupancy) }
+    and every hour in @hours { hour.follows(@occupancy) }
 }
 
 pub spec fn Month.has_stays_of(self, gate: Gate, limit: Hours?) -> Bool {
@@ -71,20 +72,19 @@ pub spec fn Month.has_stays_of(self, gate: Gate, limit: Hours?) -> Bool {
 
 // Each second of the days that are reported is in exactly one hour, of its own day.
 pub spec fn Month.has_hours_of(self, local: Calendar) -> Bool {
-  tiles(@hours.map(figures => figures.hour.period), @period.from, @period.until)
-    and every figures in @hours {
-      @name.first_day() <= figures.hour.date <= @name.last_day()
-        and local.is_on_its_day(figures.hour)
+  tiles(@hours.map(hour => hour.clock.period), @period.from, @period.until)
+    and every hour in @hours {
+      @name.first_day() <= hour.clock.date <= @name.last_day() and local.is_on_its_day(hour.clock)
     }
 }
 
 // The hour has every party's figures for its start, and for each of its seconds.
-pub spec fn HourFigures.follow(self, cars: Occupancy) -> Bool {
-  @at_start.follows(cars, @hour.period.from)
+pub spec fn ReportedHour.follows(self, cars: Occupancy) -> Bool {
+  @at_start.follows(cars, @clock.period.from)
     and @at_start.adds_up(cars)
-    and @during.follows(cars, @hour.period)
+    and @during.follows(cars, @clock.period)
     and if cars.used_counts_hold_as_taken() {
-      @at_start.holds_for(cars, @hour.period.from) and @during.holds_for(cars)
+      @at_start.holds_for(cars, @clock.period.from) and @during.holds_for(cars)
     }
 }
 
@@ -119,10 +119,10 @@ pub fn Month.of(garage: Garage, name: YearMonth) -> Month {
   counts = reach.mark(garage.counts, garage.local)
   cars = Occupancy.of(all_stays, counts, garage.tenants.size)
   clock_hours = garage.local.hours_through(first_reported, last_reported)
-  hours = parallel.map(clock_hours, hour => HourFigures {
-    hour,
-    at_start: cars.at(hour.period.from),
-    during: cars.during(hour.period),
+  hours = parallel.map(clock_hours, clock_hour => ReportedHour {
+    clock: clock_hour,
+    at_start: cars.at(clock_hour.period.from),
+    during: cars.during(clock_hour.period),
   })
 
   proof periods_are_kept(hours, clock_hours)
@@ -130,18 +130,21 @@ pub fn Month.of(garage: Garage, name: YearMonth) -> Month {
   Month { name, recorded, period, reach, occupancy: cars, hours }
 }
 
-proof fn periods_are_kept(hours: [HourFigures], clock_hours: [Hour]) {
+proof fn periods_are_kept(hours: [ReportedHour], clock_hours: [ClockHour]) {
   require hours.size == clock_hours.size,
-    every index, figures in hours { figures.hour == clock_hours[index] }
-  claim identical(hours.map(figures => figures.hour.period), clock_hours.map(hour => hour.period))
+    every index, hour in hours { hour.clock == clock_hours[index] }
+  claim identical(
+    hours.map(hour => hour.clock.period),
+    clock_hours.map(clock_hour => clock_hour.period),
+  )
 }
 
 // The parts of the hour in which the tenant at this position was over its allotment.
-pub fn HourFigures.overrun(self, tenants: [Tenant], index: Size) -> Timeline {
-  @during.tenants[index].over(tenants[index].spaces_on(@hour.date))
+pub fn ReportedHour.overrun(self, tenants: [Tenant], index: Size) -> Timeline {
+  @during.tenants[index].over(tenants[index].spaces_on(@clock.date))
 }
 
-pub fn Month.days(self) -> List<[HourFigures]> { @hours.chunks_by(figures => figures.hour.date) }
+pub fn Month.days(self) -> List<[ReportedHour]> { @hours.chunks_by(hour => hour.clock.date) }
 
 // The stays whose first record is in the month.
 pub fn Month.stays(self) -> List<Stay> {

@@ -12,7 +12,7 @@ fn overrun_of(garage: Garage, month: Month, index: Size) -> Overrun {
 
   var overrun = Overrun { seconds: totals.month_over(garage, month, index) }
   for hours in month.days() {
-    allotment = garage.tenants[index].spaces_on(hours[0].hour.date)
+    allotment = garage.tenants[index].spaces_on(hours[0].clock.date)
     var was_over = false
     for hour in hours {
       over = hour.overrun(garage.tenants, index)
@@ -33,7 +33,7 @@ fn overrun_of(garage: Garage, month: Month, index: Size) -> Overrun {
 
 // Each allotment that the tenant had, in order.
 fn allotments_of(garage: Garage, month: Month, index: Size) -> Text {
-  var spaces = month.days().map(hours => "{garage.tenants[index].spaces_on(hours[0].hour.date)}")
+  var spaces = month.days().map(hours => "{garage.tenants[index].spaces_on(hours[0].clock.date)}")
   spaces.dedup()
   spaces.join(" then ")
 }

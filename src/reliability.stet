@@ -35,8 +35,8 @@ pub fn warning_lines(garage: Garage, month: Month) -> Text {
 fn silent_weekdays(garage: Garage, month: Month) -> Size {
   proved require month.is_made_from(garage)
   claim (result > 0) == any hour in month.hours {
-    calendar.is_weekday(hour.hour.date)
-      and not has_record_on(hour.hour.date, garage.gate.cards(), garage.local)
+    calendar.is_weekday(hour.clock.date)
+      and not has_record_on(hour.clock.date, garage.gate.cards(), garage.local)
   }
 
   silent_days(garage, month).count(calendar.is_weekday)
@@ -99,16 +99,16 @@ pub fn section(garage: Garage, month: Month) -> Text {
 fn silent_days(garage: Garage, month: Month) -> List<Date> {
   proved require month.is_made_from(garage)
   claim every hour in month.hours {
-    result.has(hour.hour.date)
-      == not has_record_on(hour.hour.date, garage.gate.cards(), garage.local)
+    result.has(hour.clock.date)
+      == not has_record_on(hour.clock.date, garage.gate.cards(), garage.local)
   }
 
   claim every date in result {
-    any hour in month.hours { hour.hour.date == date }
+    any hour in month.hours { hour.clock.date == date }
   }
 
-  dates = Set.of(month.hours.map(hour => hour.hour.date)).keys()
-  prove every hour in month.hours { dates.has(hour.hour.date) }
+  dates = Set.of(month.hours.map(hour => hour.clock.date)).keys()
+  prove every hour in month.hours { dates.has(hour.clock.date) }
   dates.filter(date => month.reach.is_silent(date, garage.local))
 }
 

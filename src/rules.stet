@@ -7,7 +7,7 @@ import ./counts { Count }
 import ./crowd { Crowd }
 import ./lapse { Hours }
 import ./lapse_rules
-import ./month { Garage, HourFigures, Month }
+import ./month { Garage, Month, ReportedHour }
 import ./occupancy { Occupancy }
 import ./parked { parked_cars }
 import ./period { Second }
@@ -50,20 +50,20 @@ pub spec fn is_reported(whose: Whose, garage: Garage) -> Bool {
 }
 
 // One party's figures for the start of the hour.
-pub spec fn at_start(figures: HourFigures, whose: Whose) -> Bounds {
+pub spec fn at_start(hour: ReportedHour, whose: Whose) -> Bounds {
   match whose {
-    none => figures.at_start.garage
-    some(:tenant(index)) if index < figures.at_start.tenants.size => figures.at_start.tenants[index]
-    else => figures.at_start.visitors
+    none => hour.at_start.garage
+    some(:tenant(index)) if index < hour.at_start.tenants.size => hour.at_start.tenants[index]
+    else => hour.at_start.visitors
   }
 }
 
 // One party's figures throughout the hour.
-pub spec fn during(figures: HourFigures, whose: Whose) -> Timeline {
+pub spec fn during(hour: ReportedHour, whose: Whose) -> Timeline {
   match whose {
-    none => figures.during.garage
-    some(:tenant(index)) if index < figures.during.tenants.size => figures.during.tenants[index]
-    else => figures.during.visitors
+    none => hour.during.garage
+    some(:tenant(index)) if index < hour.during.tenants.size => hour.during.tenants[index]
+    else => hour.during.visitors
   }
 }
 
@@ -79,33 +79,33 @@ pub spec fn crowd_of(cars: Occupancy, whose: Whose) -> Crowd {
 pub proof fn real_cars_are_within_the_figures(
   garage: Garage,
   month: Month,
-  hour: Size,
+  hour_index: Size,
   whose: Whose,
 ) {
-  require month.is_made_from(garage), hour < month.hours.size, is_reported(whose, garage)
+  require month.is_made_from(garage), hour_index < month.hours.size, is_reported(whose, garage)
   require meets_conditions(garage, month)
 
-  spec figures = month.hours[hour]
+  spec hour = month.hours[hour_index]
   spec cards = garage.gate.cards()
-  claim is_within(cars_inside(cards, whose, figures.hour.period.from), at_start(figures, whose))
-  claim every span in during(figures, whose).spans {
+  claim is_within(cars_inside(cards, whose, hour.clock.period.from), at_start(hour, whose))
+  claim every span in during(hour, whose).spans {
     every second in span.period.from..span.period.until {
       is_within(cars_inside(cards, whose, second), span.cars)
     }
   }
 
   used_counts_hold_as_taken(garage, month)
-  hour_is_recorded(garage, month, hour, whose)
+  hour_is_recorded(garage, month, hour_index, whose)
   stays_are_the_real_cars(garage, month, whose)
-  prove during(figures, whose).holds_for(crowd_of(month.occupancy, whose).stays)
+  prove during(hour, whose).holds_for(crowd_of(month.occupancy, whose).stays)
 }
 
 // The same, for each second of the hour in turn.
-pub proof fn every_second_holds(garage: Garage, month: Month, hour: Size, whose: Whose) {
-  require month.is_made_from(garage), hour < month.hours.size, is_reported(whose, garage)
+pub proof fn every_second_holds(garage: Garage, month: Month, hour_index: Size, whose: Whose) {
+  require month.is_made_from(garage), hour_index < month.hours.size, is_reported(whose, garage)
   require meets_conditions(garage, month)
 
-  spec whole = month.hours[hour].hour.period
+  spec whole = month.hours[hour_index].clock.period
   spec cars = crowd_of(month.occupancy, whose)
   claim every second in whole.from..whole.until {
     cars.figures_at(second).lower
@@ -113,9 +113,13 @@ pub proof fn every_second_holds(garage: Garage, month: Month, hour: Size, whose:
       <= cars.figures_at(second).upper
   }
 
-  real_cars_are_within_the_figures(garage, month, hour, whose)
-  hour_is_recorded(garage, month, hour, whose)
-  timeline.each_second_has_a_span(during(month.hours[hour], whose).spans, whole.from, whole.until)
+  real_cars_are_within_the_figures(garage, month, hour_index, whose)
+  hour_is_recorded(garage, month, hour_index, whose)
+  timeline.each_second_has_a_span(
+    during(month.hours[hour_index], whose).spans,
+    whole.from,
+    whole.until,
+  )
 }
 
 // Rule 3, for the real cars. For the figures, it's part of `Month.is_made_from`.
@@ -147,26 +151,20 @@ pub spec fn tenant_cars(garage: Garage, index: Int, second: Second) -> Int {
 
 // Rule 4. A car is in the lower figure from its entry to the exit that follows it, whatever the
 // day, the month or the hand counts. Without hand counts, no other car is.
-pub proof fn parked_cars_are_counted(garage: Garage, month: Month, hour: Size, whose: Whose) {
-  require month.is_made_from(garage), hour < month.hours.size, is_reported(whose, garage)
+pub proof fn parked_cars_are_counted(garage: Garage, month: Month, hour_index: Size, whose: Whose) {
+  require month.is_made_from(garage), hour_index < month.hours.size, is_reported(whose, garage)
   require every passages in garage.gate.cards() { parked.repeats_agree(passages) }
 
-  spec figures = month.hours[hour]
-  claim has_parked_cars(
-    garage,
-    month,
-    whose,
-    figures.hour.period.from,
-    at_start(figures, whose).lower,
-  )
-  claim every span in during(figures, whose).spans {
+  spec hour = month.hours[hour_index]
+  claim has_parked_cars(garage, month, whose, hour.clock.period.from, at_start(hour, whose).lower)
+  claim every span in during(hour, whose).spans {
     every second in span.period.from..span.period.until {
       has_parked_cars(garage, month, whose, second, span.cars.lower)
     }
   }
 
   spec cars = crowd_of(month.occupancy, whose)
-  hour_is_recorded(garage, month, hour, whose)
+  hour_is_recorded(garage, month, hour_index, whose)
   prove every second: Second {
     has_parked_cars(garage, month, whose, second, cars.figures_at(second).lower)
   } by {
@@ -314,25 +312,24 @@ proof fn used_counts_hold_as_taken(garage: Garage, month: Month) {
   stays_are_the_real_cars(garage, month, none)
 }
 
-proof fn hour_is_recorded(garage: Garage, month: Month, hour: Size, whose: Whose) {
-  require month.is_made_from(garage), hour < month.hours.size, is_reported(whose, garage)
+proof fn hour_is_recorded(garage: Garage, month: Month, hour_index: Size, whose: Whose) {
+  require month.is_made_from(garage), hour_index < month.hours.size, is_reported(whose, garage)
 
-  spec figures = month.hours[hour]
+  spec hour = month.hours[hour_index]
   spec cars = crowd_of(month.occupancy, whose)
-  claim month.recorded.has(figures.hour.period.from)
-    and month.recorded.contains(figures.hour.period)
-  claim every span in during(figures, whose).spans { month.recorded.contains(span.period) }
-  claim at_start(figures, whose).equal(cars.figures_at(figures.hour.period.from))
-  claim cars.is_followed_by(during(figures, whose), figures.hour.period)
+  claim month.recorded.has(hour.clock.period.from) and month.recorded.contains(hour.clock.period)
+  claim every span in during(hour, whose).spans { month.recorded.contains(span.period) }
+  claim at_start(hour, whose).equal(cars.figures_at(hour.clock.period.from))
+  claim cars.is_followed_by(during(hour, whose), hour.clock.period)
 
   period.tiles_are_inside(
-    month.hours.map(each_hour => each_hour.hour.period),
+    month.hours.map(each_hour => each_hour.clock.period),
     month.period.from,
     month.period.until,
   )
   period.tiles_are_inside(
-    during(figures, whose).spans.map(span => span.period),
-    figures.hour.period.from,
-    figures.hour.period.until,
+    during(hour, whose).spans.map(span => span.period),
+    hour.clock.period.from,
+    hour.clock.period.until,
   )
 }

@@ -1,5 +1,5 @@
 // What a tenant's spells have to be, second by second. Only proofs use this module.
-import ./calendar { Hour }
+import ./calendar { ClockHour }
 import ./crowd { Crowd, recorded_figures }
 import ./month { Garage, Month }
 import ./period { Period, Second, shared_seconds }
@@ -19,8 +19,8 @@ pub spec fn has_spaces(
   spaces: Int,
 ) -> Bool {
   tenant = garage.tenants.get(index) else return false
-  any figures in month.hours {
-    figures.hour.period.has(second) and tenant.spaces_on(figures.hour.date) == spaces
+  any hour in month.hours {
+    hour.clock.period.has(second) and tenant.spaces_on(hour.clock.date) == spaces
   }
 }
 
@@ -76,11 +76,17 @@ pub spec fn length_of(over: [Spell]) -> Int {
 }
 
 // The spells have every second of the hour at which the tenant is over.
-pub spec fn cover(over: [Spell], garage: Garage, month: Month, index: Size, hour: Hour) -> Bool {
+pub spec fn cover(
+  over: [Spell],
+  garage: Garage,
+  month: Month,
+  index: Size,
+  clock_hour: ClockHour,
+) -> Bool {
   tenant = garage.tenants.get(index) else return false
   cars = month.occupancy.tenants.get(index) else return false
-  every second in hour.period.from..hour.period.until {
-    if cars.figures_at(second).lower > tenant.spaces_on(hour.date) { have(over, second) }
+  every second in clock_hour.period.from..clock_hour.period.until {
+    if cars.figures_at(second).lower > tenant.spaces_on(clock_hour.date) { have(over, second) }
   }
 }
 
@@ -88,8 +94,8 @@ pub spec fn cover(over: [Spell], garage: Garage, month: Month, index: Size, hour
 pub spec fn are_time_over(over: [Spell], garage: Garage, month: Month, index: Size) -> Bool {
   are_in_order(over)
     and every spell in over { is_right(spell, garage, month, index) }
-    and every figures in month.hours { cover(over, garage, month, index, figures.hour) }
-    and length_of(over) == month.hours.sum(figures => surely_over(garage, month, figures, index))
+    and every hour in month.hours { cover(over, garage, month, index, hour.clock) }
+    and length_of(over) == month.hours.sum(hour => surely_over(garage, month, hour, index))
 }
 
 // No tenant is shown a second at which it really kept to its allotment.
@@ -102,13 +108,14 @@ pub proof fn spells_are_real(spell: Spell, garage: Garage, month: Month, index: 
     visits.cars_inside(garage.gate.cards(), :tenant(index), second) > spell.allotment
   }
 
-  prove every hour in 0..month.hours.size {
-    every second in month.hours[hour].hour.period.from..month.hours[hour].hour.period.until {
+  prove every hour_index in 0..month.hours.size {
+    whole = month.hours[hour_index].clock.period
+    every second in whole.from..whole.until {
       month.occupancy.tenants[index].figures_at(second).lower
         <= visits.cars_inside(garage.gate.cards(), :tenant(index), second)
     }
   } by {
-    rules.every_second_holds(garage, month, hour, :tenant(index))
+    rules.every_second_holds(garage, month, hour_index, :tenant(index))
   }
 }
 

@@ -61,15 +61,15 @@ fn pieces_of(garage: Garage, month: Month, index: Size) -> List<Spell> {
     crowd.counts_only_tighten(complete, second)
   }
 
-  spec periods = month.hours.map(figures => figures.hour.period)
+  spec periods = month.hours.map(hour => hour.clock.period)
   var pieces = List<Spell>()
-  for hour in 0..month.hours.size {
+  for hour_index in 0..month.hours.size {
     invariant every piece in pieces {
-      piece.period.until <= period.end_of(periods[..hour], month.period.from)
+      piece.period.until <= period.end_of(periods[..hour_index], month.period.from)
     }
 
-    proof period.tiles_in_turn(periods, month.period.from, month.period.until, hour)
-    pieces.append(pieces_in(garage, month, hour, index, complete))
+    proof period.tiles_in_turn(periods, month.period.from, month.period.until, hour_index)
+    pieces.append(pieces_in(garage, month, hour_index, index, complete))
   }
 
   pieces
@@ -79,11 +79,13 @@ fn pieces_of(garage: Garage, month: Month, index: Size) -> List<Spell> {
 fn pieces_in(
   garage: Garage,
   month: Month,
-  hour: Size,
+  hour_index: Size,
   index: Size,
   complete: Crowd,
 ) -> List<Spell> {
-  proved require month.is_made_from(garage), hour < month.hours.size, index < garage.tenants.size
+  proved require month.is_made_from(garage),
+    hour_index < month.hours.size,
+    index < garage.tenants.size
   proved require every second: Second {
     complete.figures_at(second).lower
       == recorded_figures(month.occupancy.tenants[index].stays, second).lower
@@ -91,16 +93,16 @@ fn pieces_in(
 
   claim are_in_order(result)
   claim every piece in result { is_right(piece, garage, month, index) }
-  claim every piece in result { month.hours[hour].hour.period.contains(piece.period) }
-  claim cover(result, garage, month, index, month.hours[hour].hour)
-  claim length_of(result) == surely_over(garage, month, month.hours[hour], index)
+  claim every piece in result { month.hours[hour_index].clock.period.contains(piece.period) }
+  claim cover(result, garage, month, index, month.hours[hour_index].clock)
+  claim length_of(result) == surely_over(garage, month, month.hours[hour_index], index)
 
-  figures = month.hours[hour]
-  allotment = garage.tenants[index].spaces_on(figures.hour.date)
-  full = figures.during.garage.surely_full(garage.capacity)
-  recorded = complete.timeline(figures.hour.period)
+  hour = month.hours[hour_index]
+  allotment = garage.tenants[index].spaces_on(hour.clock.date)
+  full = hour.during.garage.surely_full(garage.capacity)
+  recorded = complete.timeline(hour.clock.period)
   unexplained = recorded.not_over(allotment)
-  over = figures.overrun(garage.tenants, index)
+  over = hour.overrun(garage.tenants, index)
   pieces = over.spans.map(span => Spell {
     period: span.period,
     allotment,
@@ -109,9 +111,9 @@ fn pieces_in(
     seconds_by_hand_count: unexplained.seconds_in(span.period),
   })
 
-  spec (cars, whole) = (month.occupancy.tenants[index], figures.hour.period)
-  prove figures.during.follows(month.occupancy, whole)
-  proof spell_rules.spans_over(cars, figures.during.tenants[index], whole, allotment)
+  spec (cars, whole) = (month.occupancy.tenants[index], hour.clock.period)
+  prove hour.during.follows(month.occupancy, whole)
+  proof spell_rules.spans_over(cars, hour.during.tenants[index], whole, allotment)
   prove length_of(pieces) == over.spans.sum(span => span.period.until - span.period.from)
   prove every piece in pieces {
     whole.contains(piece.period) and piece.period.from < piece.period.until
@@ -122,7 +124,7 @@ fn pieces_in(
     piece.seconds_while_full == seconds_full(piece.period, month.occupancy.garage, garage.capacity)
   } by {
     spell_rules.spans_full(
-      month.occupancy.garage, figures.during.garage, whole, piece.period, garage.capacity,
+      month.occupancy.garage, hour.during.garage, whole, piece.period, garage.capacity,
     )
   }
 

@@ -1,7 +1,7 @@
 // The time over and the time full, for an hour and for the month. Each is proved to be a count of
 // seconds, so none is lost or counted twice.
 import ./bounds { Bounds, is_within }
-import ./month { Garage, HourFigures, Month }
+import ./month { Garage, Month, ReportedHour }
 import ./period { Period, Second, tiles }
 import ./rules { meets_conditions }
 import ./timeline { Span }
@@ -12,64 +12,66 @@ pub spec fn seconds_where(period: Period, holds: fn(Second) -> Bool) -> Int {
 }
 
 // The seconds of the hour at which the tenant's lower figure exceeds that day's allotment.
-pub spec fn surely_over(garage: Garage, month: Month, figures: HourFigures, index: Size) -> Int {
+pub spec fn surely_over(garage: Garage, month: Month, hour: ReportedHour, index: Size) -> Int {
   tenant = garage.tenants.get(index) else return 0
   cars = month.occupancy.tenants.get(index) else return 0
-  spaces = tenant.spaces_on(figures.hour.date)
-  seconds_where(figures.hour.period, second => cars.figures_at(second).lower > spaces)
+  spaces = tenant.spaces_on(hour.clock.date)
+  seconds_where(hour.clock.period, second => cars.figures_at(second).lower > spaces)
 }
 
 // Those at which it really had more cars there than that.
-pub spec fn really_over(garage: Garage, figures: HourFigures, index: Size) -> Int {
+pub spec fn really_over(garage: Garage, hour: ReportedHour, index: Size) -> Int {
   tenant = garage.tenants.get(index) else return 0
-  spaces = tenant.spaces_on(figures.hour.date)
+  spaces = tenant.spaces_on(hour.clock.date)
   seconds_where(
-    figures.hour.period,
+    hour.clock.period,
     second => cars_inside(garage.gate.cards(), :tenant(index), second) > spaces,
   )
 }
 
 // Rule 2, for the hour at this position and the tenant at that one.
-pub fn hour_over(garage: Garage, month: Month, hour: Size, index: Size) -> Int {
-  proved require month.is_made_from(garage), hour < month.hours.size, index < garage.tenants.size
-  claim result == surely_over(garage, month, month.hours[hour], index)
+pub fn hour_over(garage: Garage, month: Month, hour_index: Size, index: Size) -> Int {
+  proved require month.is_made_from(garage),
+    hour_index < month.hours.size,
+    index < garage.tenants.size
+  claim result == surely_over(garage, month, month.hours[hour_index], index)
   claim if meets_conditions(garage, month) {
-    result <= really_over(garage, month.hours[hour], index)
+    result <= really_over(garage, month.hours[hour_index], index)
   }
 
-  figures = month.hours[hour]
+  hour = month.hours[hour_index]
   spec cars = month.occupancy.tenants[index]
-  spec spaces = garage.tenants[index].spaces_on(figures.hour.date)
-  prove cars.is_followed_by(figures.during.tenants[index], figures.hour.period)
+  spec spaces = garage.tenants[index].spaces_on(hour.clock.date)
+  prove cars.is_followed_by(hour.during.tenants[index], hour.clock.period)
   proof spans_count_seconds(
-    figures.during.tenants[index].spans,
-    figures.hour.period,
+    hour.during.tenants[index].spans,
+    hour.clock.period,
     span => span.cars.lower > spaces,
     second => cars.figures_at(second).lower > spaces,
   )
   prove if meets_conditions(garage, month) {
-    surely_over(garage, month, figures, index) <= really_over(garage, figures, index)
+    surely_over(garage, month, hour, index) <= really_over(garage, hour, index)
   } by {
-    rules.every_second_holds(garage, month, hour, :tenant(index))
+    rules.every_second_holds(garage, month, hour_index, :tenant(index))
     fewer_seconds(
-      figures.hour.period,
+      hour.clock.period,
       second => cars.figures_at(second).lower > spaces,
       second => cars_inside(garage.gate.cards(), :tenant(index), second) > spaces,
     )
   }
 
-  figures.overrun(garage.tenants, index).seconds()
+  hour.overrun(garage.tenants, index).seconds()
 }
 
 pub fn month_over(garage: Garage, month: Month, index: Size) -> Int {
   proved require month.is_made_from(garage), index < garage.tenants.size
-  claim result == month.hours.sum(figures => surely_over(garage, month, figures, index))
+  claim result == month.hours.sum(hour => surely_over(garage, month, hour, index))
   claim if meets_conditions(garage, month) {
-    result <= month.hours.sum(figures => really_over(garage, figures, index))
+    result <= month.hours.sum(hour => really_over(garage, hour, index))
   }
 
   var seconds = 0
-  for hour in 0..month.hours.size { seconds += hour_over(garage, month, hour, index) }
+  for hour_index in 0..month.hours.size { seconds += hour_over(garage, month, hour_index, index) }
 
   seconds
 }
@@ -88,33 +90,33 @@ pub spec fn is_time_full(seconds: Bounds, garage: Garage, month: Month, period: 
     and if meets_conditions(garage, month) { is_within(really_full, seconds) }
 }
 
-pub fn hour_full(garage: Garage, month: Month, hour: Size) -> Bounds {
-  proved require month.is_made_from(garage), hour < month.hours.size
-  claim is_time_full(result, garage, month, month.hours[hour].hour.period)
+pub fn hour_full(garage: Garage, month: Month, hour_index: Size) -> Bounds {
+  proved require month.is_made_from(garage), hour_index < month.hours.size
+  claim is_time_full(result, garage, month, month.hours[hour_index].clock.period)
 
-  figures = month.hours[hour]
-  spec (cars, capacity, period) = (month.occupancy.garage, garage.capacity, figures.hour.period)
-  prove cars.is_followed_by(figures.during.garage, period)
+  hour = month.hours[hour_index]
+  spec (cars, capacity, period) = (month.occupancy.garage, garage.capacity, hour.clock.period)
+  prove cars.is_followed_by(hour.during.garage, period)
   proof spans_count_seconds(
-    figures.during.garage.spans,
+    hour.during.garage.spans,
     period,
     span => span.cars.lower >= capacity,
     second => cars.figures_at(second).lower >= capacity,
   )
   proof spans_count_seconds(
-    figures.during.garage.spans,
+    hour.during.garage.spans,
     period,
     span => span.cars.upper >= capacity,
     second => cars.figures_at(second).upper >= capacity,
   )
-  seconds = figures.during.garage.seconds_full(garage.capacity)
+  seconds = hour.during.garage.seconds_full(garage.capacity)
   prove if meets_conditions(garage, month) {
     is_within(
       seconds_where(period, second => cars_inside(garage.gate.cards(), none, second) >= capacity),
       seconds,
     )
   } by {
-    rules.every_second_holds(garage, month, hour, none)
+    rules.every_second_holds(garage, month, hour_index, none)
     fewer_seconds(
       period,
       second => cars.figures_at(second).lower >= capacity,
@@ -134,18 +136,18 @@ pub fn month_full(garage: Garage, month: Month) -> Bounds {
   proved require month.is_made_from(garage)
   claim is_time_full(result, garage, month, month.period)
 
-  spec periods = month.hours.map(figures => figures.hour.period)
+  spec periods = month.hours.map(hour => hour.clock.period)
   spec var done = Period { from: month.period.from, until: month.period.from }
   var seconds = Bounds.exactly(0)
-  for hour in 0..month.hours.size {
+  for hour_index in 0..month.hours.size {
     invariant done.from == month.period.from
-      and done.until == period.end_of(periods[..hour], done.from)
+      and done.until == period.end_of(periods[..hour_index], done.from)
     invariant is_time_full(seconds, garage, month, done)
 
-    proof period.tiles_in_turn(periods, month.period.from, month.period.until, hour)
-    proof range_list_join(done.from, done.until, periods[hour].until)
-    seconds = seconds.plus(hour_full(garage, month, hour))
-    spec done = Period { from: done.from, until: periods[hour].until }
+    proof period.tiles_in_turn(periods, month.period.from, month.period.until, hour_index)
+    proof range_list_join(done.from, done.until, periods[hour_index].until)
+    seconds = seconds.plus(hour_full(garage, month, hour_index))
+    spec done = Period { from: done.from, until: periods[hour_index].until }
   }
 
   seconds

@@ -1,22 +1,22 @@
 // The report's sections on a typical weekday and a typical weekend day.
 import ./bounds { Bounds }
 import ./calendar
-import ./month { Garage, HourFigures, Month }
+import ./month { Garage, Month, ReportedHour }
 import ./occupancy { Snapshot }
 import ./wording
 
 const bar_width = 20
 
-// The hours for which each tenant has a column. The hourly table has the rest.
-const tenant_hours = [0, 8, 10, 12, 14, 16, 18]
+// The numbers of the hours for which each tenant has a column. The hourly table has the rest.
+const tenant_columns = [0, 8, 10, 12, 14, 16, 18]
 
 pub table DayKind | heading: Str {
   weekday         | "TYPICAL WEEKDAY"
   weekend         | "TYPICAL WEEKEND DAY"
 }
 
-fn kind_of(figures: HourFigures) -> DayKind {
-  if calendar.is_weekday(figures.hour.date) { :weekday } else { :weekend }
+fn kind_of(hour: ReportedHour) -> DayKind {
+  if calendar.is_weekday(hour.clock.date) { :weekday } else { :weekend }
 }
 
 // Returns none if the records cover no such day of the month.
@@ -27,7 +27,7 @@ pub fn section(garage: Garage, month: Month, kind: DayKind) -> Text? {
   // For each hour of the clock, the figures on each day that had that hour.
   var by_hour = List.filled(24, List<Snapshot>())
   for hour in month.hours {
-    if kind_of(hour) == kind { by_hour[hour.hour.on_clock].push(hour.at_start) }
+    if kind_of(hour) == kind { by_hour[hour.clock.number].push(hour.at_start) }
   }
 
   """
@@ -44,12 +44,12 @@ fn garage_table(by_hour: [List<Snapshot>], capacity: Int) -> Text {
   var rows: List<List<Text>> = [
     ["Hour", "Tenants", "Visitors", "Unattributed", "Garage", "# surely, . possibly"],
   ]
-  for hour, snapshots in by_hour {
+  for number, snapshots in by_hour {
     if snapshots.is_empty() { continue }
 
     cars = snapshots.map(snapshot => snapshot.garage)
     rows.push([
-      clock(hour),
+      hour_label(number),
       average_range(snapshots.map(snapshot => Bounds.total(snapshot.tenants))),
       average_range(snapshots.map(snapshot => snapshot.visitors)),
       unattributed(snapshots),
@@ -62,13 +62,13 @@ fn garage_table(by_hour: [List<Snapshot>], capacity: Int) -> Text {
 }
 
 fn tenant_table(by_hour: [List<Snapshot>], garage: Garage) -> Text {
-  hours = tenant_hours.filter(hour => not by_hour[hour].is_empty())
+  numbers = tenant_columns.filter(number => not by_hour[number].is_empty())
   var rows: List<List<Text>> = [["Tenant"]]
-  rows[0].append(hours.map(clock))
+  rows[0].append(numbers.map(hour_label))
   for index, tenant in garage.tenants {
     var row: List<Text> = [tenant.name]
     row.append(
-      hours.map(hour => average_range(by_hour[hour].map(snapshot => snapshot.tenants[index])))
+      numbers.map(number => average_range(by_hour[number].map(snapshot => snapshot.tenants[index])))
     )
     rows.push(row)
   }
@@ -76,7 +76,7 @@ fn tenant_table(by_hour: [List<Snapshot>], garage: Garage) -> Text {
   wording.table_of(rows)
 }
 
-fn clock(hour: Int) -> Text { "{hour.zero_pad(2)}:00" }
+fn hour_label(number: Int) -> Text { "{number.zero_pad(2)}:00" }
 
 // An average that isn't negative, to the nearest tenth.
 fn average(total: Int, count: Int) -> Text {
