@@ -97,6 +97,10 @@ pub fn Calendar.start_of(self, date: Date) -> Second { @clocks.start_of_day(date
 
 pub fn Calendar.day(self, date: Date) -> Period { @whole_days(date, date) }
 
+pub fn Calendar.is_on_day_of(self, second: Second, other: Second) -> Bool {
+  @day(@date_of(other)).has(second)
+}
+
 // The days from the first to the last, both included.
 pub fn Calendar.whole_days(self, first: Date, last: Date) -> Period {
   Period { from: @start_of(first), until: @start_of(day_after(last)) }

@@ -202,10 +202,13 @@ pub data Conflict { count: MarkedCount, allowed: Bounds }
 
 pub data Verdicts { used: List<MarkedCount> = [], set_aside: List<Conflict> = [] }
 
+pub spec fn Verdicts.all(self) -> [MarkedCount] {
+  @used + @set_aside.map(conflict => conflict.count)
+}
+
 // Each of the counts is either used or set aside, and for good reason.
 pub spec fn Verdicts.are_on(self, counts: [MarkedCount], all_stays: [Stay]) -> Bool {
-  is_permutation(@used + @set_aside.map(conflict => conflict.count), counts)
-    and @are_fair(all_stays)
+  is_permutation(@all(), counts) and @are_fair(all_stays)
 }
 
 // No count that's used is ruled out by the records. One that's set aside was held against at least

@@ -50,11 +50,11 @@ pub spec fn Garage.has_record_in(self, name: YearMonth) -> Bool {
 
 // All that rules.stet needs in order to prove the rules of this garage's month.
 pub spec fn Month.is_made_from(self, garage: Garage) -> Bool {
-  counts = reach.marked(garage.counts, garage.gate.cards(), garage.local)
   garage.has_record_in(@name)
     and @has_stays_of(garage.gate, garage.visitor_limit)
     and identical(@reach.cards, garage.gate.cards())
-    and @occupancy.counts.are_on(counts, @occupancy.garage.stays)
+    and reach.are_marked(garage.counts, @occupancy.counts.all(), garage.gate.cards(), garage.local)
+    and @occupancy.counts.are_fair(@occupancy.garage.stays)
     and @occupancy.tenants.size == garage.tenants.size
     and @has_hours_of(garage.local)
     and every hour in @hours { hour.follows(@occupancy) }
@@ -118,6 +118,7 @@ pub fn Month.of(garage: Garage, name: YearMonth) -> Month {
   reach = Reach.of(garage.gate, times)
   counts = reach.mark(garage.counts, garage.local)
   cars = Occupancy.of(all_stays, counts, garage.tenants.size)
+  proof permutation_map(cars.counts.all(), counts, count => count.written)
   clock_hours = garage.local.hours_through(first_reported, last_reported)
   hours = parallel.map(clock_hours, clock_hour => ReportedHour {
     clock: clock_hour,

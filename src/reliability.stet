@@ -52,6 +52,8 @@ fn counts_too_low(garage: Garage, month: Month) -> Size {
         and count.cars.upper < recorded_figures(month.occupancy.garage.stays, count.at).lower {
       result > 0
     }
+  } by {
+    rules.each_count_has_a_verdict(garage, month)
   }
 
   // True counts and faithful records give no false alarm.

@@ -184,6 +184,20 @@ pub spec fn has_parked_cars(
   if month.occupancy.counts.used.is_empty() { lower == cars } else { lower >= cars }
 }
 
+pub proof fn each_count_has_a_verdict(garage: Garage, month: Month) {
+  require month.is_made_from(garage)
+
+  spec verdicts = month.occupancy.counts
+  claim every count in garage.counts {
+    any used in verdicts.used { used.written == count }
+      or any conflict in verdicts.set_aside { conflict.count.written == count }
+  }
+
+  prove every count in garage.counts {
+    any marked in verdicts.all() { marked.written == count }
+  }
+}
+
 // If all the hand counts are true, none is set aside, unless the gate's records don't cover its
 // day.
 pub proof fn true_counts_are_used(garage: Garage, month: Month) {
@@ -204,6 +218,7 @@ pub proof fn true_counts_are_used(garage: Garage, month: Month) {
     garage.counts.has(conflict.count.written)
   }
 
+  each_count_has_a_verdict(garage, month)
   used_counts_hold_as_taken(garage, month)
   stays_are_the_real_cars(garage, month, none)
 }
@@ -284,19 +299,24 @@ proof fn crowd_has_its_own(cars: Occupancy, whose: Whose, is_counted: fn(Stay) -
   claim crowd_of(cars, whose).stays.count(is_counted)
     == cars.garage.stays.count(stay => stays.is_among(stay.party, whose) and is_counted(stay))
 
-  if whose is some(party) {
-    prove identical(
-      crowd_of(cars, whose).stays,
-      cars.garage.stays.filter(stay => stay.party == party),
-    )
-    filter_keeps_own(cars.garage.stays, party, is_counted)
-  } else {
-    count_same(
+  match whose {
+    some(:tenant(index)) => tenant_has_its_own(cars, index, is_counted)
+    some(:visitors) => filter_keeps_own(cars.garage.stays, :visitors, is_counted)
+    none => count_same(
       cars.garage.stays,
       is_counted,
       stay => stays.is_among(stay.party, whose) and is_counted(stay),
     )
   }
+}
+
+proof fn tenant_has_its_own(cars: Occupancy, index: Size, is_counted: fn(Stay) -> Bool) {
+  require index < cars.tenants.size
+  claim cars.tenants[index].stays.count(is_counted) == cars.garage.stays.count(
+    stay => stays.is_among(stay.party, :tenant(index)) and is_counted(stay)
+  )
+
+  filter_keeps_own(cars.garage.stays, :tenant(index), is_counted)
 }
 
 proof fn filter_keeps_own(all_stays: [Stay], party: Party, is_counted: fn(Stay) -> Bool) {
