@@ -15,7 +15,9 @@ import ./doubtful { Doubtful }
 import ./nearby { Nearby }
 import ./period { Period, Second, end_of, tiles, tiles_in_turn, tiles_join }
 import ./sharing { Sweeps }
-import ./stays { Kind, Party, Stay, holds_during, is_complete_at, open_stays, real_cars }
+import ./stays {
+  Kind, Party, Stay, holds_during, is_complete_at, open_stays, real_cars, stays_of_party,
+}
 import ./timeline { Span, Timeline }
 import ./windows { Windows }
 
@@ -318,7 +320,7 @@ fn Crowd.use(edit self, edit sweeps: Sweeps, count: Count) {
 
 // Returns one party's cars, with what the hand counts show about them.
 pub fn Crowd.part(self, party: Party) -> Crowd {
-  claim identical(result.stays, @stays.filter(stay => stay.party == party))
+  claim identical(result.stays, stays_of_party(@stays, party))
   claim if @is_right() { result.is_right() }
   claim if @is_uncounted() { result.is_uncounted() }
 

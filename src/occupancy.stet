@@ -4,7 +4,7 @@ import ./bounds { Bounds, is_within }
 import ./counts { MarkedCount, hold_as_taken }
 import ./crowd { Crowd, Verdicts, recorded_figures }
 import ./period { Period, Second }
-import ./stays { Party, Stay, real_cars }
+import ./stays { Party, Stay, real_cars, stays_of_party }
 import ./timeline { Timeline }
 
 pub type Occupancy {
@@ -14,9 +14,9 @@ pub type Occupancy {
   pub readonly counts: Verdicts,
 }
   claim every index, tenant in @tenants {
-    identical(tenant.stays, @garage.stays.filter(stay => stay.party == :tenant(index)))
+    identical(tenant.stays, stays_of_party(@garage.stays, :tenant(index)))
   }
-  claim identical(@visitors.stays, @garage.stays.filter(stay => stay.party == :visitors))
+  claim identical(@visitors.stays, stays_of_party(@garage.stays, :visitors))
   claim have_known_parties(@garage.stays, @tenants.size)
   claim if @used_counts_hold_as_taken() {
     @garage.is_right() and @visitors.is_right() and every tenant in @tenants { tenant.is_right() }

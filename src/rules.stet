@@ -299,10 +299,11 @@ proof fn crowd_has_its_own(cars: Occupancy, whose: Whose, is_counted: fn(Stay) -
   claim crowd_of(cars, whose).stays.count(is_counted)
     == cars.garage.stays.count(stay => stays.is_among(stay.party, whose) and is_counted(stay))
 
-  match whose {
-    some(:tenant(index)) => tenant_has_its_own(cars, index, is_counted)
-    some(:visitors) => filter_keeps_own(cars.garage.stays, :visitors, is_counted)
-    none => count_same(
+  if whose is some(party) {
+    prove identical(crowd_of(cars, whose).stays, stays.stays_of_party(cars.garage.stays, party))
+    filter_keeps_own(cars.garage.stays, party, is_counted)
+  } else {
+    count_same(
       cars.garage.stays,
       is_counted,
       stay => stays.is_among(stay.party, whose) and is_counted(stay),
@@ -310,17 +311,8 @@ proof fn crowd_has_its_own(cars: Occupancy, whose: Whose, is_counted: fn(Stay) -
   }
 }
 
-proof fn tenant_has_its_own(cars: Occupancy, index: Size, is_counted: fn(Stay) -> Bool) {
-  require index < cars.tenants.size
-  claim cars.tenants[index].stays.count(is_counted) == cars.garage.stays.count(
-    stay => stays.is_among(stay.party, :tenant(index)) and is_counted(stay)
-  )
-
-  filter_keeps_own(cars.garage.stays, :tenant(index), is_counted)
-}
-
 proof fn filter_keeps_own(all_stays: [Stay], party: Party, is_counted: fn(Stay) -> Bool) {
-  claim all_stays.filter(stay => stay.party == party).count(is_counted)
+  claim stays.stays_of_party(all_stays, party).count(is_counted)
     == all_stays.count(stay => stays.is_among(stay.party, party) and is_counted(stay))
 }
 

@@ -46,6 +46,10 @@ pub fn Stay.first_record(self) -> Second {
   if @kind == :missed_entry { @window.until } else { @window.from }
 }
 
+pub spec fn stays_of_party(stays: [Stay], party: Party) -> [Stay] {
+  stays.filter(stay => stay.party == party)
+}
+
 pub spec fn was_there(stay: Stay, second: Second) -> Bool {
   stay.window.from <= second < stay.window.until and match stay.kind {
     :complete => true
