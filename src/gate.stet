@@ -48,7 +48,10 @@ pub fn Gate.times(self) -> List<Second> {
   }
 
   var times = List<Second>()
-  for _, passages in @by_card { times.append(passages.map(passage => passage.at)) }
+  for _, passages in @by_card {
+    for passage in passages { times.push(passage.at) }
+  }
+
   times
 }
 
