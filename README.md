@@ -1,17 +1,22 @@
 # Garage occupancy by tenant
 
-Turns an office garage's gate records into a monthly report: how long the garage was full, each
-tenant's time over its allotment, typical days and lengths of stay. Where the gate missed a car, a
-figure is a range from a lower to an upper one, and hand counts tighten it.
+This command is for the manager of an office garage who needs to know how often it really fills, and
+which tenants use more spaces than they're allotted. It reads the gate's records, the permits, the
+allotments and any hand counts. It prints a month's report, which gives the time for which the garage
+was full, each tenant's time over its allotment, typical days and lengths of stay. Where the gate missed
+a car, a figure is a range from a lower to an upper one.
 
-## Running it
+## Running a month's report
+
+Run these commands from the project's top folder. They build the program and report on the small garage
+in example/.
 
     stet build
     tmp/main example/gate.csv --month 2026-01 --capacity 14 \
       --allotments example/allotments.csv --permits example/permits.csv \
       --counts example/counts.csv
 
-The report has lines like these:
+The report includes these lines:
 
     The garage was full for 5h 03m 00s to 5h 26m 00s.
 
@@ -20,26 +25,87 @@ The report has lines like these:
     Birch Dental          4          5   9h 33m 00s  2h 16m 00s     2         1
     Cobalt Labs           5          5         none
 
-- `--hourly` prints CSV in place of the report. Each hour has a row for each tenant, the visitors,
-  what's unattributed and the garage. `lower` and `upper` are the cars at the start of the hour, and
-  add up to the garage's. The other columns cover the whole hour.
-- `--statement 'Acme Legal'` prints that tenant's statement in place of the report. See below.
-- `--visitor-limit 4` takes a visitor with a missed record to have stayed for at most 4 hours. It
-  works with the report, `--hourly` and `--statement`. See below.
-- `--zone America/Chicago` follows the garage's clock changes, and allows times with a UTC offset.
-  Without it, times are taken as they're written.
-- You can name several gate files. Include a few days on each side of the month, so that cars that
-  are parked across its ends have both their records. Each option can be given only once.
-- A month with no gate record of its own, by the garage's local date, is refused. One record is enough
-  for a report, and cars carry into it from any earlier month.
+`--capacity` is the number of cars that fill the garage, and `--counts` may be left out. Add a zone, as
+in `--zone America/Chicago`, to follow the garage's clock changes and to allow times with a UTC offset.
+Without it, times are taken as they're written. Each option can be given only once.
 
-It exits with 1 for input that it can't use, with 2 for a wrong command line, and with 3 if output
-was lost. A closed pipe ends it quietly with 141.
+The command exits with 1 for input that it can't use, with 2 for a wrong command line, and with 3 if
+output was lost. A closed pipe ends it quietly with 141.
 
-## A tenant's statement
+## The input files
+
+Each file is CSV in UTF-8, with a header. Rows may come in any order, and other columns are ignored.
+Times look like `2026-01-05 08:15` or `2026-01-05 8:15`, with or without seconds. Spaces and tabs around a
+cell are ignored, even if it's in quotes.
+
+| File | Columns | Optional columns |
+|-|-|-|
+| gate records | `time`, `direction` (`in` or `out`), `card` (a permit, ticket or plate) | |
+| `--allotments` | `tenant`, `spaces` | `from`, `to`: the first and last day |
+| `--permits` | `card`, `tenant` | `from`, `to`: the first and last day |
+| `--counts` (optional) | `time`, `cars` in the whole garage | `margin`: how many cars it may be off by |
+
+You can name several gate files. Include a few days on each side of the month, so that cars that are
+parked across its ends have both their records. A month with no gate record of its own, by the garage's
+local date, is refused. One record is enough for a report, and cars carry into it from any earlier month.
+
+A card with no permit is a visitor's. Give a hand count a margin unless it's exact for that moment,
+since a wrong count that the records can't rule out makes the figures wrong.
+
+A hand count has one time, and not a range. The end of `10:00-10:30` looks like a UTC offset, so in a
+count, an offset with a minus sign is refused unless it's the garage's own at that moment. A range that
+ends at just that offset, as `05:00-06:00` does in a Chicago winter, is read as its start.
+
+## Lower and upper figures
+
+A *lower* figure counts the cars that were surely there, and an *upper* figure counts those that may
+have been. The two are the same until the gate misses a record. A tenant is *over* only while even its
+lower figure exceeds its allotment.
+
+A car with an entry and an exit has a *complete* stay, and is in both figures between them. If its exit
+was missed, it left at some time before its card's next entry, so until then it's only in the upper
+figure. A missed entry is the same in reverse. An entry and an exit at the same recorded time may have
+come in either order, so they don't settle whether the car was there.
+
+A hand count shows how many of those doubtful cars were there. The ones that had gone stay gone, and
+the ones that were there had been there since their entry. What a count shows about the garage but
+not about any one tenant, or about the visitors, is listed as *unattributed*.
+
+The records can't tell a quiet gate from a missing export. So they don't *reach* a count that's before
+the first gate record, after the last, or on a local day that has none, in any month. Such a count shows
+only that there were no more cars than it says, plus its margin, and never that a car was there. It's
+still set aside if the records and earlier counts rule it out as it's written, and is otherwise among
+those used. A count at the very second of the first or last record has its full force.
+
+### The six conditions
+
+What the figures say about the real cars rests on six conditions, which no records can confirm.
+
+1. Every visit has its entry or its exit on record, at its true time. Leaving and coming back at one
+   recorded time doesn't end a visit.
+2. A card is one car at a time.
+3. No missed exit is followed by a missed entry of the same card. That looks like one long stay, so the
+   lower figure has a car that was away, and its tenant can be reported over when it wasn't.
+4. No card comes in twice, or goes out twice, within one second, or one minute if the times have no
+   seconds. That looks like a repeated row, so the upper figure can lack a car that was there.
+5. Each hand count that's used is true, within its margin. One that the records don't reach may also
+   include cars that have no record, which the figures then leave out.
+6. With `--visitor-limit`, no visitor's stay that's taken to have a missed record lasted longer than
+   the limit.
+
+## Other options
+
+### The hourly table
+
+`--hourly` prints CSV in place of the report. Each hour has a row for each tenant, the visitors, what's
+unattributed and the garage. `lower` and `upper` are the cars at the start of the hour, and add up to
+the garage's. The other columns cover the whole hour.
+
+### A tenant's statement
 
 `--statement TENANT` shows a tenant its time over, and can be sent to it, since it has nobody else's
-stays. The name has to be just as it is in the allotments. It can't be used with `--hourly`.
+stays. The name has to be just as it is in the allotments. It can't be used with `--hourly`. Adding
+`--statement 'Acme Legal'` to the example prints this:
 
     STATEMENT FOR Acme Legal, January 2026
     2026-01-01 to 2026-01-09
@@ -65,10 +131,11 @@ stays. The name has to be just as it is in the allotments. It can't be used with
 - The third has the tenant's entries with no exit and exits with no entry on the reported days,
   whether or not it was over.
 
-## The visitors' limit
+### The visitors' limit
 
 A ticket is used once, so a visitor whose exit was missed stays in the upper figure to the end of the
-records. `--visitor-limit HOURS`, a whole number from 1 up, ends that doubt. With a limit of 4:
+records. `--visitor-limit HOURS`, a whole number from 1 up, ends that doubt in the report, the hourly
+table or a statement. With a limit of 4:
 
 - A visitor that came at 09:00:00 and has no exit is last counted at 12:59:59.
 - A visitor that left at 15:00:00 and has no entry is first counted at 11:00:00.
@@ -101,59 +168,6 @@ That counts the rows of hand counts, on reported days, that were set aside becau
 their margin are below the garage's lower figure at that time. The report's last section lists those
 too. A count that's too high gives no warning.
 
-## The files
-
-Each is CSV in UTF-8, with a header. Rows may come in any order, and other columns are ignored.
-Times look like `2026-01-05 08:15` or `2026-01-05 8:15`, with or without seconds. Spaces and tabs around a
-cell are ignored, even if it's in quotes.
-
-| File | Columns | Optional columns |
-|-|-|-|
-| gate records | `time`, `direction` (`in` or `out`), `card` (a permit, ticket or plate) | |
-| `--allotments` | `tenant`, `spaces` | `from`, `to`: the first and last day |
-| `--permits` | `card`, `tenant` | `from`, `to`: the first and last day |
-| `--counts` (optional) | `time`, `cars` in the whole garage | `margin`: how many cars it may be off by |
-
-A card with no permit is a visitor's. Give a hand count a margin unless it's exact for that moment,
-since a wrong count that the records can't rule out makes the figures wrong.
-
-A hand count has one time, and not a range. The end of `10:00-10:30` looks like a UTC offset, so in a
-count, an offset with a minus sign is refused unless it's the garage's own at that moment. A range that
-ends at just that offset, as `05:00-06:00` does in a Chicago winter, is read as its start.
-
-## How the figures are made
-
-A car with an entry and an exit is in both figures between them. If its exit was missed, it left at
-some time before its card's next entry, so until then it's only in the upper figure. A missed entry
-is the same in reverse. An entry and an exit at the same recorded time may have come in either order,
-so they don't settle whether the car was there.
-
-A hand count shows how many of those doubtful cars were there. The ones that had gone stay gone, and
-the ones that were there had been there since their entry. What a count shows about the garage but
-not about any one tenant, or about the visitors, is listed as *unattributed*.
-
-The records can't tell a quiet gate from a missing export. So they don't *reach* a count that's before
-the first gate record, after the last, or on a local day that has none, in any month. Such a count shows
-only that there were no more cars than it says, plus its margin, and never that a car was there. It's
-still set aside if the records and earlier counts rule it out as it's written, and is otherwise among
-those used. A count at the very second of the first or last record has its full force.
-
-### The six conditions
-
-What the figures say about the real cars rests on six conditions, which no records can confirm.
-
-1. Every visit has its entry or its exit on record, at its true time. Leaving and coming back at one
-   recorded time doesn't end a visit.
-2. A card is one car at a time.
-3. No missed exit is followed by a missed entry of the same card. That looks like one long stay, so the
-   lower figure has a car that was away, and its tenant can be reported over when it wasn't.
-4. No card comes in twice, or goes out twice, within one second, or one minute if the times have no
-   seconds. That looks like a repeated row, so the upper figure can lack a car that was there.
-5. Each hand count that's used is true, within its margin. One that the records don't reach may also
-   include cars that have no record, which the figures then leave out.
-6. With `--visitor-limit`, no visitor's stay that's taken to have a missed record lasted longer than
-   the limit.
-
 ## Limits
 
 - **A car is never given to a tenant by a guess.** So with hand counts, the tenants' and visitors'
@@ -180,97 +194,83 @@ What the figures say about the real cars rests on six conditions, which no recor
   the report's heading.
 - **A statement may not show the cars behind `By hand count`.** They're stays with a missed record,
   and one whose only record is in another month isn't under `MISSED RECORDS` either.
+- **Cars that share a card are taken for one car.** If a plate reader writes `NOREAD` for several cars
+  that are there together, the figures lack all but one. A true hand count can then be set aside, or
+  can put a tenant over wrongly.
+- **Permits that match no card make those cars visitors', with no warning.** That happens when a
+  spreadsheet drops leading zeros, and turns `0071` into `71`.
+- **A misnamed optional column is ignored.** If the permits have `until` in place of `to`, none of them
+  ever ends.
+- **A card that's read twice, seconds apart, shows as a missed record,** in the report and in its
+  tenant's statement.
 
 ## What's proved
 
 The proofs start from the records and hand counts as they were read, and end at the month's figures.
 **Reading the files, giving each record its card's holder, local time and printing are only tested,**
-and every rule here relies on them. A *complete* stay is one with both an entry and an exit.
+and every rule here relies on them. The proofs assume that repeats of a row were given one holder.
 
-Whatever really happened:
+SPEC.md's three rules are proved:
 
-- A month gets figures just when it has a gate record.
-- Pairing a card's records drops none of them, and makes up or repeats no stay. A stay is complete
-  just when an entry's next record is an exit. At one recorded time, the entry counts as the first.
-- A complete stay is in the lower figure from its entry until its exit, however many nights later, and
-  whatever the visitors' limit. Without hand counts, no other car is.
-- A visitor's missed record never leaves a car in doubt for longer than the limit. The limit cuts just
-  the doubt that's beyond it, and changes no other stay.
-- Without hand counts, the limit changes none of a tenant's figures, and nobody's lower figure.
-- Each second of the reported days is in exactly one hour. It has exactly one lower and one upper
-  figure for the garage, for each tenant and for the visitors.
-- A tenant's time over is just the seconds at which its lower figure exceeds that day's allotment.
-  The garage is surely full just when its lower figure reaches the capacity, and possibly full just
-  when its upper one does. Both times are right for each hour and for the month's total.
-- Without hand counts, the tenants' and visitors' figures add up to the garage's. With them, they add
-  up with what's unattributed, but only because that's defined as the difference.
-- Hand counts never widen a figure. Each is either used or set aside, and it's never used if the
-  records and the limit rule it out. If all are set aside, they change nothing.
+1. **A tenant is reported over only when even its lower figure exceeds its allotment.** Its time over
+   is just those seconds. On the six conditions, it then really had more cars there than spaces, so its
+   time over is never more than the real one, though it can be less.
+2. **The tenants' and visitors' counts add up to the garage's at every moment.** Without hand counts,
+   their figures do. With hand counts, they add up with what's unattributed, but only because that's
+   defined as the difference. On the six conditions, the real cars add up too.
+3. **A car that's parked overnight carries into the next day without a second entry.** A complete stay
+   is in the lower figure from its entry until its exit, however many nights later. Without hand counts,
+   no other car is.
+
+These are also proved, on the six conditions:
+
+- The real number of cars is within the figures at every second, for the garage, each tenant and the
+  visitors. The real time full is within its range. Unrecorded cars in a count that the records don't
+  reach never put a tenant over.
+- If every hand count is true as it's written, none is set aside from the first record's day to the
+  last one's, and none is taken for too low.
+
+These are proved whatever really happened:
+
+- A month gets figures just when it has a gate record. Pairing drops no record, and makes up or repeats
+  no stay. A day's allotment, or a card's holder, is the one whose dates cover that day.
+- The time surely or possibly full is just the seconds at which the lower or the upper figure reaches
+  the capacity.
+- Hand counts never widen a figure, and one that the records rule out is never used.
+- The visitors' limit cuts just the visitors' doubt that's beyond it. Without hand counts, it changes
+  none of a tenant's figures, and nobody's lower figure.
+- A statement's spells are just the tenant's time over, and each has the right figures. It lists just
+  that tenant's complete stays in the spells and its missed records on the reported days. A stay is the
+  holder's at its entry, so if the card changed hands, the exit may be the next holder's.
 - The check for a missing export trips just when a reported weekday has no gate record. The check for
-  low hand counts always trips if a count on a reported day, plus its margin, is below the cars with
-  complete stays. Their exact numbers, and giving the warnings, are only tested.
-- A day's allotment, or a card's holder, is the one whose dates cover that day. If there's none, the
-  tenant has no spaces, or the card is a visitor's.
-- A statement's spells are just the seconds at which the tenant is over, in order, and their lengths
-  add up to the report's time over. Two touch only where the number of spaces changes. Each has the
-  right allotment, highest lower figure, time while full and time by hand count.
-- A statement lists just the tenant's complete stays that share a second with a spell, and its missed
-  records on the reported days, each once. It lists no stay that's counted as anyone else's. A stay
-  counts as the holder's at its entry, so if the card changed hands, the exit may be the next holder's.
-- Throughout a spell, the listed stays exceed the allotment, except for just the time by hand count.
-
-On the six conditions under "How the figures are made", and no matter when the missed cars came and
-went:
-
-- The number of cars that were really there is within the lower and upper figures at every second, for
-  the garage, each tenant and the visitors. That the range is no wider than it need be is only tested.
-- Whenever a tenant is found over, it really had more cars there than that day's allotment. So its
-  time over is never more than the real one, though it can be less.
-- The real time full is within its range.
-- The tenants' and visitors' real cars add up to the garage's.
-- If all the hand counts are true, none is set aside from the first record's day to the last one's, and
-  none is taken for too low.
-
-All but the last of those still hold of the cars that have a record, however many other cars are in a
-count that the records don't reach. So those others never put a tenant over.
+  low counts always trips if a count on a reported day, plus its margin, is below the cars with complete
+  stays.
 
 The main claims are in src/rules.stet, src/totals.stet, src/reliability.stet, src/spell_rules.stet,
-src/lapse_rules.stet and src/statement.stet. They assume that repeats of a row were given one holder.
+src/lapse_rules.stet and src/statement.stet. `stet prove` checks them.
 
-## What's checked on every run
-
-The program would stop if the counts in use contradicted each other or were taken out of order, if a
-record or a reported day fell outside the recorded days, or if a stay belonged to a tenant that isn't
-listed. It isn't proved that it never stops.
+Every run checks that the counts in use agree and are taken in order, that each record and reported day
+is within the recorded days, and that each stay's tenant is listed. It would stop if one of those checks
+failed, and it isn't proved that this never happens.
 
 ## What's only tested
 
-- Reading the files, with the file and line of a bad row, and giving each record its card's holder.
-- Local time: where a day or an hour begins, which day a time is on, which days are weekdays, and which
-  of the month's days are reported.
-- The warnings' exact numbers, that the report and `--hourly` print the same ones, and that they change
-  no figure. They're compared with what generated gate records and hand counts call for.
-- That the figures are tight once there are hand counts. Against every possible history of small
-  garages, the garage's are the tightest possible, and exactly the impossible counts are set aside. So
-  are a tenant's the tightest if only exits were missed. With missed entries too, they may be wider
-  than they need be. On busier garages, every figure and verdict is compared with a slow model that
-  holds each count against every other.
-- That a count that the records reach has its full force, and that any other still caps the figures.
-- That one more count only tightens the figures, unless it gets another set aside. That a count that's
-  set aside changes nothing when others are used, that the order of the counts makes no difference,
-  and that what's unattributed only tightens the garage's figures.
-- The report's other figures (most cars, while full, days, by up to, the days that were full, typical
-  days, lengths of stay and the numbers of missed records), that an upper figure is no higher than the
-  records call for, and writing all figures out. They're compared with a plain model on generated
-  records, without hand counts. The typical days' unattributed column is tested on examples.
-- Reading `--visitor-limit`, and its line in the report and the statement. Half of the generated garages
-  that are compared with the plain model have a limit.
-- Finding a statement's tenant by name, its heading and warnings, each stay's card, the order of its
-  stays and missed records, and writing it out. On generated records it's compared with the plain
-  model, and with hand counts also with the report and the hourly table.
-- A script simulates a garage of 1,700 spaces, with hand counts and without, and once with a visitors'
-  limit. It compares the hourly table with what really happened, the report's time full and time over
-  with both, and one tenant's statement with the report and the gate's records.
+`stet test --scripts` runs the tests. No proof covers these things:
+
+- **Input is read, and output is written, correctly.** That includes the command line, each record's
+  holder, local time and which of the month's days are reported.
+- **The figures are no wider than they need be.** Against every possible history of small garages, the
+  garage's are the tightest possible, and just the impossible counts are set aside. A tenant's are the
+  tightest if only exits were missed, but may be wider if entries were too. Busier garages are compared
+  with a slow model.
+- **Each hand count has the right force.** One that the records reach has all of it, any other still
+  caps the figures, and one that's set aside has none. Their order makes no difference.
+- **The rest of the report is right.** Most cars, while full, days, by up to, typical days, lengths of
+  stay and missed records are compared with a plain model on generated records, without hand counts.
+  So are a statement's heading, cards and order.
+- **The warnings have the right numbers,** are the same in all three forms and change no figure.
+- **A large garage comes out right.** A script simulates 1,700 spaces, and compares the output with
+  what really happened.
 
 ## Speed
 
