@@ -301,19 +301,7 @@ proof fn crowd_has_its_own(cars: Occupancy, whose: Whose, is_counted: fn(Stay) -
 
   if whose is some(party) {
     prove identical(crowd_of(cars, whose).stays, stays.stays_of_party(cars.garage.stays, party))
-    filter_keeps_own(cars.garage.stays, party, is_counted)
-  } else {
-    count_same(
-      cars.garage.stays,
-      is_counted,
-      stay => stays.is_among(stay.party, whose) and is_counted(stay),
-    )
   }
-}
-
-proof fn filter_keeps_own(all_stays: [Stay], party: Party, is_counted: fn(Stay) -> Bool) {
-  claim stays.stays_of_party(all_stays, party).count(is_counted)
-    == all_stays.count(stay => stays.is_among(stay.party, party) and is_counted(stay))
 }
 
 // Outside the recorded days there are no stays, and a count is only used if it allows for no cars.
